@@ -1,0 +1,87 @@
+// Stretches of the match's recording, and how they merge into clips.
+
+pub const longest_recording = 86_400
+
+// A time in the recording, counted from its start.
+pub type Second = Int where 0 <= it <= longest_recording
+
+// A span has the second at `start`, and stops before the one at `end`.
+pub data Span { start: Second, end: Second } where start < end
+
+pub fn Span.length(self) -> Int { @end - @start }
+
+pub fn Span.has(self, second: Int) -> Bool { @start <= second < @end }
+
+pub spec fn shows(spans: [Span], second: Int) -> Bool { spans.any(span => span.has(second)) }
+
+pub type Footage { pub readonly clips: List<Span> }
+  // The clips are in match order with a gap between them, so no second is in two of them.
+  claim every later in 0..@clips.size {
+    every earlier in 0..later { @clips[earlier].end < @clips[later].start }
+  }
+
+pub fn Footage.new() -> Footage { Footage { clips: [] } }
+
+pub fn Footage.length(self) -> Int {
+  claim result == distinct_seconds(@clips)
+
+  proof clips_count_once(@clips)
+  @clips.sum(clip => clip.length())
+}
+
+// Adds a span, which becomes one clip with any that it overlaps or touches.
+pub fn Footage.add(edit self, span: Span) {
+  claim every second: Int {
+    shows(@clips, second) == (shows(old @clips, second) or span.has(second))
+  }
+
+  var first = 0
+  while first < @clips.size and @clips[first].end < span.start { first += 1 }
+
+  var past = first, merged = span
+  while past < @clips.size and @clips[past].start <= span.end {
+    clip = @clips[past]
+    merged = Span { start: min(merged.start, clip.start), end: max(merged.end, clip.end) }
+    past += 1
+  }
+
+  @clips = @clips[..first] + [merged] + @clips[past..]
+}
+
+// How many seconds of the recording these spans show, however often they repeat one.
+pub spec fn distinct_seconds(spans: [Span]) -> Int { seconds_before(spans, longest_recording) }
+
+spec fn seconds_before(spans: [Span], end: Int) -> Int {
+  range_list(0, end).count(second => shows(spans, second))
+}
+
+// Spans that show all that some others do are at least as long.
+pub proof fn more_is_longer(fewer: [Span], more: [Span]) {
+  require every second: Int {
+    if shows(fewer, second) { shows(more, second) }
+  }
+
+  claim distinct_seconds(fewer) <= distinct_seconds(more)
+}
+
+proof fn clips_count_once(clips: [Span]) {
+  require every later in 0..clips.size {
+    every earlier in 0..later { clips[earlier].end < clips[later].start }
+  }
+
+  claim distinct_seconds(clips) == clips.sum(clip => clip.length())
+
+  if clips.last() is some(last) {
+    earlier = clips[..clips.size - 1]
+    clips_count_once(earlier)
+    one_more_clip(earlier, last, longest_recording)
+  }
+}
+
+proof fn one_more_clip(clips: [Span], next: Span, end: Second) {
+  require every clip in clips { clip.end < next.start }
+  claim seconds_before(clips + [next], end)
+    == seconds_before(clips, end) + min(end, next.end) - min(end, next.start)
+
+  if end > 0 { one_more_clip(clips, next, end - 1) }
+}
