@@ -48,6 +48,16 @@ pub fn Footage.add(edit self, span: Span) {
   @clips = @clips[..first] + [merged] + @clips[past..]
 }
 
+pub fn Footage.add_all(edit self, spans: [Span]) {
+  claim show_the_same(@clips, old @clips + spans)
+
+  for at, span in spans {
+    invariant show_the_same(@clips, old @clips + spans[..at])
+
+    @add(span)
+  }
+}
+
 // How many seconds of the recording these spans show, however often they repeat one.
 pub spec fn distinct_seconds(spans: [Span]) -> Int { seconds_before(spans, longest_recording) }
 
@@ -62,6 +72,15 @@ pub proof fn more_is_longer(fewer: [Span], more: [Span]) {
   }
 
   claim distinct_seconds(fewer) <= distinct_seconds(more)
+}
+
+pub spec fn show_the_same(a: [Span], b: [Span]) -> Bool {
+  every second: Int { shows(a, second) == shows(b, second) }
+}
+
+pub proof fn same_is_as_long(a: [Span], b: [Span]) {
+  require show_the_same(a, b)
+  claim distinct_seconds(a) == distinct_seconds(b)
 }
 
 proof fn clips_count_once(clips: [Span]) {
