@@ -1,0 +1,116 @@
+// The running totals that a scorer keeps, and the milestones that they reach.
+import json { Json }
+import ./ball { Ball }
+
+pub type Tally =
+  | batter_runs
+  | batter_balls
+  | batter_sixes
+  | partnership
+  | team_runs
+  | team_wickets
+  | team_balls
+  | bowler_wickets
+  | bowler_runs
+  | over_runs
+
+pub Tally is Json
+
+// Whose total a ball goes to. Each side bats once, so a player needs no innings.
+pub fn Tally.owner(self, ball: Ball) -> (Int, Int) {
+  (batter, partner) = (Int(ball.batter), Int(ball.partner))
+  match self {
+    :batter_runs | :batter_balls | :batter_sixes => (batter, 0)
+    :partnership => (min(batter, partner), max(batter, partner))
+    :team_runs | :team_wickets | :team_balls => (ball.innings, 0)
+    :bowler_wickets | :bowler_runs => (Int(ball.bowler), 0)
+    :over_runs => (ball.innings, ball.over)
+  }
+}
+
+// What a ball adds to that total.
+pub fn Tally.gain(self, ball: Ball) -> Size {
+  match self {
+    :batter_runs => ball.runs
+    :batter_balls => Int(not ball.is_wide())
+    :batter_sixes => Int(ball.runs == 6)
+    :partnership | :team_runs | :over_runs => ball.total_runs()
+    :team_wickets => Int(ball.wicket is not none)
+    :team_balls => Int(ball.is_legal())
+    :bowler_wickets => Int(ball.is_bowlers_wicket())
+    :bowler_runs => if ball.extra == some(:leg_bye) { 0 } else { ball.total_runs() }
+  }
+}
+
+// A total just before a ball, and just after it.
+pub data Step { before: Int, after: Int }
+
+pub fn Tally.steps(self, balls: [Ball]) -> List<Step> {
+  claim result.size == balls.size
+  claim every i, step in result {
+    step.before == total(self, balls[..i], @owner(balls[i]))
+      and step.after == step.before + @gain(balls[i])
+  }
+
+  var totals = Map<(Int, Int), Int>(), steps = List<Step>()
+  for at, ball in balls {
+    invariant every owner: (Int, Int) {
+      (totals.get(owner) else 0) == total(self, balls[..at], owner)
+    }
+
+    before = totals.get(@owner(ball)) else 0
+    after = before + @gain(ball)
+    totals[@owner(ball)] = after
+    steps.push(Step { before, after })
+  }
+
+  steps
+}
+
+// Says of each ball whether it's the one on which its owner's total reaches or passes the target.
+pub fn Tally.milestones(self, balls: [Ball], target: Int) -> List<Bool> {
+  claim result.size == balls.size
+  claim every at, is_reached in result { is_reached == is_milestone(self, balls, target, at) }
+
+  @steps(balls).map(step => step.before < target <= step.after)
+}
+
+pub spec fn total(tally: Tally, balls: [Ball], owner: (Int, Int)) -> Int {
+  balls.sum(ball => if tally.owner(ball) == owner { tally.gain(ball) } else { 0 })
+}
+
+pub spec fn is_milestone(tally: Tally, balls: [Ball], target: Int, at: Int) -> Bool {
+  owner = tally.owner(balls[at])
+  total(tally, balls[..at], owner) < target <= total(tally, balls[..at + 1], owner)
+}
+
+// Nobody has the same milestone twice.
+pub proof fn fires_once(tally: Tally, balls: [Ball], target: Int, earlier: Int, later: Int) {
+  require 0 <= earlier < later < balls.size
+  require tally.owner(balls[earlier]) == tally.owner(balls[later])
+  claim not (is_milestone(tally, balls, target, earlier)
+    and is_milestone(tally, balls, target, later))
+
+  never_falls(tally, balls, tally.owner(balls[later]), earlier + 1, later)
+}
+
+// Nobody who gets there is missed, even by jumping over the exact number.
+pub proof fn never_missed(tally: Tally, balls: [Ball], target: Int, owner: (Int, Int), end: Int) {
+  require 0 <= end <= balls.size and 0 < target <= total(tally, balls[..end], owner)
+  claim any at in 0..end {
+    tally.owner(balls[at]) == owner and is_milestone(tally, balls, target, at)
+  }
+
+  if total(tally, balls[..end - 1], owner) >= target {
+    never_missed(tally, balls, target, owner, end - 1)
+  } else {
+    prove tally.owner(balls[end - 1]) == owner and is_milestone(tally, balls, target, end - 1)
+  }
+}
+
+proof fn never_falls(tally: Tally, balls: [Ball], owner: (Int, Int), from: Int, to: Int) {
+  require 0 <= from <= to <= balls.size
+  claim total(tally, balls[..from], owner) <= total(tally, balls[..to], owner)
+
+  if from < to { never_falls(tally, balls, owner, from, to - 1) }
+}
