@@ -1,6 +1,7 @@
 // Builds an innings from a scorer's shorthand, for tests that need to know every ball.
 import ../reel/footage { Span }
 import ./ball { Ball }
+import ./game { Game }
 import ./squads { Player, Team }
 
 // The marks are runs, "W" (bowled), "ro" (run out), "wd", "nb" and "lb". Naik and D'Souza open,
@@ -40,3 +41,23 @@ fn marked(mark: Str, ball: Ball) -> Ball {
     else => Ball { ..ball, runs: mark.to_int() else panic("unknown mark") }
   }
 }
+
+// A match of two such innings, in which the Falcons chase.
+pub fn played(first: Str, second: Str = "") -> Game {
+  var balls = scored(first)
+  for ball in scored(second) {
+    start = 20 * (balls.size + 1)
+    balls.push(Ball {
+      ..ball,
+      innings: 2,
+      batter: opposite(ball.batter),
+      partner: opposite(ball.partner),
+      bowler: opposite(ball.bowler),
+      action: Span { start, end: start + 5 },
+    })
+  }
+
+  Game(balls)
+}
+
+fn opposite(player: Player) -> Player { Player.all[(Int(player) + 11) % 22] }

@@ -1,0 +1,85 @@
+// A match, with the state of play worked out for each of its balls.
+import ./ball { Ball, balls_per_innings, wickets_per_innings }
+import ./squads { Team }
+import ./tally { Step, Tally }
+
+// Each total is given as it stood before the ball, and after it.
+pub data Facts {
+  batter_runs: Step,
+  batter_balls: Step,
+  partnership: Step,
+  team_runs: Step,
+  team_wickets: Step,
+  team_balls: Step,
+  bowler_wickets: Step,
+  bowler_runs: Step,
+  over_runs: Step,
+  target: Int?,  // Only the second innings has one.
+  ends_innings: Bool,
+}
+
+// These two are as the bowler runs in, and only exist in a chase.
+pub fn Facts.runs_needed(self) -> Int? { @target.map(target => target - @team_runs.before) }
+
+pub fn Facts.balls_left(self) -> Int? { @target.map(_ => balls_per_innings - @team_balls.before) }
+
+pub type Game { pub readonly balls: List<Ball>, pub readonly facts: List<Facts> }
+  claim @facts.size == @balls.size
+
+pub fn Game.new(balls: [Ball]) -> Game {
+  (batter_runs, batter_balls) = (Tally.batter_runs.steps(balls), Tally.batter_balls.steps(balls))
+  (partnership, over_runs) = (Tally.partnership.steps(balls), Tally.over_runs.steps(balls))
+  (team_runs, team_wickets) = (Tally.team_runs.steps(balls), Tally.team_wickets.steps(balls))
+  (bowler_runs, bowler_wickets) =
+    (Tally.bowler_runs.steps(balls), Tally.bowler_wickets.steps(balls))
+  team_balls = Tally.team_balls.steps(balls)
+  target = balls.filter(ball => ball.innings == 1).sum(ball => ball.total_runs()) + 1
+
+  facts = List.filled_by(balls.size, at => Facts {
+    batter_runs: batter_runs[at],
+    batter_balls: batter_balls[at],
+    partnership: partnership[at],
+    team_runs: team_runs[at],
+    team_wickets: team_wickets[at],
+    team_balls: team_balls[at],
+    bowler_wickets: bowler_wickets[at],
+    bowler_runs: bowler_runs[at],
+    over_runs: over_runs[at],
+    target: if balls[at].innings == 2 { some(target) } else { none },
+    ends_innings: balls.get(at + 1)?.innings != some(balls[at].innings),
+  })
+
+  Game { balls, facts }
+}
+
+// The recording goes on for a while after the last ball.
+pub fn Game.duration(self) -> Int { (@balls.last()?.action.end else 0) + 30 }
+
+pub data Score { team: Team, runs: Int, wickets: Int, balls: Int }
+
+// Each innings' final score, in the order that they were played.
+pub fn Game.scores(self) -> List<Score> {
+  var scores = List<Score>()
+  for at, facts in @facts {
+    if not facts.ends_innings { continue }
+    scores.push(Score {
+      team: @balls[at].batter.team,
+      runs: facts.team_runs.after,
+      wickets: facts.team_wickets.after,
+      balls: facts.team_balls.after,
+    })
+  }
+
+  scores
+}
+
+pub fn Game.outcome(self) -> Text {
+  [first, second] = @scores() else return "No result"
+  if first.runs == second.runs { return "Match tied" }
+  if first.runs > second.runs {
+    return "{first.team.label} won by {(first.runs - second.runs).with_noun("run", "runs")}"
+  }
+
+  standing = wickets_per_innings - second.wickets
+  "{second.team.label} won by {standing.with_noun("wicket", "wickets")}"
+}
