@@ -1,0 +1,61 @@
+// Clauses that look back over the balls before this one.
+import json { Json }
+import ../cricket/ball { Ball }
+import ./event { Event }
+
+pub type Count = Int where 2 <= it <= 12
+pub type Slack = Int where 0 <= it <= 12
+pub type Reach = Int where 1 <= it <= 12
+
+pub table Scope | label: Str {
+  anyone        | "by anyone"
+  batter        | "with one batter on strike"
+  bowler        | "from one bowler"
+}
+
+pub Scope is Json
+
+// `count` of an event, ending on this ball, with at most `slack` other balls among them.
+pub data Sequence { event: Event, count: Count, slack: Slack = 0, scope: Scope = :anyone }
+pub Sequence is Json
+
+// The event happened on one of the `reach` balls before this one.
+pub data Aftermath { event: Event, reach: Reach }
+pub Aftermath is Json
+
+// The earlier balls of the sequence that ends at `at`, in match order, or none if there isn't one.
+pub fn Sequence.ending_at(self, balls: [Ball], at: Size) -> List<Size>? {
+  if not @event.happens_on(balls[at]) { return none }
+  window = look_back(balls, at, @count - 1 + @slack, @event, @scope)
+  hits = window.filter(earlier => @event.happens_on(balls[earlier]))
+  if hits.size < @count - 1 { return none }
+  hits[..@count - 1].reversed()
+}
+
+// The latest ball within reach on which the event happened.
+pub fn Aftermath.cause(self, balls: [Ball], at: Size) -> Size? {
+  window = look_back(balls, at, @reach, @event, :anyone)
+  window.first_where(earlier => @event.happens_on(balls[earlier]))
+}
+
+// Up to `size` balls of the same innings that come before `at`, latest first. Nobody could have hit
+// a wide, so it's passed over unless it's what we're looking for.
+fn look_back(balls: [Ball], at: Size, size: Int, event: Event, scope: Scope) -> List<Size> {
+  var window = List<Size>()
+  for earlier in reverse 0..at {
+    ball = balls[earlier]
+    if window.size == size or ball.innings != balls[at].innings { break }
+    is_passed_over = ball.is_wide() and not event.happens_on(ball)
+    if scope.joins(ball, balls[at]) and not is_passed_over { window.push(earlier) }
+  }
+
+  window
+}
+
+fn Scope.joins(self, a: Ball, b: Ball) -> Bool {
+  match self {
+    :anyone => true
+    :batter => a.batter == b.batter
+    :bowler => a.bowler == b.bowler
+  }
+}

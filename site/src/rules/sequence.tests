@@ -1,0 +1,57 @@
+import ../cricket/sample { played, scored }
+
+// Each sequence that's found, as all of its balls.
+fn runs_in(balls: [Ball], sequence: Sequence) -> List<List<Size>> {
+  var found = List<List<Size>>()
+  for at in 0..balls.size {
+    if sequence.ending_at(balls, at) is some(earlier) { found.push(earlier + [at]) }
+  }
+
+  found
+}
+
+const three_hits = Sequence { event: :boundary, count: 3 }
+
+test "three big hits running are found on the third" {
+  expect runs_in(scored("4 6 0 4 6 4 1"), three_hits) == [[3, 4, 5]]
+}
+
+test "a fourth hit carries the run on" {
+  expect runs_in(scored("4 4 4 6"), three_hits) == [[0, 1, 2], [1, 2, 3]]
+}
+
+test "a wide doesn't break a run, but a no-ball that wasn't hit does" {
+  expect runs_in(scored("4 wd 4 wd 6"), three_hits) == [[0, 2, 4]]
+  expect runs_in(scored("4 nb 4 6"), three_hits).is_empty()
+  expect runs_in(scored("wd wd 0 wd"), Sequence { event: :extra, count: 2 }) == [[0, 1]]
+}
+
+test "a run doesn't cross the innings break" {
+  expect runs_in(played("6 4 4", "4 4").balls, three_hits) == [[0, 1, 2]]
+}
+
+test "slack allows that many other balls in all" {
+  loose = Sequence { ..three_hits, slack: 1 }
+  expect runs_in(scored("4 0 4 4"), loose) == [[0, 2, 3]]
+  expect runs_in(scored("4 0 4 0 4"), loose).is_empty()
+  expect runs_in(scored("4 4 4 4"), loose) == [[0, 1, 2], [1, 2, 3]]
+}
+
+test "a hat-trick can span two of a bowler's overs, and can't include a run out" {
+  hat_trick = Sequence { event: :bowlers_wicket, count: 3, scope: :bowler }
+  expect runs_in(scored("0 0 0 0 W W  1 1 1 1 1 1  W"), hat_trick) == [[4, 5, 12]]
+  expect runs_in(scored("0 0 0 0 W W  W"), hat_trick).is_empty()
+  expect runs_in(scored("W ro W"), hat_trick).is_empty()
+}
+
+test "one batter's run leaves out the balls that their partner faced" {
+  own = Sequence { ..three_hits, scope: :batter }
+  expect runs_in(scored("0 0 0 0 4 4  4 1 6"), own) == [[4, 5, 8]]
+}
+
+test "an aftermath names the latest cause that's within reach" {
+  balls = scored("6 6 0 wd W 0")
+  after_six = Aftermath { event: :six, reach: 2 }
+  causes = List.filled_by(balls.size, at => after_six.cause(balls, at))
+  expect causes == [none, some(0), some(1), some(1), some(1), none]
+}
