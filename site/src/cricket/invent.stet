@@ -33,8 +33,8 @@ data Innings {
   last: Ball? = none,
 }
 
-fn play(edit rng: Rng, take innings: Innings) -> List<Ball> {
-  var balls = List<Ball>()
+fn play(edit rng: Rng, start: Innings) -> List<Ball> {
+  var innings = copy start, balls = List<Ball>()
   while not innings.is_over() {
     ball = innings.bowl(edit rng)
     innings.record(ball)

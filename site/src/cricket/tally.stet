@@ -72,6 +72,22 @@ pub fn Tally.milestones(self, balls: [Ball], target: Int) -> List<Bool> {
   claim result.size == balls.size
   claim every at, is_reached in result { is_reached == is_milestone(self, balls, target, at) }
 
+  // Nobody has the same milestone twice.
+  claim every later in 0..balls.size {
+    every earlier in 0..later {
+      if result[earlier] and result[later] { @owner(balls[earlier]) != @owner(balls[later]) }
+    }
+  }
+
+  prove every later in 0..balls.size {
+    every earlier in 0..later {
+      total(self, balls[..earlier + 1], @owner(balls[later]))
+        <= total(self, balls[..later], @owner(balls[later]))
+    }
+  } by {
+    never_falls(self, balls, @owner(balls[later]), earlier + 1, later)
+  }
+
   @steps(balls).map(step => step.before < target <= step.after)
 }
 
@@ -82,16 +98,6 @@ pub spec fn total(tally: Tally, balls: [Ball], owner: (Int, Int)) -> Int {
 pub spec fn is_milestone(tally: Tally, balls: [Ball], target: Int, at: Int) -> Bool {
   owner = tally.owner(balls[at])
   total(tally, balls[..at], owner) < target <= total(tally, balls[..at + 1], owner)
-}
-
-// Nobody has the same milestone twice.
-pub proof fn fires_once(tally: Tally, balls: [Ball], target: Int, earlier: Int, later: Int) {
-  require 0 <= earlier < later < balls.size
-  require tally.owner(balls[earlier]) == tally.owner(balls[later])
-  claim not (is_milestone(tally, balls, target, earlier)
-    and is_milestone(tally, balls, target, later))
-
-  never_falls(tally, balls, tally.owner(balls[later]), earlier + 1, later)
 }
 
 // Nobody who gets there is missed, even by jumping over the exact number.

@@ -1,0 +1,114 @@
+// One condition of a rule, which is tried on every ball of a match.
+import json { Json }
+import ../cricket/game { Game }
+import ../cricket/squads { Player }
+import ../cricket/tally { Tally, is_milestone }
+import ./event { Event }
+import ./sequence { Aftermath, Sequence }
+
+pub type Target = Int where 1 <= it <= 999, "Enter a whole number from 1 to 999."
+pub type Amount = Int where 0 <= it <= 999, "Enter a whole number from 0 to 999."
+
+pub type Clause =
+  | happening(Happening)
+  | milestone(Milestone)
+  | sequence(Sequence)
+  | aftermath(Aftermath)
+  | situation(Situation)
+  | involves(Player)
+  | finish(Finish)
+
+pub Clause is Json
+
+pub data Happening { event: Event, is_negated: Bool = false }
+pub data Milestone { tally: Tally, target: Target }
+pub data Situation { measure: Measure, bound: Bound, amount: Amount }
+
+pub table Bound | label: Str {
+  at_least      | "is at least"
+  at_most       | "is at most"
+  exactly       | "is exactly"
+}
+
+pub table Measure | label: Str                             | usual: Amount {
+  over            | "the over (1 to 20)"                   | 17
+  innings         | "the innings (1 or 2)"                 | 2
+  batter_runs     | "the batter's score so far"            | 30
+  wickets_down    | "the count of wickets down"            | 5
+  runs_needed     | "the count of runs needed"             | 12
+  balls_left      | "the count of balls left in the chase" | 12
+  distance        | "the length of the hit in metres"      | 95
+  speed           | "the speed in km/h"                    | 145
+}
+
+pub table Finish | label: Str {
+  game           | "the match"
+  innings        | "an innings"
+}
+
+// `earlier` has the other balls that a viewer needs to see, such as a sequence's first two.
+pub data Finding { holds: Bool, earlier: List<Size> = [] }
+
+// One finding for each ball of the match.
+pub fn Clause.findings(self, game: Game) -> List<Finding> {
+  claim result.size == game.balls.size
+  claim if self is :milestone(goal) {
+    every at, found in result {
+      found.holds == is_milestone(goal.tally, game.balls, goal.target, at)
+    }
+  }
+
+  size = game.balls.size
+  match self {
+    :milestone(goal) =>
+      goal.tally.milestones(game.balls, goal.target).map(holds => Finding { holds })
+    :sequence(run) => List.filled_by(size, at => resting_on(run.ending_at(game.balls, at)))
+    :aftermath(after) => List.filled_by(size, at => {
+      resting_on(after.cause(game.balls, at).map(cause => List.filled(1, cause)))
+    })
+    :happening(asked) => game.balls.map(ball => {
+      Finding { holds: asked.event.happens_on(ball) != asked.is_negated }
+    })
+    :situation(asked) => List.filled_by(size, at => Finding { holds: asked.holds_at(game, at) })
+    :involves(player) => game.balls.map(ball => {
+      Finding {
+        holds: ball.batter == player or ball.bowler == player or ball.fielder == some(player),
+      }
+    })
+    :finish(:innings) => game.facts.map(facts => Finding { holds: facts.ends_innings })
+    :finish(:game) => List.filled_by(size, at => Finding { holds: at == size - 1 })
+  }
+}
+
+fn resting_on(balls: List<Size>?) -> Finding {
+  Finding { holds: balls is not none, earlier: balls else [] }
+}
+
+fn Situation.holds_at(self, game: Game, at: Size) -> Bool {
+  value = @measure.value_at(game, at) else return false
+  match @bound {
+    :at_least => value >= @amount
+    :at_most => value <= @amount
+    :exactly => value == @amount
+  }
+}
+
+// Scores are as they stand when the bowler runs in. There's no value for a chase's figures in the
+// first innings, or for the length of a ball that wasn't hit.
+pub fn Measure.value_at(self, game: Game, at: Size) -> Int? {
+  (ball, facts) = (game.balls[at], game.facts[at])
+  match self {
+    :over => ball.over + 1
+    :innings => ball.innings
+    :batter_runs => facts.batter_runs.before
+    :wickets_down => facts.team_wickets.before
+    :runs_needed => facts.runs_needed()
+    :balls_left => facts.balls_left()
+    :distance => if ball.distance > 0 and ball.extra != some(:leg_bye) {
+      some(ball.distance)
+    } else {
+      none
+    }
+    :speed => ball.speed
+  }
+}
