@@ -1,0 +1,40 @@
+// Says in words why each moment is in the reel, or isn't.
+import ./highlights { Clip, Decision }
+
+// A length, or a time in the reel, such as "4:05".
+pub fn clock(seconds: Int) -> Text { "{seconds / 60}:{(seconds % 60).zero_pad(2)}" }
+
+// A time in the recording, such as "01:04:05".
+pub fn timecode(seconds: Int) -> Text {
+  [seconds / 3600, seconds / 60 % 60, seconds % 60].map(part => part.zero_pad(2)).join(":")
+}
+
+pub fn duration(seconds: Int) -> Text {
+  if seconds < 60 { "{seconds} s" } else { clock(seconds) }
+}
+
+pub fn verdict(decision: Decision) -> Text {
+  (needed, room) = (duration(decision.fit.needed), duration(decision.fit.room))
+  shared = decision.pick.length() - decision.fit.needed
+  match decision.verdict {
+    :left_out if decision.pick.balls.size > 1 => "You left out one of its balls."
+    :left_out => "You left this ball out."
+    :no_room if decision.fit.room == 0 => "Needed {needed}, but the reel was full by its turn."
+    :no_room => "Needed {needed}, but the reel had only {room} left by its turn."
+    :kept if decision.fit.needed == 0 => "Its footage was in already, so it cost nothing."
+    :kept if shared > 0 =>
+      "Took {needed} of the {room} left, and shares {duration(shared)} that was in already."
+    :kept => "Took {needed} of the {room} left."
+  }
+}
+
+pub fn clip_showing(clips: [Clip], ball: Size) -> Size? {
+  clips.first_where(clip => clip.balls.has(ball))?.number
+}
+
+// A moment can be cut while something else still brings its ball in, which an editor should know.
+pub fn consolation(decision: Decision, clips: [Clip]) -> Text? {
+  if decision.verdict == :kept { return none }
+  number = try clip_showing(clips, decision.pick.ball)
+  "The ball itself is still in clip {number}."
+}

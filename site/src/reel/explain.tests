@@ -1,0 +1,33 @@
+import ../cricket/sample { played }
+import ../rules/clause { Happening }
+import ../rules/rule { Padding, Rule }
+import ./highlights { Mark, assemble }
+
+fn sixes(lead_in: Padding) -> Rule {
+  Rule { name: "", clauses: [:happening(Happening { event: :six })], lead_in, follow_on: 0 }
+}
+
+test "each kind of decision is explained, with its own figures" {
+  game = played("6")
+  made = assemble(game, [sixes(2), sixes(1), sixes(9), sixes(5), sixes(6)], Map(), 10)
+  expect made.decisions.map(verdict) == [
+    "Took 7 s of the 10 s left.",
+    "Its footage was in already, so it cost nothing.",
+    "Needed 7 s, but the reel had only 3 s left by its turn.",
+    "Took 3 s of the 3 s left, and shares 7 s that was in already.",
+    "Needed 1 s, but the reel was full by its turn.",
+  ]
+  clips = made.clips(game)
+  expect consolation(made.decisions[2], clips) == "The ball itself is still in clip 1."
+  expect consolation(made.decisions[0], clips) is none
+}
+
+test "a ball that's left out is put down to the editor" {
+  game = played("6")
+  made = assemble(game, [sixes(2)], Map.of([0], ball => (ball, Mark.left_out)), 60)
+  expect made.decisions.map(verdict) == ["You left this ball out."]
+  expect consolation(made.decisions[0], made.clips(game)) is none
+}
+
+expect clock(245) == "4:05" and timecode(3845) == "01:04:05"
+expect duration(59) == "59 s" and duration(60) == "1:00"
