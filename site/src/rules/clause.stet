@@ -30,15 +30,15 @@ pub table Bound | label: Str {
   exactly       | "is exactly"
 }
 
-pub table Measure | label: Str                             | usual: Amount {
-  over            | "the over (1 to 20)"                   | 17
-  innings         | "the innings (1 or 2)"                 | 2
-  batter_runs     | "the batter's score so far"            | 30
-  wickets_down    | "the count of wickets down"            | 5
-  runs_needed     | "the count of runs needed"             | 12
-  balls_left      | "the count of balls left in the chase" | 12
-  distance        | "the length of the hit in metres"      | 95
-  speed           | "the speed in km/h"                    | 145
+pub table Measure | label: Str                               | usual: Amount {
+  over            | "the over"                               | 17
+  innings         | "the innings"                            | 2
+  batter_runs     | "the batter's score so far"              | 30
+  wickets_down    | "the number of wickets down"             | 5
+  runs_needed     | "the number of runs needed"              | 12
+  balls_left      | "the number of balls to go in the chase" | 12
+  distance        | "the length of the hit in metres"        | 95
+  speed           | "the speed in km/h"                      | 145
 }
 
 pub table Finish | label: Str {
@@ -58,26 +58,30 @@ pub fn Clause.findings(self, game: Game) -> List<Finding> {
     }
   }
 
-  size = game.balls.size
-  match self {
-    :milestone(goal) =>
-      goal.tally.milestones(game.balls, goal.target).map(holds => Finding { holds })
-    :sequence(run) => List.filled_by(size, at => resting_on(run.ending_at(game.balls, at)))
-    :aftermath(after) => List.filled_by(size, at => {
-      resting_on(after.cause(game.balls, at).map(cause => List.filled(1, cause)))
-    })
-    :happening(asked) => game.balls.map(ball => {
-      Finding { holds: asked.event.happens_on(ball) != asked.is_negated }
-    })
-    :situation(asked) => List.filled_by(size, at => Finding { holds: asked.holds_at(game, at) })
-    :involves(player) => game.balls.map(ball => {
-      Finding {
-        holds: ball.batter == player or ball.bowler == player or ball.fielder == some(player),
-      }
-    })
-    :finish(:innings) => game.facts.map(facts => Finding { holds: facts.ends_innings })
-    :finish(:game) => List.filled_by(size, at => Finding { holds: at == size - 1 })
+  // Milestones are found in one pass, since each total builds on the one before.
+  if self is :milestone(goal) {
+    return goal.tally.milestones(game.balls, goal.target).map(holds => Finding { holds })
   }
+
+  List.filled_by(game.balls.size, at => @finding_at(game, at))
+}
+
+pub fn Clause.finding_at(self, game: Game, at: Size) -> Finding {
+  ball = game.balls[at]
+  holds = match self {
+    :sequence(run) => return resting_on(run.ending_at(game.balls, at))
+    :aftermath(after) =>
+      return resting_on(after.cause(game.balls, at).map(cause => List.filled(1, cause)))
+    :milestone(goal) => goal.tally.milestones(game.balls, goal.target)[at]
+    :happening(asked) => asked.event.happens_on(ball) != asked.is_negated
+    :situation(asked) => asked.holds_at(game, at)
+    :involves(player) =>
+      ball.batter == player or ball.bowler == player or ball.fielder == some(player)
+    :finish(:innings) => game.facts[at].ends_innings
+    :finish(:game) => at == game.balls.size - 1
+  }
+
+  Finding { holds }
 }
 
 fn resting_on(balls: List<Size>?) -> Finding {
