@@ -136,3 +136,8 @@ pub fn Highlights.clips(self, game: Game) -> List<Clip> {
 
   clips
 }
+
+// A moment is listed once in each clip that it has a part in, after the last of its balls there.
+pub fn Clip.reasons_after(self, ball: Size) -> List<Decision> {
+  @reasons.filter(decision => decision.pick.balls.last_where(shown => @balls.has(shown)) == ball)
+}

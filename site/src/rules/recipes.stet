@@ -24,6 +24,7 @@ pub const starters: List<Rule> = [
   },
   Rule { name: "Wickets", clauses: [ball_is(:wicket)], lead_in: 3, follow_on: 4 },
   Rule { name: "Sixes", clauses: [ball_is(:six)], lead_in: 2, follow_on: 2 },
+  Rule { name: "Fours", clauses: [ball_is(:four)], lead_in: 2, follow_on: 1 },
 ]
 
 pub const extras: List<Rule> = [

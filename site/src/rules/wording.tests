@@ -9,6 +9,7 @@ test "the ready-made rules read as sentences" {
     "When it makes 3 big hits running.",
     "When the ball is a wicket.",
     "When the ball is a six.",
+    "When the ball is a four.",
     "When a batter's score reaches 100.",
     "When a partnership reaches 100.",
     "When a bowler's haul of wickets reaches 3.",
@@ -26,4 +27,5 @@ test "a reason gives the facts behind the clauses that held, and only those" {
   expect reason(rule, game, 0) == "The ball is a six."
   expect reason(rule, game, 9)
     == "It's the last ball of the match. Naik's score went from 48 to 52. Balls 1.2, 1.3 and 1.4."
+      + " The ball is a four."
 }

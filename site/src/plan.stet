@@ -1,0 +1,32 @@
+// Everything that an editor chooses. The match and the reel are worked out from this.
+import json { Json }
+import ./rules/recipes
+import ./rules/rule { Rule }
+
+pub const shortest_reel = 30
+pub const longest_reel = 1200
+pub const colour_count = 10
+
+pub type Limit = Int where shortest_reel <= it <= longest_reel
+
+// The first visit opens on this match because it has a hat-trick and a close finish.
+const opening_match = 32
+
+// The rules are in order of priority.
+pub data Plan { seed: Int = opening_match, limit: Limit = 360, rules: List<Rule> = [] }
+pub Plan is Json
+
+pub fn Plan.starter() -> Plan {
+  var plan = Plan {}
+  for rule in recipes.starters { _ = plan.add(rule) }
+  plan
+}
+
+// Adds a rule at the lowest priority, in the least used colour, and returns its id.
+pub fn Plan.add(edit self, rule: Rule) -> Int {
+  id = (@rules.map(other => other.id).max() else 0) + 1
+  colours = List.filled_by(colour_count, colour => Size(colour))
+  colour = colours.min_by(colour => @rules.count(other => other.colour == colour)) else 0
+  @rules.push(Rule { ..rule, id, colour })
+  id
+}

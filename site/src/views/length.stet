@@ -1,0 +1,26 @@
+import ../desk
+import ../plan { longest_reel, shortest_reel }
+import ../reel/explain { clock, duration }
+
+pub view ReelLength() {
+  live used = desk.highlights.reel.length()
+
+  <div class="length">
+    <label>
+      <span>"Allowed length"</span>
+      <input
+        type="range"
+        min={shortest_reel}
+        max={longest_reel}
+        step="15"
+        aria-valuetext={clock(desk.plan.limit)}
+        value={desk.plan.limit}
+        on.input={desk.set_limit(value)}
+      />
+    </label>
+    <p class="used">
+      <b>{clock(@used)}</b>
+      " of {clock(desk.plan.limit)}, {duration(desk.plan.limit - @used)} spare"
+    </p>
+  </div>
+}

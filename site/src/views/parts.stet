@@ -1,0 +1,32 @@
+// Small pieces that several views share.
+import ../cricket/ball { Ball }
+import ../cricket/commentary { symbol }
+import ../desk
+import ../plan { colour_count }
+import ../reel/highlights { Source }
+
+// The class that sets `--tone` to a source's colour.
+pub fn tone(source: Source) -> HtmlName {
+  :rule(rank) = source else return "tone-pin"
+  "tone-{(desk.plan.rules.get(rank)?.colour else 0) % colour_count}"
+}
+
+pub fn title(source: Source) -> Text {
+  :rule(rank) = source else return "Pinned by you"
+  desk.plan.rules.get(rank)?.title() else ""
+}
+
+pub view SourceTag(source: Source) {
+  <span class="source {tone(source)}">{title(source)}</span>
+}
+
+pub view BallMark(ball: Ball) {
+  <span
+    class="mark"
+    class.wicket={ball.wicket is not none}
+    class.four={ball.runs == 4}
+    class.six={ball.runs == 6}
+  >
+    {symbol(ball)}
+  </span>
+}

@@ -1,0 +1,95 @@
+// What the rules made: the running order, and the moments that were cut.
+import widgets/tabs
+import ../cricket/commentary { headline, reference }
+import ../desk
+import ../reel/explain { clock, consolation, duration, timecode }
+import ../reel/highlights { Clip, Decision }
+import ../rules/wording
+import ./parts { BallMark, SourceTag, tone }
+
+type Tab = reel | cuts
+
+pub view Results() {
+  var tab = Tab.reel
+  live cuts = desk.highlights.decisions.filter(decision => decision.verdict != :kept)
+
+  <section class="pane results-pane" aria-label="Results">
+    <tabs.Tabs
+      id="results"
+      class="choices"
+      aria-label="Results"
+      items={Tab.all}
+      selected={@tab}
+      on.select={@tab = value}
+    >
+      view label(choice) {
+        match choice {
+          :reel => "Clips ({desk.clips.size})"
+          :cuts => "Cuts ({@cuts.size})"
+        }
+      }
+    </tabs.Tabs>
+    <tabs.Panel id="results" class="sheet" key={@tab}>
+      match @tab {
+        :reel => <RunningOrder/>
+        :cuts => <Cuts cuts={@cuts}/>
+      }
+    </tabs.Panel>
+  </section>
+}
+
+view RunningOrder() {
+  if desk.clips.is_empty() {
+    <p class="empty">"The reel is empty. Switch on a rule, or allow it more time."</p>
+  }
+  <ol>
+    for clip in desk.clips { <ClipCard clip={clip}/> }
+  </ol>
+}
+
+view ClipCard(clip: Clip) {
+  <li class="entry clip {tone(clip.reasons[0].pick.source)}">
+    <p class="times">
+      <b>"Clip {clip.number}"</b>
+      <span>"at {clock(clip.offset)}, for {duration(clip.span.length())}"</span>
+      <span class="end">"{timecode(clip.span.start)}–{timecode(clip.span.end)}"</span>
+    </p>
+    for at in clip.balls {
+      <BallLine at={at}/>
+      for place, decision in clip.reasons_after(at) key place { <Why decision={decision}/> }
+    }
+  </li>
+}
+
+view Cuts(cuts: [Decision]) {
+  if cuts.is_empty() { <p class="empty">"Nothing was cut."</p> }
+  <ol>
+    for place, decision in cuts key place {
+      <li class="entry cut {tone(decision.pick.source)}">
+        for at in decision.pick.balls { <BallLine at={at}/> }
+        <Why decision={decision}/>
+      </li>
+    }
+  </ol>
+}
+
+view BallLine(at: Size) {
+  ball = desk.game.balls.get(at) else return
+
+  <p class="ball">
+    <BallMark ball={ball}/>
+    <span class="headline">{headline(desk.game, at)}</span>
+    <small>{reference(ball)}</small>
+  </p>
+}
+
+view Why(decision: Decision) {
+  <p class="why">
+    <SourceTag source={decision.pick.source}/>
+    if decision.pick.source is :rule(rank) and desk.plan.rules.get(rank) is some(rule) {
+      " {wording.reason(rule, desk.game, decision.pick.ball)}"
+    }
+    " {explain.verdict(decision)}"
+    if consolation(decision, desk.clips) is some(note) { " {note}" }
+  </p>
+}

@@ -1,0 +1,29 @@
+import ../cricket/commentary { overs, score_line }
+import ../desk
+
+pub view TopBar() {
+  <header>
+    <div class="name">
+      <svg viewBox="0 0 28 28" width="30" height="30" aria-hidden="true">
+        <path class="stumps" d="M7 9v16M14 9v16M21 9v16M6 5.5l6.5-2M16 5h6"/>
+      </svg>
+      <hgroup><h1>"Stumps"</h1><p>"Highlights the moment the match ends"</p></hgroup>
+    </div>
+    <Scoreboard/>
+  </header>
+}
+
+view Scoreboard() {
+  <div class="scoreboard">
+    for score in desk.game.scores() key score.team {
+      <p class="side team-{score.team.name}">
+        <span>{score.team.label}</span>
+        " "
+        <b>{score_line(score)}</b>
+        " "
+        <small>"({overs(score.balls)})"</small>
+      </p>
+    }
+    <p class="outcome">{desk.game.outcome()}</p>
+  </div>
+}
