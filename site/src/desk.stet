@@ -1,4 +1,5 @@
 // The editor's plan, and all that follows from it.
+import extra/sortable
 import ./cricket/game { Game }
 import ./cricket/invent { invent }
 import ./plan { Limit, Plan }
@@ -13,3 +14,7 @@ pub live highlights = assemble(@game, @plan.rules, Map(), @plan.limit)
 pub live clips = @highlights.clips(@game)
 
 pub fn set_limit(limit: Limit) { @plan.limit = limit }
+
+pub fn switch_rule(id: Int, is_on: Bool) { @plan.change_rule(id, rule => rule.is_on = is_on) }
+
+pub fn move_rule(move: sortable.Move<Int>) { move.apply(edit @plan.rules, rule => rule.id) }

@@ -30,3 +30,7 @@ pub fn Plan.add(edit self, rule: Rule) -> Int {
   @rules.push(Rule { ..rule, id, colour })
   id
 }
+
+pub fn Plan.change_rule(edit self, id: Int, change: fn(edit Rule)) {
+  if edit @rules.first_where(rule => rule.id == id) is some(rule) { change(edit rule) }
+}

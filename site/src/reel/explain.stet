@@ -28,6 +28,15 @@ pub fn verdict(decision: Decision) -> Text {
   }
 }
 
+// How one rule's picks fared, such as "4 of 9 in the reel".
+pub fn summary(decisions: [Decision]) -> Text {
+  if decisions.is_empty() { return "Picks nothing in this match" }
+  kept = decisions.count(decision => decision.verdict == :kept)
+  seconds =
+    decisions.filter(decision => decision.verdict == :kept).sum(decision => decision.fit.needed)
+  "{kept} of {decisions.size} in the reel, adding {duration(seconds)}"
+}
+
 pub fn clip_showing(clips: [Clip], ball: Size) -> Size? {
   clips.first_where(clip => clip.balls.has(ball))?.number
 }

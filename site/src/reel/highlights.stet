@@ -111,6 +111,10 @@ fn in_order(picks: [Pick], preference: Preference, game: Game) -> List<Pick> {
   }
 }
 
+pub fn Highlights.decisions_from(self, source: Source) -> List<Decision> {
+  @decisions.filter(decision => decision.pick.source == source)
+}
+
 // One unbroken stretch of the reel, which starts `offset` seconds into it.
 pub data Clip {
   key number: Size,
