@@ -4,6 +4,7 @@ import ./cricket/game { Game }
 import ./cricket/invent { invent }
 import ./plan { Limit, Plan }
 import ./reel/highlights { assemble }
+import ./rules/rule { Rule }
 
 pub var plan = Plan.starter()
 
@@ -15,6 +16,10 @@ pub live clips = @highlights.clips(@game)
 
 pub fn set_limit(limit: Limit) { @plan.limit = limit }
 
-pub fn switch_rule(id: Int, is_on: Bool) { @plan.change_rule(id, rule => rule.is_on = is_on) }
+pub fn change_rule(id: Int, change: fn(edit Rule)) { @plan.change_rule(id, change) }
+
+pub fn add_rule(rule: Rule) -> Int { @plan.add(rule) }
+
+pub fn remove_rule(id: Int) { @plan.rules.retain(rule => rule.id != id) }
 
 pub fn move_rule(move: sortable.Move<Int>) { move.apply(edit @plan.rules, rule => rule.id) }

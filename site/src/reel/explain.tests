@@ -4,7 +4,7 @@ import ../rules/rule { Padding, Rule }
 import ./highlights { Mark, assemble }
 
 fn sixes(lead_in: Padding) -> Rule {
-  Rule { name: "", clauses: [:happening(Happening { event: :six })], lead_in, follow_on: 0 }
+  Rule { name: "", clauses: [:happening(Happening { event: :six })], lead_in, run_on: 0 }
 }
 
 test "each kind of decision is explained, with its own figures" {

@@ -85,17 +85,17 @@ fn picks_of(rule: Rule, rank: Size, game: Game) -> List<Pick> {
     balls = List
       .filled_by(at + 1, ball => Size(ball))
       .filter(ball => ball == at or found.earlier.has(ball))
-    spans = balls.map(ball => padded(game.balls[ball].action, rule.lead_in, rule.follow_on))
+    spans = balls.map(ball => padded(game.balls[ball].action, rule.lead_in, rule.run_on))
     picks.push(Pick { source: :rule(rank), ball: at, balls, spans })
   }
 
   in_order(picks, rule.preference, game)
 }
 
-pub fn padded(action: Span, lead_in: Padding, follow_on: Padding) -> Span {
-  claim result.start == max(0, action.start - lead_in) and result.end == action.end + follow_on
+pub fn padded(action: Span, lead_in: Padding, run_on: Padding) -> Span {
+  claim result.start == max(0, action.start - lead_in) and result.end == action.end + run_on
 
-  Span { start: max(0, action.start - lead_in), end: action.end + follow_on }
+  Span { start: max(0, action.start - lead_in), end: action.end + run_on }
 }
 
 fn in_order(picks: [Pick], preference: Preference, game: Game) -> List<Pick> {

@@ -5,8 +5,8 @@ import ../rules/clause { Happening }
 import ../rules/event { Event }
 import ../rules/sequence { Sequence }
 
-fn rule_for(event: Event, lead_in: Padding = 3, follow_on: Padding = 2) -> Rule {
-  Rule { name: "", clauses: [:happening(Happening { event })], lead_in, follow_on }
+fn rule_for(event: Event, lead_in: Padding = 3, run_on: Padding = 2) -> Rule {
+  Rule { name: "", clauses: [:happening(Happening { event })], lead_in, run_on }
 }
 
 fn times(made: Highlights) -> List<(Int, Int)> {
@@ -30,7 +30,7 @@ test "the reel is filled by priority, but plays in match order" {
 
 test "lead-in that reaches the clip before joins the two" {
   game = played("W W 0 W")
-  made = assemble(game, [rule_for(:wicket, lead_in: 10, follow_on: 7)], Map(), 100)
+  made = assemble(game, [rule_for(:wicket, lead_in: 10, run_on: 7)], Map(), 100)
   expect times(made) == [(10, 52), (70, 92)]
   listed = made.clips(game).map(clip => (clip.offset, clip.balls, clip.reasons.size))
   expect listed == [(0, [0, 1], 2), (42, [3], 1)]

@@ -28,7 +28,7 @@ pub data Rule {
   joiner: Joiner = :all_of,
   clauses: List<Clause>,
   lead_in: Padding = 3,
-  follow_on: Padding = 3,
+  run_on: Padding = 3,
   preference: Preference = :alternate,
 }
 

@@ -1,22 +1,64 @@
 // The rules, in order of priority.
+import icons { Icon }
 import extra/sortable { Sortable }
+import widgets/menus
 import ../desk
 import ../reel/explain { summary }
+import ../rules/recipes
 import ../rules/rule { Rule }
 import ../rules/wording { sentence }
 import ./parts { tone }
+import ./rule_editor { RuleEditor }
+
+// The rule that's open in the editor, which takes the list's place.
+var open_id: Int? = none
 
 pub view RulesPane() {
   <section class="pane rules-pane" aria-label="Rules">
-    <RuleList/>
+    if desk.plan.rules.find_where(rule => rule.id == @open_id) is some(rank) {
+      <RuleEditor
+        key={@open_id}
+        rule={desk.plan.rules[rank]}
+        rank={rank}
+        on.close={close_editor()}
+      />
+    } else {
+      <RuleList/>
+    }
   </section>
+}
+
+fn close_editor() {
+  id = @open_id.take() else return
+  Window.focus(if desk.plan.rules.any(rule => rule.id == id) { "rule-{id}" } else { "add-rule" })
+}
+
+view AddRule() {
+  <menus.Menu id="add-rule" class="small">
+    view label() { <Icon name={icons.plus}/>"Add rule" }
+    <menus.MenuItem on.click={@open_id = desk.add_rule(recipes.blank)}>
+      "Write your own"
+    </menus.MenuItem>
+    <hr/>
+    for recipe in recipes.extras + recipes.starters key recipe.name {
+      if desk.plan.rules.any(rule => rule.clauses == recipe.clauses) { continue }
+      <menus.MenuItem on.click={@open_id = desk.add_rule(recipe)}>{recipe.name}</menus.MenuItem>
+    }
+  </menus.Menu>
 }
 
 view RuleList() {
   <header>
     <h2>"Rules"</h2>
+    <AddRule/>
   </header>
-  <p class="hint">"The reel fills from the top. Drag a rule to change its priority."</p>
+  if desk.plan.rules.is_empty() {
+    <p class="empty">"There are no rules yet. Add one to start picking highlights."</p>
+  } else {
+    <p class="hint">
+      "The reel fills from the top. Drag a rule to change its priority, or click it to edit."
+    </p>
+  }
   <Sortable
     items={desk.plan.rules}
     id={rule => rule.id}
@@ -35,7 +77,12 @@ view RuleCard(rule: Rule) {
   kept = decisions.count(decision => decision.verdict == :kept)
 
   <div class="rule {tone(:rule(rank))}" class.off={not rule.is_on}>
-    <div class="body">
+    <button
+      class="plain body"
+      id="rule-{rule.id}"
+      aria-label="Edit {rule.title()}"
+      on.click={@open_id = rule.id}
+    >
       <b class="title">"{rank + 1}. {rule.title()}"</b>
       <span class="sentence">{sentence(rule)}</span>
       <span class="summary">
@@ -44,13 +91,13 @@ view RuleCard(rule: Rule) {
         </span>
         if rule.is_on { {summary(decisions)} } else { "Switched off" }
       </span>
-    </div>
+    </button>
     <input
       type="checkbox"
       role="switch"
       aria-label="Use {rule.title()}"
       checked={rule.is_on}
-      on.change={desk.switch_rule(rule.id, checked)}
+      on.change={desk.change_rule(rule.id, it => it.is_on = checked)}
     />
   </div>
 }

@@ -1,0 +1,84 @@
+// Edits one rule. There's no Save, since each change goes straight into the reel.
+import icons { Icon }
+import ../desk
+import ../reel/explain { summary }
+import ../rules/rule { Padding, Preference, Rule, longest_padding }
+import ../rules/wording { sentence }
+import ./parts { tone }
+
+pub view RuleEditor(rule: Rule, rank: Size, on.close) {
+  fn delete() {
+    desk.remove_rule(rule.id)
+    on.close()
+  }
+
+  <div class="editor {tone(:rule(rank))}">
+    <header>
+      <button class="small" autofocus on.click={on.close()}>
+        <Icon name={icons.arrow_left}/>"All rules"
+      </button>
+      <button class="small ghost danger" on.click={delete()}>
+        <Icon name={icons.trash_2}/>"Delete rule"
+      </button>
+    </header>
+    <input
+      class="name"
+      aria-label="Rule name"
+      placeholder="Untitled rule"
+      maxlength="40"
+      value={rule.name}
+      on.input={desk.change_rule(rule.id, it => it.name = copy value)}
+    />
+    <div class="readback" role="status">
+      <p class="sentence">{sentence(rule)}</p>
+      <p class="hint summary">
+        "Priority {rank + 1}. "
+        if rule.is_on {
+          {summary(desk.highlights.decisions_from(:rule(rank)))}
+        } else {
+          "Switched off"
+        }
+        "."
+      </p>
+    </div>
+    <Timing rule={rule}/>
+  </div>
+}
+
+view Timing(rule: Rule) {
+  <h3>"Footage round each ball"</h3>
+  <PaddingSlider
+    label="Lead-in"
+    seconds={rule.lead_in}
+    on.set={desk.change_rule(rule.id, it => it.lead_in = value)}
+  />
+  <PaddingSlider
+    label="Run-on"
+    seconds={rule.run_on}
+    on.set={desk.change_rule(rule.id, it => it.run_on = value)}
+  />
+  <label>
+    "If they don't all fit, take"
+    <select
+      value={rule.preference}
+      on.change={desk.change_rule(rule.id, it => it.preference = value)}
+    >
+      for choice in Preference.all { <option value={choice.name}>{choice.label}</option> }
+    </select>
+  </label>
+}
+
+view PaddingSlider(label: Str, seconds: Padding, on.set: Padding) {
+  <div class="padding">
+    <span aria-hidden="true">{label}</span>
+    <input
+      type="range"
+      aria-label={label}
+      min="0"
+      max={longest_padding}
+      value={seconds}
+      on.input={on.set(value)}
+    />
+    <b>"{seconds} s"</b>
+  </div>
+}
