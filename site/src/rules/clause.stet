@@ -30,15 +30,15 @@ pub table Bound | label: Str {
   exactly       | "is exactly"
 }
 
-pub table Measure | label: Str                               | usual: Amount {
-  over            | "the over"                               | 17
-  innings         | "the innings"                            | 2
-  batter_runs     | "the batter's score so far"              | 30
-  wickets_down    | "the number of wickets down"             | 5
-  runs_needed     | "the number of runs needed"              | 12
-  balls_left      | "the number of balls to go in the chase" | 12
-  distance        | "the length of the hit in metres"        | 95
-  speed           | "the speed in km/h"                      | 145
+pub table Measure | label: Str {
+  over            | "the over"
+  innings         | "the innings"
+  batter_runs     | "the batter's score so far"
+  wickets_down    | "the number of wickets down"
+  runs_needed     | "the number of runs needed"
+  balls_left      | "the number of balls to go in the chase"
+  distance        | "the length of the hit in metres"
+  speed           | "the speed in km/h"
 }
 
 pub table Finish | label: Str {

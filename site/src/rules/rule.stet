@@ -38,6 +38,10 @@ pub fn Rule.title(self) -> Text {
   if @name.is_blank() { "Untitled rule" } else { @name.trim() }
 }
 
+pub fn Rule.set_clause(edit self, place: Size, clause: Clause) {
+  if place < @clauses.size { @clauses[place] = clause }
+}
+
 // One finding for each ball. A rule that has no clauses picks nothing.
 pub fn Rule.findings(self, game: Game) -> List<Finding> {
   claim result.size == game.balls.size

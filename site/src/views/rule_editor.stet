@@ -4,6 +4,7 @@ import ../desk
 import ../reel/explain { summary }
 import ../rules/rule { Padding, Preference, Rule, longest_padding }
 import ../rules/wording { sentence }
+import ./clauses { Clauses }
 import ./parts { tone }
 
 pub view RuleEditor(rule: Rule, rank: Size, on.close) {
@@ -41,6 +42,7 @@ pub view RuleEditor(rule: Rule, rank: Size, on.close) {
         "."
       </p>
     </div>
+    <Clauses rule={rule}/>
     <Timing rule={rule}/>
   </div>
 }

@@ -1,0 +1,87 @@
+import test_tabs { BrowserTab, css, open_tab }
+
+with test_tabs
+
+// Opens a new rule that has one clause of this kind.
+fn start_with(kind: Str) -> BrowserTab {
+  tab = open_tab("/")
+  tab.click("Add rule")
+  tab.click("Write your own")
+  tab.click("Remove clause 1")
+  expect reads(tab) == "It has no clauses, so it picks nothing."
+  tab.click("Add clause")
+  tab.click(kind)
+  tab
+}
+
+fn enter(tab: BrowserTab, field: Str, text: Str) {
+  tab.type(field, text)
+  tab.press("enter")
+}
+
+fn reads(tab: BrowserTab) -> Text { tab.texts(css(".sentence"))[0] }
+
+fn matches(tab: BrowserTab) -> List<Text> { tab.texts(css(".matches")) }
+
+// The scores were 171/8 and 175/3.
+test "a clause about the ball can be turned round" {
+  tab = start_with("This ball")
+  tab.type("Event", "a wicket")
+  expect matches(tab) == ["true of 11 balls"]
+  tab.type("Is or isn't", "isn't")
+  expect reads(tab) == "When the ball isn't a wicket."
+}
+
+test "a milestone takes a number that suits its total, and ignores one that can't be used" {
+  tab = start_with("Milestone")
+  tab.type("Total", "the team's total")
+  expect tab.value("Milestone") == "100" and matches(tab) == ["true of 2 balls"]
+  enter(tab, "Milestone", "172")
+  expect matches(tab) == ["true of 1 ball"]
+  for mistake in ["0", "", "fifty", "-3"] {
+    enter(tab, "Milestone", mistake)
+    expect reads(tab) == "When the team's total reaches 172."
+  }
+}
+
+test "a sequence is built from its count, event, spread and scope" {
+  tab = start_with("Sequence")
+  tab.type("Event", "wickets")
+  expect matches(tab) == ["true of 1 ball"]
+  tab.type("How many", "4")
+  tab.type("How close together", "in 6 balls")
+  tab.type("By whom", "from one bowler")
+  expect reads(tab) == "When it makes 4 wickets in 6 balls from one bowler."
+  expect matches(tab) == ["true of 0 balls"]
+}
+
+test "the other kinds of clause read back as they're set" {
+  tab = start_with("Follows")
+  tab.type("How soon", "within 3 balls of")
+  tab.type("Event", "a dropped catch")
+  for kind in ["Situation", "Player", "Last ball"] {
+    tab.click("Add clause")
+    tab.click(kind)
+  }
+
+  tab.type("Measure", "the speed in km/h")
+  tab.type("Comparison", "is at most")
+  enter(tab, "Amount", "90")
+  tab.type("Player", "Faiz Ansari")
+  tab.type("Last ball of", "the match")
+  expect reads(tab)
+    == "When it comes within 3 balls of a dropped catch and the speed in km/h is at most 90"
+      + " and Faiz Ansari is involved and it's the last ball of the match."
+}
+
+test "clauses narrow a rule or widen it, and the right one is removed" {
+  tab = open_tab("/")
+  tab.click("Edit Wickets")
+  tab.click("Add clause")
+  tab.click("Last ball")
+  expect tab.texts(css(".summary"))[0].contains("1 of 1 in")
+  tab.type("How clauses combine", "any of these holds")
+  expect tab.texts(css(".summary"))[0].contains("12 of 12 in")
+  tab.click("Remove clause 1")
+  expect reads(tab) == "When it's the last ball of an innings."
+}
