@@ -9,7 +9,7 @@ test "the first visit shows the result, and a reel that's ready" {
     "Konkan Mariners 175/3 (19.4)",
     "Konkan Mariners won by 7 wickets",
   ]
-  expect tab.texts(css(".used")) == ["5:59 of 6:00, 1 s spare"]
+  expect tab.texts(css(".used")) == ["5:59 of 6:00, 1s spare"]
   expect tab.count(css(".clip")) == 20 and tab.is_visible("Clips (20)")
 }
 
@@ -17,20 +17,20 @@ test "the first visit shows the result, and a reel that's ready" {
 test "a short reel keeps the highest priorities, in match order, and explains the rest" {
   tab = open_tab("/")
   tab.type("Allowed length", "75")
-  expect tab.texts(css(".used")) == ["1:11 of 1:15, 4 s spare"]
+  expect tab.texts(css(".used")) == ["1:11 of 1:15, 4s spare"]
   expect tab.texts(css(".clip .headline")) == [
     "Ansari bowls Thomas for 6",
     "Raju stumped by Shenoy off Ansari for 0",
     "Hegde stumped by Shenoy off Ansari for 0",
     "Prabhu hits Lakra for four to fine leg",
   ]
-  expect tab.texts(css(".clip .times span"))[2..4] == ["at 0:16, for 16 s", "00:22:56–00:23:12"]
+  expect tab.texts(css(".clip .times span"))[2..4] == ["at 0:16, for 16s", "00:22:56–00:23:12"]
   expect tab.texts(css(".clip .why"))[..2] == [
-    "Hat-trick Balls 13.3, 13.4 and 13.5. Took 48 s of the 52 s left.",
+    "Hat-trick Balls 13.3, 13.4 and 13.5. Took 48s of the 52s left.",
     "Wickets The ball is a wicket. Its footage was in already, so it cost nothing.",
   ]
 
   tab.click("Cuts (64)")
   expect tab.texts(css(".cut .why"))[0]
-    == "Fifty up Prabhu's score went from 47 to 51. Needed 16 s, but the reel had only 4 s left by its turn."
+    == "Fifty up Prabhu's score went from 47 to 51. Needed 16s, but the reel had only 4s left by its turn."
 }

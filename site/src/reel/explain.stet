@@ -10,7 +10,7 @@ pub fn timecode(seconds: Int) -> Text {
 }
 
 pub fn duration(seconds: Int) -> Text {
-  if seconds < 60 { "{seconds} s" } else { clock(seconds) }
+  if seconds < 60 { "{seconds}s" } else { clock(seconds) }
 }
 
 pub fn verdict(decision: Decision) -> Text {

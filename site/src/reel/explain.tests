@@ -11,11 +11,11 @@ test "each kind of decision is explained, with its own figures" {
   game = played("6")
   made = assemble(game, [sixes(2), sixes(1), sixes(9), sixes(5), sixes(6)], Map(), 10)
   expect made.decisions.map(verdict) == [
-    "Took 7 s of the 10 s left.",
+    "Took 7s of the 10s left.",
     "Its footage was in already, so it cost nothing.",
-    "Needed 7 s, but the reel had only 3 s left by its turn.",
-    "Took 3 s of the 3 s left, and shares 7 s that was in already.",
-    "Needed 1 s, but the reel was full by its turn.",
+    "Needed 7s, but the reel had only 3s left by its turn.",
+    "Took 3s of the 3s left, and shares 7s that was in already.",
+    "Needed 1s, but the reel was full by its turn.",
   ]
   clips = made.clips(game)
   expect consolation(made.decisions[2], clips) == "The ball itself is still in clip 1."
@@ -30,4 +30,4 @@ test "a ball that's left out is put down to the editor" {
 }
 
 expect clock(245) == "4:05" and timecode(3845) == "01:04:05"
-expect duration(59) == "59 s" and duration(60) == "1:00"
+expect duration(59) == "59s" and duration(60) == "1:00"

@@ -81,6 +81,6 @@ view PaddingSlider(label: Str, seconds: Padding, on.set: Padding) {
       value={seconds}
       on.input={on.set(value)}
     />
-    <b>"{seconds} s"</b>
+    <b>"{seconds}s"</b>
   </div>
 }

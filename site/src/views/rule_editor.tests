@@ -20,7 +20,7 @@ test "a longer lead-in starts the clip earlier, and run-on ends it later" {
   tab.type("Lead-in", "10")
   tab.type("Run-on", "1")
   expect tab.texts(css(".clip .times .end")).last() == "01:07:08–01:07:24"
-  expect tab.texts(css(".summary")) == ["Priority 1. 1 of 1 in the reel, adding 16 s."]
+  expect tab.texts(css(".summary")) == ["Priority 1. 1 of 1 in the reel, adding 16s."]
 }
 
 test "the preference decides which of a rule's picks get the room" {

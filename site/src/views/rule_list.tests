@@ -5,13 +5,13 @@ with test_tabs
 test "each rule says how its picks fared, and the seconds add up to the reel's" {
   tab = open_tab("/")
   expect tab.texts(css(".summary")) == [
-    "1 of 1 in the reel, adding 23 s",
-    "1 of 1 in the reel, adding 48 s",
-    "3 of 3 in the reel, adding 47 s",
+    "1 of 1 in the reel, adding 23s",
+    "1 of 1 in the reel, adding 48s",
+    "3 of 3 in the reel, adding 47s",
     "3 of 3 in the reel, adding 1:58",
     "11 of 11 in the reel, adding 1:36",
-    "6 of 10 in the reel, adding 27 s",
-    "7 of 41 in the reel, adding 0 s",
+    "6 of 10 in the reel, adding 27s",
+    "7 of 41 in the reel, adding 0s",
   ]
 }
 
@@ -19,6 +19,6 @@ test "switching a rule off gives its time to the next" {
   tab = open_tab("/")
   tab.type("Allowed length", "75")
   tab.click("Use Hat-trick")
-  expect tab.texts(css(".summary"))[1..3] == ["Switched off", "3 of 3 in the reel, adding 47 s"]
-  expect tab.texts(css(".used")) == ["1:10 of 1:15, 5 s spare"]
+  expect tab.texts(css(".summary"))[1..3] == ["Switched off", "3 of 3 in the reel, adding 47s"]
+  expect tab.texts(css(".used")) == ["1:10 of 1:15, 5s spare"]
 }
