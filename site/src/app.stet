@@ -1,13 +1,17 @@
+import widgets/tooltips
+import ./desk
 import ./views/length { ReelLength }
 import ./views/results { Results }
 import ./views/rule_list { RulesPane }
 import ./views/top_bar { TopBar }
 
 view Page() {
-  <div class="suite dark">
+  // A slider or a field sends `change` when it's let go, which ends its step in the history.
+  <div class="suite dark" on.change={desk.end_gesture()} on.focusin={desk.end_gesture()}>
     <TopBar/>
     <RulesPane/>
     <main class="pane stage-pane"><ReelLength/></main>
     <Results/>
+    <tooltips.Tooltips/>
   </div>
 }

@@ -1,25 +1,79 @@
-// The editor's plan, and all that follows from it.
+// The editor's plan, which is saved in the browser, and all that follows from it.
+import storage
 import extra/sortable
+import extra/undo { History }
 import ./cricket/game { Game }
 import ./cricket/invent { invent }
 import ./plan { Limit, Plan }
 import ./reel/highlights { assemble }
 import ./rules/rule { Rule }
 
-pub var plan = Plan.starter()
+// Undo would erase another tab's work, so the history goes when one saves.
+live saved = storage.slot("plan", Plan.starter(), on.outside_change: forget_history())
+pub live plan = @saved.value
 
 // The seed has a value of its own so that the match isn't played again whenever a rule changes.
-live seed = @plan.seed
+pub live seed = @plan.seed
 pub live game = Game(invent(@seed))
 pub live highlights = assemble(@game, @plan.rules, Map(), @plan.limit)
 pub live clips = @highlights.clips(@game)
 
-pub fn set_limit(limit: Limit) { @plan.limit = limit }
+var history = History<Plan>.new(max_steps: 200)
+pub live can_undo = @history.can_undo()
+pub live can_redo = @history.can_redo()
 
-pub fn change_rule(id: Int, change: fn(edit Rule)) { @plan.change_rule(id, change) }
+// Whether a drag or a burst of typing has already made its step in the history.
+var is_mid_gesture = false
 
-pub fn add_rule(rule: Rule) -> Int { @plan.add(rule) }
+// All the changes of one gesture are undone together, and any other change is a step by itself.
+fn change(make: fn(edit Plan), is_gesture: Bool = false) {
+  var next = copy @plan
+  make(edit next)
+  if next == @plan { return }
+  if not (is_gesture and @is_mid_gesture) { @history.record(@plan) }
+  @is_mid_gesture = is_gesture
+  @saved.set(next)
+}
 
-pub fn remove_rule(id: Int) { @plan.rules.retain(rule => rule.id != id) }
+pub fn end_gesture() { @is_mid_gesture = false }
 
-pub fn move_rule(move: sortable.Move<Int>) { move.apply(edit @plan.rules, rule => rule.id) }
+fn forget_history() {
+  @history.clear()
+  end_gesture()
+}
+
+pub fn step_back() {
+  var earlier = copy @plan
+  if @history.undo(edit earlier) { @saved.set(earlier) }
+  end_gesture()
+}
+
+pub fn step_forward() {
+  var later = copy @plan
+  if @history.redo(edit later) { @saved.set(later) }
+  end_gesture()
+}
+
+pub fn set_limit(limit: Limit) { change(it => it.limit = limit, is_gesture: true) }
+
+pub fn change_rule(id: Int, make: fn(edit Rule)) { change(it => it.change_rule(id, make)) }
+
+// The same, for a slider or a text field, which sends a stream of changes.
+pub fn adjust_rule(id: Int, make: fn(edit Rule)) {
+  change(it => it.change_rule(id, make), is_gesture: true)
+}
+
+// Returns the new rule's id.
+pub fn add_rule(rule: Rule) -> Int {
+  var id = 0
+  change(it => id = it.add(rule))
+  id
+}
+
+pub fn remove_rule(id: Int) { change(it => it.rules.retain(rule => rule.id != id)) }
+
+pub fn move_rule(move: sortable.Move<Int>) {
+  change(it => move.apply(edit it.rules, rule => rule.id))
+}
+
+pub fn restore_starter_rules() { change(it => it.rules = Plan.starter().rules) }

@@ -28,7 +28,7 @@ pub view RuleEditor(rule: Rule, rank: Size, on.close) {
       placeholder="Untitled rule"
       maxlength="40"
       value={rule.name}
-      on.input={desk.change_rule(rule.id, it => it.name = copy value)}
+      on.input={desk.adjust_rule(rule.id, it => it.name = copy value)}
     />
     <div class="readback" role="status">
       <p class="sentence">{sentence(rule)}</p>
@@ -52,12 +52,12 @@ view Timing(rule: Rule) {
   <PaddingSlider
     label="Lead-in"
     seconds={rule.lead_in}
-    on.set={desk.change_rule(rule.id, it => it.lead_in = value)}
+    on.set={desk.adjust_rule(rule.id, it => it.lead_in = value)}
   />
   <PaddingSlider
     label="Run-on"
     seconds={rule.run_on}
-    on.set={desk.change_rule(rule.id, it => it.run_on = value)}
+    on.set={desk.adjust_rule(rule.id, it => it.run_on = value)}
   />
   <label>
     "If they don't all fit, take"

@@ -3,6 +3,7 @@ import icons { Icon }
 import extra/sortable { Sortable }
 import widgets/menus
 import ../desk
+import ../plan { Plan }
 import ../reel/explain { summary }
 import ../rules/recipes
 import ../rules/rule { Rule }
@@ -48,6 +49,8 @@ view AddRule() {
 }
 
 view RuleList() {
+  live starter_rules = Plan.starter().rules
+
   <header>
     <h2>"Rules"</h2>
     <AddRule/>
@@ -69,6 +72,11 @@ view RuleList() {
   >
     view row(rule) { <RuleCard rule={rule}/> }
   </Sortable>
+  if desk.plan.rules != @starter_rules {
+    <button class="small ghost" on.click={desk.restore_starter_rules()}>
+      "Go back to the starter rules"
+    </button>
+  }
 }
 
 view RuleCard(rule: Rule) {

@@ -22,3 +22,13 @@ test "switching a rule off gives its time to the next" {
   expect tab.texts(css(".summary"))[1..3] == ["Switched off", "3 of 3 in the reel, adding 47s"]
   expect tab.texts(css(".used")) == ["1:10 of 1:15, 5s spare"]
 }
+
+test "a rule that's dragged up takes its pick of the reel first" {
+  tab = open_tab("/")
+  tab.type("Allowed length", "30")
+  tab.press_in("Move Fifty up", "space")
+  for key in ["up", "up", "space"] { tab.press(key) }
+  expect tab.texts(css(".title"))[..3] == ["1. Fifty up", "2. The finish", "3. Hat-trick"]
+  expect tab.texts(css(".summary"))[..2]
+    == ["1 of 3 in the reel, adding 16s", "0 of 1 in the reel, adding 0s"]
+}

@@ -14,6 +14,7 @@ h1, p { margin: 0 }
 h1 { font-size: 1.25rem; line-height: 1.1; letter-spacing: -0.01em }
 hgroup p { color: var(--muted-foreground); font-size: 0.8rem }
 .name { display: flex; align-items: center; gap: 8px }
+.tools { display: flex; align-items: center; gap: 4px }
 .stumps { fill: none; stroke: #ffa62b; stroke-width: 3; stroke-linecap: round }
 
 .scoreboard { display: grid; grid-template-columns: auto auto; gap: 0 22px; justify-items: center }

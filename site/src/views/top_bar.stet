@@ -1,3 +1,4 @@
+import icons { Icon }
 import ../cricket/commentary { overs, score_line }
 import ../desk
 
@@ -10,6 +11,26 @@ pub view TopBar() {
       <hgroup><h1>"Stumps"</h1><p>"Highlights the moment the match ends"</p></hgroup>
     </div>
     <Scoreboard/>
+    <div class="tools">
+      <button
+        class="icon ghost"
+        aria-label="Undo"
+        data-tip="Undo"
+        disabled={not desk.can_undo}
+        on.click={desk.step_back()}
+      >
+        <Icon name={icons.undo_2}/>
+      </button>
+      <button
+        class="icon ghost"
+        aria-label="Redo"
+        data-tip="Redo"
+        disabled={not desk.can_redo}
+        on.click={desk.step_forward()}
+      >
+        <Icon name={icons.redo_2}/>
+      </button>
+    </div>
   </header>
 }
 

@@ -1,0 +1,75 @@
+import test_tabs { BrowserTab, css, open_tab }
+
+with test_tabs
+
+fn used(tab: BrowserTab) -> Text { tab.texts(css(".used"))[0] }
+
+test "a deleted rule comes back in its place, and goes again" {
+  tab = open_tab("/")
+  before = tab.texts(css(".title"))
+  expect tab.is_disabled("Undo") and tab.is_disabled("Redo")
+  tab.click("Edit Fifty up")
+  tab.click("Delete rule")
+  tab.click("Undo")
+  expect tab.texts(css(".title")) == before
+  tab.click("Redo")
+  expect tab.texts(css(".title"))[2] == "3. Three big hits"
+}
+
+test "a drag of the slider is one step, and the next drag is another" {
+  tab = open_tab("/")
+  var lengths: List<Text> = [used(tab)]
+  for end in [200.0, 20.0] {
+    tab.point_at("Allowed length", 100.0, 10.0)
+    tab.pointer_down()
+    for x in [150.0, 60.0, end] { tab.point_at("Allowed length", x, 10.0) }
+    tab.pointer_up()
+    lengths.push(used(tab))
+  }
+
+  expect lengths[0] != lengths[1] and lengths[1] != lengths[2]
+  tab.click("Undo")
+  expect used(tab) == lengths[1]
+  tab.click("Undo")
+  expect used(tab) == lengths[0] and tab.is_disabled("Undo")
+}
+
+test "undoing the rule that's being edited goes back to the list" {
+  tab = open_tab("/")
+  tab.click("Add rule")
+  tab.click("Century")
+  tab.click("Undo")
+  expect tab.count(css(".title")) == 7
+}
+
+test "the plan survives a reload, and the starter rules can be had back" {
+  tab = open_tab("/")
+  tab.type("Allowed length", "75")
+  tab.click("Use Hat-trick")
+  tab.reload()
+  expect used(tab) == "1:10 of 1:15, 5s spare" and not tab.is_checked("Use Hat-trick")
+  tab.click("Go back to the starter rules")
+  expect used(tab) == "1:11 of 1:15, 4s spare"
+}
+
+test "two tabs share the plan, and neither can undo the other's work" {
+  (first, second) = (open_tab("/"), open_tab("/"))
+  first.click("Use Hat-trick")
+  second.type("Allowed length", "75")
+  expect used(first) == "1:10 of 1:15, 5s spare" and used(second) == used(first)
+  expect first.is_disabled("Undo") and not second.is_disabled("Undo")
+}
+
+test "a saved plan that's been damaged gives way to the starter" {
+  tab = open_tab("/")
+  tab.store(:local, "plan", each("not json", `{"limit": 99999}`))
+  tab.reload()
+  expect used(tab) == "5:59 of 6:00, 1s spare"
+}
+
+test "the page goes on working when the browser can't save" {
+  tab = open_tab("/")
+  tab.set_storage_full(true)
+  tab.type("Allowed length", "75")
+  expect used(tab) == "1:11 of 1:15, 4s spare"
+}
