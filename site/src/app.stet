@@ -1,6 +1,8 @@
 import widgets/tooltips
 import ./desk
 import ./views/length { ReelLength }
+import ./views/monitor { Monitor }
+import ./views/transport { Transport }
 import ./views/results { Results }
 import ./views/rule_list { RulesPane }
 import ./views/top_bar { TopBar }
@@ -10,7 +12,11 @@ view Page() {
   <div class="suite dark" on.change={desk.end_gesture()} on.focusin={desk.end_gesture()}>
     <TopBar/>
     <RulesPane/>
-    <main class="pane stage-pane"><ReelLength/></main>
+    <main class="pane stage-pane">
+      <Monitor/>
+      <Transport/>
+      <ReelLength/>
+    </main>
     <Results/>
     <tooltips.Tooltips/>
   </div>

@@ -1,0 +1,67 @@
+import test_tabs { BrowserTab, css, open_tab, wait }
+
+with test_tabs
+
+// This reel has the hat-trick's three clips of 16 seconds, and then 23 seconds of the finish.
+fn short_reel() -> BrowserTab {
+  tab = open_tab("/")
+  tab.set_frame_rate(10)
+  tab.type("Allowed length", "75")
+  tab
+}
+
+fn slate(tab: BrowserTab) -> List<Text> { tab.texts(css(".slate")) }
+
+test "the reel plays its clips in order, and goes back to the poster" {
+  tab = short_reel()
+  expect tab.is_visible("4 clips from 244 balls, in 1:11")
+  tab.click("Watch the reel")
+  wait(1300ms)
+  expect slate(tab) == ["Clip 1 of 4 00:22:28"]
+  wait(8s)
+  expect slate(tab) == ["Clip 2 of 4 00:22:58"] and tab.texts(css(".elapsed")) == ["0:18"]
+  tab.type("Speed", "8×")
+  wait(7s)
+  expect tab.is_visible("Watch the reel") and tab.is_visible("Play")
+}
+
+test "the score changes only once the ball has been seen" {
+  tab = short_reel()
+  tab.type("Position in the reel", "56")
+  expect tab.texts(css(".bug > *"))[..2] == ["KOM 171/3", "19.3 ov"]
+    and tab.count(css(".caption")) == 0
+  tab.type("Position in the reel", "62")
+  expect tab.texts(css(".bug > *"))[..2] == ["KOM 175/3", "19.4 ov"]
+    and tab.is_visible("Target 172")
+  expect tab.texts(css(".caption .words")) == ["Prabhu hits Lakra for four to fine leg"]
+  expect tab.texts(css(".caption .source")) == ["The finish", "Fours"]
+}
+
+test "pausing holds the picture, and the skip buttons stop at the ends" {
+  tab = short_reel()
+  tab.click("Play")
+  wait(1300ms)
+  tab.click("Pause")
+  wait(5s)
+  expect slate(tab) == ["Clip 1 of 4 00:22:28"]
+  for _ in 0..5 { tab.click("Next clip") }
+  expect slate(tab) == ["Clip 4 of 4 01:07:10"]
+  for _ in 0..5 { tab.click("Previous clip") }
+  expect slate(tab) == ["Clip 1 of 4 00:22:26"]
+}
+
+test "when the footage that's playing is cut, the monitor moves on to what's left" {
+  tab = short_reel()
+  tab.click("Play")
+  wait(1s)
+  tab.type("Allowed length", "30")
+  expect slate(tab)[0].starts_with("Clip 1 of 1 01:07:1")
+}
+
+test "the strip draws each clip to scale against the allowed length" {
+  tab = short_reel()
+  strip = tab.bounding_box(css(".strip"))
+  last = tab.bounding_box(css(".piece.tone-0"))
+  expect ((last.x - strip.x) / strip.width - 48.0 / 75.0).abs() < 0.005
+  expect (last.width / strip.width - 23.0 / 75.0).abs() < 0.005
+}

@@ -1,0 +1,13 @@
+const clips = [Span { start: 10, end: 20 }, Span { start: 50, end: 55 }]
+
+test "playing jumps the gaps, and ends with the last clip" {
+  expect next_shown(clips, 0) == 10_000 and next_shown(clips, 19_999) == 19_999
+  expect next_shown(clips, 20_000) == 50_000 and next_shown(clips, 55_000) is none
+  expect next_shown([], 0) is none
+}
+
+test "times in the reel and in the recording convert both ways" {
+  expect recording_time(clips, 12_000) == 52_000 and reel_time(clips, 52_000) == 12_000
+  expect recording_time(clips, 10_000) == 50_000 and reel_time(clips, 30_000) == 10_000
+  expect recording_time(clips, 15_000) is none
+}
