@@ -5,7 +5,7 @@ import extra/undo { History }
 import ./cricket/game { Game }
 import ./cricket/invent { invent }
 import ./plan { Limit, Plan }
-import ./reel/highlights { assemble }
+import ./reel/highlights { Mark, assemble }
 import ./rules/rule { Rule }
 
 // Undo would erase another tab's work, so the history goes when one saves.
@@ -15,7 +15,8 @@ pub live plan = @saved.value
 // The seed has a value of its own so that the match isn't played again whenever a rule changes.
 pub live seed = @plan.seed
 pub live game = Game(invent(@seed))
-pub live highlights = assemble(@game, @plan.rules, Map(), @plan.limit)
+pub live marks = @plan.marks()
+pub live highlights = assemble(@game, @plan.rules, @marks, @plan.limit)
 pub live clips = @highlights.clips(@game)
 
 var history = History<Plan>.new(max_steps: 200)
@@ -77,3 +78,5 @@ pub fn move_rule(move: sortable.Move<Int>) {
 }
 
 pub fn restore_starter_rules() { change(it => it.rules = Plan.starter().rules) }
+
+pub fn toggle_mark(ball: Int, mark: Mark) { change(it => it.toggle_mark(ball, mark)) }

@@ -1,5 +1,6 @@
 // Everything that an editor chooses. The match and the reel are worked out from this.
 import json { Json }
+import ./reel/highlights { Mark }
 import ./rules/recipes
 import ./rules/rule { Rule }
 
@@ -12,8 +13,17 @@ pub type Limit = Int where shortest_reel <= it <= longest_reel
 // The first visit opens on this match because it has a hat-trick and a close finish.
 const opening_match = 32
 
+// A mark belongs to one ball of one match.
+pub data MarkedBall { seed: Int, ball: Int, mark: Mark }
+
 // The rules are in order of priority.
-pub data Plan { seed: Int = opening_match, limit: Limit = 360, rules: List<Rule> = [] }
+pub data Plan {
+  seed: Int = opening_match,
+  limit: Limit = 360,
+  rules: List<Rule> = [],
+  marked: List<MarkedBall> = [],
+}
+
 pub Plan is Json
 
 pub fn Plan.starter() -> Plan {
@@ -33,4 +43,16 @@ pub fn Plan.add(edit self, rule: Rule) -> Int {
 
 pub fn Plan.change_rule(edit self, id: Int, change: fn(edit Rule)) {
   if edit @rules.first_where(rule => rule.id == id) is some(rule) { change(edit rule) }
+}
+
+// The marks on the balls of the match that's open.
+pub fn Plan.marks(self) -> Map<Int, Mark> {
+  Map.of(@marked.filter(entry => entry.seed == @seed), entry => (entry.ball, entry.mark))
+}
+
+// Gives a ball this mark in place of any other, or takes the mark off if the ball has it already.
+pub fn Plan.toggle_mark(edit self, ball: Int, mark: Mark) {
+  (seed, had_it) = (@seed, @marks().get(ball) == some(mark))
+  @marked.retain(entry => entry.seed != seed or entry.ball != ball)
+  if not had_it { @marked.push(MarkedBall { seed, ball, mark }) }
 }

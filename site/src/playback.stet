@@ -1,33 +1,43 @@
 // What the monitor is showing.
 import ./desk
-import ./replay/position { ball_on_screen, next_shown, recording_time, reel_time }
+import ./reel/explain { clip_showing }
+import ./replay/position { ball_on_screen, next_shown, recording_time, reel_time, run_up }
 
-// The poster is a still of the top pick. `head` is a time in the recording, in milliseconds.
-type Cue = poster | reel(head: Int)
+// The poster is a still of the top pick. A single ball can be shown whether it's in the reel or
+// not. `head` is a time in the recording, in milliseconds.
+type Cue = poster | reel(head: Int) | single(ball: Size, head: Int)
 
 var cue = Cue.poster
-pub var is_playing = false
+var is_running = false
 pub var speed = 2
 
 live spans = desk.highlights.reel.footage.clips
 
-// A change to the rules can take the footage from under the head, which then moves to the next
-// clip.
-live reel_head: Int? = if @cue is :reel(head) { next_shown(@spans, head) } else { none }
+// A change to the plan can take the footage from under the head, which then moves to the next clip.
+live showing: Cue = match @cue {
+  :reel(from) => if next_shown(@spans, from) is some(shown) { :reel(shown) } else { :poster }
+  :single(at, _) if at >= desk.game.balls.size => :poster
+  else => @cue
+}
 
-pub live is_poster = @reel_head is none
-pub live head = @reel_head else still_of(top_pick())
-pub live elapsed = if @is_poster { 0 } else { reel_time(@spans, @head) }
+pub live is_poster = @showing is :poster
+pub live is_playing = @is_running and @showing is :reel(_)
 
-live clip_index = desk.clips.find_where(clip => clip.span.has(@head / 1000))
-pub live clip_number: Size? = @clip_index.map(index => index + 1)
+pub live head: Int = match @showing {
+  :reel(time) | :single(_, time) => time
+  :poster => still_of(top_pick())
+}
 
 // The ball that's on the screen.
-pub live ball: Size = if not @is_poster and @clip_index is some(index) {
-  ball_on_screen(desk.clips[index], desk.game, @head) else top_pick()
-} else {
-  top_pick()
+pub live ball: Size = match @showing {
+  :reel(time) => ball_on_screen(desk.clips, desk.game, time) else panic("each clip has a ball")
+  :single(at, _) => at
+  :poster => top_pick()
 }
+
+pub live chosen_ball: Size? = if @showing is :single(at, _) { at } else { none }
+pub live clip_number: Size? = if @is_poster { none } else { clip_showing(desk.clips, @ball) }
+pub live elapsed = if @is_poster { 0 } else { reel_time(@spans, @head) }
 
 fn top_pick() -> Size {
   desk.highlights.decisions.first_where(decision => decision.verdict == :kept)?.pick.ball else 0
@@ -36,34 +46,48 @@ fn top_pick() -> Size {
 // A ball's last instant shows its whole story: where it went, and what it did to the score.
 fn still_of(at: Size) -> Int { desk.game.balls[at].action.end * 1000 - 1 }
 
+fn run_up_to(at: Size) -> Int { desk.game.balls[at].action.start * 1000 - run_up }
+
+// Plays the reel from wherever the monitor is, or pauses it.
 pub fn toggle() {
-  if @is_poster { @cue = :reel(0) }
-  @is_playing = not @is_playing and not @spans.is_empty()
+  @is_running = not @is_playing
+  match @showing {
+    :poster => @cue = :reel(0)
+    :single(at, _) => @cue = :reel(next_shown(@spans, run_up_to(at)) else 0)
+    :reel(_) => {}
+  }
 }
 
+pub fn show_ball(at: Size) { (@cue, @is_running) = (:single(at, still_of(at)), false) }
+
+pub fn replay_ball(at: Size) { (@cue, @is_running) = (:single(at, run_up_to(at)), true) }
+
+// Moving about the reel carries on playing it only if it was the reel that was playing.
+fn go_to(time: Int) { (@cue, @is_running) = (:reel(time), @is_playing) }
+
 pub fn seek(seconds: Int) {
-  if recording_time(@spans, seconds * 1000) is some(head) { @cue = :reel(head) }
+  if recording_time(@spans, seconds * 1000) is some(time) { go_to(time) }
 }
 
 pub fn next_clip() {
   after = if @is_poster { 0 } else { @head + 1 }
   if @spans.first_where(span => span.start * 1000 >= after) is some(span) {
-    @cue = :reel(span.start * 1000)
+    go_to(span.start * 1000)
   }
 }
 
 // This goes to the start of the clip that's playing, unless it has only just begun.
 pub fn previous_clip() {
   before = if @is_poster { 0 } else { @head - 1500 }
-  @cue = :reel((@spans.last_where(span => span.start * 1000 < before)?.start else 0) * 1000)
+  go_to((@spans.last_where(span => span.start * 1000 < before)?.start else 0) * 1000)
 }
 
 pub fn set_speed(times: Int) { @speed = times }
 
-pub fn rewind() { (@cue, @is_playing) = (:poster, false) }
+pub fn rewind() { (@cue, @is_running) = (:poster, false) }
 
 task play {
-  run while @is_playing
+  run while @is_running
 
   var last_frame = await Window.next_frame()
   loop {
@@ -76,6 +100,10 @@ task play {
 }
 
 fn advance(milliseconds: Int) {
-  from = @reel_head else return rewind()
-  @cue = :reel(next_shown(@spans, from + milliseconds) else return rewind())
+  later = @head + milliseconds
+  match @showing {
+    :poster => rewind()
+    :reel(_) => @cue = :reel(next_shown(@spans, later) else return rewind())
+    :single(at, _) => if later < still_of(at) { @cue = :single(at, later) } else { show_ball(at) }
+  }
 }

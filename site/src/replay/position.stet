@@ -27,7 +27,8 @@ pub fn recording_time(clips: [Span], reel_time: Int) -> Int? {
 // The picture stays on a ball until the bowler starts the run-up to the next one in its clip.
 pub const run_up = 2500
 
-pub fn ball_on_screen(clip: Clip, game: Game, head: Int) -> Size? {
+pub fn ball_on_screen(clips: [Clip], game: Game, head: Int) -> Size? {
+  clip = try clips.first_where(clip => clip.span.has(head / 1000))
   started = clip.balls.last_where(at => game.balls[at].action.start * 1000 - run_up <= head)
   if started is none { clip.balls.first() } else { started }
 }

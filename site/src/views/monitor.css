@@ -27,6 +27,7 @@ p, h2 { margin: 0 }
 .poster p { color: #cdd5e8 }
 
 .slate { position: absolute; top: 10px; left: 10px; padding: 2px 9px; border-radius: 5px; background: #060a16cc; font-size: 0.8rem; font-weight: 600 }
+.slate em { color: #ffc46b; font-style: normal }
 .slate span { margin-left: 4px; color: #b4bfd9; font-weight: 400 }
 
 .caption { position: absolute; bottom: 40px; left: 10px; display: flex; max-width: calc(100% - 20px); overflow: hidden; border-radius: 5px; background: #060a16e6 }

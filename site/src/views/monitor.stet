@@ -26,7 +26,11 @@ pub view Monitor() {
       <Poster/>
     } else {
       <p class="slate">
-        if playback.clip_number is some(number) { "Clip {number} of {desk.clips.size}" }
+        if playback.clip_number is some(number) {
+          "Clip {number} of {desk.clips.size}"
+        } else {
+          <em>"Not in the reel"</em>
+        }
         " "
         <span>{timecode(playback.head / 1000)}</span>
       </p>

@@ -13,6 +13,9 @@ p { margin: 0 }
   background: var(--card);
 }
 
+.current { background: var(--secondary) }
+.actions { display: flex; flex-wrap: wrap; gap: 6px }
+.ball:hover .headline { text-decoration: underline }
 .cut { border-left-style: dotted }
 .times { display: flex; flex-wrap: wrap; gap: 0 6px; color: var(--muted-foreground); font-size: 0.78rem }
 .times b { color: var(--foreground) }

@@ -5,12 +5,21 @@ import ../desk
 import ../reel/explain { clock, consolation, duration, timecode }
 import ../reel/highlights { Clip, Decision }
 import ../rules/wording
+import ../playback
+import ./inspector { Inspector, MarkButtons }
 import ./parts { BallMark, SourceTag, tone }
 
-type Tab = reel | cuts
+type Tab = reel | cuts | ball
+
+var tab = Tab.reel
+
+// Puts a ball on the monitor, and opens its details.
+pub fn inspect(at: Size) {
+  playback.show_ball(at)
+  @tab = :ball
+}
 
 pub view Results() {
-  var tab = Tab.reel
   live cuts = desk.highlights.decisions.filter(decision => decision.verdict != :kept)
 
   <section class="pane results-pane" aria-label="Results">
@@ -26,6 +35,7 @@ pub view Results() {
         match choice {
           :reel => "Clips ({desk.clips.size})"
           :cuts => "Cuts ({@cuts.size})"
+          :ball => "Ball details"
         }
       }
     </tabs.Tabs>
@@ -33,6 +43,7 @@ pub view Results() {
       match @tab {
         :reel => <RunningOrder/>
         :cuts => <Cuts cuts={@cuts}/>
+        :ball => <Inspector at={playback.ball}/>
       }
     </tabs.Panel>
   </section>
@@ -48,7 +59,10 @@ view RunningOrder() {
 }
 
 view ClipCard(clip: Clip) {
-  <li class="entry clip {tone(clip.reasons[0].pick.source)}">
+  <li
+    class="entry clip {tone(clip.reasons[0].pick.source)}"
+    class.current={playback.clip_number == clip.number}
+  >
     <p class="times">
       <b>"Clip {clip.number}"</b>
       <span>"at {clock(clip.offset)}, for {duration(clip.span.length())}"</span>
@@ -74,13 +88,21 @@ view Cuts(cuts: [Decision]) {
 }
 
 view BallLine(at: Size) {
+  live is_chosen = playback.chosen_ball == at
+
   ball = desk.game.balls.get(at) else return
 
-  <p class="ball">
+  <button class="plain ball" aria-expanded={@is_chosen} on.click={playback.replay_ball(at)}>
     <BallMark ball={ball}/>
     <span class="headline">{headline(desk.game, at)}</span>
     <small>{reference(ball)}</small>
-  </p>
+  </button>
+  if @is_chosen {
+    <div class="actions">
+      <MarkButtons at={at}/>
+      <button class="small ghost" on.click={inspect(at)}>"Details"</button>
+    </div>
+  }
 }
 
 view Why(decision: Decision) {

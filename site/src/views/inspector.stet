@@ -1,0 +1,144 @@
+// All about one ball: the facts that were derived for it, and what each rule made of them.
+import icons { Icon }
+import ../cricket/commentary { headline, reference }
+import ../desk
+import ../playback
+import ../reel/explain { clip_showing }
+import ../reel/highlights { Mark, Source }
+import ../rules/rule { Rule }
+import ../rules/wording { capitalized, evidence, phrase }
+import ./parts { BallMark, SourceTag }
+
+pub view Inspector(at: Size) {
+  ball = desk.game.balls.get(at) else return
+
+  <div class="inspector">
+    <header>
+      <button
+        class="icon small ghost"
+        aria-label="Previous ball"
+        disabled={at == 0}
+        on.click={playback.show_ball(at - 1)}
+      >
+        <Icon name={icons.chevron_left}/>
+      </button>
+      <p class="place">
+        "{reference(ball)}, "
+        if clip_showing(desk.clips, at) is some(number) {
+          "in clip {number}"
+        } else {
+          "not in the reel"
+        }
+      </p>
+      <button
+        class="icon small ghost"
+        aria-label="Next ball"
+        disabled={at + 1 == desk.game.balls.size}
+        on.click={playback.show_ball(at + 1)}
+      >
+        <Icon name={icons.chevron_right}/>
+      </button>
+    </header>
+    <h2><BallMark ball={ball}/><span class="headline">{headline(desk.game, at)}</span></h2>
+    <div class="buttons">
+      <MarkButtons at={at}/>
+      <button class="small" on.click={playback.replay_ball(at)}>
+        <Icon name={icons.rotate_ccw}/>"Replay"
+      </button>
+    </div>
+    <StateOfPlay at={at}/>
+    <h3>"What each rule made of it"</h3>
+    if desk.marks.get(at) == some(:pinned) {
+      <div class="trial"><SourceTag source={:pin}/><Verdicts source={:pin} at={at}/></div>
+    }
+    for rank, rule in desk.plan.rules { <Trial rule={rule} rank={rank} at={at}/> }
+  </div>
+}
+
+pub view MarkButtons(at: Size) {
+  // Marking a ball can take it out of the reel, so the monitor is held on it.
+  fn toggle(mark: Mark) {
+    playback.show_ball(at)
+    desk.toggle_mark(at, mark)
+  }
+
+  <button
+    class="small"
+    aria-pressed={desk.marks.get(at) == some(:pinned)}
+    data-tip="Put this ball ahead of every rule"
+    on.click={toggle(:pinned)}
+  >
+    <Icon name={icons.pin}/>"Pin"
+  </button>
+  <button
+    class="small"
+    aria-pressed={desk.marks.get(at) == some(:left_out)}
+    data-tip="Keep this ball out, whatever the rules say"
+    on.click={toggle(:left_out)}
+  >
+    <Icon name={icons.scissors}/>"Leave out"
+  </button>
+}
+
+view StateOfPlay(at: Size) {
+  (ball, facts) = (desk.game.balls[at], desk.game.facts[at])
+
+  <dl>
+    <div><dt>"Score"</dt><dd>"{facts.team_runs.after}/{facts.team_wickets.after}"</dd></div>
+    <div>
+      <dt>{ball.batter.surname}</dt>
+      <dd>"{facts.batter_runs.after} off {facts.batter_balls.after}"</dd>
+    </div>
+    <div>
+      <dt>{ball.bowler.surname}</dt>
+      <dd>"{facts.bowler_wickets.after} for {facts.bowler_runs.after}"</dd>
+    </div>
+    <div><dt>"Partnership"</dt><dd>"{facts.partnership.after}"</dd></div>
+    <div><dt>"This over"</dt><dd>"{facts.over_runs.after}"</dd></div>
+    if facts.runs_needed() is some(runs) and facts.balls_left() is some(balls) {
+      <div><dt>"Had needed"</dt><dd>"{runs} off {balls}"</dd></div>
+    } else {
+      <div><dt>"Speed"</dt><dd>"{ball.speed} km/h"</dd></div>
+    }
+  </dl>
+}
+
+view Trial(rule: Rule, rank: Size, at: Size) {
+  <div class="trial">
+    <p>
+      <SourceTag source={:rule(rank)}/> if not rule.is_on {
+        <span class="hint">" is switched off"</span>
+      }
+    </p>
+    for place, clause in rule.clauses key place {
+      found = clause.finding_at(desk.game, at)
+      <p class="check" class.holds={found.holds}>
+        <span role="img" aria-label={if found.holds { "True" } else { "False" }}>
+          if found.holds { "✓" } else { "✕" }
+        </span>
+        <span>
+          {capitalized(phrase(clause))}
+          if evidence(clause, found, desk.game, at) is some(fact) { " " <small>{fact}</small> }
+        </span>
+      </p>
+    }
+    <Verdicts source={:rule(rank)} at={at}/>
+  </div>
+}
+
+// A ball can also be an earlier part of a moment that was picked on a later one.
+view Verdicts(source: Source, at: Size) {
+  for decision in desk.highlights.decisions_from(source) key decision.pick.ball {
+    if not decision.pick.balls.has(at) { continue }
+    is_kept = decision.verdict == :kept
+    <p class="verdict">
+      <span class="badge" class.success={is_kept} class.warning={not is_kept}>
+        if is_kept { "In" } else { "Cut" }
+      </span>
+      if decision.pick.ball != at {
+        " It leads up to {desk.game.balls[decision.pick.ball].number()}."
+      }
+      " {explain.verdict(decision)}"
+    </p>
+  }
+}

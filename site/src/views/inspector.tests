@@ -1,0 +1,73 @@
+import test_tabs { BrowserTab, css, open_tab, wait }
+
+with test_tabs
+
+const fifty = "Prabhu hits Sastry for four to third man"
+
+fn choose(tab: BrowserTab, headline: Str) { tab.click(css(".headline", text: headline)) }
+
+fn in_reel(tab: BrowserTab) -> List<Text> { tab.texts(css(".clip .headline")) }
+
+test "a ball's details show its facts, and which clauses held" {
+  tab = open_tab("/")
+  tab.click("Ball details")
+  expect tab.texts(css(".place")) == ["KOM 19.4, in clip 20"] and tab.is_disabled("Next ball")
+  expect tab.texts(css("dd"))[0] == "175/3" and tab.texts(css("dd"))[5] == "1 off 3"
+  expect tab.texts(css(".check.holds"))
+    == ["✓ It's the last ball of the match", "✓ The ball is a four"]
+  expect tab.texts(css(".verdict"))
+    == ["In Took 23s of the 6:00 left.", "In Its footage was in already, so it cost nothing."]
+  tab.click("Previous ball")
+  expect tab.texts(css(".place")) == ["KOM 19.3, not in the reel"]
+  expect tab.texts(css(".slate em")) == ["Not in the reel"]
+}
+
+test "the first ball of a hat-trick says what it leads up to" {
+  tab = open_tab("/")
+  choose(tab, "Ansari bowls Thomas for 6")
+  tab.click("Details")
+  expect tab.texts(css(".verdict"))[0] == "In It leads up to 13.5. Took 48s of the 5:37 left."
+}
+
+test "leaving out one ball of a hat-trick frees its time, until that's taken back" {
+  tab = open_tab("/")
+  tab.type("Allowed length", "75")
+  before = in_reel(tab)
+  choose(tab, "Ansari bowls Thomas for 6")
+  tab.click("Leave out")
+  expect in_reel(tab).size == 4 and in_reel(tab).has(fifty) and not in_reel(tab).has(before[0])
+  tab.click("Ball details")
+  expect tab.texts(css(".verdict"))
+    == ["Cut It leads up to 13.5. You left out one of its balls.", "Cut You left this ball out."]
+  tab.click("Leave out")
+  tab.click("Clips (4)")
+  expect in_reel(tab) == before
+}
+
+// The pin takes 4 + 5 + 4 seconds, which leaves too few for the finish.
+test "a pin goes ahead of every rule, and the reel still fits" {
+  tab = open_tab("/")
+  tab.type("Allowed length", "30")
+  tab.click(css("[role=tab]", showing: "Cuts"))
+  tab.click("Use Fours")
+  choose(tab, "Varma hits Ansari for four to cover")
+  tab.click("Ball details")
+  tab.click("Leave out")
+  tab.click("Pin")
+  expect tab.attribute("Leave out", "aria-pressed") == "false"
+  expect tab.texts(css(".verdict"))[0] == "In Took 13s of the 30s left."
+  tab.reload()
+  expect in_reel(tab) == ["Varma hits Ansari for four to cover", fifty]
+  expect tab.texts(css(".used")) == ["0:29 of 0:30, 1s spare"]
+}
+
+test "a replay stops on its own ball, and Play goes on with the reel from there" {
+  tab = open_tab("/")
+  tab.set_frame_rate(10)
+  choose(tab, "Ansari bowls Thomas for 6")
+  wait(10s)
+  expect tab.texts(css(".slate")) == ["Clip 8 of 20 00:22:35"]
+  tab.click("Play")
+  wait(8s)
+  expect tab.texts(css(".clip.current .times b")) == ["Clip 9"]
+}
