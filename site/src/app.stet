@@ -1,6 +1,7 @@
 import widgets/tooltips
 import ./desk
 import ./views/length { ReelLength }
+import ./views/match_map { MatchMap }
 import ./views/monitor { Monitor }
 import ./views/transport { Transport }
 import ./views/results { Results }
@@ -16,6 +17,7 @@ view Page() {
       <Monitor/>
       <Transport/>
       <ReelLength/>
+      <MatchMap/>
     </main>
     <Results/>
     <tooltips.Tooltips/>

@@ -1,0 +1,140 @@
+// The whole match from left to right: the score on top, and below it a lane of picks for each rule.
+import ../cricket/commentary { headline, reference, score_line }
+import ../cricket/game { Game }
+import ../desk
+import ../playback
+import ../reel/highlights { Decision, Source }
+import ./parts { title, tone }
+import ./results { inspect }
+
+// Every ball has the same width. This is a percentage of the map's, and may be part of a ball.
+fn across(balls: F64) -> F64 { 100.0 * balls / F64(desk.game.balls.size) }
+
+fn middle_of(at: Int) -> F64 { across(F64(at) + 0.5) }
+
+pub view MatchMap() {
+  <section class="map" aria-label="Match map">
+    <header>
+      <h2>"Match map"</h2>
+      <p class="hint legend">
+        <span><i class="dot kept"></i>"In the reel"</span>
+        <span><i class="dot"></i>"Cut"</span>
+        <span>"Click any ball to see why."</span>
+      </p>
+    </header>
+    <div class="lanes">
+      <div class="overlay">
+        for clip in desk.clips {
+          <span
+            class="band"
+            style.left="{across(F64(clip.balls[0]))}%"
+            style.width="{across(F64(clip.balls.size))}%"
+          ></span>
+        }
+        if not playback.is_poster {
+          <span class="cursor" style.left="{middle_of(playback.ball)}%"></span>
+        }
+      </div>
+      <span class="label">"Score"</span>
+      <ScoreChart/>
+      if not desk.highlights.decisions_from(:pin).is_empty() { <Lane source={:pin}/> }
+      for rank, rule in desk.plan.rules {
+        if rule.is_on { <Lane source={:rule(rank)}/> }
+      }
+    </div>
+  </section>
+}
+
+fn inspect_at(x: F64, width: F64) {
+  size = desk.game.balls.size
+  inspect((x / width * F64(size)).floor().to_int_clamped(0, size - 1))
+}
+
+view ScoreChart() {
+  live scores = desk.game.scores()
+
+  // The highest score stops short of the top, which leaves room for a wicket's dot.
+  live top = 1.08 * F64(max(1, @scores.map(score => score.runs).max() else 0))
+
+  <div class="chart" on.click={inspect_at(event.x, event.width)}>
+    <svg
+      viewBox="0 0 100 100"
+      preserveAspectRatio="none"
+      role="img"
+      aria-label="Each side's score as its innings went on"
+    >
+      for index, score in @scores key index {
+        <polygon class="worm team-{score.team.name}" points={outline(desk.game, index + 1, @top)}/>
+      }
+    </svg>
+    for at, ball in desk.game.balls key at {
+      facts = desk.game.facts[at]
+      if ball.wicket is not none {
+        <i
+          class="fall"
+          style.left="{middle_of(at)}%"
+          style.bottom="{100.0 * F64(facts.team_runs.after) / @top}%"
+        ></i>
+      }
+      if desk.game.balls.get(at - 1)?.innings != some(ball.innings) {
+        <b class="side team-{ball.batter.team.name}" style.left="{across(F64(at))}%">
+          "{ball.batter.team.short} {score_line(@scores[ball.innings - 1])}"
+        </b>
+      }
+      if ball.is_legal() and facts.team_balls.after is 30 | 60 | 90 {
+        <small class="tick" style.left="{across(F64(at + 1))}%">"{ball.over + 1} ov"</small>
+      }
+    }
+  </div>
+}
+
+// The area under one innings' score, in a square of 100 by 100.
+fn outline(game: Game, innings: Int, top: F64) -> Text {
+  var points = List<Text>()
+  ball_width = 100.0 / F64(game.balls.size)
+  for at, facts in game.facts {
+    if game.balls[at].innings != innings { continue }
+    (left, right) = ((ball_width * F64(at)).to_fixed(2), (ball_width * F64(at + 1)).to_fixed(2))
+    if points.is_empty() { points.push("{left},100") }
+    points.push("{right},{(100.0 - 100.0 * F64(facts.team_runs.after) / top).to_fixed(2)}")
+    if facts.ends_innings { points.push("{right},100") }
+  }
+
+  points.join(" ")
+}
+
+view Lane(source: Source) {
+  <span class="label {tone(source)}">{title(source)}</span>
+  <div class="lane {tone(source)}" on.click={inspect_at(event.x, event.width)}>
+    for decision in desk.highlights.decisions_from(source) key decision.pick.ball {
+      <Marker decision={decision}/>
+    }
+  </div>
+}
+
+// The lists reach every pick by keyboard, so these hundreds of dots stay out of the Tab order.
+view Marker(decision: Decision) {
+  (first, at) = (decision.pick.balls[0], decision.pick.ball)
+  ball = desk.game.balls.get(at) else return
+  is_kept = decision.verdict == :kept
+
+  if first < at {
+    <span
+      class="lead-up"
+      style.left="{middle_of(first)}%"
+      style.width="{across(F64(at - first))}%"
+    ></span>
+  }
+  <button
+    class="plain dot"
+    class.kept={is_kept}
+    tabindex="-1"
+    style.left="{middle_of(at)}%"
+    aria-label="{title(decision.pick.source)} at {reference(ball)}, {if is_kept { "in" } else { "cut" }}"
+    data-tip="{reference(ball)}: {headline(desk.game, at)}"
+    on.click={
+      event.stop_propagation()
+      inspect(at)
+    }
+  ></button>
+}

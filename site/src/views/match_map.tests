@@ -1,0 +1,36 @@
+import test_tabs { css, open_tab }
+import ../cricket/sample { played }
+
+test "each pick has a dot in its rule's lane, which is filled if it's in the reel" with test_tabs {
+  tab = open_tab("/")
+  expect tab.count(css(".lane .dot")) == 70 and tab.count(css(".lane .dot.kept")) == 32
+  expect tab.count(css(".lane.tone-5 .dot")) == 10 and tab.count(css(".lane.tone-5 .kept")) == 6
+  expect tab.count(css(".band")) == 20 and tab.count(css(".fall")) == 11
+  expect tab.texts(css(".chart .side")) == ["DEF 171/8", "KOM 175/3"]
+  tab.click("Use Fours")
+  expect tab.count(css(".lane")) == 6
+}
+
+test "a dot opens its ball, and is drawn where the monitor's cursor then is" with test_tabs {
+  tab = open_tab("/")
+  tab.click("Fifty up at KOM 14.5, in")
+  expect tab.texts(css(".place")) == ["KOM 14.5, in clip 17"]
+  expect tab.texts(css(".check.holds small")) == ["Khatri's score went from 49 to 50"]
+  (dot, cursor) = (tab.bounding_box("Fifty up at KOM 14.5, in"), tab.bounding_box(css(".cursor")))
+  expect (dot.x + dot.width / 2.0 - cursor.x).abs() < 1.5
+}
+
+test "a click on the chart opens the ball that's under it" with test_tabs {
+  tab = open_tab("/")
+  tab.point_at(css(".chart"), 1.0, 40.0)
+  tab.pointer_down()
+  tab.pointer_up()
+  expect tab.texts(css(".place")) == ["DEF 0.1, not in the reel"]
+    and tab.is_disabled("Previous ball")
+}
+
+test "an innings' outline climbs with its score" {
+  expect outline(played("4 0 6", "5"), 1, 10.0)
+    == "0.00,100 25.00,60.00 50.00,60.00 75.00,0.00 75.00,100"
+  expect outline(played("4 0 6", "5"), 2, 10.0) == "75.00,100 100.00,50.00 100.00,100"
+}
