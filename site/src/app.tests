@@ -7,7 +7,7 @@ test "the first visit shows the result, and a reel that's ready" {
   expect tab.texts(css(".scoreboard p")) == [
     "Deccan Falcons 171/8 (20)",
     "Konkan Mariners 175/3 (19.4)",
-    "Konkan Mariners won by 7 wickets",
+    "Match 32: Konkan Mariners won by 7 wickets",
   ]
   expect tab.texts(css(".used")) == ["5:59 of 6:00, 1s spare"]
   expect tab.count(css(".clip")) == 20 and tab.is_visible("Clips (20)")
@@ -33,4 +33,23 @@ test "a short reel keeps the highest priorities, in match order, and explains th
   tab.click("Cuts (64)")
   expect tab.texts(css(".cut .why"))[0]
     == "Fifty up Prabhu's score went from 47 to 51. Needed 16s, but the reel had only 4s left by its turn."
+}
+
+test "the same rules cut the next match, and each match keeps its own pins" {
+  tab = open_tab("/")
+  tab.click("Ball details")
+  tab.click("Pin")
+  tab.click("Next match")
+  expect tab.texts(css(".outcome")) == ["Match 33: Deccan Falcons won by 7 wickets"]
+  expect tab.texts(css(".summary"))[1] == "Picks nothing in this match"
+  expect tab.is_visible("Watch the reel") and tab.count(css(".lane.tone-pin")) == 0
+  tab.click("Previous match")
+  expect tab.count(css(".lane.tone-pin .kept")) == 1
+}
+
+test "there's no match before the first" {
+  tab = open_tab("/")
+  tab.store(:local, "plan", `{"seed": 2}`)
+  tab.click("Previous match")
+  expect tab.texts(css(".outcome"))[0].starts_with("Match 1:") and tab.is_disabled("Previous match")
 }

@@ -4,7 +4,7 @@ import extra/sortable
 import extra/undo { History }
 import ./cricket/game { Game }
 import ./cricket/invent { invent }
-import ./plan { Limit, Plan }
+import ./plan { Limit, Plan, Seed }
 import ./reel/highlights { Mark, assemble }
 import ./rules/rule { Rule }
 
@@ -54,6 +54,8 @@ pub fn step_forward() {
   if @history.redo(edit later) { @saved.set(later) }
   end_gesture()
 }
+
+pub fn open_match(chosen: Seed) { change(it => it.seed = chosen) }
 
 pub fn set_limit(limit: Limit) { change(it => it.limit = limit, is_gesture: true) }
 

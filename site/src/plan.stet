@@ -6,19 +6,22 @@ import ./rules/rule { Rule }
 
 pub const shortest_reel = 30
 pub const longest_reel = 1200
+pub const match_count = 999
 pub const colour_count = 10
 
+// A match is known by the seed that it's invented from.
+pub type Seed = Int where 1 <= it <= match_count
 pub type Limit = Int where shortest_reel <= it <= longest_reel
 
 // The first visit opens on this match because it has a hat-trick and a close finish.
 const opening_match = 32
 
 // A mark belongs to one ball of one match.
-pub data MarkedBall { seed: Int, ball: Int, mark: Mark }
+pub data MarkedBall { seed: Seed, ball: Int, mark: Mark }
 
 // The rules are in order of priority.
 pub data Plan {
-  seed: Int = opening_match,
+  seed: Seed = opening_match,
   limit: Limit = 360,
   rules: List<Rule> = [],
   marked: List<MarkedBall> = [],

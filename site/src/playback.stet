@@ -86,6 +86,12 @@ pub fn set_speed(times: Int) { @speed = times }
 
 pub fn rewind() { (@cue, @is_running) = (:poster, false) }
 
+task rewind_for_each_match {
+  restart on desk.seed
+
+  rewind()
+}
+
 task play {
   run while @is_running
 

@@ -17,14 +17,20 @@ hgroup p { color: var(--muted-foreground); font-size: 0.8rem }
 .tools { display: flex; align-items: center; gap: 4px }
 .stumps { fill: none; stroke: #ffa62b; stroke-width: 3; stroke-linecap: round }
 
+/* The scoreboard keeps its width, so that the buttons beside it stay under the pointer. */
+.fixture { display: flex; align-items: center; justify-content: space-between; gap: 8px; width: 38rem; max-width: 100% }
 .scoreboard { display: grid; grid-template-columns: auto auto; gap: 0 22px; justify-items: center }
 .side { padding-left: 8px; border-left: 3px solid var(--kit); line-height: 1.25 }
 .side b { font-size: 1.1rem }
 .side small, .outcome { color: var(--muted-foreground) }
 .outcome { grid-column: 1 / -1; font-size: 0.8rem }
 
+@media (max-width: 1120px) {
+  .fixture { order: 3; width: 100% }
+}
+
 @media (max-width: 700px) {
   hgroup p { display: none }
-  .scoreboard { order: 3; width: 100%; gap: 2px 12px; justify-content: space-between }
+  .scoreboard { gap: 2px 12px }
   .side span { display: block; font-size: 0.8rem }
 }

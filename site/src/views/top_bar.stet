@@ -1,6 +1,7 @@
 import icons { Icon }
 import ../cricket/commentary { overs, score_line }
 import ../desk
+import ../plan { Seed }
 
 pub view TopBar() {
   <header>
@@ -10,7 +11,15 @@ pub view TopBar() {
       </svg>
       <hgroup><h1>"Stumps"</h1><p>"Highlights the moment the match ends"</p></hgroup>
     </div>
-    <Scoreboard/>
+    <div class="fixture">
+      <MatchButton label="Previous match" seed={Seed.of(desk.seed - 1)}>
+        <Icon name={icons.chevron_left}/>
+      </MatchButton>
+      <Scoreboard/>
+      <MatchButton label="Next match" seed={Seed.of(desk.seed + 1)}>
+        <Icon name={icons.chevron_right}/>
+      </MatchButton>
+    </div>
     <div class="tools">
       <button
         class="icon ghost"
@@ -34,6 +43,18 @@ pub view TopBar() {
   </header>
 }
 
+view MatchButton(label: Str, seed: Seed?, children: view()) {
+  <button
+    class="icon"
+    aria-label={label}
+    data-tip={label}
+    disabled={seed is none}
+    on.click={desk.open_match(seed else return)}
+  >
+    children()
+  </button>
+}
+
 view Scoreboard() {
   <div class="scoreboard">
     for score in desk.game.scores() key score.team {
@@ -45,6 +66,6 @@ view Scoreboard() {
         <small>"({overs(score.balls)})"</small>
       </p>
     }
-    <p class="outcome">{desk.game.outcome()}</p>
+    <p class="outcome">"Match {desk.seed}: {desk.game.outcome()}"</p>
   </div>
 }
