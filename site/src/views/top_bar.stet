@@ -2,8 +2,11 @@ import icons { Icon }
 import ../cricket/commentary { overs, score_line }
 import ../desk
 import ../plan { Seed }
+import ./record { Record }
 
 pub view TopBar() {
+  var is_record_open = false
+
   <header>
     <div class="name">
       <svg viewBox="0 0 28 28" width="30" height="30" aria-hidden="true">
@@ -39,8 +42,12 @@ pub view TopBar() {
       >
         <Icon name={icons.redo_2}/>
       </button>
+      <button aria-label="Ball by ball" on.click={@is_record_open = true}>
+        <Icon name={icons.table}/><span class="wide-only">"Ball by ball"</span>
+      </button>
     </div>
   </header>
+  if @is_record_open { <Record on.close={@is_record_open = false}/> }
 }
 
 view MatchButton(label: Str, seed: Seed?, children: view()) {
