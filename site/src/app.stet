@@ -1,3 +1,4 @@
+import widgets/toasts
 import widgets/tooltips
 import ./desk
 import ./views/length { ReelLength }
@@ -20,6 +21,7 @@ view Page() {
       <MatchMap/>
     </main>
     <Results/>
+    <toasts.ToastList/>
     <tooltips.Tooltips/>
   </div>
 }

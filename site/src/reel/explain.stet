@@ -1,5 +1,6 @@
 // Says in words why each moment is in the reel, or isn't.
-import ./highlights { Clip, Decision }
+import ../rules/rule { Rule }
+import ./highlights { Clip, Decision, Source }
 
 // A length, or a time in the reel, such as "4:05".
 pub fn clock(seconds: Int) -> Text { "{seconds / 60}:{(seconds % 60).zero_pad(2)}" }
@@ -11,6 +12,16 @@ pub fn timecode(seconds: Int) -> Text {
 
 pub fn duration(seconds: Int) -> Text {
   if seconds < 60 { "{seconds}s" } else { clock(seconds) }
+}
+
+pub fn source_title(source: Source, rules: [Rule]) -> Text {
+  :rule(rank) = source else return "Pinned by you"
+  rules.get(rank)?.title() else ""
+}
+
+// The titles of the rules behind these decisions, each given once.
+pub fn picked_by(decisions: [Decision], rules: [Rule]) -> List<Text> {
+  Set.of(decisions.map(decision => source_title(decision.pick.source, rules))).keys()
 }
 
 pub fn verdict(decision: Decision) -> Text {

@@ -56,7 +56,7 @@ view ScoreChart() {
   // The highest score stops short of the top, which leaves room for a wicket's dot.
   live top = 1.08 * F64(max(1, @scores.map(score => score.runs).max() else 0))
 
-  <div class="chart" on.click={inspect_at(event.x, event.width)}>
+  <div class="chart" role="presentation" on.click={inspect_at(event.x, event.width)}>
     <svg
       viewBox="0 0 100 100"
       preserveAspectRatio="none"
@@ -105,7 +105,7 @@ fn outline(game: Game, innings: Int, top: F64) -> Text {
 
 view Lane(source: Source) {
   <span class="label {tone(source)}">{title(source)}</span>
-  <div class="lane {tone(source)}" on.click={inspect_at(event.x, event.width)}>
+  <div class="lane {tone(source)}" role="presentation" on.click={inspect_at(event.x, event.width)}>
     for decision in desk.highlights.decisions_from(source) key decision.pick.ball {
       <Marker decision={decision}/>
     }

@@ -3,6 +3,7 @@ import ../cricket/ball { Ball }
 import ../cricket/commentary { symbol }
 import ../desk
 import ../plan { colour_count }
+import ../reel/explain { source_title }
 import ../reel/highlights { Source }
 
 // The class that sets `--tone` to a source's colour.
@@ -11,10 +12,7 @@ pub fn tone(source: Source) -> HtmlName {
   "tone-{(desk.plan.rules.get(rank)?.colour else 0) % colour_count}"
 }
 
-pub fn title(source: Source) -> Text {
-  :rule(rank) = source else return "Pinned by you"
-  desk.plan.rules.get(rank)?.title() else ""
-}
+pub fn title(source: Source) -> Text { source_title(source, desk.plan.rules) }
 
 pub view SourceTag(source: Source) {
   <span class="source {tone(source)}">{title(source)}</span>

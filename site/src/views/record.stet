@@ -5,8 +5,8 @@ import extra/data_table { DataTable, column }
 import widgets/dialog { Dialog }
 import ../cricket/commentary { headline, reference }
 import ../desk
-import ../reel/explain { clip_showing }
-import ./parts { BallMark, title }
+import ../reel/explain { clip_showing, picked_by }
+import ./parts { BallMark }
 import ./results { inspect }
 
 data Line {
@@ -26,8 +26,6 @@ Line is fields.Fields
 fn line(at: Size) -> Line {
   facts = desk.game.facts[at]
   decisions = desk.highlights.decisions.filter(decision => decision.pick.balls.has(at))
-  var titles = Set<Text>()
-  for decision in decisions { titles.add(title(decision.pick.source)) }
 
   Line {
     number: at + 1,
@@ -37,7 +35,7 @@ fn line(at: Size) -> Line {
     batter_runs: facts.batter_runs.after,
     partnership: facts.partnership.after,
     bowler_wickets: facts.bowler_wickets.after,
-    rules: titles.keys().join(", "),
+    rules: picked_by(decisions, desk.plan.rules).join(", "),
     status: if clip_showing(desk.clips, at) is not none {
       "In"
     } else if decisions.is_empty() {

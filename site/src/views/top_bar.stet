@@ -2,6 +2,7 @@ import icons { Icon }
 import ../cricket/commentary { overs, score_line }
 import ../desk
 import ../plan { Seed }
+import ./export_menu { ExportMenu }
 import ./record { Record }
 
 pub view TopBar() {
@@ -45,6 +46,7 @@ pub view TopBar() {
       <button aria-label="Ball by ball" on.click={@is_record_open = true}>
         <Icon name={icons.table}/><span class="wide-only">"Ball by ball"</span>
       </button>
+      <ExportMenu/>
     </div>
   </header>
   if @is_record_open { <Record on.close={@is_record_open = false}/> }

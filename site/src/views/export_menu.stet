@@ -1,0 +1,31 @@
+import browser
+import icons { Icon }
+import widgets/menus
+import widgets/toasts
+import ../desk
+import ../reel/handoff { cut_list, highlights_list }
+
+pub view ExportMenu() {
+  <menus.Menu aria-label="Export" disabled={desk.clips.is_empty()}>
+    view label() {
+      <Icon name={icons.download}/><span class="wide-only">"Export"</span>
+    }
+    <menus.MenuItem on.click={copy_list()}>"Copy the highlights list"</menus.MenuItem>
+    <menus.MenuItem on.click={download_cut_list()}>"Download the cut list (CSV)"</menus.MenuItem>
+  </menus.Menu>
+}
+
+action copy_list() {
+  skip if running
+
+  if await Clipboard.write(highlights_list(desk.game, desk.clips)) {
+    toasts.show("The highlights list is copied.", kind: :success)
+  } else {
+    toasts.show("This browser wouldn't copy it. Download the cut list instead.", kind: :error)
+  }
+}
+
+fn download_cut_list() {
+  text = cut_list(desk.game, desk.clips, desk.plan.rules)
+  Files.download(File([text], "match-{desk.seed}-cut-list.csv"))
+}

@@ -1,0 +1,37 @@
+import test_tabs { BrowserTab, open_tab }
+
+with test_tabs
+
+fn short_reel() -> BrowserTab {
+  tab = open_tab("/")
+  tab.type("Allowed length", "45")
+  tab
+}
+
+test "the highlights list has each clip's time in the reel" {
+  tab = short_reel()
+  tab.click("Export")
+  tab.click("Copy the highlights list")
+  expect tab.is_visible("The highlights list is copied.")
+  expect tab.copied() == """
+    Konkan Mariners won by 7 wickets: highlights (0:39)
+    0:00  KOM 18.1 Prabhu hits Sastry for four to third man
+    0:16  KOM 19.4 Prabhu hits Lakra for four to fine leg
+    """
+}
+
+test "the cut list has each clip's place in the recording, and survives an awkward name" {
+  tab = short_reel()
+  tab.click("Edit The finish")
+  tab.type("Rule name", `=Won, "at last"`)
+  tab.click("Export")
+  tab.click("Download the cut list (CSV)")
+  [file] = tab.downloads() else panic("there should be one download")
+  expect file.name == "match-32-cut-list.csv"
+  expect file.text().lines()[1..] == [
+    `"1","00:00:00","01:04:55","01:05:11","16",`
+      + `"KOM 18.1 Prabhu hits Sastry for four to third man","Fifty up; Fours"`,
+    `"2","00:00:16","01:07:10","01:07:33","23",`
+      + `"KOM 19.4 Prabhu hits Lakra for four to fine leg","'=Won, ""at last""; Fours"`,
+  ]
+}
