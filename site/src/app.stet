@@ -1,6 +1,7 @@
 import widgets/toasts
 import widgets/tooltips
 import ./desk
+import ./views/keys
 import ./views/length { ReelLength }
 import ./views/match_map { MatchMap }
 import ./views/monitor { Monitor }
@@ -11,7 +12,12 @@ import ./views/top_bar { TopBar }
 
 view Page() {
   // A slider or a field sends `change` when it's let go, which ends its step in the history.
-  <div class="suite dark" on.change={desk.end_gesture()} on.focusin={desk.end_gesture()}>
+  <div
+    class="suite dark"
+    on.change={desk.end_gesture()}
+    on.keydown={keys.press(event)}
+    on.focusin={desk.end_gesture()}
+  >
     <TopBar/>
     <RulesPane/>
     <main class="pane stage-pane">
@@ -21,6 +27,7 @@ view Page() {
       <MatchMap/>
     </main>
     <Results/>
+    <keys.Help/>
     <toasts.ToastList/>
     <tooltips.Tooltips/>
   </div>

@@ -55,18 +55,18 @@ pub view Inspector(at: Size) {
   </div>
 }
 
-pub view MarkButtons(at: Size) {
-  // Marking a ball can take it out of the reel, so the monitor is held on it.
-  fn toggle(mark: Mark) {
-    playback.show_ball(at)
-    desk.toggle_mark(at, mark)
-  }
+// Marking a ball can take it out of the reel, so the monitor is held on it.
+pub fn mark_ball(at: Size, mark: Mark) {
+  playback.show_ball(at)
+  desk.toggle_mark(at, mark)
+}
 
+pub view MarkButtons(at: Size) {
   <button
     class="small"
     aria-pressed={desk.marks.get(at) == some(:pinned)}
     data-tip="Put this ball ahead of every rule"
-    on.click={toggle(:pinned)}
+    on.click={mark_ball(at, :pinned)}
   >
     <Icon name={icons.pin}/>"Pin"
   </button>
@@ -74,7 +74,7 @@ pub view MarkButtons(at: Size) {
     class="small"
     aria-pressed={desk.marks.get(at) == some(:left_out)}
     data-tip="Keep this ball out, whatever the rules say"
-    on.click={toggle(:left_out)}
+    on.click={mark_ball(at, :left_out)}
   >
     <Icon name={icons.scissors}/>"Leave out"
   </button>

@@ -3,6 +3,7 @@ import ../cricket/commentary { overs, score_line }
 import ../desk
 import ../plan { Seed }
 import ./export_menu { ExportMenu }
+import ./keys
 import ./record { Record }
 
 pub view TopBar() {
@@ -47,6 +48,14 @@ pub view TopBar() {
         <Icon name={icons.table}/><span class="wide-only">"Ball by ball"</span>
       </button>
       <ExportMenu/>
+      <button
+        class="icon ghost"
+        aria-label="How it works"
+        data-tip="How it works"
+        on.click={keys.open_help()}
+      >
+        <Icon name={icons.circle_question_mark}/>
+      </button>
     </div>
   </header>
   if @is_record_open { <Record on.close={@is_record_open = false}/> }
