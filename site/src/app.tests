@@ -1,4 +1,4 @@
-import test_tabs { css, open_tab }
+import test_tabs { css, open_tab, wait }
 
 with test_tabs
 
@@ -52,4 +52,24 @@ test "there's no match before the first" {
   tab.store(:local, "plan", `{"seed": 2}`)
   tab.click("Previous match")
   expect tab.texts(css(".outcome"))[0].starts_with("Match 1:") and tab.is_disabled("Previous match")
+}
+
+test "the running order scrolls to keep up with the monitor" {
+  tab = open_tab("/")
+  tab.resize(1280, 720)
+  tab.type("Position in the reel", "300")
+  wait(1s)
+  expect tab.texts(css(".current .times b")) == ["Clip 19"]
+  expect 0.0 < tab.bounding_box(css(".current")).y < 600.0
+}
+
+test "the page fits a phone, where a click on the map brings the ball's details into view" {
+  tab = open_tab("/")
+  tab.resize(360, 740)
+  expect not tab.overflows_horizontally(css("html"))
+  tab.click("Fifty up at KOM 14.5, in")
+  wait(1s)
+  expect 0.0 < tab.bounding_box(css(".place")).y < 700.0
+  tab.click("Edit Hat-trick")
+  expect not tab.overflows_horizontally(css("html"))
 }

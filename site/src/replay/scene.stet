@@ -45,7 +45,7 @@ pub fn scene(ball: Ball, time: F64) -> Scene {
   Scene {
     figures: crowd.sorted_by(figure => (figure.at.y * 100.0).to_int() else 0),
     trail: trail(ball, time),
-    focus: between(Point { x: -3.0, y: -4.0 }, between(bat, landing(ball), 0.3), pull_back),
+    focus: between(Point { x: -3.0, y: -4.0 }, between(bat, landing(ball), 0.15), pull_back),
     zoom: 1.0 / (0.3 + 0.66 * pull_back),
     is_wicket_broken: ball.wicket is some(:bowled | :stumped | :run_out)
       and time >= decided_at(ball),
@@ -114,6 +114,7 @@ fn fielders(ball: Ball, time: F64) -> List<Figure> {
   places = field.map(((x, y)) => Point { x, y }) + [keeper]
   chaser = places.min_by(place => distance(place, target).to_int() else 0)
   share = match ball.runs {
+    _ if ball.distance == 0 => 0.0
     6 => 0.15
     4 => 0.6
     else => 0.97

@@ -3,3 +3,7 @@ label { display: flex; flex: 1 1 240px; align-items: center; gap: 12px; white-sp
 input { flex: 1; min-width: 0 }
 .used { min-width: 11.5em; margin: 0; color: var(--muted-foreground); text-align: right }
 .used b { color: var(--foreground); font-size: 1.1rem }
+
+@media (max-width: 700px) {
+  .used { text-align: left }
+}

@@ -65,5 +65,5 @@ p, h2 { margin: 0 }
 @keyframes slide-in { from { opacity: 0; translate: -24px 0 } }
 
 @media (max-width: 1120px) {
-  .monitor { flex: none; width: 100%; max-height: 60dvh; aspect-ratio: 16 / 10 }
+  .monitor { flex: none; width: 100%; max-height: 60dvh; min-height: 270px; aspect-ratio: 16 / 9 }
 }

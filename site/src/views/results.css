@@ -1,5 +1,6 @@
 .choices { padding: 8px 14px 0 }
-.sheet { position: relative; flex: 1 1 auto; min-height: 0; padding: 12px 14px; overflow-y: auto; scrollbar-width: thin }
+.panel { display: flex; flex: 1 1 auto; flex-direction: column; min-height: 0; padding: 0 }
+.sheet { position: relative; min-height: 0; padding: 12px 14px; overflow-y: auto; scrollbar-width: thin }
 ol { display: grid; gap: 8px; margin: 0; padding: 0; list-style: none }
 p { margin: 0 }
 
@@ -13,7 +14,8 @@ p { margin: 0 }
   background: var(--card);
 }
 
-.current { background: var(--secondary) }
+.current { background: var(--muted); box-shadow: inset 0 0 0 1px var(--tone) }
+.preface { margin-bottom: 10px }
 .actions { display: flex; flex-wrap: wrap; gap: 6px }
 .ball:hover .headline { text-decoration: underline }
 .cut { border-left-style: dotted }

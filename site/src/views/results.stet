@@ -1,4 +1,5 @@
 // What the rules made: the running order, and the moments that were cut.
+import page
 import widgets/tabs
 import ../cricket/commentary { headline, reference }
 import ../desk
@@ -17,12 +18,15 @@ var tab = Tab.reel
 pub fn inspect(at: Size) {
   playback.show_ball(at)
   @tab = :ball
+
+  // On a narrow screen the details are far below the map.
+  Window.scroll_into_view("results-pane")
 }
 
 pub view Results() {
   live cuts = desk.highlights.decisions.filter(decision => decision.verdict != :kept)
 
-  <section class="pane results-pane" aria-label="Results">
+  <section id="results-pane" class="pane results-pane" aria-label="Results">
     <tabs.Tabs
       id="results"
       class="choices"
@@ -39,17 +43,30 @@ pub view Results() {
         }
       }
     </tabs.Tabs>
-    <tabs.Panel id="results" class="sheet" key={@tab}>
-      match @tab {
-        :reel => <RunningOrder/>
-        :cuts => <Cuts cuts={@cuts}/>
-        :ball => <Inspector at={playback.ball}/>
-      }
+    <tabs.Panel id="results" class="panel">
+      <div id="sheet" class="sheet" key={@tab}>
+        match @tab {
+          :reel => <RunningOrder/>
+          :cuts => <Cuts cuts={@cuts}/>
+          :ball => <Inspector at={playback.ball}/>
+        }
+      </div>
     </tabs.Panel>
   </section>
 }
 
 view RunningOrder() {
+  // Only the list scrolls, since scrolling the page could take the monitor out of sight.
+  task follow_the_monitor {
+    restart on playback.clip_number
+
+    await next_draw()
+    (some(sheet), some(list)) = (page.rect("#sheet"), page.rect("#sheet ol")) else return
+    card = page.rect("#sheet .current") else return
+    if sheet.y <= card.y and card.y + min(card.height, 120.0) <= sheet.y + sheet.height { return }
+    Window.scroll("sheet", 0, (card.y - list.y).to_int() else 0)
+  }
+
   if desk.clips.is_empty() {
     <p class="empty">"The reel is empty. Switch on a rule, or allow it more time."</p>
   }
@@ -76,7 +93,13 @@ view ClipCard(clip: Clip) {
 }
 
 view Cuts(cuts: [Decision]) {
-  if cuts.is_empty() { <p class="empty">"Nothing was cut."</p> }
+  if cuts.is_empty() {
+    <p class="empty">"Nothing was cut."</p>
+  } else {
+    <p class="hint preface">
+      "These are in the order that they were tried. Click one to watch it or pin it."
+    </p>
+  }
   <ol>
     for place, decision in cuts key place {
       <li class="entry cut {tone(decision.pick.source)}">
