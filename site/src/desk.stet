@@ -79,6 +79,8 @@ pub fn move_rule(move: sortable.Move<Int>) {
   change(it => move.apply(edit it.rules, rule => rule.id))
 }
 
+pub fn set_rank(id: Int, rank: Size) { change(it => it.set_rank(id, rank)) }
+
 pub fn restore_starter_rules() { change(it => it.rules = Plan.starter().rules) }
 
 pub fn toggle_mark(ball: Int, mark: Mark) { change(it => it.toggle_mark(ball, mark)) }

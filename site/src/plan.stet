@@ -48,6 +48,11 @@ pub fn Plan.change_rule(edit self, id: Int, change: fn(edit Rule)) {
   if edit @rules.first_where(rule => rule.id == id) is some(rule) { change(edit rule) }
 }
 
+pub fn Plan.set_rank(edit self, id: Int, rank: Size) {
+  rule = @rules.remove(@rules.find_where(other => other.id == id) else return)
+  @rules.insert(min(rank, @rules.size), rule)
+}
+
 // The marks on the balls of the match that's open.
 pub fn Plan.marks(self) -> Map<Int, Mark> {
   Map.of(@marked.filter(entry => entry.seed == @seed), entry => (entry.ball, entry.mark))

@@ -17,7 +17,7 @@ test "the keys move through the reel, leave a ball out, and undo that" {
 test "a field or a select keeps its own keys" {
   tab = open_tab("/")
   tab.click("Edit Sixes")
-  for field in ["Rule name", "If they don't all fit, take"] {
+  for field in ["Rule name", "If its picks don't all fit, take"] {
     tab.press_in(field, "k")
     expect tab.is_visible("Play")
   }

@@ -33,17 +33,16 @@ pub view RuleEditor(rule: Rule, rank: Size, on.close) {
     <div class="readback" role="status">
       <p class="sentence">{sentence(rule)}</p>
       <p class="hint summary">
-        "Priority {rank + 1}. "
         if rule.is_on {
           {summary(desk.highlights.decisions_from(:rule(rank)))}
         } else {
           "Switched off"
         }
-        "."
       </p>
     </div>
     <Clauses rule={rule}/>
     <Timing rule={rule}/>
+    <Priority rule={rule} rank={rank}/>
   </div>
 }
 
@@ -59,8 +58,23 @@ view Timing(rule: Rule) {
     seconds={rule.run_on}
     on.set={desk.adjust_rule(rule.id, it => it.run_on = value)}
   />
+}
+
+view Priority(rule: Rule, rank: Size) {
+  others = desk.plan.rules.filter(other => other.id != rule.id)
+
+  <h3>"When time is short"</h3>
   <label>
-    "If they don't all fit, take"
+    "Priority"
+    <select value={rank} on.change={desk.set_rank(rule.id, value)}>
+      <option value="0">"1, ahead of every other rule"</option>
+      for place, other in others key place {
+        <option value={place + 1}>"{place + 2}, after {other.title()}"</option>
+      }
+    </select>
+  </label>
+  <label>
+    "If its picks don't all fit, take"
     <select
       value={rule.preference}
       on.change={desk.change_rule(rule.id, it => it.preference = value)}

@@ -20,7 +20,7 @@ test "a longer lead-in starts the clip earlier, and run-on ends it later" {
   tab.type("Lead-in", "10")
   tab.type("Run-on", "1")
   expect tab.texts(css(".clip .times .end")).last() == "01:07:08–01:07:24"
-  expect tab.texts(css(".summary")) == ["Priority 1. 1 of 1 in the reel, adding 16s."]
+  expect tab.texts(css(".summary")) == ["1 of 1 in the reel, adding 16s"]
 }
 
 test "the preference decides which of a rule's picks get the room" {
@@ -28,7 +28,7 @@ test "the preference decides which of a rule's picks get the room" {
   tab.type("Allowed length", "90")
   tab.click("Edit Fifty up")
   expect tab.is_visible("Prabhu hits Sastry for four to third man")
-  tab.type("If they don't all fit, take", "Earliest first")
+  tab.type("If its picks don't all fit, take", "Earliest first")
   expect tab.texts(css(".clip .headline"))[0] == "Varma hits Ansari for four to cover"
   expect not tab.is_visible("Prabhu hits Sastry for four to third man")
 }
@@ -57,4 +57,26 @@ test "with every rule deleted, each list says that it's empty" {
   expect tab.is_visible("The reel is empty. Switch on a rule, or allow it more time.")
   tab.click("Cuts (0)")
   expect tab.is_visible("Nothing was cut.")
+}
+
+test "a new rule starts last, and gets room once it's given a higher priority" {
+  tab = open_tab("/")
+  tab.click("Add rule")
+  tab.click("Monster six")
+  expect tab.texts(css(".summary")) == ["0 of 1 in the reel, adding 0s"]
+  tab.type("Priority", "3, after Hat-trick")
+  expect tab.texts(css(".summary")) == ["1 of 1 in the reel, adding 11s"]
+  tab.click("All rules")
+  expect tab.texts(css(".title"))[1..4] == ["2. Hat-trick", "3. Monster six", "4. Fifty up"]
+}
+
+test "a rule that gets the id of one that was undone doesn't open by itself" {
+  tab = open_tab("/")
+  tab.click("Edit Fours")
+  tab.click("Delete rule")
+  tab.click("Add rule")
+  tab.click("Century")
+  tab.click("Undo")
+  tab.click("Undo")
+  expect tab.texts(css(".title")).last() == "7. Fours"
 }

@@ -15,6 +15,13 @@ import ./rule_editor { RuleEditor }
 var open_id: Int? = none
 
 pub view RulesPane() {
+  // Undo or another tab can take the open rule away, and a later rule may be given its id.
+  task close_when_gone {
+    run while @open_id is some(id) and not desk.plan.rules.any(rule => rule.id == id)
+
+    @open_id = none
+  }
+
   <section class="pane rules-pane" aria-label="Rules">
     if desk.plan.rules.find_where(rule => rule.id == @open_id) is some(rank) {
       <RuleEditor
