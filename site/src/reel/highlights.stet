@@ -2,7 +2,7 @@
 import json { Json }
 import ../cricket/game { Game }
 import ../rules/rule { Padding, Preference, Rule }
-import ./footage { Footage, Span, shows }
+import ./footage { Footage, Span, distinct_seconds, shows }
 import ./reel { Fit, Reel, fill }
 
 // The editor's own say on a ball, which overrides the rules.
@@ -25,10 +25,19 @@ pub data Decision { pick: Pick, verdict: Verdict, fit: Fit }
 pub data Highlights { reel: Reel, decisions: List<Decision> }
 
 pub fn assemble(game: Game, rules: [Rule], marks: Map<Int, Mark>, limit: Size) -> Highlights {
-  claim result.reel.length() <= limit
+  claim distinct_seconds(result.reel.footage.clips) == result.reel.length() <= limit
+
+  // The reel has the moments that are said to be in it, whole, and nothing else.
   claim every second: Int {
     shows(result.reel.footage.clips, second) == any decision in result.decisions {
       decision.verdict == :kept and shows(decision.pick.spans, second)
+    }
+  }
+
+  // A moment that's said to have had no room really can't be added.
+  claim every decision in result.decisions {
+    if decision.verdict == :no_room {
+      distinct_seconds(result.reel.footage.clips + decision.pick.spans) > limit
     }
   }
 
@@ -125,6 +134,11 @@ pub data Clip {
 }
 
 pub fn Highlights.clips(self, game: Game) -> List<Clip> {
+  claim result.map(clip => clip.span) == @reel.footage.clips
+  claim every at, clip in result {
+    clip.offset == @reel.footage.clips[..at].sum(span => span.length())
+  }
+
   var clips = List<Clip>(), offset = 0
   for at, span in @reel.footage.clips {
     reasons = @decisions.filter(decision => {
