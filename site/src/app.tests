@@ -73,3 +73,24 @@ test "the page fits a phone, where a click on the map brings the ball's details 
   tab.click("Edit Hat-trick")
   expect not tab.overflows_horizontally(css("html"))
 }
+
+test "clicking and typing at random breaks nothing" {
+  set_time_limit(3m)
+  tab = open_tab("/")
+  tab.set_frame_rate(4)
+  tab.run_random_steps(80)
+}
+
+test "a rule that picks every ball still gives a reel that fits, and accounts for each one" {
+  set_time_limit(2m)
+  tab = open_tab("/")
+  tab.click("Edit The finish")
+  tab.click("Add clause")
+  tab.click("Situation")
+  tab.type("How clauses combine", "any of these holds")
+  tab.type("Amount", "1")
+  tab.press("enter")
+  tab.type("Allowed length", "1200")
+  expect tab.count(css(".lane.tone-0 .dot")) == 244
+  expect "19:50" <= tab.texts(css(".used b"))[0] <= "20:00"
+}

@@ -62,7 +62,8 @@ test "two tabs share the plan, and neither can undo the other's work" {
 
 test "a saved plan that's been damaged gives way to the starter" {
   tab = open_tab("/")
-  tab.store(:local, "plan", each("not json", `{"limit": 99999}`))
+  rule = `{"id": 1, "name": "Twin", "clauses": []}`
+  tab.store(:local, "plan", each("not json", `{"limit": 99999}`, "\{\"rules\": [{rule}, {rule}]}"))
   tab.reload()
   expect used(tab) == "5:59 of 6:00, 1s spare"
 }

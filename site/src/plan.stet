@@ -25,7 +25,7 @@ pub data Plan {
   limit: Limit = 360,
   rules: List<Rule> = [],
   marked: List<MarkedBall> = [],
-}
+} where Set.of(rules.map(rule => rule.id)).size == rules.size
 
 pub Plan is Json
 

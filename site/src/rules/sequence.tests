@@ -1,4 +1,6 @@
+import ../cricket/invent { invent }
 import ../cricket/sample { played, scored }
+import ../cricket/squads { Player }
 
 // Each sequence that's found, as all of its balls.
 fn runs_in(balls: [Ball], sequence: Sequence) -> List<List<Size>> {
@@ -54,4 +56,28 @@ test "an aftermath names the latest cause that's within reach" {
   after_six = Aftermath { event: :six, reach: 2 }
   causes = List.filled_by(balls.size, at => after_six.cause(balls, at))
   expect causes == [none, some(0), some(1), some(1), some(1), none]
+}
+
+// The model goes forward, and keeps each batter's or bowler's balls in a list of their own.
+test "sequences in a whole match agree with a plain model" (seed: u8, sequence: Sequence) {
+  balls = invent(seed)
+  var lists = Map<(Int, Player?), List<Size>>(), expected = List<List<Size>>()
+  for at, ball in balls {
+    if ball.is_wide() and sequence.event != :extra { continue }
+    whose: Player? = match sequence.scope {
+      :anyone => none
+      :batter => ball.batter
+      :bowler => ball.bowler
+    }
+
+    edit own = lists.get_or_insert((ball.innings, whose), [])
+    own.push(at)
+    recent = own[max(0, own.size - sequence.count - sequence.slack)..]
+    hits = recent.filter(other => sequence.event.happens_on(balls[other]))
+    if hits.has(at) and hits.size >= sequence.count {
+      expected.push(hits[hits.size - sequence.count..])
+    }
+  }
+
+  expect runs_in(balls, sequence) == expected
 }
