@@ -101,7 +101,7 @@ view Cuts(cuts: [Decision]) {
     </p>
   }
   <ol>
-    for place, decision in cuts key place {
+    for decision in cuts key (decision.pick.source, decision.pick.ball) {
       <li class="entry cut {tone(decision.pick.source)}">
         for at in decision.pick.balls { <BallLine at={at}/> }
         <Why decision={decision}/>
