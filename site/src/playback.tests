@@ -65,3 +65,16 @@ test "the strip draws each clip to scale against the allowed length" {
   expect ((last.x - strip.x) / strip.width - 48.0 / 75.0).abs() < 0.005
   expect (last.width / strip.width - 23.0 / 75.0).abs() < 0.005
 }
+
+// Clip 11 runs from 2:10 to 3:18, and has four balls.
+test "a merged clip shows each of its balls in turn" {
+  tab = open_tab("/")
+  tab.click("Ball details")
+  var seen = List<Text>()
+  for second in [130, 155, 172, 197] {
+    tab.type("Position in the reel", "{second}")
+    seen.append(tab.texts(css(".place")))
+  }
+
+  expect seen == [1, 2, 3, 4].map(ball => "DEF 16.{ball}, in clip 11")
+}

@@ -73,3 +73,16 @@ test "a rule passes on the earlier balls of its sequence" {
   expect findings[1] == Finding { holds: false }
   expect findings[2] == Finding { holds: true, earlier: [1] }
 }
+
+test "catches, drops, fielders, lengths and speeds come from the record" {
+  var balls = copy played("W 1 6 lb").balls
+  (balls[0].wicket, balls[0].fielder, balls[0].speed) = (some(:caught), some(:bedi), 146)
+  (balls[1].is_dropped, balls[1].fielder) = (true, some(:goud))
+  (balls[2].distance, balls[3].distance) = (101, 12)
+  game = Game(balls)
+  expect picked(game, [ball_is(:catch_taken)]) == [0]
+  expect picked(game, [ball_is(:dropped_catch)]) == [1]
+  expect picked(game, [:involves(:goud)]) == [1]
+  expect picked(game, [when(:speed, :at_least, 146)]) == [0]
+  expect picked(game, [when(:distance, :at_most, 101)]) == [2]
+}

@@ -71,3 +71,13 @@ test "a replay stops on its own ball, and Play goes on with the reel from there"
   wait(8s)
   expect tab.texts(css(".clip.current .times b")) == ["Clip 9"]
 }
+
+// Bhoir's first over went 1 4 1 1 W 0, Lobo's 1 1 4 4 1 1, and this one has gone 1 0 6.
+test "the details and the monitor agree with the scorebook" {
+  tab = open_tab("/")
+  tab.click("Sixes at DEF 2.3, cut")
+  expect tab.texts(css("dt"))[..5] == ["Score", "Varma", "Bhoir", "Partnership", "This over"]
+  expect tab.texts(css("dd"))[..5] == ["26/1", "18 off 8", "1 for 14", "19", "7"]
+  expect tab.texts(css(".bug > *")) == ["DEF 26/1", "2.3 ov", "Varma 18 (8)", "Bhoir 1/14"]
+  expect tab.texts(css(".verdict")) == ["Cut Needed 9s, but the reel had only 1s left by its turn."]
+}

@@ -10,6 +10,8 @@ test "the keys move through the reel, leave a ball out, and undo that" {
   expect not tab.texts(css(".clip .headline")).has("Varma hits Ansari for four to cover")
   tab.press("control+z")
   expect tab.texts(css(".clip .headline"))[1] == "Varma hits Ansari for four to cover"
+  for key in ["j", "j", "p"] { tab.press(key) }
+  expect tab.is_visible("Pinned by you at DEF 0.5, in")
   tab.press("k")
   expect tab.is_visible("Pause")
 }

@@ -34,3 +34,9 @@ test "an innings' outline climbs with its score" {
     == "0.00,100 25.00,60.00 50.00,60.00 75.00,0.00 75.00,100"
   expect outline(played("4 0 6", "5"), 2, 10.0) == "75.00,100 100.00,50.00 100.00,100"
 }
+
+test "a clip's band is as wide as its balls" with test_tabs {
+  tab = open_tab("/")
+  (map, band) = (tab.bounding_box(css(".overlay")), tab.bounding_box(css(".band:nth-child(11)")))
+  expect (band.width / map.width * 244.0 - 4.0).abs() < 0.1
+}

@@ -20,3 +20,10 @@ test "a ball that no rule picked can be opened from the record" {
   tab.click(css("dialog tbody tr:nth-child(1) .story"))
   expect tab.count(css("dialog")) == 0 and tab.texts(css(".place")) == ["DEF 0.1, not in the reel"]
 }
+
+test "a row has the totals as they stood after its ball" {
+  tab = open_tab("/")
+  tab.click("Ball by ball")
+  expect tab.texts(css("dialog tbody tr:nth-child(15) td"))[3..]
+    == ["26/1", "18", "19", "1", "Sixes", "Cut"]
+}
