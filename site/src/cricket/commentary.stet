@@ -50,7 +50,7 @@ fn stroke(ball: Ball) -> Text {
   match ball.runs {
     0 => "{bowler} to {batter}, no run"
     4 => "{batter} hits {bowler} for four to {place}"
-    6 => "{batter} hits {bowler} for six, {ball.distance} m over {place}"
+    6 => "{batter} hits {bowler} for six, {ball.distance}m over {place}"
     else => "{batter} takes {ball.runs} off {bowler} to {place}"
   }
 }

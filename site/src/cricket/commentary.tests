@@ -6,7 +6,7 @@ test "a ball's headline names who did what" {
   game = Game(balls)
   expect List.filled_by(6, at => headline(game, at)) == [
     "Naik hits Lakra for four to cover",
-    "Naik hits Lakra for six, 96 m over midwicket",
+    "Naik hits Lakra for six, 96m over midwicket",
     "Lakra bowls a wide to Naik",
     "Naik takes 2 off Lakra to long-on",
     "Lakra bowls Naik for 12",

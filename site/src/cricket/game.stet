@@ -52,9 +52,6 @@ pub fn Game.new(balls: [Ball]) -> Game {
   Game { balls, facts }
 }
 
-// The recording goes on for a while after the last ball.
-pub fn Game.duration(self) -> Int { (@balls.last()?.action.end else 0) + 30 }
-
 pub data Score { team: Team, runs: Int, wickets: Int, balls: Int }
 
 // Each innings' final score, in the order that they were played.

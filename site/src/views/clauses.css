@@ -3,7 +3,13 @@ select { width: auto; max-width: 100%; field-sizing: content; text-overflow: ell
 input { width: 4.6em }
 input:invalid { border-color: var(--destructive); outline-color: var(--destructive) }
 
-.clause { padding: 3px 4px 10px 10px; border: 1px solid var(--border); border-radius: 8px; background: var(--card) }
+.clause {
+  padding: 3px 4px 10px 10px;
+  border: 1px solid var(--border);
+  border-radius: 8px;
+  background: var(--card);
+}
+
 header { display: flex; align-items: center; gap: 8px; margin-bottom: 2px; font-size: 0.8rem }
 header b { color: var(--tone) }
 .matches { flex: 1; color: var(--muted-foreground) }

@@ -1,10 +1,38 @@
-.map { padding: 10px 14px 10px 12px; border-radius: 10px; background: var(--card); --label-width: 6.8rem }
-header { display: flex; flex-wrap: wrap; align-items: baseline; justify-content: space-between; gap: 0 12px; margin-bottom: 6px }
+.map {
+  padding: 10px 14px 10px 12px;
+  border-radius: 10px;
+  background: var(--card);
+  --label-width: 6.8rem;
+}
+
+header {
+  display: flex;
+  flex-wrap: wrap;
+  align-items: baseline;
+  justify-content: space-between;
+  gap: 0 12px;
+  margin-bottom: 6px;
+}
+
 .legend { display: flex; flex-wrap: wrap; gap: 0 12px; --tone: var(--foreground) }
 .legend .dot { position: static; display: inline-block; margin: 0 5px 0 0 }
 
-.lanes { position: relative; display: grid; grid-template-columns: var(--label-width) minmax(0, 1fr); align-items: center }
-.label { overflow: hidden; padding-right: 8px; color: var(--tone, var(--muted-foreground)); font-size: 0.8rem; line-height: 18px; text-overflow: ellipsis; white-space: nowrap }
+.lanes {
+  position: relative;
+  display: grid;
+  grid-template-columns: var(--label-width) minmax(0, 1fr);
+  align-items: center;
+}
+
+.label {
+  overflow: hidden;
+  padding-right: 8px;
+  color: var(--tone, var(--muted-foreground));
+  font-size: 0.8rem;
+  line-height: 18px;
+  text-overflow: ellipsis;
+  white-space: nowrap;
+}
 
 /* The bands mark the balls that are in the reel. */
 .overlay { position: absolute; inset: 0 0 0 var(--label-width); pointer-events: none }
@@ -14,13 +42,54 @@ header { display: flex; flex-wrap: wrap; align-items: baseline; justify-content:
 
 .chart { position: relative; height: 62px; margin-bottom: 17px; cursor: pointer }
 svg { display: block; width: 100%; height: 100% }
-.worm { fill: var(--kit); fill-opacity: 0.2; stroke: var(--kit); stroke-width: 1.2px; stroke-linejoin: round; vector-effect: non-scaling-stroke }
-.fall { position: absolute; width: 6px; height: 6px; margin: 0 0 -3px -3px; border-radius: 50%; background: #ff4757; box-shadow: 0 0 0 1px var(--card) }
-.side { position: absolute; top: 0; padding-left: 7px; color: var(--kit); font-size: 0.78rem; white-space: nowrap }
-.tick { position: absolute; top: 100%; color: var(--muted-foreground); font-size: 0.7rem; white-space: nowrap; translate: -50% 0 }
+
+.worm {
+  fill: var(--kit);
+  fill-opacity: 0.2;
+  stroke: var(--kit);
+  stroke-width: 1.2px;
+  stroke-linejoin: round;
+  vector-effect: non-scaling-stroke;
+}
+
+.fall {
+  position: absolute;
+  width: 6px;
+  height: 6px;
+  margin: 0 0 -3px -3px;
+  border-radius: 50%;
+  background: #ff4757;
+  box-shadow: 0 0 0 1px var(--card);
+}
+
+.side {
+  position: absolute;
+  top: 0;
+  padding-left: 7px;
+  color: var(--kit);
+  font-size: 0.78rem;
+  white-space: nowrap;
+}
+
+.tick {
+  position: absolute;
+  top: 100%;
+  color: var(--muted-foreground);
+  font-size: 0.7rem;
+  white-space: nowrap;
+  translate: -50% 0;
+}
 
 .lane { position: relative; height: 18px; border-top: 1px solid var(--border); cursor: pointer }
-.lead-up { position: absolute; top: 7px; height: 3px; border-radius: 2px; background: var(--tone); opacity: 0.6 }
+
+.lead-up {
+  position: absolute;
+  top: 7px;
+  height: 3px;
+  border-radius: 2px;
+  background: var(--tone);
+  opacity: 0.6;
+}
 
 .dot {
   position: absolute;

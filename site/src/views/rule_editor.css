@@ -14,5 +14,11 @@ p { margin: 0 }
   background: var(--card);
 }
 
-.padding { display: grid; grid-template-columns: 4.2em minmax(0, 1fr) 2.4em; align-items: center; gap: 8px }
+.padding {
+  display: grid;
+  grid-template-columns: 4.2em minmax(0, 1fr) 2.4em;
+  align-items: center;
+  gap: 8px;
+}
+
 .padding b { text-align: right }

@@ -18,7 +18,15 @@ hgroup p { color: var(--muted-foreground); font-size: 0.8rem }
 .stumps { fill: none; stroke: #ffa62b; stroke-width: 3; stroke-linecap: round }
 
 /* The scoreboard keeps its width, so that the buttons beside it stay under the pointer. */
-.fixture { display: flex; align-items: center; justify-content: space-between; gap: 8px; width: 38rem; max-width: 100% }
+.fixture {
+  display: flex;
+  align-items: center;
+  justify-content: space-between;
+  gap: 8px;
+  flex: 1 1 31rem;
+  max-width: 38rem;
+}
+
 .scoreboard { display: grid; grid-template-columns: auto auto; gap: 0 22px; justify-items: center }
 .side { padding-left: 8px; border-left: 3px solid var(--kit); line-height: 1.25 }
 .side b { font-size: 1.1rem }
@@ -26,7 +34,7 @@ hgroup p { color: var(--muted-foreground); font-size: 0.8rem }
 .outcome { grid-column: 1 / -1; font-size: 0.8rem }
 
 @media (max-width: 1120px) {
-  .fixture { order: 3; width: 100% }
+  .fixture { order: 3; flex-basis: 100%; max-width: none }
 }
 
 @media (max-width: 700px) {

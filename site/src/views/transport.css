@@ -13,11 +13,38 @@ select { width: auto }
 }
 
 .strip:has(:focus-visible) { outline: 2px solid var(--ring); outline-offset: 3px }
-.piece { position: absolute; inset-block: 0; box-sizing: border-box; border-right: 1.5px solid var(--background); border-radius: 3px; background: var(--tone) }
-.playhead { position: absolute; inset-block: -4px; width: 3px; margin-left: -1.5px; border-radius: 2px; background: #fff; box-shadow: 0 0 0 1px var(--background); pointer-events: none }
+
+.piece {
+  position: absolute;
+  inset-block: 0;
+  box-sizing: border-box;
+  border-right: 1.5px solid var(--background);
+  border-radius: 3px;
+  background: var(--tone);
+}
+
+.playhead {
+  position: absolute;
+  inset-block: -4px;
+  width: 3px;
+  margin-left: -1.5px;
+  border-radius: 2px;
+  background: #fff;
+  box-shadow: 0 0 0 1px var(--background);
+  pointer-events: none;
+}
 
 /* The slider is unseen, and gives the strip its keys and its dragging. */
-input { position: absolute; inset-block: 0; height: 100%; min-width: 0; margin: 0; opacity: 0; cursor: pointer }
+input {
+  position: absolute;
+  inset-block: 0;
+  height: 100%;
+  min-width: 0;
+  margin: 0;
+  opacity: 0;
+  cursor: pointer;
+}
+
 input::-webkit-slider-thumb { width: 1px }
 input::-moz-range-thumb { width: 1px }
 
