@@ -65,6 +65,7 @@ pub fn replay_ball(at: Size) { (@cue, @is_running) = (:single(at, run_up_to(at))
 // Moving about the reel carries on playing it only if it was the reel that was playing.
 fn go_to(time: Int) { (@cue, @is_running) = (:reel(time), @is_playing) }
 
+// Goes to this many seconds into the reel.
 pub fn seek(seconds: Int) {
   if recording_time(@spans, seconds * 1000) is some(time) { go_to(time) }
 }

@@ -36,10 +36,21 @@ pub fn Footage.add(edit self, span: Span) {
   }
 
   var first = 0
-  while first < @clips.size and @clips[first].end < span.start { first += 1 }
+  while first < @clips.size and @clips[first].end < span.start {
+    invariant first <= @clips.size and every at in 0..first { @clips[at].end < span.start }
+
+    first += 1
+  }
 
   var past = first, merged = span
   while past < @clips.size and @clips[past].start <= span.end {
+    // The merged clip stays clear of those on either side of it.
+    invariant first <= past <= @clips.size
+    invariant every at in 0..first { @clips[at].end < merged.start }
+    invariant every at in past..@clips.size {
+      merged.end < @clips[at].start or merged.end == span.end
+    }
+
     clip = @clips[past]
     merged = Span { start: min(merged.start, clip.start), end: max(merged.end, clip.end) }
     past += 1
