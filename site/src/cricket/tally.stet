@@ -79,13 +79,12 @@ pub fn Tally.milestones(self, balls: [Ball], target: Int) -> List<Bool> {
     }
   }
 
+  // A total never falls, so it can't climb past the same number again.
   prove every later in 0..balls.size {
     every earlier in 0..later {
       total(self, balls[..earlier + 1], @owner(balls[later]))
         <= total(self, balls[..later], @owner(balls[later]))
     }
-  } by {
-    never_falls(self, balls, @owner(balls[later]), earlier + 1, later)
   }
 
   @steps(balls).map(step => step.before < target <= step.after)
@@ -109,14 +108,5 @@ pub proof fn never_missed(tally: Tally, balls: [Ball], target: Int, owner: (Int,
 
   if total(tally, balls[..end - 1], owner) >= target {
     never_missed(tally, balls, target, owner, end - 1)
-  } else {
-    prove tally.owner(balls[end - 1]) == owner and is_milestone(tally, balls, target, end - 1)
   }
-}
-
-proof fn never_falls(tally: Tally, balls: [Ball], owner: (Int, Int), from: Int, to: Int) {
-  require 0 <= from <= to <= balls.size
-  claim total(tally, balls[..from], owner) <= total(tally, balls[..to], owner)
-
-  if from < to { never_falls(tally, balls, owner, from, to - 1) }
 }

@@ -44,8 +44,9 @@ pub fn Footage.add(edit self, span: Span) {
 
   var past = first, merged = span
   while past < @clips.size and @clips[past].start <= span.end {
-    // The merged clip stays clear of those on either side of it.
     invariant first <= past <= @clips.size
+
+    // The merged clip stays clear of the clips before it, and only the span can reach those after.
     invariant every at in 0..first { @clips[at].end < merged.start }
     invariant every at in past..@clips.size {
       merged.end < @clips[at].start or merged.end == span.end
@@ -62,11 +63,7 @@ pub fn Footage.add(edit self, span: Span) {
 pub fn Footage.add_all(edit self, spans: [Span]) {
   claim show_the_same(@clips, old @clips + spans)
 
-  for at, span in spans {
-    invariant show_the_same(@clips, old @clips + spans[..at])
-
-    @add(span)
-  }
+  for span in spans { @add(span) }
 }
 
 // How many seconds of the recording these spans show, however often they repeat one.

@@ -29,6 +29,8 @@ fn Reel.offer(edit self, spans: [Span]) -> Fit {
 
   var longer = @footage
   longer.add_all(spans)
+
+  // Merging changes how the seconds are grouped, and not how many there are.
   proof same_is_as_long(longer.clips, @footage.clips + spans)
 
   needed = longer.length() - @length()
@@ -66,6 +68,8 @@ pub fn fill(requests: [List<Span>], limit: Size) -> (Reel, List<Fit>) {
     }
 
     spec ahead = kept(requests[..at], limit)
+
+    // The merged reel is as long as the unmerged one, both without this request and with it.
     proof same_is_as_long(filling.footage.clips, ahead)
     proof same_is_as_long(filling.footage.clips + spans, ahead + spans)
     decided.push(filling.offer(spans))
