@@ -9,7 +9,7 @@
   --popover: light-dark(#fff, #18213a);
   --muted: light-dark(#fff, #18213a);
   --secondary: light-dark(#fff, #1f2a47);
-  --accent: light-dark(#fff, #243052);
+  --accent: light-dark(#fff, #222d4d);
   --border: light-dark(#fff, #232e4a);
   --font-size: 14px;
   --radius: 8px;
