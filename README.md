@@ -18,8 +18,8 @@ this one has only been tried in Chromium.
 - **Allowed length** sets the limit, and **Watch the reel** plays it. There's no real footage, so
   each ball is acted out from the record.
 - **Clips** and **Cuts** give the reason for every decision. Click a ball there, on the **Match
-  map** or in **Ball by ball** to watch it, see what each clause made of it, **Pin** it or **Leave**
-  it **out**.
+  map** or in **Ball by ball** to watch it, see what each clause made of it, pin it or leave it
+  out.
 - The arrows by the score try the same rules on other matches. **Export** gives the highlights list,
   or a cut list as CSV. Your work is saved in the browser and can be undone, and `?` lists the keys.
 
@@ -35,9 +35,10 @@ These are proved, for any match and any rules:
 - **The reel never exceeds its allowed length,** even for a pin. (`reel/reel.stet`)
 - **The reel has all the footage of each pick that's said to be in, and no other.** A pick that's
   cut for lack of room couldn't be added to the finished reel. (`reel/highlights.stet`)
-- **A pick gets in exactly when it fits beside those kept before it,** and the seconds that it
-  needed and that were left are counted correctly. Putting the picks in order of priority, and
-  choosing the balls that each one shows, are only tested. (`reel/reel.stet`)
+- **A pick that's offered to the reel gets in exactly when it fits beside those kept before it,**
+  and the seconds that it needed and that were left are counted correctly. Offering the picks in
+  order of priority, holding back those that were left out, and choosing the balls that each one
+  shows are only tested. (`reel/reel.stet`)
 
 The proofs are about calls that return, and don't rule out a panic.
 
