@@ -23,10 +23,26 @@ pub fn Facts.runs_needed(self) -> Int? { @target.map(target => target - @team_ru
 
 pub fn Facts.balls_left(self) -> Int? { @target.map(_ => balls_per_innings - @team_balls.before) }
 
+// The recording has at least this many seconds between one ball and the next.
+pub const least_gap = 10
+
+pub spec fn are_spaced(balls: [Ball]) -> Bool {
+  every later in 0..balls.size {
+    every earlier in 0..later {
+      balls[earlier].action.end + least_gap <= balls[later].action.start
+    }
+  }
+}
+
 pub type Game { pub readonly balls: List<Ball>, pub readonly facts: List<Facts> }
   claim @facts.size == @balls.size
+  // This is what keeps one ball's lead-in and run-on clear of every other ball.
+  claim are_spaced(@balls)
 
 pub fn Game.new(balls: [Ball]) -> Game {
+  proved require are_spaced(balls)
+  claim result.balls == balls
+
   (batter_runs, batter_balls) = (Tally.batter_runs.steps(balls), Tally.batter_balls.steps(balls))
   (partnership, over_runs) = (Tally.partnership.steps(balls), Tally.over_runs.steps(balls))
   (team_runs, team_wickets) = (Tally.team_runs.steps(balls), Tally.team_wickets.steps(balls))

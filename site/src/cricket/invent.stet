@@ -2,16 +2,17 @@
 import random { Rng }
 import ../reel/footage { Span }
 import ./ball { Ball, Dismissal, Runs, balls_per_innings, balls_per_over, wickets_per_innings }
+import ./game { are_spaced, least_gap }
 import ./squads { Player, Team }
 
-// The recording has at least this many seconds between one ball and the next.
-pub const least_gap = 10
 const innings_break = 150
 
 // Who bowls each over, by place in the batting order. Each has four overs, and never two in a row.
 const rota = [10, 9, 10, 9, 6, 7, 8, 7, 8, 6, 7, 8, 6, 7, 8, 6, 9, 10, 9, 10]
 
 pub fn invent(seed: Int) -> List<Ball> {
+  claim result.size > 0 and are_spaced(result)
+
   var rng = random.new(seed)
   team = Team.all[rng.below(2)]
   first = play(edit rng, Innings { number: 1, team, target: none, clock: 20 })
@@ -34,8 +35,15 @@ data Innings {
 }
 
 fn play(edit rng: Rng, start: Innings) -> List<Ball> {
+  claim are_spaced(result) and every ball in result { start.clock <= ball.action.start }
+
   var innings = copy start, balls = List<Ball>()
   while not innings.is_over() {
+    invariant are_spaced(balls) and start.clock <= innings.clock
+    invariant every ball in balls {
+      start.clock <= ball.action.start and ball.action.end + least_gap <= innings.clock
+    }
+
     ball = innings.bowl(edit rng)
     innings.record(ball)
     innings.clock = ball.action.end + least_gap + rng.below(4)
@@ -82,6 +90,8 @@ table Outcome | runs: Runs | seconds: Int | shortest: Int | longest: Int {
 }
 
 fn Innings.bowl(self, edit rng: Rng) -> Ball {
+  claim result.action.start == @clock
+
   (batters, fielders) = (@team.players(), @team.opponent().players())
   over = @legal_balls / balls_per_over
   bowler = fielders[rota[over]]

@@ -1,7 +1,6 @@
 // A rule: the clauses that pick a ball, and how much footage goes round it.
 import json { Json }
-import ../cricket/game { Game }
-import ../cricket/invent { least_gap }
+import ../cricket/game { Game, least_gap }
 import ./clause { Clause, Finding }
 
 // No padding is longer than the gap between two balls, so a clip never has part of another ball.
