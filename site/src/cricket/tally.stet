@@ -28,6 +28,18 @@ pub fn Tally.owner(self, ball: Ball) -> (Int, Int) {
   }
 }
 
+// Two balls go to the same total just when a scorer would say so.
+pub proof fn owners_are_told_apart(tally: Tally, a: Ball, b: Ball) {
+  claim (tally.owner(a) == tally.owner(b)) == match tally {
+    :batter_runs | :batter_balls | :batter_sixes => a.batter == b.batter
+    :partnership => (a.batter == b.batter and a.partner == b.partner)
+      or (a.batter == b.partner and a.partner == b.batter)
+    :team_runs | :team_wickets | :team_balls => a.innings == b.innings
+    :bowler_wickets | :bowler_runs => a.bowler == b.bowler
+    :over_runs => a.innings == b.innings and a.over == b.over
+  }
+}
+
 // What a ball adds to that total.
 pub fn Tally.gain(self, ball: Ball) -> Size {
   match self {
@@ -65,6 +77,18 @@ pub fn Tally.steps(self, balls: [Ball]) -> List<Step> {
   }
 
   steps
+}
+
+// The figures that explain one ball, which straddle a target just when the ball is its milestone.
+pub fn Tally.step_at(self, balls: [Ball], at: Size) -> Step {
+  require at < balls.size
+  claim result.before == total(self, balls[..at], @owner(balls[at]))
+  claim result.after == total(self, balls[..at + 1], @owner(balls[at]))
+  claim every target: Int {
+    is_milestone(self, balls, target, at) == (result.before < target <= result.after)
+  }
+
+  @steps(balls[..at + 1])[at]
 }
 
 // Says of each ball whether it's the one on which its owner's total reaches or passes the target.

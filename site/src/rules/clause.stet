@@ -52,6 +52,9 @@ pub data Finding { holds: Bool, earlier: List<Size> = [] }
 // One finding for each ball of the match.
 pub fn Clause.findings(self, game: Game) -> List<Finding> {
   claim result.size == game.balls.size
+
+  // The reel is picked by this function, and explained by `finding_at`.
+  claim every at, found in result { found == @finding_at(game, at) }
   claim if self is :milestone(goal) {
     every at, found in result {
       found.holds == is_milestone(goal.tally, game.balls, goal.target, at)
@@ -67,6 +70,16 @@ pub fn Clause.findings(self, game: Game) -> List<Finding> {
 }
 
 pub fn Clause.finding_at(self, game: Game, at: Size) -> Finding {
+  require at < game.balls.size
+  claim if self is :milestone(goal) {
+    result == Finding { holds: is_milestone(goal.tally, game.balls, goal.target, at) }
+  }
+
+  // A clause only brings in balls that came before this one, in the same innings.
+  claim every other in result.earlier {
+    result.holds and other < at and game.balls[other].innings == game.balls[at].innings
+  }
+
   ball = game.balls[at]
   holds = match self {
     :sequence(run) => return resting_on(run.ending_at(game.balls, at))

@@ -51,6 +51,18 @@ pub fn Rule.findings(self, game: Game) -> List<Finding> {
     }
   }
 
+  // A ball that's picked brings in the earlier balls of each of its clauses, and no others.
+  claim every at, found in result {
+    every other: Size {
+      found.earlier.has(other)
+        == (found.holds and any clause in @clauses { clause.findings(game)[at].earlier.has(other) })
+    }
+  }
+
+  claim every at, found in result {
+    every other in found.earlier { other < at }
+  }
+
   // Whatever else a rule asks for, one that requires a milestone picks one ball at most for each
   // batter, bowler, partnership, innings or over.
   claim every clause in @clauses {

@@ -25,6 +25,16 @@ pub Aftermath is Json
 
 // The earlier balls of the sequence that ends at `at`, in match order, or none if there isn't one.
 pub fn Sequence.ending_at(self, balls: [Ball], at: Size) -> List<Size>? {
+  require at < balls.size
+  claim if result is some(earlier) {
+    earlier.size == @count - 1
+      and @event.happens_on(balls[at])
+      and is_ascending(earlier)
+      and every other in earlier {
+        leads_up_to(balls, other, at, @scope) and @event.happens_on(balls[other])
+      }
+  }
+
   if not @event.happens_on(balls[at]) { return none }
   window = look_back(balls, at, @count - 1 + @slack, @event, @scope)
   hits = window.filter(earlier => @event.happens_on(balls[earlier]))
@@ -34,6 +44,11 @@ pub fn Sequence.ending_at(self, balls: [Ball], at: Size) -> List<Size>? {
 
 // The latest ball within reach on which the event happened.
 pub fn Aftermath.cause(self, balls: [Ball], at: Size) -> Size? {
+  require at < balls.size
+  claim if result is some(other) {
+    leads_up_to(balls, other, at, :anyone) and @event.happens_on(balls[other])
+  }
+
   window = look_back(balls, at, @reach, @event, :anyone)
   window.first_where(earlier => @event.happens_on(balls[earlier]))
 }
@@ -41,6 +56,12 @@ pub fn Aftermath.cause(self, balls: [Ball], at: Size) -> Size? {
 // Up to `size` balls of the same innings that come before `at`, latest first. Nobody could have hit
 // a wide, so it's passed over unless it's what we're looking for.
 fn look_back(balls: [Ball], at: Size, size: Int, event: Event, scope: Scope) -> List<Size> {
+  require at < balls.size
+  claim every other in result { leads_up_to(balls, other, at, scope) }
+  claim every j in 0..result.size {
+    every i in 0..j { result[j] < result[i] }
+  }
+
   var window = List<Size>()
   for earlier in reverse 0..at {
     ball = balls[earlier]
@@ -50,6 +71,19 @@ fn look_back(balls: [Ball], at: Size, size: Int, event: Event, scope: Scope) -> 
   }
 
   window
+}
+
+pub spec fn is_ascending(balls: [Size]) -> Bool {
+  every later in 0..balls.size {
+    every earlier in 0..later { balls[earlier] < balls[later] }
+  }
+}
+
+pub spec fn leads_up_to(balls: [Ball], other: Int, at: Int, scope: Scope) -> Bool {
+  0 <= other < at < balls.size
+    and balls[other].innings == balls[at].innings
+    and (scope != :batter or balls[other].batter == balls[at].batter)
+    and (scope != :bowler or balls[other].bowler == balls[at].bowler)
 }
 
 fn Scope.joins(self, a: Ball, b: Ball) -> Bool {

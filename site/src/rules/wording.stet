@@ -74,7 +74,7 @@ pub fn reason(rule: Rule, game: Game, at: Size) -> Text {
 }
 
 fn progress(tally: Tally, game: Game, at: Size) -> Text {
-  (ball, step) = (game.balls[at], tally.steps(game.balls[..at + 1])[at])
+  (ball, step) = (game.balls[at], tally.step_at(game.balls, at))
   whose = match tally {
     :batter_runs => "{ball.batter.surname}'s score"
     :batter_balls => "{ball.batter.surname}'s balls faced"

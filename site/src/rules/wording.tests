@@ -1,4 +1,5 @@
 import ../cricket/sample { played }
+import ./clause { Milestone }
 import ./recipes
 
 test "the ready-made rules read as sentences" {
@@ -28,4 +29,28 @@ test "a reason gives the facts behind the clauses that held, and only those" {
   expect reason(rule, game, 9)
     == "It's the last ball of the match. Naik's score went from 48 to 52. Balls 1.2, 1.3 and 1.4."
       + " The ball is a four."
+}
+
+// Naik hits a six and is bowled, Sawant takes a single, and D'Souza hits a six.
+test "each total is explained by whose it is, and how it moved" {
+  game = played("6 W 1 6")
+  expect Tally.all.map(tally => progress(tally, game, 3)) == [
+    "D'Souza's score went from 0 to 6",
+    "D'Souza's balls faced went from 0 to 1",
+    "D'Souza's sixes went from 0 to 1",
+    "D'Souza and Sawant's stand went from 1 to 7",
+    "The total went from 7 to 13",
+    "Wickets lost stayed at 1",
+    "Balls bowled went from 3 to 4",
+    "Lakra's wickets stayed at 1",
+    "Lakra's runs conceded went from 7 to 13",
+    "Runs off the over went from 7 to 13",
+  ]
+}
+
+test "a milestone is given as a reason on its own ball, and not on the ones after it" {
+  game = played("4 4 4 0 4")
+  rule = Rule { name: "", clauses: [:milestone(Milestone { tally: :batter_runs, target: 10 })] }
+  expect List.filled_by(5, at => reason(rule, game, at))
+    == ["", "", "Naik's score went from 8 to 12.", "", ""]
 }
