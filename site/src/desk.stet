@@ -5,7 +5,8 @@ import extra/undo { History }
 import ./cricket/game { Game }
 import ./cricket/invent { invent }
 import ./plan { Limit, Plan, Seed }
-import ./reel/highlights { Mark, assemble }
+import ./reel/highlights { assemble }
+import ./reel/picks { Mark }
 import ./rules/rule { Rule }
 
 // Undo would erase another tab's work, so the history goes when one saves.

@@ -1,6 +1,6 @@
 // Everything that an editor chooses. The match and the reel are worked out from this.
 import json { Json }
-import ./reel/highlights { Mark }
+import ./reel/picks { Mark }
 import ./rules/recipes
 import ./rules/rule { Rule }
 

@@ -1,6 +1,7 @@
 // Says in words why each moment is in the reel, or isn't.
 import ../rules/rule { Rule }
-import ./highlights { Clip, Decision, Source }
+import ./highlights { Clip, Decision }
+import ./picks { Source }
 
 // A length, or a time in the reel, such as "4:05".
 pub fn clock(seconds: Int) -> Text { "{seconds / 60}:{(seconds % 60).zero_pad(2)}" }

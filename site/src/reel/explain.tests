@@ -1,7 +1,8 @@
 import ../cricket/sample { played }
 import ../rules/clause { Happening }
 import ../rules/rule { Padding, Rule }
-import ./highlights { Mark, assemble }
+import ./highlights { assemble }
+import ./picks { Mark }
 
 fn sixes(lead_in: Padding) -> Rule {
   Rule { name: "", clauses: [:happening(Happening { event: :six })], lead_in, run_on: 0 }

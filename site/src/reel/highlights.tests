@@ -3,6 +3,7 @@ import ../cricket/invent { invent }
 import ../cricket/sample { played }
 import ../rules/clause { Happening }
 import ../rules/event { Event }
+import ../rules/rule { Padding, Preference }
 import ../rules/sequence { Sequence }
 
 fn rule_for(event: Event, lead_in: Padding = 3, run_on: Padding = 2) -> Rule {

@@ -4,7 +4,7 @@ import ../cricket/commentary { headline, reference }
 import ../desk
 import ../playback
 import ../reel/explain { clip_showing }
-import ../reel/highlights { Mark, Source }
+import ../reel/picks { Mark, Source }
 import ../rules/rule { Rule }
 import ../rules/wording { capitalized, evidence, phrase }
 import ./parts { BallMark, SourceTag }

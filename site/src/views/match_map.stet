@@ -3,7 +3,8 @@ import ../cricket/commentary { headline, reference, score_line }
 import ../cricket/game { Game }
 import ../desk
 import ../playback
-import ../reel/highlights { Decision, Source }
+import ../reel/highlights { Decision }
+import ../reel/picks { Source }
 import ./parts { title, tone }
 import ./results { inspect }
 

@@ -4,7 +4,7 @@ import ../cricket/commentary { symbol }
 import ../desk
 import ../plan { colour_count }
 import ../reel/explain { source_title }
-import ../reel/highlights { Source }
+import ../reel/picks { Source }
 
 // The class that sets `--tone` to a source's colour.
 pub fn tone(source: Source) -> HtmlName {
