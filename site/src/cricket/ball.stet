@@ -16,7 +16,7 @@ pub type Dismissal = bowled | lbw | caught | stumped | run_out
 
 pub data Ball {
   innings: Int = 1,
-  over: Int = 0,      // Overs that are complete, so this is 0 in the first one.
+  over: Size = 0,     // Overs that are complete, so this is 0 in the first one.
   delivery: Int = 1,  // A wide or a no-ball shares its number with the ball that's bowled again.
   batter: Player,
   partner: Player,

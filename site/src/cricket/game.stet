@@ -1,7 +1,7 @@
 // A match, with the state of play worked out for each of its balls.
 import ./ball { Ball, balls_per_innings, wickets_per_innings }
 import ./squads { Team }
-import ./tally { Step, Tally }
+import ./tally { Step, Tally, Total }
 
 // Each total is given as it stood before the ball, and after it.
 pub data Facts {
@@ -14,7 +14,7 @@ pub data Facts {
   bowler_wickets: Step,
   bowler_runs: Step,
   over_runs: Step,
-  target: Int?,  // Only the second innings has one.
+  target: Total?,  // Only the second innings has one.
   ends_innings: Bool,
 }
 

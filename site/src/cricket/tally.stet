@@ -54,8 +54,10 @@ pub fn Tally.gain(self, ball: Ball) -> Size {
   }
 }
 
+pub type Total = Int where it >= 0
+
 // A total just before a ball, and just after it.
-pub data Step { before: Int, after: Int }
+pub data Step { before: Total, after: Total }
 
 pub fn Tally.steps(self, balls: [Ball]) -> List<Step> {
   claim result.size == balls.size

@@ -51,14 +51,13 @@ pub data Finding { holds: Bool, earlier: List<Size> = [] }
 
 // One finding for each ball of the match.
 pub fn Clause.findings(self, game: Game) -> List<Finding> {
+  claim never panics
   claim result.size == game.balls.size
 
   // The reel is picked by this function, and explained by `finding_at`.
   claim every at, found in result { found == @finding_at(game, at) }
-  claim if self is :milestone(goal) {
-    every at, found in result {
-      found.holds == is_milestone(goal.tally, game.balls, goal.target, at)
-    }
+  claim every at, found in result {
+    found.holds == @holds_on(game, at) and found.earlier == @rests_on(game, at)
   }
 
   // Milestones are found in one pass, since each total builds on the one before.
@@ -71,9 +70,8 @@ pub fn Clause.findings(self, game: Game) -> List<Finding> {
 
 pub fn Clause.finding_at(self, game: Game, at: Size) -> Finding {
   require at < game.balls.size
-  claim if self is :milestone(goal) {
-    result == Finding { holds: is_milestone(goal.tally, game.balls, goal.target, at) }
-  }
+  claim never panics
+  claim result.holds == @holds_on(game, at) and result.earlier == @rests_on(game, at)
 
   // A clause only brings in balls that came before this one, in the same innings.
   claim every other in result.earlier {
@@ -97,11 +95,43 @@ pub fn Clause.finding_at(self, game: Game, at: Size) -> Finding {
   Finding { holds }
 }
 
+pub spec fn Clause.holds_on(self, game: Game, at: Size) -> Bool {
+  ball = game.balls[at]
+  match self {
+    :milestone(goal) => is_milestone(goal.tally, game.balls, goal.target, at)
+    :sequence(run) => run.ends_at(game.balls, at)
+    :aftermath(after) => after.causes(game.balls, at).size > 0
+    :happening(asked) => if asked.is_negated {
+      not asked.event.happens_on(ball)
+    } else {
+      asked.event.happens_on(ball)
+    }
+    :situation(asked) => asked.holds_at(game, at)
+    :involves(player) =>
+      player == ball.batter or player == ball.bowler or some(player) == ball.fielder
+    :finish(:innings) => game.facts[at].ends_innings
+    :finish(:game) => at + 1 == game.balls.size
+  }
+}
+
+// The earlier balls that make a clause hold, in match order.
+pub spec fn Clause.rests_on(self, game: Game, at: Size) -> [Size] {
+  if not @holds_on(game, at) { return [] }
+  match self {
+    :sequence(run) => run.hits_before(game.balls, at)[..run.count - 1].reversed()
+    :aftermath(after) => after.causes(game.balls, at)[..1]
+    else => []
+  }
+}
+
 fn resting_on(balls: List<Size>?) -> Finding {
   Finding { holds: balls is not none, earlier: balls else [] }
 }
 
 fn Situation.holds_at(self, game: Game, at: Size) -> Bool {
+  require at < game.balls.size
+  claim never panics
+
   value = @measure.value_at(game, at) else return false
   match @bound {
     :at_least => value >= @amount

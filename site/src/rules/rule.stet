@@ -43,19 +43,12 @@ pub fn Rule.set_clause(edit self, place: Size, clause: Clause) {
 
 // One finding for each ball. A rule that has no clauses picks nothing.
 pub fn Rule.findings(self, game: Game) -> List<Finding> {
+  claim never panics
   claim result.size == game.balls.size
-  claim every at, found in result {
-    found.holds == match @joiner {
-      :all_of => @clauses.size > 0 and every clause in @clauses { clause.findings(game)[at].holds }
-      :any_of => any clause in @clauses { clause.findings(game)[at].holds }
-    }
-  }
-
-  // A ball that's picked brings in the earlier balls of each of its clauses, and no others.
+  claim every at, found in result { found.holds == @picks(game, at) }
   claim every at, found in result {
     every other: Size {
-      found.earlier.has(other)
-        == (found.holds and any clause in @clauses { clause.findings(game)[at].earlier.has(other) })
+      found.earlier.has(other) == (found.holds and @brings_in(game, at, other))
     }
   }
 
@@ -78,7 +71,24 @@ pub fn Rule.findings(self, game: Game) -> List<Finding> {
   }
 
   by_clause = @clauses.map(clause => clause.findings(game))
+  prove every at in 0..game.balls.size {
+    every i, findings in by_clause { findings[at].earlier == @clauses[i].rests_on(game, at) }
+  }
+
+  prove every findings in by_clause { findings.size == game.balls.size }
   List.filled_by(game.balls.size, at => @joiner.join(by_clause.map(findings => findings[at])))
+}
+
+pub spec fn Rule.picks(self, game: Game, at: Size) -> Bool {
+  match @joiner {
+    :all_of => @clauses.size > 0 and every clause in @clauses { clause.holds_on(game, at) }
+    :any_of => any clause in @clauses { clause.holds_on(game, at) }
+  }
+}
+
+// A ball that's picked brings in the earlier balls of each clause that holds, and no others.
+pub spec fn Rule.brings_in(self, game: Game, at: Size, other: Size) -> Bool {
+  any clause in @clauses { clause.rests_on(game, at).has(other) }
 }
 
 fn Joiner.join(self, findings: [Finding]) -> Finding {

@@ -26,6 +26,10 @@ pub Aftermath is Json
 // The earlier balls of the sequence that ends at `at`, in match order, or none if there isn't one.
 pub fn Sequence.ending_at(self, balls: [Ball], at: Size) -> List<Size>? {
   require at < balls.size
+  claim (result is not none) == @ends_at(balls, at)
+  claim if result is some(earlier) { earlier == @hits_before(balls, at)[..@count - 1].reversed() }
+
+  // Whichever balls those are, they're the right number of the right event, by the right player.
   claim if result is some(earlier) {
     earlier.size == @count - 1
       and @event.happens_on(balls[at])
@@ -45,6 +49,8 @@ pub fn Sequence.ending_at(self, balls: [Ball], at: Size) -> List<Size>? {
 // The latest ball within reach on which the event happened.
 pub fn Aftermath.cause(self, balls: [Ball], at: Size) -> Size? {
   require at < balls.size
+  claim (result is none) == @causes(balls, at).is_empty()
+  claim if result is some(other) { other == @causes(balls, at)[0] }
   claim if result is some(other) {
     leads_up_to(balls, other, at, :anyone) and @event.happens_on(balls[other])
   }
@@ -56,7 +62,8 @@ pub fn Aftermath.cause(self, balls: [Ball], at: Size) -> Size? {
 // Up to `size` balls of the same innings that come before `at`, latest first. Nobody could have hit
 // a wide, so it's passed over unless it's what we're looking for.
 fn look_back(balls: [Ball], at: Size, size: Int, event: Event, scope: Scope) -> List<Size> {
-  require at < balls.size
+  require at < balls.size and size >= 0
+  claim result == recent(balls, at, size, event, scope)
   claim every other in result { leads_up_to(balls, other, at, scope) }
   claim every j in 0..result.size {
     every i in 0..j { result[j] < result[i] }
@@ -64,6 +71,10 @@ fn look_back(balls: [Ball], at: Size, size: Int, event: Event, scope: Scope) -> 
 
   var window = List<Size>()
   for earlier in reverse 0..at {
+    invariant window.size <= size
+    invariant window + in_view(balls, earlier, at, event, scope)
+      == in_view(balls, at, at, event, scope)
+
     ball = balls[earlier]
     if window.size == size or ball.innings != balls[at].innings { break }
     is_passed_over = ball.is_wide() and not event.happens_on(ball)
@@ -71,6 +82,36 @@ fn look_back(balls: [Ball], at: Size, size: Int, event: Event, scope: Scope) -> 
   }
 
   window
+}
+
+pub spec fn Sequence.ends_at(self, balls: [Ball], at: Size) -> Bool {
+  @event.happens_on(balls[at]) and @hits_before(balls, at).size >= @count - 1
+}
+
+// The balls within its reach on which the event happened, latest first.
+pub spec fn Sequence.hits_before(self, balls: [Ball], at: Size) -> [Size] {
+  recent(balls, at, @count - 1 + @slack, @event, @scope)
+    .filter(other => @event.happens_on(balls[other]))
+}
+
+pub spec fn Aftermath.causes(self, balls: [Ball], at: Size) -> [Size] {
+  recent(balls, at, @reach, @event, :anyone).filter(other => @event.happens_on(balls[other]))
+}
+
+spec fn recent(balls: [Ball], at: Size, size: Int, event: Event, scope: Scope) -> [Size] {
+  seen = in_view(balls, at, at, event, scope)
+  seen[..min(size, seen.size)]
+}
+
+// All the balls before `end` that count toward a look back from `at`, latest first.
+spec fn in_view(balls: [Ball], end: Size, at: Size, event: Event, scope: Scope) -> [Size] {
+  require end <= at < balls.size
+
+  if end == 0 or balls[end - 1].innings != balls[at].innings { return [] }
+  last = Size(end - 1)
+  is_playable = balls[last].extra != some(:wide) or event.happens_on(balls[last])
+  rest = in_view(balls, last, at, event, scope)
+  if is_playable and leads_up_to(balls, last, at, scope) { [last] + rest } else { rest }
 }
 
 pub spec fn is_ascending(balls: [Size]) -> Bool {
