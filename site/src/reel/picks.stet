@@ -1,7 +1,9 @@
 // The moments that the pins and the rules pick, in the order that they're offered to the reel.
 import json { Json }
 import ../cricket/game { Game }
+import ../rules/clause { Finding }
 import ../rules/rule { Padding, Preference, Rule }
+import ../rules/sequence { is_ascending }
 import ./footage { Footage, Span }
 
 // The editor's own say on a ball, which overrides the rules.
@@ -29,15 +31,126 @@ pub fn Pick.length(self) -> Int {
 }
 
 pub fn by_priority(game: Game, rules: [Rule], marks: Map<Int, Mark>) -> List<Pick> {
+  claim every pick in result { is_picked(pick.source, pick.ball, game, rules, marks) }
+  claim every pick in result { is_as_asked(pick, game, rules) }
+  claim every source: Source {
+    every ball: Size {
+      if is_picked(source, ball, game, rules, marks) { has_pick(result, source, ball) }
+    }
+  }
+
+  claim are_in_priority(result, game, rules)
+
   var picks = pins(game, marks)
   for rank, rule in rules {
+    invariant every pick in picks { is_picked(pick.source, pick.ball, game, rules, marks) }
+    invariant every pick in picks {
+      if pick.source is :rule(earlier) { earlier < rank }
+    }
+
+    invariant are_in_priority(picks, game, rules)
+
     if rule.is_on { picks.append(picks_of(rule, rank, game)) }
   }
 
   picks
 }
 
+pub spec fn has_pick(picks: [Pick], source: Source, ball: Int) -> Bool {
+  any pick in picks { pick.source == source and pick.ball == ball }
+}
+
+pub spec fn are_in_priority(picks: [Pick], game: Game, rules: [Rule]) -> Bool {
+  every later in 0..picks.size {
+    every earlier in 0..later { is_ahead(picks[earlier], picks[later], game, rules) }
+  }
+}
+
+pub spec fn is_picked(
+  source: Source,
+  ball: Size,
+  game: Game,
+  rules: [Rule],
+  marks: Map<Int, Mark>,
+) -> Bool {
+  ball < game.balls.size and match source {
+    :pin => marks.get(ball) == some(:pinned)
+    :rule(rank) => rank < rules.size and rules[rank].is_on and rules[rank].picks(game, ball)
+  }
+}
+
+// A pick has the balls that its source calls for, with that source's padding round each.
+pub spec fn is_as_asked(pick: Pick, game: Game, rules: [Rule]) -> Bool {
+  match pick.source {
+    :pin => pick.balls == [pick.ball] and is_padded_by(pick, game, pin_padding, pin_padding)
+    :rule(rank) => has_balls_of(pick, rules[rank], game)
+      and is_padded_by(pick, game, rules[rank].lead_in, rules[rank].run_on)
+  }
+}
+
+spec fn has_balls_of(pick: Pick, rule: Rule, game: Game) -> Bool {
+  is_ascending(pick.balls) and every ball: Size {
+    pick.balls.has(ball) == (ball == pick.ball or rule.brings_in(game, pick.ball, ball))
+  }
+}
+
+spec fn is_padded_by(pick: Pick, game: Game, lead_in: Int, run_on: Int) -> Bool {
+  pick.spans.size == pick.balls.size and every i, ball in pick.balls {
+    ball < game.balls.size
+      and pick.spans[i].start == max(0, game.balls[ball].action.start - lead_in)
+      and pick.spans[i].end == game.balls[ball].action.end + run_on
+  }
+}
+
+// Pins go first, in match order, and then the rules from the top, each in the order that it
+// prefers.
+pub spec fn is_ahead(a: Pick, b: Pick, game: Game, rules: [Rule]) -> Bool {
+  match (a.source, b.source) {
+    (:pin, :pin) => a.ball < b.ball
+    (:pin, _) => true
+    (_, :pin) => false
+    (:rule(rank), :rule(other)) =>
+      rank < other or (rank == other and is_preferred(a.ball, b.ball, rules[rank], game))
+  }
+}
+
+spec fn is_preferred(a: Size, b: Size, rule: Rule, game: Game) -> Bool {
+  match rule.preference {
+    :earliest => a < b
+    :latest => a > b
+    :alternate => a != b
+      and (turn(a, rule, game) < turn(b, rule, game)
+        or (turn(a, rule, game) == turn(b, rule, game)
+          and game.balls[a].innings >= game.balls[b].innings))
+  }
+}
+
+// Each innings' last pick has turn 0, the one before it has turn 1, and so on.
+spec fn turn(ball: Size, rule: Rule, game: Game) -> Int {
+  range_list(ball + 1, game.balls.size).count(
+    other => rule.picks(game, other) and game.balls[other].innings == game.balls[ball].innings
+  )
+}
+
 fn pins(game: Game, marks: Map<Int, Mark>) -> List<Pick> {
+  claim every pick in result {
+    pick.source == :pin
+      and pick.ball < game.balls.size
+      and marks.get(pick.ball) == some(:pinned)
+      and pick.balls == [pick.ball]
+      and is_padded_by(pick, game, pin_padding, pin_padding)
+  }
+
+  claim every ball in 0..game.balls.size {
+    if marks.get(ball) == some(:pinned) {
+      any pick in result { pick.ball == ball }
+    }
+  }
+
+  claim every later in 0..result.size {
+    every earlier in 0..later { result[earlier].ball < result[later].ball }
+  }
+
   var picks = List<Pick>()
   for at, ball in game.balls {
     if marks.get(at) != some(:pinned) { continue }
@@ -49,17 +162,33 @@ fn pins(game: Game, marks: Map<Int, Mark>) -> List<Pick> {
 }
 
 fn picks_of(rule: Rule, rank: Size, game: Game) -> List<Pick> {
-  var picks = List<Pick>()
-  for at, found in rule.findings(game) {
-    if not found.holds { continue }
-    balls = List
-      .filled_by(at + 1, ball => Size(ball))
-      .filter(ball => ball == at or found.earlier.has(ball))
-    spans = balls.map(ball => padded(game.balls[ball].action, rule.lead_in, rule.run_on))
-    picks.push(Pick { source: :rule(rank), ball: at, balls, spans })
+  claim every pick in result {
+    pick.source == :rule(rank)
+      and pick.ball < game.balls.size
+      and rule.picks(game, pick.ball)
+      and has_balls_of(pick, rule, game)
+      and is_padded_by(pick, game, rule.lead_in, rule.run_on)
   }
 
-  in_order(picks, rule.preference, game)
+  claim every ball in 0..game.balls.size {
+    if rule.picks(game, ball) { has_pick(result, :rule(rank), ball) }
+  }
+
+  claim every later in 0..result.size {
+    every earlier in 0..later {
+      is_preferred(result[earlier].ball, result[later].ball, rule, game)
+    }
+  }
+
+  findings = rule.findings(game)
+  in_order(findings, rule, game).map(at => pick_at(at, findings[at], rule, rank, game))
+}
+
+fn pick_at(at: Size, found: Finding, rule: Rule, rank: Size, game: Game) -> Pick {
+  balls =
+    List.filled_by(at + 1, ball => Size(ball)).filter(ball => ball == at or found.earlier.has(ball))
+  spans = balls.map(ball => padded(game.balls[ball].action, rule.lead_in, rule.run_on))
+  Pick { source: :rule(rank), ball: at, balls, spans }
 }
 
 pub fn padded(action: Span, lead_in: Padding, run_on: Padding) -> Span {
@@ -68,15 +197,43 @@ pub fn padded(action: Span, lead_in: Padding, run_on: Padding) -> Span {
   Span { start: max(0, action.start - lead_in), end: action.end + run_on }
 }
 
-fn in_order(picks: [Pick], preference: Preference, game: Game) -> List<Pick> {
-  match preference {
-    :earliest => picks
-    :latest => picks.reversed()
-    :alternate => picks.sorted_by(pick => {
-      innings = game.balls[pick.ball].innings
-      turn =
-        picks.count(other => other.ball > pick.ball and game.balls[other.ball].innings == innings)
-      (turn, -innings)
-    })
+// The balls that a rule picks, in the order that it prefers.
+fn in_order(findings: [Finding], rule: Rule, game: Game) -> List<Size> {
+  proved require findings.size == game.balls.size
+    and every at, found in findings { found.holds == rule.picks(game, at) }
+  claim every ball: Size {
+    result.has(ball) == (ball < findings.size and findings[ball].holds)
   }
+
+  claim every later in 0..result.size {
+    every earlier in 0..later { is_preferred(result[earlier], result[later], rule, game) }
+  }
+
+  picked = List.filled_by(findings.size, ball => Size(ball)).filter(ball => findings[ball].holds)
+  match rule.preference {
+    :earliest => picked
+    :latest => picked.reversed()
+    :alternate => {
+      prove every ball in 0..findings.size {
+        later_picks(ball, findings, game) == turn(ball, rule, game)
+      }
+
+      picked.sorted_by(ball => (later_picks(ball, findings, game), -game.balls[ball].innings))
+    }
+  }
+}
+
+fn later_picks(ball: Size, findings: [Finding], game: Game) -> Int {
+  require ball < findings.size == game.balls.size
+  claim result == range_list(ball + 1, game.balls.size)
+    .count(other => findings[other].holds and game.balls[other].innings == game.balls[ball].innings)
+
+  var count = 0
+  for other in ball + 1..findings.size {
+    if findings[other].holds and game.balls[other].innings == game.balls[ball].innings {
+      count += 1
+    }
+  }
+
+  count
 }

@@ -1,6 +1,7 @@
 // One condition of a rule, which is tried on every ball of a match.
 import json { Json }
-import ../cricket/game { Game }
+import ../cricket/ball { Ball }
+import ../cricket/game { Facts, Game }
 import ../cricket/squads { Player }
 import ../cricket/tally { Tally, is_milestone }
 import ./event { Event }
@@ -106,12 +107,31 @@ pub spec fn Clause.holds_on(self, game: Game, at: Size) -> Bool {
     } else {
       asked.event.happens_on(ball)
     }
-    :situation(asked) => asked.holds_at(game, at)
+    :situation(asked) => asked.is_met(game.balls[at], game.facts[at])
     :involves(player) =>
       player == ball.batter or player == ball.bowler or some(player) == ball.fielder
     :finish(:innings) => game.facts[at].ends_innings
     :finish(:game) => at + 1 == game.balls.size
   }
+}
+
+spec fn Situation.is_met(self, ball: Ball, facts: Facts) -> Bool {
+  match @measure {
+    :over => @allows(ball.over + 1)
+    :innings => @allows(ball.innings)
+    :batter_runs => @allows(facts.batter_runs.before)
+    :wickets_down => @allows(facts.team_wickets.before)
+    :runs_needed => facts.target is some(target) and @allows(target - facts.team_runs.before)
+    :balls_left => facts.target is not none and @allows(120 - facts.team_balls.before)
+    :distance => ball.distance > 0 and ball.extra != some(:leg_bye) and @allows(ball.distance)
+    :speed => @allows(ball.speed)
+  }
+}
+
+spec fn Situation.allows(self, value: Int) -> Bool {
+  value == @amount
+    or (@bound == :at_least and value > @amount)
+    or (@bound == :at_most and value < @amount)
 }
 
 // The earlier balls that make a clause hold, in match order.
@@ -129,9 +149,6 @@ fn resting_on(balls: List<Size>?) -> Finding {
 }
 
 fn Situation.holds_at(self, game: Game, at: Size) -> Bool {
-  require at < game.balls.size
-  claim never panics
-
   value = @measure.value_at(game, at) else return false
   match @bound {
     :at_least => value >= @amount

@@ -79,7 +79,10 @@ pub fn Rule.findings(self, game: Game) -> List<Finding> {
   List.filled_by(game.balls.size, at => @joiner.join(by_clause.map(findings => findings[at])))
 }
 
-pub spec fn Rule.picks(self, game: Game, at: Size) -> Bool {
+pub spec fn Rule.picks(self, game: Game, at: Int) -> Bool {
+  opaque
+
+  if not (0 <= at < game.balls.size) { return false }
   match @joiner {
     :all_of => @clauses.size > 0 and every clause in @clauses { clause.holds_on(game, at) }
     :any_of => any clause in @clauses { clause.holds_on(game, at) }
@@ -88,6 +91,10 @@ pub spec fn Rule.picks(self, game: Game, at: Size) -> Bool {
 
 // A ball that's picked brings in the earlier balls of each clause that holds, and no others.
 pub spec fn Rule.brings_in(self, game: Game, at: Size, other: Size) -> Bool {
+  opaque
+
+  require at < game.balls.size
+
   any clause in @clauses { clause.rests_on(game, at).has(other) }
 }
 

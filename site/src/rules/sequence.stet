@@ -106,6 +106,7 @@ spec fn recent(balls: [Ball], at: Size, size: Int, event: Event, scope: Scope) -
 // All the balls before `end` that count toward a look back from `at`, latest first.
 spec fn in_view(balls: [Ball], end: Size, at: Size, event: Event, scope: Scope) -> [Size] {
   require end <= at < balls.size
+  claim every other in result { other < end }
 
   if end == 0 or balls[end - 1].innings != balls[at].innings { return [] }
   last = Size(end - 1)
