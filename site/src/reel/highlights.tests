@@ -3,6 +3,7 @@ import ../cricket/invent { invent }
 import ../cricket/sample { played }
 import ../rules/clause { Happening }
 import ../rules/event { Event }
+import ../rules/recipes
 import ../rules/rule { Padding, Preference }
 import ../rules/sequence { Sequence }
 
@@ -87,4 +88,96 @@ test "any rules show whole balls or none of them, and never one that's left out"
       expect clip.start <= ball.action.start and ball.action.end <= clip.end and at != skipped
     }
   }
+}
+
+// Rules that are drawn whole seldom pick anything, so these are ready-made ones with drawn
+// settings.
+data Tweak { recipe: u8, is_on: Bool, lead_in: Padding, run_on: Padding, preference: Preference }
+type Tweaks = List<Tweak> where it.size <= 6
+
+fn tweaked(tweaks: [Tweak]) -> List<Rule> {
+  ready = recipes.starters.reversed() + recipes.extras
+  tweaks.map(tweak => Rule {
+    ..ready[Int(tweak.recipe) % ready.size],
+    is_on: tweak.is_on,
+    lead_in: tweak.lead_in,
+    run_on: tweak.run_on,
+    preference: tweak.preference,
+  })
+}
+
+// Each mark goes on a ball that the rules pick or on one beside it, where it makes a difference.
+fn marks_near_picks(game: Game, rules: [Rule], drawn: [(u8, Mark)]) -> Map<Int, Mark> {
+  picked = by_priority(game, rules, Map()).flat_map(pick => pick.balls) + [1]
+  Map.of(
+    drawn,
+    ((place, mark)) => (picked[Int(place) / 3 % picked.size] + Int(place) % 3 - 1, mark),
+  )
+}
+
+data Wish { source: Source, ball: Int, balls: List<Size>, lead_in: Int, run_on: Int }
+
+fn model_wishes(game: Game, rules: [Rule], marks: Map<Int, Mark>) -> List<Wish> {
+  var wishes = List<Wish>()
+  for ball in 0..game.balls.size {
+    if marks.get(ball) != some(:pinned) { continue }
+    wishes.push(Wish { source: :pin, ball, balls: [ball], lead_in: 4, run_on: 4 })
+  }
+
+  for rank, rule in rules {
+    if not rule.is_on { continue }
+    var first = List<Wish>(), second = List<Wish>()
+    for ball, found in rule.findings(game) {
+      if not found.holds { continue }
+      (balls, lead_in, run_on) = (found.earlier + [ball], rule.lead_in, rule.run_on)
+      edit innings = if game.balls[ball].innings == 1 { first } else { second }
+      innings.push(Wish { source: :rule(rank), ball, balls, lead_in, run_on })
+    }
+
+    match rule.preference {
+      :earliest => wishes.extend(first + second)
+      :latest => wishes.extend((first + second).reversed())
+      :alternate => while first.size + second.size > 0 {
+        if second.pop() is some(wish) { wishes.push(wish) }
+        if first.pop() is some(wish) { wishes.push(wish) }
+      }
+    }
+  }
+
+  wishes
+}
+
+// The model's reel is just a set of seconds.
+test "the decisions and the reel agree with a plain model" (
+  seed: u8,
+  tweaks: Tweaks,
+  drawn: List<(u8, Mark)>,
+  limit: u8,
+) {
+  (game, rules) = (Game(invent(seed)), tweaked(tweaks))
+  (marks, allowed) = (marks_near_picks(game, rules, drawn), 30 + 4 * Int(limit))
+  var seconds = Set<Int>(), expected = List<(Source, Int, Verdict)>()
+  for wish in model_wishes(game, rules, marks) {
+    var fresh = Set<Int>()
+    for ball in wish.balls {
+      action = game.balls[ball].action
+      for second in action.start - wish.lead_in..action.end + wish.run_on {
+        if not seconds.has(second) { fresh.add(second) }
+      }
+    }
+
+    var verdict: Verdict = if seconds.size + fresh.size <= allowed { :kept } else { :no_room }
+    if wish.balls.any(ball => marks.get(ball) == some(:left_out)) { verdict = :left_out }
+    if verdict == :kept {
+      for second in fresh { seconds.add(second) }
+    }
+
+    expected.push((wish.source, wish.ball, verdict))
+  }
+
+  made = assemble(game, rules, marks, allowed)
+  expect made.decisions.map(it => (it.pick.source, Int(it.pick.ball), it.verdict)) == expected
+  expect made.reel.footage.clips.flat_map(
+    clip => List.filled_by(clip.length(), i => clip.start + i)
+  ) == seconds.keys().sorted()
 }

@@ -78,14 +78,14 @@ pub fn fill(requests: [List<Span>], limit: Size) -> (Reel, List<Fit>) {
   (filling, decided)
 }
 
-spec fn is_fair(fit: Fit, spans: [Span], ahead: [Span], limit: Int) -> Bool {
+pub spec fn is_fair(fit: Fit, spans: [Span], ahead: [Span], limit: Int) -> Bool {
   fit.room == limit - distinct_seconds(ahead)
     and fit.needed == distinct_seconds(ahead + spans) - distinct_seconds(ahead)
     and fit.is_kept == (fit.needed <= fit.room)
 }
 
 // The spans that get in, worked out without any merging.
-spec fn kept(requests: [List<Span>], limit: Int) -> [Span] {
+pub spec fn kept(requests: [List<Span>], limit: Int) -> [Span] {
   last = requests.last() else return []
   ahead = kept(requests[..requests.size - 1], limit)
   if distinct_seconds(ahead + last) <= limit { ahead + last } else { ahead }
