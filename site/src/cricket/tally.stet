@@ -105,14 +105,7 @@ pub fn Tally.milestones(self, balls: [Ball], target: Int) -> List<Bool> {
     }
   }
 
-  // A total never falls, so it can't climb past the same number again.
-  prove every later in 0..balls.size {
-    every earlier in 0..later {
-      total(self, balls[..earlier + 1], @owner(balls[later]))
-        <= total(self, balls[..later], @owner(balls[later]))
-    }
-  }
-
+  proof never_twice(self, balls, target)
   @steps(balls).map(step => step.before < target <= step.after)
 }
 
@@ -123,6 +116,24 @@ pub spec fn total(tally: Tally, balls: [Ball], owner: (Int, Int)) -> Int {
 pub spec fn is_milestone(tally: Tally, balls: [Ball], target: Int, at: Int) -> Bool {
   owner = tally.owner(balls[at])
   total(tally, balls[..at], owner) < target <= total(tally, balls[..at + 1], owner)
+}
+
+pub proof fn never_twice(tally: Tally, balls: [Ball], target: Int) {
+  claim every later in 0..balls.size {
+    every earlier in 0..later {
+      if is_milestone(tally, balls, target, earlier) and is_milestone(tally, balls, target, later) {
+        tally.owner(balls[earlier]) != tally.owner(balls[later])
+      }
+    }
+  }
+
+  // A total never falls, so it can't climb past the same number again.
+  prove every later in 0..balls.size {
+    every earlier in 0..later {
+      total(tally, balls[..earlier + 1], tally.owner(balls[later]))
+        <= total(tally, balls[..later], tally.owner(balls[later]))
+    }
+  }
 }
 
 // Nobody who gets there is missed, even by jumping over the exact number.

@@ -1,9 +1,15 @@
 // Turns a match and an editor's rules into a reel, with a decision for each moment that was picked.
 import ../cricket/game { Game }
+import ../cricket/tally { is_milestone, never_missed, never_twice, total }
+import ../rules/clause { Milestone }
 import ../rules/rule { Rule }
 import ./footage { Span, distinct_seconds, shows }
-import ./picks { Mark, Pick, Source, are_in_priority, by_priority, is_as_asked, is_picked }
+import ./picks {
+  Mark, Pick, Source, are_in_priority, by_priority, is_as_asked, is_padded, is_picked,
+}
 import ./reel { Fit, Reel, fill, is_fair, kept }
+
+part proofs/highlights
 
 pub type Verdict = kept | no_room | left_out
 
@@ -47,10 +53,34 @@ pub fn assemble(game: Game, rules: [Rule], marks: Map<Int, Mark>, limit: Size) -
     follows_from(decision, kept_spans(result.decisions[..at]), marks, limit)
   }
 
+  // A ball is shown whole if a moment that's in has it, and otherwise not for one second.
+  claim every at, ball in game.balls {
+    every second in ball.action.start..ball.action.end {
+      shows(result.reel.footage.clips, second) == is_kept_ball(result.decisions, at)
+    }
+  }
+
+  // No rule, pin or lead-in shows any of a ball that was left out.
+  claim every at, ball in game.balls {
+    if marks.get(at) == some(:left_out) {
+      every second in ball.action.start..ball.action.end {
+        not shows(result.reel.footage.clips, second)
+      }
+    }
+  }
+
+  // A milestone gets one decision for each batter, bowler, partnership, innings or over.
+  claim every rank, rule in rules {
+    every clause in rule.clauses {
+      if clause is :milestone(goal) { fires_once(goal, rule, :rule(rank), result.decisions, game) }
+    }
+  }
+
   picks = by_priority(game, rules, marks)
   requests = picks.map(pick => if pick.is_left_out(marks) { List<Span>() } else { pick.spans })
   (reel, fits) = fill(requests, limit)
   decisions = List.filled_by(picks.size, at => decide(picks[at], fits[at], marks))
+
   proof decided_once(decisions)
   prove every at in 0..decisions.size {
     kept_spans(decisions[..at]) == kept(requests[..at], limit)
@@ -58,7 +88,77 @@ pub fn assemble(game: Game, rules: [Rule], marks: Map<Int, Mark>, limit: Size) -
     kept_alike(decisions, requests, limit, at)
   }
 
+  prove every decision in decisions { is_padded(decision.pick, game) }
+  prove every decision in decisions {
+    if decision.verdict == :kept { not decision.pick.is_left_out(marks) }
+  }
+
+  proof whole_balls(decisions, game)
+  prove every rank, rule in rules {
+    every clause in rule.clauses {
+      if clause is :milestone(goal) { fires_once(goal, rule, :rule(rank), decisions, game) }
+    }
+  } by {
+    if clause is :milestone(goal) { milestone_decided(goal, rule, :rule(rank), decisions, game) }
+  }
+
   Highlights { reel, decisions }
+}
+
+pub spec fn is_kept_ball(decisions: [Decision], ball: Size) -> Bool {
+  any decision in decisions { decision.verdict == :kept and decision.pick.balls.has(ball) }
+}
+
+// A rule's other clauses can hold a milestone back, or pick more balls beside it.
+spec fn fires_once(
+  goal: Milestone,
+  rule: Rule,
+  source: Source,
+  decisions: [Decision],
+  game: Game,
+) -> Bool {
+  is_required = rule.joiner == :all_of or rule.clauses.size == 1
+  is_enough = rule.is_on and (rule.joiner == :any_of or rule.clauses.size == 1)
+  (if is_required { is_never_repeated(goal, source, decisions, game) })
+    and (if is_enough { is_never_missed(goal, source, decisions, game) })
+}
+
+spec fn is_never_repeated(
+  goal: Milestone,
+  source: Source,
+  decisions: [Decision],
+  game: Game,
+) -> Bool {
+  every i, one in decisions {
+    if one.pick.source == source {
+      one.pick.ball < game.balls.size
+        and is_milestone(goal.tally, game.balls, goal.target, one.pick.ball)
+        and every j, other in decisions {
+          if other.pick.source == source and i != j and other.pick.ball < game.balls.size {
+            goal.tally.owner(game.balls[one.pick.ball])
+              != goal.tally.owner(game.balls[other.pick.ball])
+          }
+        }
+    }
+  }
+}
+
+spec fn is_never_missed(
+  goal: Milestone,
+  source: Source,
+  decisions: [Decision],
+  game: Game,
+) -> Bool {
+  every owner: (Int, Int) {
+    if total(goal.tally, game.balls, owner) >= goal.target {
+      any decision in decisions {
+        decision.pick.source == source
+          and decision.pick.ball < game.balls.size
+          and goal.tally.owner(game.balls[decision.pick.ball]) == owner
+          and is_milestone(goal.tally, game.balls, goal.target, decision.pick.ball)
+      }
+    }
+  }
 }
 
 pub spec fn kept_spans(decisions: [Decision]) -> [Span] {
@@ -74,40 +174,6 @@ spec fn follows_from(decision: Decision, ahead: [Span], marks: Map<Int, Mark>, l
   decision.verdict == (if with_it <= limit { Verdict.kept } else { Verdict.no_room })
     and decision.fit.room == limit - distinct_seconds(ahead)
     and decision.fit.needed == with_it - distinct_seconds(ahead)
-}
-
-proof fn kept_alike(decisions: [Decision], requests: [List<Span>], limit: Int, end: Int) {
-  require 0 <= end <= decisions.size == requests.size
-  require every at, decision in decisions {
-    is_fair(decision.fit, requests[at], kept(requests[..at], limit), limit)
-      and match decision.verdict {
-        :kept => decision.fit.is_kept and requests[at] == decision.pick.spans
-        :no_room => not decision.fit.is_kept
-        :left_out => requests[at].is_empty()
-      }
-  }
-
-  claim kept_spans(decisions[..end]) == kept(requests[..end], limit)
-
-  if end > 0 { kept_alike(decisions, requests, limit, end - 1) }
-}
-
-proof fn decided_once(decisions: [Decision]) {
-  require every later in 0..decisions.size {
-    every earlier in 0..later {
-      decisions[earlier].pick.source != decisions[later].pick.source
-        or decisions[earlier].pick.ball != decisions[later].pick.ball
-    }
-  }
-
-  claim every source: Source {
-    every ball: Size {
-      decisions.count(decision => decision.pick.source == source and decision.pick.ball == ball)
-        <= 1
-    }
-  }
-
-  if decisions.size > 0 { decided_once(decisions[..decisions.size - 1]) }
 }
 
 fn decide(pick: Pick, fit: Fit, marks: Map<Int, Mark>) -> Decision {

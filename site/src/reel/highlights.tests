@@ -6,6 +6,7 @@ import ../rules/event { Event }
 import ../rules/recipes
 import ../rules/rule { Padding, Preference }
 import ../rules/sequence { Sequence }
+import ./footage { longest_recording }
 
 fn rule_for(event: Event, lead_in: Padding = 3, run_on: Padding = 2) -> Rule {
   Rule { name: "", clauses: [:happening(Happening { event })], lead_in, run_on }
@@ -180,4 +181,33 @@ test "the decisions and the reel agree with a plain model" (
   expect made.reel.footage.clips.flat_map(
     clip => List.filled_by(clip.length(), i => clip.start + i)
   ) == seconds.keys().sorted()
+}
+
+test "no pin or padding shows any of the balls that were left out" (
+  seed: u8,
+  tweaks: Tweaks,
+  drawn: List<(u8, Mark)>,
+) {
+  (game, rules) = (Game(invent(seed)), tweaked(tweaks))
+  marks = marks_near_picks(game, rules, drawn)
+  clips = assemble(game, rules, marks, longest_recording).reel.footage.clips
+  for at, ball in game.balls {
+    mark = marks.get(at) else continue
+    is_touched = clips.any(clip => clip.start < ball.action.end and ball.action.start < clip.end)
+    expect is_touched == (mark == :pinned)
+  }
+}
+
+test "the longest padding stops just short of a ball that's left out, across the shortest gap" {
+  var balls = copy played("6 6 6 0").balls
+  for at, edit ball in balls { ball.action = Span { start: 15 * at + 5, end: 15 * at + 10 } }
+  marks = Map.of([(1, Mark.left_out), (3, Mark.pinned)], entry => entry)
+  made = assemble(Game(balls), [rule_for(:six, lead_in: 10, run_on: 10)], marks, 100)
+  expect verdicts(made) == [(3, :kept), (2, :kept), (1, :left_out), (0, :kept)]
+  expect times(made) == [(0, 20), (25, 59)]
+}
+
+test "a mark on a ball that the match doesn't have does nothing" {
+  marks = Map.of([-1, 2], ball => (ball, Mark.pinned))
+  expect assemble(played("0 0"), [], marks, 60).decisions.is_empty()
 }

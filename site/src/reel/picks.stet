@@ -1,6 +1,6 @@
 // The moments that the pins and the rules pick, in the order that they're offered to the reel.
 import json { Json }
-import ../cricket/game { Game }
+import ../cricket/game { Game, least_gap }
 import ../rules/clause { Finding }
 import ../rules/rule { Padding, Preference, Rule }
 import ../rules/sequence { is_ascending }
@@ -99,6 +99,15 @@ spec fn is_padded_by(pick: Pick, game: Game, lead_in: Int, run_on: Int) -> Bool 
     ball < game.balls.size
       and pick.spans[i].start == max(0, game.balls[ball].action.start - lead_in)
       and pick.spans[i].end == game.balls[ball].action.end + run_on
+  }
+}
+
+// Whatever its source, each of a pick's spans has one of its balls, and stops short of any other.
+pub spec fn is_padded(pick: Pick, game: Game) -> Bool {
+  pick.spans.size == pick.balls.size and every i, ball in pick.balls {
+    ball < game.balls.size
+      and 0 <= game.balls[ball].action.start - pick.spans[i].start <= least_gap
+      and 0 <= pick.spans[i].end - game.balls[ball].action.end <= least_gap
   }
 }
 

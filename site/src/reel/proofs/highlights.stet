@@ -1,0 +1,93 @@
+// The lemmas behind the claims on `assemble`.
+part of highlights
+
+spec fn are_distinct(decisions: [Decision]) -> Bool {
+  every later in 0..decisions.size {
+    every earlier in 0..later {
+      decisions[earlier].pick.source != decisions[later].pick.source
+        or decisions[earlier].pick.ball != decisions[later].pick.ball
+    }
+  }
+}
+
+proof fn decided_once(decisions: [Decision]) {
+  require are_distinct(decisions)
+  claim every source: Source {
+    every ball: Size {
+      decisions.count(decision => decision.pick.source == source and decision.pick.ball == ball)
+        <= 1
+    }
+  }
+
+  if decisions.size > 0 { decided_once(decisions[..decisions.size - 1]) }
+}
+
+// The decisions and `fill` agree on which spans were kept ahead of each pick.
+proof fn kept_alike(decisions: [Decision], requests: [List<Span>], limit: Int, end: Int) {
+  require 0 <= end <= decisions.size == requests.size
+  require every at, decision in decisions {
+    is_fair(decision.fit, requests[at], kept(requests[..at], limit), limit)
+      and match decision.verdict {
+        :kept => decision.fit.is_kept and requests[at] == decision.pick.spans
+        :no_room => not decision.fit.is_kept
+        :left_out => requests[at].is_empty()
+      }
+  }
+
+  claim kept_spans(decisions[..end]) == kept(requests[..end], limit)
+
+  if end > 0 { kept_alike(decisions, requests, limit, end - 1) }
+}
+
+// No padding reaches another ball, so a pick's spans show its own balls and no others.
+proof fn whole_balls(decisions: [Decision], game: Game) {
+  require every decision in decisions { is_padded(decision.pick, game) }
+  claim every at, ball in game.balls {
+    every second in ball.action.start..ball.action.end {
+      (any decision in decisions {
+        decision.verdict == :kept and shows(decision.pick.spans, second)
+      }) == is_kept_ball(decisions, at)
+    }
+  }
+}
+
+proof fn milestone_decided(
+  goal: Milestone,
+  rule: Rule,
+  source: Source,
+  decisions: [Decision],
+  game: Game,
+) {
+  require rule.clauses.has(:milestone(goal)) and are_distinct(decisions)
+  require every decision in decisions {
+    if decision.pick.source == source { rule.picks(game, decision.pick.ball) }
+  }
+
+  require every ball in 0..game.balls.size {
+    if rule.is_on and rule.picks(game, ball) {
+      any decision in decisions {
+        decision.pick.source == source and decision.pick.ball == ball
+      }
+    }
+  }
+
+  claim fires_once(goal, rule, source, decisions, game)
+
+  never_twice(goal.tally, game.balls, goal.target)
+  prove every owner: (Int, Int) {
+    if total(goal.tally, game.balls, owner) >= goal.target {
+      any at in 0..game.balls.size {
+        goal.tally.owner(game.balls[at]) == owner
+          and is_milestone(goal.tally, game.balls, goal.target, at)
+      }
+    }
+  } by {
+    never_missed(goal.tally, game.balls, goal.target, owner, game.balls.size)
+  }
+
+  prove every at in 0..game.balls.size {
+    if rule.joiner == :any_of or rule.clauses.size == 1 {
+      if is_milestone(goal.tally, game.balls, goal.target, at) { rule.picks(game, at) }
+    }
+  }
+}
