@@ -18,7 +18,7 @@ pub live seed = @plan.seed
 pub live game = Game(invent(@seed))
 pub live marks = @plan.marks()
 pub live highlights = assemble(@game, @plan.rules, @marks, @plan.limit)
-pub live clips = @highlights.clips(@game)
+pub live clips = @highlights.clips()
 
 var history = History<Plan>.new(max_steps: 200)
 pub live can_undo = @history.can_undo()

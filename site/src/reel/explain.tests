@@ -18,7 +18,7 @@ test "each kind of decision is explained, with its own figures" {
     "Took 3s of the 3s left, and shares 7s that was in already.",
     "Needed 1s, but the reel was full by its turn.",
   ]
-  clips = made.clips(game)
+  clips = made.clips()
   expect consolation(made.decisions[2], clips) == "The ball itself is still in clip 1."
   expect consolation(made.decisions[0], clips) is none
 }
@@ -27,7 +27,7 @@ test "a ball that's left out is put down to the editor" {
   game = played("6")
   made = assemble(game, [sixes(2)], Map.of([0], ball => (ball, Mark.left_out)), 60)
   expect made.decisions.map(verdict) == ["You left this ball out."]
-  expect consolation(made.decisions[0], made.clips(game)) is none
+  expect consolation(made.decisions[0], made.clips()) is none
 }
 
 expect clock(245) == "4:05" and timecode(3845) == "01:04:05"

@@ -12,6 +12,12 @@ pub fn Span.length(self) -> Int { @end - @start }
 
 pub fn Span.has(self, second: Int) -> Bool { @start <= second < @end }
 
+pub spec fn Span.contains(self, other: Span) -> Bool { @start <= other.start and other.end <= @end }
+
+pub spec fn Span.is_clear_of(self, other: Span) -> Bool {
+  @end <= other.start or other.end <= @start
+}
+
 pub spec fn shows(spans: [Span], second: Int) -> Bool { spans.any(span => span.has(second)) }
 
 pub type Footage { pub readonly clips: List<Span> }
@@ -89,6 +95,15 @@ pub spec fn show_the_same(a: [Span], b: [Span]) -> Bool {
 pub proof fn same_is_as_long(a: [Span], b: [Span]) {
   require show_the_same(a, b)
   claim distinct_seconds(a) == distinct_seconds(b)
+}
+
+// There's a gap on either side of a clip, so a span that's all shown can't straddle its edge.
+pub proof fn in_one_clip(footage: Footage, clip: Span, span: Span) {
+  require footage.clips.has(clip)
+  require every second in span.start..span.end { shows(footage.clips, second) }
+  claim clip.contains(span) or clip.is_clear_of(span)
+
+  prove not shows(footage.clips, clip.start - 1) and not shows(footage.clips, clip.end)
 }
 
 proof fn clips_count_once(clips: [Span]) {

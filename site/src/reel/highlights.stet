@@ -3,7 +3,8 @@ import ../cricket/game { Game }
 import ../cricket/tally { is_milestone, never_missed, never_twice, total }
 import ../rules/clause { Milestone }
 import ../rules/rule { Rule }
-import ./footage { Span, distinct_seconds, shows }
+import ../rules/sequence { is_ascending }
+import ./footage { Span, distinct_seconds, in_one_clip, shows }
 import ./picks {
   Mark, Pick, Source, are_in_priority, by_priority, is_as_asked, is_padded, is_picked,
 }
@@ -16,17 +17,23 @@ pub type Verdict = kept | no_room | left_out
 pub data Decision { pick: Pick, verdict: Verdict, fit: Fit }
 
 // The decisions are in the order that they were made.
-pub data Highlights { reel: Reel, decisions: List<Decision> }
-
-pub fn assemble(game: Game, rules: [Rule], marks: Map<Int, Mark>, limit: Size) -> Highlights {
-  claim distinct_seconds(result.reel.footage.clips) == result.reel.length() <= limit
-
+pub type Highlights {
+  pub readonly game: Game,
+  pub readonly reel: Reel,
+  pub readonly decisions: List<Decision>,
+}
   // The reel has the moments that are said to be in it, whole, and nothing else.
   claim every second: Int {
-    shows(result.reel.footage.clips, second) == any decision in result.decisions {
+    shows(@reel.footage.clips, second) == any decision in @decisions {
       decision.verdict == :kept and shows(decision.pick.spans, second)
     }
   }
+
+  claim every decision in @decisions { is_padded(decision.pick, @game) }
+
+pub fn assemble(game: Game, rules: [Rule], marks: Map<Int, Mark>, limit: Size) -> Highlights {
+  claim distinct_seconds(result.reel.footage.clips) == result.reel.length() <= limit
+  claim identical(result.game, game)
 
   // A moment that's said to have had no room really can't be added.
   claim every decision in result.decisions {
@@ -102,7 +109,7 @@ pub fn assemble(game: Game, rules: [Rule], marks: Map<Int, Mark>, limit: Size) -
     if clause is :milestone(goal) { milestone_decided(goal, rule, :rule(rank), decisions, game) }
   }
 
-  Highlights { reel, decisions }
+  Highlights { game, reel, decisions }
 }
 
 pub spec fn is_kept_ball(decisions: [Decision], ball: Size) -> Bool {
@@ -193,34 +200,87 @@ pub fn Highlights.decisions_from(self, source: Source) -> List<Decision> {
 }
 
 // One unbroken stretch of the reel, which starts `offset` seconds into it.
-pub data Clip {
-  key number: Size,
-  span: Span,
-  offset: Int,
-  balls: List<Size>,
-  reasons: List<Decision>,
+pub type Clip {
+  pub readonly key number: Size,
+  pub readonly span: Span,
+  pub readonly offset: Int,
+  pub readonly balls: List<Size>,
+  pub readonly reasons: List<Decision>,
 }
+  // The page names a clip by its first ball, and colours it by its first reason.
+  claim @balls.size > 0 and @reasons.size > 0
 
-pub fn Highlights.clips(self, game: Game) -> List<Clip> {
+pub fn Highlights.clips(self) -> List<Clip> {
   claim result.map(clip => clip.span) == @reel.footage.clips
   claim every at, clip in result {
-    clip.offset == @reel.footage.clips[..at].sum(span => span.length())
+    clip.number == at + 1 and clip.offset == @reel.footage.clips[..at].sum(span => span.length())
+  }
+
+  claim every clip in result {
+    lists_its_balls(clip, @game) and lists_its_reasons(clip, @decisions)
   }
 
   var clips = List<Clip>(), offset = 0
   for at, span in @reel.footage.clips {
-    reasons = @decisions.filter(decision => {
-      decision.verdict == :kept and decision.pick.spans.any(part => span.has(part.start))
-    })
-
-    balls = List
-      .filled_by(game.balls.size, ball => Size(ball))
-      .filter(ball => span.has(game.balls[ball].action.start))
-    clips.push(Clip { number: at + 1, span, offset, balls, reasons })
+    clips.push(@clip_at(at, offset))
     offset += span.length()
   }
 
   clips
+}
+
+fn Highlights.clip_at(self, at: Size, offset: Int) -> Clip {
+  require at < @reel.footage.clips.size
+  claim result.number == at + 1
+    and result.span == @reel.footage.clips[at]
+    and result.offset == offset
+  claim lists_its_balls(result, @game) and lists_its_reasons(result, @decisions)
+
+  span = @reel.footage.clips[at]
+  proof parts_of_clip(self, span)
+  reasons = @decisions.filter(decision => {
+    decision.verdict == :kept and decision.pick.spans.any(part => span.has(part.start))
+  })
+
+  balls = List
+    .filled_by(@game.balls.size, ball => Size(ball))
+    .filter(ball => span.has(@game.balls[ball].action.start))
+  prove every ball in 0..@game.balls.size {
+    balls.has(ball) == span.has(@game.balls[ball].action.start)
+  }
+
+  prove every decision in @decisions {
+    if decision.verdict == :kept {
+      decision.pick.spans.any(part => span.has(part.start))
+        == decision.pick.balls.any(ball => balls.has(ball))
+    }
+  } by {
+    starts_alike(decision.pick, @game, span, balls)
+  }
+
+  prove reasons.size > 0
+  prove reasons[0].pick.balls.any(ball => balls.has(ball))
+  Clip { number: at + 1, span, offset, balls, reasons }
+}
+
+// A clip lists, in match order, each ball that it shows any of, and it shows the whole of each.
+pub spec fn lists_its_balls(clip: Clip, game: Game) -> Bool {
+  is_ascending(clip.balls)
+    and (every at in clip.balls { at < game.balls.size })
+    and every at, ball in game.balls {
+      if clip.balls.has(at) {
+        clip.span.contains(ball.action)
+      } else {
+        clip.span.is_clear_of(ball.action)
+      }
+    }
+}
+
+// Its reasons are the moments that are in the reel and have one of its balls, in order of priority.
+spec fn lists_its_reasons(clip: Clip, decisions: [Decision]) -> Bool {
+  clip.reasons == decisions.filter(
+    decision => decision.verdict == :kept and decision.pick.balls.any(ball => clip.balls.has(ball))
+  )
 }
 
 // A moment is listed once in each clip that it has a part in, after the last of its balls there.

@@ -35,7 +35,7 @@ test "lead-in that reaches the clip before joins the two" {
   game = played("W W 0 W")
   made = assemble(game, [rule_for(:wicket, lead_in: 10, run_on: 7)], Map(), 100)
   expect times(made) == [(10, 52), (70, 92)]
-  listed = made.clips(game).map(clip => (clip.offset, clip.balls, clip.reasons.size))
+  listed = made.clips().map(clip => (clip.offset, clip.balls, clip.reasons.size))
   expect listed == [(0, [0, 1], 2), (42, [3], 1)]
 }
 
@@ -210,4 +210,23 @@ test "the longest padding stops just short of a ball that's left out, across the
 test "a mark on a ball that the match doesn't have does nothing" {
   marks = Map.of([-1, 2], ball => (ball, Mark.pinned))
   expect assemble(played("0 0"), [], marks, 60).decisions.is_empty()
+}
+
+test "a clip lists each of its reasons once, and has one for every ball" (
+  seed: u8,
+  tweaks: Tweaks,
+) {
+  for clip in assemble(Game(invent(seed)), tweaked(tweaks), Map(), 600).clips() {
+    listed = clip.balls.flat_map(ball => clip.reasons_after(ball))
+    expect listed.size == clip.reasons.size and clip.reasons.all(reason => listed.has(reason))
+    expect clip.balls.all(ball => clip.reasons.any(reason => reason.pick.balls.has(ball)))
+  }
+}
+
+test "a sequence is listed after its last ball in each of its clips" {
+  wicket = rule_for(:wicket, lead_in: 10, run_on: 0)
+  hits = Rule { ..three_hits, lead_in: 10, run_on: 5 }
+  clips = assemble(played("4 wd 6 4 W"), [hits, wicket], Map(), 100).clips()
+  listed = clips.map(clip => clip.balls.map(ball => (ball, clip.reasons_after(ball).size)))
+  expect listed == [[(0, 1)], [(2, 0), (3, 1), (4, 1)]]
 }

@@ -1,4 +1,4 @@
-// The lemmas behind the claims on `assemble`.
+// The lemmas behind the claims on `assemble` and `Highlights.clips`.
 part of highlights
 
 spec fn are_distinct(decisions: [Decision]) -> Bool {
@@ -90,4 +90,54 @@ proof fn milestone_decided(
       if is_milestone(goal.tally, game.balls, goal.target, at) { rule.picks(game, at) }
     }
   }
+}
+
+proof fn parts_of_clip(highlights: Highlights, clip: Span) {
+  require highlights.reel.footage.clips.has(clip)
+  claim any decision in highlights.decisions {
+    decision.verdict == :kept and shows(decision.pick.spans, clip.start)
+  }
+
+  claim every decision in highlights.decisions {
+    every part in decision.pick.spans {
+      if decision.verdict == :kept { clip.contains(part) or clip.is_clear_of(part) }
+    }
+  }
+
+  claim every ball in highlights.game.balls {
+    clip.contains(ball.action) or clip.is_clear_of(ball.action)
+  }
+
+  prove shows(highlights.reel.footage.clips, clip.start)
+  prove every decision in highlights.decisions {
+    every part in decision.pick.spans {
+      if decision.verdict == :kept { clip.contains(part) or clip.is_clear_of(part) }
+    }
+  } by {
+    in_one_clip(highlights.reel.footage, clip, part)
+  }
+
+  whole_balls(highlights.decisions, highlights.game)
+  prove every at, ball in highlights.game.balls {
+    clip.contains(ball.action) or clip.is_clear_of(ball.action)
+  } by {
+    if is_kept_ball(highlights.decisions, at) {
+      in_one_clip(highlights.reel.footage, clip, ball.action)
+    } else {
+      prove not ball.action.has(max(clip.start, ball.action.start))
+        or not shows(highlights.reel.footage.clips, max(clip.start, ball.action.start))
+    }
+  }
+}
+
+proof fn starts_alike(pick: Pick, game: Game, clip: Span, balls: [Size]) {
+  require is_padded(pick, game)
+  require every part in pick.spans { clip.contains(part) or clip.is_clear_of(part) }
+  require every ball in 0..game.balls.size {
+    balls.has(ball) == clip.has(game.balls[ball].action.start)
+  }
+
+  claim pick.spans.any(part => clip.has(part.start)) == pick.balls.any(ball => balls.has(ball))
+
+  prove every i, ball in pick.balls { clip.has(pick.spans[i].start) == balls.has(ball) }
 }
