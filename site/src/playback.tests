@@ -78,3 +78,26 @@ test "a merged clip shows each of its balls in turn" {
 
   expect seen == [1, 2, 3, 4].map(ball => "DEF 16.{ball}, in clip 11")
 }
+
+test "when all that's left to play is cut, the monitor goes back to the poster" {
+  tab = short_reel()
+  tab.type("Position in the reel", "60")
+  tab.click("Play")
+  for rule in ["Fifty up", "Three big hits", "Wickets", "Sixes", "Fours", "The finish"] {
+    tab.click("Use {rule}")
+  }
+
+  wait(1s)
+  expect tab.is_visible("3 clips from 244 balls, in 0:48") and tab.is_visible("Play")
+  tab.click("Use The finish")
+  expect slate(tab).is_empty()
+}
+
+// Match 33 is shorter than match 32.
+test "the monitor lets go of the last ball when another tab opens a match that hasn't got it" {
+  (tab, other) = (open_tab("/"), open_tab("/"))
+  tab.click("The finish at KOM 19.4, in")
+  other.click("Next match")
+  expect tab.texts(css(".outcome")) == ["Match 33: Deccan Falcons won by 7 wickets"]
+  expect tab.is_visible("Watch the reel")
+}

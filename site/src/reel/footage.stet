@@ -20,6 +20,12 @@ pub spec fn Span.is_clear_of(self, other: Span) -> Bool {
 
 pub spec fn shows(spans: [Span], second: Int) -> Bool { spans.any(span => span.has(second)) }
 
+pub spec fn are_in_match_order(clips: [Span]) -> Bool {
+  every later in 0..clips.size {
+    every earlier in 0..later { clips[earlier].end < clips[later].start }
+  }
+}
+
 pub type Footage { pub readonly clips: List<Span> }
   // The clips are in match order with a gap between them, so no second is in two of them.
   claim every later in 0..@clips.size {

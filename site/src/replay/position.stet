@@ -1,10 +1,21 @@
 // Moves between a time in the recording and a time in the reel. Both are in milliseconds here.
 import ../cricket/game { Game }
-import ../reel/footage { Span }
+import ../reel/footage { Span, are_in_match_order, shows }
 import ../reel/highlights { Clip }
+
+spec fn is_shown(clips: [Span], time: Int) -> Bool { time >= 0 and shows(clips, time / 1000) }
 
 // The first time from `head` on that the reel shows, or none if the reel is over by then.
 pub fn next_shown(clips: [Span], head: Int) -> Int? {
+  claim if result is some(time) { time >= head and is_shown(clips, time) }
+
+  // Nothing is skipped on the way there.
+  claim if are_in_match_order(clips) {
+    every time: Int {
+      if time >= head and is_shown(clips, time) { result is some(next) and next <= time }
+    }
+  }
+
   clip = try clips.first_where(clip => head < clip.end * 1000)
   max(head, clip.start * 1000)
 }
@@ -15,8 +26,22 @@ pub fn reel_time(clips: [Span], head: Int) -> Int {
 }
 
 pub fn recording_time(clips: [Span], reel_time: Int) -> Int? {
+  claim if reel_time >= 0 {
+    (result is none) == (reel_time >= 1000 * clips.sum(clip => clip.length()))
+  }
+
+  claim if reel_time >= 0 and result is some(time) {
+    any at, clip in clips {
+      clip.has(time / 1000)
+        and time - 1000 * clip.start
+          == reel_time - 1000 * clips[..at].sum(earlier => earlier.length())
+    }
+  }
+
   var left = reel_time
-  for clip in clips {
+  for at, clip in clips {
+    invariant left == reel_time - 1000 * clips[..at].sum(earlier => earlier.length())
+
     if left < clip.length() * 1000 { return clip.start * 1000 + left }
     left -= clip.length() * 1000
   }
@@ -28,6 +53,12 @@ pub fn recording_time(clips: [Span], reel_time: Int) -> Int? {
 pub const run_up = 2500
 
 pub fn ball_on_screen(clips: [Clip], game: Game, head: Int) -> Size? {
+  // There's a ball on the screen at each time that `next_shown` can give, and it's that clip's own.
+  claim (result is not none) == shows(clips.map(clip => clip.span), head / 1000)
+  claim if result is some(ball) {
+    any clip in clips { clip.span.has(head / 1000) and clip.balls.has(ball) }
+  }
+
   clip = try clips.first_where(clip => clip.span.has(head / 1000))
   started = clip.balls.last_where(at => game.balls[at].action.start * 1000 - run_up <= head)
   if started is none { clip.balls.first() } else { started }

@@ -1,3 +1,5 @@
+import ../reel/footage { Footage }
+
 const clips = [Span { start: 10, end: 20 }, Span { start: 50, end: 55 }]
 
 test "playing jumps the gaps, and ends with the last clip" {
@@ -10,4 +12,12 @@ test "times in the reel and in the recording convert both ways" {
   expect recording_time(clips, 12_000) == 52_000 and reel_time(clips, 52_000) == 12_000
   expect recording_time(clips, 10_000) == 50_000 and reel_time(clips, 30_000) == 10_000
   expect recording_time(clips, 15_000) is none
+}
+
+test "any time in the reel comes back from the recording as it was" (spans: List<Span>, time: u32) {
+  var footage = Footage()
+  footage.add_all(spans + clips)
+  in_reel = Int(time) % (footage.length() * 1000)
+  head = recording_time(footage.clips, in_reel) else panic("that's within the reel")
+  expect reel_time(footage.clips, head) == in_reel and next_shown(footage.clips, head) == head
 }
