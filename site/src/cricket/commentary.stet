@@ -24,6 +24,8 @@ pub fn overs(balls: Int) -> Text {
 pub fn score_line(score: Score) -> Text { "{score.runs}/{score.wickets}" }
 
 pub fn headline(game: Game, at: Size) -> Text {
+  claim not result.has('\n')  // The highlights list has one line for each clip.
+
   ball = game.balls[at]
   (batter, bowler) = (ball.batter.surname, ball.bowler.surname)
   fielder = ball.fielder?.surname else "a fielder"

@@ -87,6 +87,8 @@ pub fn Game.scores(self) -> List<Score> {
 }
 
 pub fn Game.outcome(self) -> Text {
+  claim not result.has('\n')
+
   [first, second] = @scores() else return "No result"
   if first.runs == second.runs { return "Match tied" }
   if first.runs > second.runs {

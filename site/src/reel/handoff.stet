@@ -3,34 +3,122 @@ import csv
 import ../cricket/commentary { headline, reference }
 import ../cricket/game { Game }
 import ../rules/rule { Rule }
-import ./explain { clock, picked_by, timecode }
-import ./highlights { Clip }
+import ./explain { clock, picked_by, read_clock, read_timecode, timecode }
+import ./footage { Span }
+import ./highlights { Clip, Highlights }
 
-pub fn highlights_list(game: Game, clips: [Clip]) -> Text {
-  length = clips.sum(clip => clip.span.length())
-  lines = clips.map(clip => "{clock(clip.offset)}  {story(game, clip)}")
-  "{game.outcome()}: highlights ({clock(length)})\n{lines.join("\n")}"
+pub fn highlights_list(highlights: Highlights) -> Text {
+  spec spans = highlights.reel.footage.clips
+  spec lines = result.bytes.parts('\n')
+  claim lines.size == 1 + spans.size
+  claim lines[0].ends_with("({clock(highlights.reel.length())})")
+
+  // Each clip's line has the time at which those before it have played, and then its own story.
+  claim every at in 0..spans.size {
+    read_clock(lines[at + 1].cut(' ').0) == some(played_before(spans, at))
+      and lines[at + 1].ends_with("  {story(highlights.game, highlights.clips()[at])}")
+  }
+
+  game = highlights.game
+  heading = "{game.outcome()}: highlights ({clock(highlights.reel.length())})"
+  written = [heading] + highlights.clips().map(clip => list_line(game, clip))
+  prove every line in written { not line.has('\n') }
+  prove written.join("\n").bytes.parts('\n') == written.map(line => line.bytes)
+  written.join("\n")
 }
 
-// A clip runs from its source_in up to, but not including, its source_out.
-pub fn cut_list(game: Game, clips: [Clip], rules: [Rule]) -> Text {
+fn list_line(game: Game, clip: Clip) -> Text {
+  claim not result.has('\n') and result.ends_with("  {story(game, clip)}")
+  claim if clip.offset >= 0 { read_clock(result.bytes.cut(' ').0) == some(clip.offset) }
+
+  "{clock(clip.offset)}  {story(game, clip)}"
+}
+
+pub fn cut_list(highlights: Highlights, rules: [Rule]) -> Text {
+  claim reads_back_as(result, [columns] + cut_rows(highlights, rules))
+
+  // No rule's name can run as a formula in a spreadsheet.
+  claim csv.is_formula_free(result)
+
   var out = csv.Writer.for_people(',')
-  out.write_row(["clip", "reel_in", "source_in", "source_out", "seconds", "story", "picked_by"])
-  for clip in clips {
-    out.write_row([
-      "{clip.number}",
-      timecode(clip.offset),
-      timecode(clip.span.start),
-      timecode(clip.span.end),
-      "{clip.span.length()}",
-      story(game, clip),
-      picked_by(clip.reasons, rules).join("; "),
-    ])
+  rows = [columns] + cut_rows(highlights, rules)
+  for at, row in rows {
+    invariant reads_back_as(out.pending_text(), rows[..at])
+
+    spec before = out.pending_text()
+    out.write_row(row)
+    prove out.pending_text()[..before.size] == before
+    prove csv.appends_row(out.pending_text(), before, row, csv.Writer.for_people(','))
   }
 
   out.take_text()
 }
 
+// The text has a line of CSV for each of these rows, in order, and nothing else.
+spec fn reads_back_as(text: [u8], rows: [List<Text>]) -> Bool {
+  last = rows.last() else return text.is_empty()
+  any end in 0..text.size {
+    reads_back_as(text[..end], rows[..rows.size - 1])
+      and csv.appends_row(text, text[..end], last, csv.Writer.for_people(','))
+  }
+}
+
+const columns: List<Text> = [
+  "clip", "reel_in", "source_in", "source_out", "seconds", "story", "picked_by",
+]
+
+// A clip runs from its source_in up to, but not including, its source_out.
+fn cut_rows(highlights: Highlights, rules: [Rule]) -> List<List<Text>> {
+  spec spans = highlights.reel.footage.clips
+  claim result.size == spans.size
+  claim every at, row in result {
+    row.size == 7
+      and parsed_int(row[0]) == some(at + 1)
+      and read_timecode(row[1]) == some(played_before(spans, at))
+      and source_in(row) == spans[at].start
+      and source_out(row) == spans[at].end
+      and seconds(row) == spans[at].end - spans[at].start
+  }
+
+  // Whoever follows the rows gets match order, no second twice, and the reel's own length.
+  claim every later in 0..result.size {
+    every earlier in 0..later { source_out(result[earlier]) < source_in(result[later]) }
+  }
+
+  claim result.sum(seconds) == highlights.reel.length() <= highlights.reel.limit
+
+  highlights.clips().map(clip => cut_row(highlights.game, clip, rules))
+}
+
+fn cut_row(game: Game, clip: Clip, rules: [Rule]) -> List<Text> {
+  [
+    "{clip.number}",
+    timecode(clip.offset),
+    timecode(clip.span.start),
+    timecode(clip.span.end),
+    "{clip.span.length()}",
+    story(game, clip),
+    picked_by(clip.reasons, rules).join("; "),
+  ]
+}
+
+// A cell that's missing or can't be read counts as -1, which no clip has.
+spec fn source_in(row: [Text]) -> Int {
+  if row.size > 2 { read_timecode(row[2]) else -1 } else { -1 }
+}
+
+spec fn source_out(row: [Text]) -> Int {
+  if row.size > 3 { read_timecode(row[3]) else -1 } else { -1 }
+}
+
+spec fn seconds(row: [Text]) -> Int {
+  if row.size > 4 { parsed_int(row[4]) else -1 } else { -1 }
+}
+
+spec fn played_before(spans: [Span], at: Int) -> Int { spans[..at].sum(span => span.length()) }
+
 fn story(game: Game, clip: Clip) -> Text {
+  claim not result.has('\n')
+
   clip.balls.map(at => "{reference(game.balls[at])} {headline(game, at)}").join("; ")
 }

@@ -18,7 +18,7 @@ pub view ExportMenu() {
 action copy_list() {
   skip if running
 
-  if await Clipboard.write(highlights_list(desk.game, desk.clips)) {
+  if await Clipboard.write(highlights_list(desk.highlights)) {
     toasts.show("The highlights list is copied.", kind: :success)
   } else {
     toasts.show("This browser wouldn't copy it. Download the cut list instead.", kind: :error)
@@ -26,6 +26,6 @@ action copy_list() {
 }
 
 fn download_cut_list() {
-  text = cut_list(desk.game, desk.clips, desk.plan.rules)
+  text = cut_list(desk.highlights, desk.plan.rules)
   Files.download(File([text], "match-{desk.seed}-cut-list.csv"))
 }
