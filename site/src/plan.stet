@@ -37,6 +37,11 @@ pub fn Plan.starter() -> Plan {
 
 // Adds a rule at the lowest priority, in the least used colour, and returns its id.
 pub fn Plan.add(edit self, rule: Rule) -> Int {
+  claim @rules.size == old @rules.size + 1 and @rules[..@rules.size - 1] == old @rules
+  claim @rules[@rules.size - 1]
+    == Rule { ..rule, id: result, colour: @rules[@rules.size - 1].colour }
+  claim every other in old @rules { other.id != result }
+
   id = (@rules.map(other => other.id).max() else 0) + 1
   colours = List.filled_by(colour_count, colour => Size(colour))
   colour = colours.min_by(colour => @rules.count(other => other.colour == colour)) else 0
@@ -49,17 +54,43 @@ pub fn Plan.change_rule(edit self, id: Int, change: fn(edit Rule)) {
 }
 
 pub fn Plan.set_rank(edit self, id: Int, rank: Size) {
+  // The rule goes to that place, and the others keep their order.
+  claim if (old @rules).find_where(other => other.id == id) is some(from) {
+    to = min(rank, old @rules.size - 1)
+    @rules.size == old @rules.size
+      and @rules[to] == (old @rules)[from]
+      and @rules.without(to) == (old @rules).without(from)
+  } else {
+    @rules == old @rules
+  }
+
   rule = @rules.remove(@rules.find_where(other => other.id == id) else return)
   @rules.insert(min(rank, @rules.size), rule)
 }
 
 // The marks on the balls of the match that's open.
 pub fn Plan.marks(self) -> Map<Int, Mark> {
+  claim every ball: Int {
+    result.has(ball) == any entry in @marked { entry.seed == @seed and entry.ball == ball }
+  }
+
+  claim every ball, mark in result { @marked.has(MarkedBall { seed: @seed, ball, mark }) }
+
   Map.of(@marked.filter(entry => entry.seed == @seed), entry => (entry.ball, entry.mark))
 }
 
 // Gives a ball this mark in place of any other, or takes the mark off if the ball has it already.
 pub fn Plan.toggle_mark(edit self, ball: Int, mark: Mark) {
+  claim @marks().get(ball)
+    == if (old self).marks().get(ball) == some(mark) { none } else { some(mark) }
+
+  // Nothing changes for another ball, or for the same ball of another match.
+  claim every entry: MarkedBall {
+    if entry.seed != @seed or entry.ball != ball { @marked.has(entry) == (old @marked).has(entry) }
+  }
+
+  claim identical(self, Plan { ..old self, marked: @marked })
+
   (seed, had_it) = (@seed, @marks().get(ball) == some(mark))
   @marked.retain(entry => entry.seed != seed or entry.ball != ball)
   if not had_it { @marked.push(MarkedBall { seed, ball, mark }) }

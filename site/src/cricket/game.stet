@@ -1,7 +1,7 @@
 // A match, with the state of play worked out for each of its balls.
 import ./ball { Ball, balls_per_innings, wickets_per_innings }
 import ./squads { Team }
-import ./tally { Step, Tally, Total }
+import ./tally { Step, Tally, Total, is_step }
 
 // Each total is given as it stood before the ball, and after it.
 pub data Facts {
@@ -42,6 +42,17 @@ pub type Game { pub readonly balls: List<Ball>, pub readonly facts: List<Facts> 
 pub fn Game.new(balls: [Ball]) -> Game {
   proved require are_spaced(balls)
   claim result.balls == balls
+  claim every at, facts in result.facts {
+    is_step(facts.batter_runs, :batter_runs, balls, at)
+      and is_step(facts.batter_balls, :batter_balls, balls, at)
+      and is_step(facts.partnership, :partnership, balls, at)
+      and is_step(facts.team_runs, :team_runs, balls, at)
+      and is_step(facts.team_wickets, :team_wickets, balls, at)
+      and is_step(facts.team_balls, :team_balls, balls, at)
+      and is_step(facts.bowler_wickets, :bowler_wickets, balls, at)
+      and is_step(facts.bowler_runs, :bowler_runs, balls, at)
+      and is_step(facts.over_runs, :over_runs, balls, at)
+  }
 
   (batter_runs, batter_balls) = (Tally.batter_runs.steps(balls), Tally.batter_balls.steps(balls))
   (partnership, over_runs) = (Tally.partnership.steps(balls), Tally.over_runs.steps(balls))

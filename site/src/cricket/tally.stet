@@ -61,10 +61,7 @@ pub data Step { before: Total, after: Total }
 
 pub fn Tally.steps(self, balls: [Ball]) -> List<Step> {
   claim result.size == balls.size
-  claim every i, step in result {
-    step.before == total(self, balls[..i], @owner(balls[i]))
-      and step.after == step.before + @gain(balls[i])
-  }
+  claim every i, step in result { is_step(step, self, balls, i) }
 
   var totals = Map<(Int, Int), Int>(), steps = List<Step>()
   for at, ball in balls {
@@ -111,6 +108,11 @@ pub fn Tally.milestones(self, balls: [Ball], target: Int) -> List<Bool> {
 
 pub spec fn total(tally: Tally, balls: [Ball], owner: (Int, Int)) -> Int {
   balls.sum(ball => if tally.owner(ball) == owner { tally.gain(ball) } else { 0 })
+}
+
+pub spec fn is_step(step: Step, tally: Tally, balls: [Ball], at: Int) -> Bool {
+  step.before == total(tally, balls[..at], tally.owner(balls[at]))
+    and step.after == step.before + tally.gain(balls[at])
 }
 
 pub spec fn is_milestone(tally: Tally, balls: [Ball], target: Int, at: Int) -> Bool {
