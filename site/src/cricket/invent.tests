@@ -1,3 +1,5 @@
+import ../plan { match_count }
+
 test "a seed always gives the same match" {
   expect invent(7) == invent(7) and invent(7) != invent(8)
 }
@@ -37,4 +39,18 @@ test "the recording has a gap between each ball and the next" (seed: u16) {
   for at in 1..balls.size {
     expect balls[at].action.start - balls[at - 1].action.end >= least_gap
   }
+}
+
+// A saved pin is a seed and a ball's place, so a change here would move it to some other ball.
+test "every match that the page offers is the one that saved pins were made on" {
+  set_time_limit(2m)
+  var checksum = 0
+  for seed in 1..=match_count {
+    for ball in invent(seed) {
+      parts = [Int(ball.batter), Int(ball.bowler), Int(ball.total_runs()), Int(ball.action.start)]
+      for part in parts { checksum = (31 * checksum + part) % 1_000_000_007 }
+    }
+  }
+
+  expect checksum == 224_609_130
 }

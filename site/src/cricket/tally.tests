@@ -48,3 +48,20 @@ test "each batter has a milestone of their own" {
   expect fired(:batter_runs, 5, "4 1 6 1 4") == [1, 2]
   expect fired(:batter_runs, 50, "4 1 6").is_empty()
 }
+
+// The claims take `gain` as given. The columns are the batter's runs, balls and sixes, the stand,
+// the team's runs, wickets and balls, the bowler's wickets and runs, and the over's runs.
+fn gains(mark: Str) -> List<Int> { Tally.all.map(tally => Int(tally.gain(scored(mark)[0]))) }
+
+test gains {
+  "0"  => [0, 1, 0, 0, 0, 0, 1, 0, 0, 0]
+  "3"  => [3, 1, 0, 3, 3, 0, 1, 0, 3, 3]
+  "4"  => [4, 1, 0, 4, 4, 0, 1, 0, 4, 4]
+  "5"  => [5, 1, 0, 5, 5, 0, 1, 0, 5, 5]
+  "6"  => [6, 1, 1, 6, 6, 0, 1, 0, 6, 6]
+  "wd" => [0, 0, 0, 1, 1, 0, 0, 0, 1, 1]
+  "nb" => [0, 1, 0, 1, 1, 0, 0, 0, 1, 1]
+  "lb" => [0, 1, 0, 1, 1, 0, 1, 0, 0, 1]
+  "W"  => [0, 1, 0, 0, 0, 1, 1, 1, 0, 0]
+  "ro" => [0, 1, 0, 0, 0, 1, 1, 0, 0, 0]
+}
