@@ -70,6 +70,11 @@ pub fn summary(decisions: [Decision]) -> Text {
 }
 
 pub fn clip_showing(clips: [Clip], ball: Size) -> Size? {
+  claim match result {
+    some(number) => any clip in clips { clip.number == number and clip.balls.has(ball) }
+    none => every clip in clips { not clip.balls.has(ball) }
+  }
+
   clips.first_where(clip => clip.balls.has(ball))?.number
 }
 

@@ -1,6 +1,7 @@
 import ../cricket/sample { played }
 import ../rules/clause { Happening }
 import ../rules/rule { Padding, Rule }
+import ../rules/sequence { Sequence }
 import ./highlights { assemble }
 import ./picks { Mark }
 
@@ -32,3 +33,30 @@ test "a ball that's left out is put down to the editor" {
 
 expect clock(245) == "4:05" and timecode(3845) == "01:04:05"
 expect duration(59) == "59s" and duration(60) == "1:00"
+
+const pair = Rule { name: "Pair", clauses: [:sequence(Sequence { event: :boundary, count: 2 })] }
+
+test "a rule's summary counts only its picks that are in, and only their seconds" {
+  made = assemble(played("6 6 6 6"), [sixes(2)], Map.of([3], ball => (ball, Mark.left_out)), 15)
+  expect made.decisions.map(decision => decision.verdict) == [:left_out, :kept, :kept, :no_room]
+  expect summary(made.decisions) == "2 of 4 in the reel, adding 14s"
+}
+
+// The two balls have 25 seconds each, of which 5 are the same.
+test "a sequence whose own balls overlap isn't said to share them with the reel" {
+  made = assemble(played("4 4"), [Rule { ..pair, lead_in: 10, run_on: 10 }], Map(), 60)
+  expect made.decisions.map(verdict) == ["Took 45s of the 1:00 left."]
+}
+
+test "a sequence that's cut is consoled only by the ball that it was picked on" {
+  for (marks, note) in [("6 4", none), ("4 6", some("The ball itself is still in clip 1."))] {
+    made = assemble(played(marks), [sixes(2), pair], Map(), 10)
+    expect consolation(made.decisions[1], made.clips()) == note
+  }
+}
+
+test "each rule behind a clip is named once, after any pin" {
+  rules = [Rule { ..pair, lead_in: 10, run_on: 10 }, sixes(2)]
+  made = assemble(played("4 6 6"), rules, Map.of([0], ball => (ball, Mark.pinned)), 100)
+  expect picked_by(made.clips()[0].reasons, rules) == ["Pinned by you", "Pair", "Untitled rule"]
+}

@@ -4,7 +4,7 @@ import ../cricket/game { Game, least_gap }
 import ../rules/clause { Finding }
 import ../rules/rule { Padding, Preference, Rule }
 import ../rules/sequence { is_ascending }
-import ./footage { Footage, Span }
+import ./footage { Footage, Span, distinct_seconds, same_is_as_long }
 
 // The editor's own say on a ball, which overrides the rules.
 pub type Mark = pinned | left_out
@@ -25,8 +25,11 @@ pub fn Pick.is_left_out(self, marks: Map<Int, Mark>) -> Bool {
 
 // How long the moment would run if it were alone in the reel.
 pub fn Pick.length(self) -> Int {
+  claim result == distinct_seconds(@spans)
+
   var alone = Footage()
   alone.add_all(@spans)
+  proof same_is_as_long(alone.clips, @spans)
   alone.length()
 }
 

@@ -1,6 +1,8 @@
 import ../cricket/sample { played }
-import ./clause { Milestone }
+import ../cricket/invent { invent }
+import ./clause { Happening, Milestone, Situation }
 import ./recipes
+import ./sequence { Aftermath }
 
 test "the ready-made rules read as sentences" {
   expect (recipes.starters + recipes.extras).map(sentence) == [
@@ -53,4 +55,33 @@ test "a milestone is given as a reason on its own ball, and not on the ones afte
   rule = Rule { name: "", clauses: [:milestone(Milestone { tally: :batter_runs, target: 10 })] }
   expect List.filled_by(5, at => reason(rule, game, at))
     == ["", "", "Naik's score went from 8 to 12.", "", ""]
+}
+
+test phrase {
+  :happening(Happening { event: :dot, is_negated: true }) => "the ball isn't a dot ball"
+  :sequence(Sequence { event: :six, count: 3, slack: 2, scope: :batter }) => "it makes 3 sixes in 5 balls with one batter on strike"
+  :aftermath(Aftermath { event: :wicket, reach: 4 })      => "it comes within 4 balls of a wicket"
+  :involves(:bedi)                                        => "Gurnoor Bedi is involved"
+  :finish(:innings)                                       => "it's the last ball of an innings"
+}
+
+test "the evidence is what happened, and not what the clause asked for" {
+  game = played("6 0 W")
+  clauses: List<Clause> = [
+    :aftermath(Aftermath { event: :six, reach: 3 }),
+    :situation(Situation { measure: :batter_runs, bound: :at_least, amount: 4 }),
+    :situation(Situation { measure: :runs_needed, bound: :at_most, amount: 9 }),
+  ]
+  expect clauses.map(clause => evidence(clause, clause.finding_at(game, 2), game, 2) else "") == [
+    "It follows a six at 0.1",
+    "The batter's score so far is 6",
+    "That doesn't apply to this ball",
+  ]
+}
+
+test "a ball that a rule picks always has a reason" (seed: u8, first: Clause, second: Clause) {
+  (game, rule) = (Game(invent(seed)), Rule { name: "", clauses: [first, second], joiner: :any_of })
+  for at, found in rule.findings(game) {
+    if found.holds { expect not reason(rule, game, at).is_empty() }
+  }
 }
