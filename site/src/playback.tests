@@ -101,3 +101,12 @@ test "the monitor lets go of the last ball when another tab opens a match that h
   expect tab.texts(css(".outcome")) == ["Match 33: Deccan Falcons won by 7 wickets"]
   expect tab.is_visible("Watch the reel")
 }
+
+test "the poster passes over a top pick that was left out" {
+  tab = open_tab("/")
+  tab.click("Ball details")
+  tab.click("Leave out")
+  tab.reload()
+  tab.click("Ball details")
+  expect tab.texts(css(".place"))[0].starts_with("DEF 13.5, in clip")
+}

@@ -1,4 +1,8 @@
+import ../cricket/sample { played }
 import ../reel/footage { Footage }
+import ../reel/highlights { assemble }
+import ../rules/clause { Happening }
+import ../rules/rule { Rule }
 
 const clips = [Span { start: 10, end: 20 }, Span { start: 50, end: 55 }]
 
@@ -20,4 +24,19 @@ test "any time in the reel comes back from the recording as it was" (spans: List
   in_reel = Int(time) % (footage.length() * 1000)
   head = recording_time(footage.clips, in_reel) else panic("that's within the reel")
   expect reel_time(footage.clips, head) == in_reel and next_shown(footage.clips, head) == head
+}
+
+// The one clip runs from 10 to 55 seconds, and its balls are bowled at 20 and at 40.
+test "the picture changes as the bowler starts the run-up, and is blank outside the clip" {
+  sixes = Rule {
+    name: "",
+    clauses: [:happening(Happening { event: :six })],
+    lead_in: 10,
+    run_on: 10,
+  }
+
+  made = assemble(played("6 6"), [sixes], Map(), 60)
+  heads = [9_999, 10_000, 37_499, 37_500, 54_999, 55_000]
+  expect heads.map(head => ball_on_screen(made.clips(), made.game, head))
+    == [none, some(0), some(0), some(1), some(1), none]
 }

@@ -27,3 +27,11 @@ test "a row has the totals as they stood after its ball" {
   expect tab.texts(css("dialog tbody tr:nth-child(15) td"))[3..]
     == ["26/1", "18", "19", "1", "Sixes", "Cut"]
 }
+
+test "the first ball of a sequence is put down to its rule too" {
+  tab = open_tab("/")
+  tab.click("Ball by ball")
+  tab.type(css("dialog input[type=search]"), "Ansari bowls Thomas")
+  wait(1s)
+  expect tab.texts(css("dialog tbody td"))[7..] == ["Hat-trick, Wickets", "In"]
+}

@@ -32,3 +32,9 @@ test "a rule that's dragged up takes its pick of the reel first" {
   expect tab.texts(css(".summary"))[..2]
     == ["1 of 3 in the reel, adding 16s", "0 of 1 in the reel, adding 0s"]
 }
+
+test "a rule's meter shows the share of its picks that are in" {
+  tab = open_tab("/")
+  expect tab.attribute(css(".rule.tone-5 .meter span"), "style") is some(style)
+    and style.contains("60%")
+}
