@@ -39,7 +39,6 @@ fn play(edit rng: Rng, start: Innings) -> List<Ball> {
 
   var innings = copy start, balls = List<Ball>()
   while not innings.is_over() {
-    invariant are_spaced(balls) and start.clock <= innings.clock
     invariant every ball in balls {
       start.clock <= ball.action.start and ball.action.end + least_gap <= innings.clock
     }

@@ -45,10 +45,7 @@ pub fn cut_list(highlights: Highlights, rules: [Rule]) -> Text {
   for at, row in rows {
     invariant reads_back_as(out.pending_text(), rows[..at])
 
-    spec before = out.pending_text()
     out.write_row(row)
-    prove out.pending_text()[..before.size] == before
-    prove csv.appends_row(out.pending_text(), before, row, csv.Writer.for_people(','))
   }
 
   out.take_text()

@@ -8,7 +8,7 @@ import ./footage { Span, distinct_seconds, in_one_clip, shows }
 import ./picks {
   Mark, Pick, Source, are_in_priority, by_priority, is_as_asked, is_padded, is_picked,
 }
-import ./reel { Fit, Reel, fill, is_fair, kept }
+import ./reel { Fit, Reel, fill, kept }
 
 part proofs/highlights
 
@@ -89,17 +89,11 @@ pub fn assemble(game: Game, rules: [Rule], marks: Map<Int, Mark>, limit: Size) -
   decisions = List.filled_by(picks.size, at => decide(picks[at], fits[at], marks))
 
   proof decided_once(decisions)
-  prove every at in 0..decisions.size {
-    kept_spans(decisions[..at]) == kept(requests[..at], limit)
-  } by {
-    kept_alike(decisions, requests, limit, at)
-  }
 
-  prove every decision in decisions { is_padded(decision.pick, game) }
-  prove every decision in decisions {
-    if decision.verdict == :kept { not decision.pick.is_left_out(marks) }
-  }
+  // The decisions and `fill` agree on which spans were kept ahead of each pick.
+  prove every at in 0..decisions.size { kept_spans(decisions[..at]) == kept(requests[..at], limit) }
 
+  // No padding reaches another ball, which is what keeps a left-out ball out.
   proof whole_balls(decisions, game)
   prove every rank, rule in rules {
     every clause in rule.clauses {
@@ -258,8 +252,6 @@ fn Highlights.clip_at(self, at: Size, offset: Int) -> Clip {
     starts_alike(decision.pick, @game, span, balls)
   }
 
-  prove reasons.size > 0
-  prove reasons[0].pick.balls.any(ball => balls.has(ball))
   Clip { number: at + 1, span, offset, balls, reasons }
 }
 

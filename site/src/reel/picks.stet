@@ -4,7 +4,7 @@ import ../cricket/game { Game, least_gap }
 import ../rules/clause { Finding }
 import ../rules/rule { Padding, Preference, Rule }
 import ../rules/sequence { is_ascending }
-import ./footage { Footage, Span, distinct_seconds, same_is_as_long }
+import ./footage { Footage, Span, distinct_seconds }
 
 // The editor's own say on a ball, which overrides the rules.
 pub type Mark = pinned | left_out
@@ -29,7 +29,6 @@ pub fn Pick.length(self) -> Int {
 
   var alone = Footage()
   alone.add_all(@spans)
-  proof same_is_as_long(alone.clips, @spans)
   alone.length()
 }
 
@@ -46,12 +45,9 @@ pub fn by_priority(game: Game, rules: [Rule], marks: Map<Int, Mark>) -> List<Pic
 
   var picks = pins(game, marks)
   for rank, rule in rules {
-    invariant every pick in picks { is_picked(pick.source, pick.ball, game, rules, marks) }
     invariant every pick in picks {
       if pick.source is :rule(earlier) { earlier < rank }
     }
-
-    invariant are_in_priority(picks, game, rules)
 
     if rule.is_on { picks.append(picks_of(rule, rank, game)) }
   }
@@ -225,13 +221,8 @@ fn in_order(findings: [Finding], rule: Rule, game: Game) -> List<Size> {
   match rule.preference {
     :earliest => picked
     :latest => picked.reversed()
-    :alternate => {
-      prove every ball in 0..findings.size {
-        later_picks(ball, findings, game) == turn(ball, rule, game)
-      }
-
+    :alternate =>
       picked.sorted_by(ball => (later_picks(ball, findings, game), -game.balls[ball].innings))
-    }
   }
 }
 

@@ -78,7 +78,7 @@ pub fn fill(requests: [List<Span>], limit: Size) -> (Reel, List<Fit>) {
   (filling, decided)
 }
 
-pub spec fn is_fair(fit: Fit, spans: [Span], ahead: [Span], limit: Int) -> Bool {
+spec fn is_fair(fit: Fit, spans: [Span], ahead: [Span], limit: Int) -> Bool {
   fit.room == limit - distinct_seconds(ahead)
     and fit.needed == distinct_seconds(ahead + spans) - distinct_seconds(ahead)
     and fit.is_kept == (fit.needed <= fit.room)

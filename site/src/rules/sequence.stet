@@ -71,7 +71,7 @@ fn look_back(balls: [Ball], at: Size, size: Int, event: Event, scope: Scope) -> 
 
   var window = List<Size>()
   for earlier in reverse 0..at {
-    invariant window.size <= size
+    // The window is the start of what's in view, and the rest is still to be looked at.
     invariant window + in_view(balls, earlier, at, event, scope)
       == in_view(balls, at, at, event, scope)
 

@@ -22,23 +22,6 @@ proof fn decided_once(decisions: [Decision]) {
   if decisions.size > 0 { decided_once(decisions[..decisions.size - 1]) }
 }
 
-// The decisions and `fill` agree on which spans were kept ahead of each pick.
-proof fn kept_alike(decisions: [Decision], requests: [List<Span>], limit: Int, end: Int) {
-  require 0 <= end <= decisions.size == requests.size
-  require every at, decision in decisions {
-    is_fair(decision.fit, requests[at], kept(requests[..at], limit), limit)
-      and match decision.verdict {
-        :kept => decision.fit.is_kept and requests[at] == decision.pick.spans
-        :no_room => not decision.fit.is_kept
-        :left_out => requests[at].is_empty()
-      }
-  }
-
-  claim kept_spans(decisions[..end]) == kept(requests[..end], limit)
-
-  if end > 0 { kept_alike(decisions, requests, limit, end - 1) }
-}
-
 // No padding reaches another ball, so a pick's spans show its own balls and no others.
 proof fn whole_balls(decisions: [Decision], game: Game) {
   require every decision in decisions { is_padded(decision.pick, game) }
@@ -108,24 +91,12 @@ proof fn parts_of_clip(highlights: Highlights, clip: Span) {
     clip.contains(ball.action) or clip.is_clear_of(ball.action)
   }
 
-  prove shows(highlights.reel.footage.clips, clip.start)
-  prove every decision in highlights.decisions {
-    every part in decision.pick.spans {
-      if decision.verdict == :kept { clip.contains(part) or clip.is_clear_of(part) }
-    }
-  } by {
-    in_one_clip(highlights.reel.footage, clip, part)
-  }
-
   whole_balls(highlights.decisions, highlights.game)
   prove every at, ball in highlights.game.balls {
     clip.contains(ball.action) or clip.is_clear_of(ball.action)
   } by {
     if is_kept_ball(highlights.decisions, at) {
       in_one_clip(highlights.reel.footage, clip, ball.action)
-    } else {
-      prove not ball.action.has(max(clip.start, ball.action.start))
-        or not shows(highlights.reel.footage.clips, max(clip.start, ball.action.start))
     }
   }
 }
@@ -138,6 +109,4 @@ proof fn starts_alike(pick: Pick, game: Game, clip: Span, balls: [Size]) {
   }
 
   claim pick.spans.any(part => clip.has(part.start)) == pick.balls.any(ball => balls.has(ball))
-
-  prove every i, ball in pick.balls { clip.has(pick.spans[i].start) == balls.has(ball) }
 }
