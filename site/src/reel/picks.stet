@@ -221,22 +221,45 @@ fn in_order(findings: [Finding], rule: Rule, game: Game) -> List<Size> {
   match rule.preference {
     :earliest => picked
     :latest => picked.reversed()
-    :alternate =>
-      picked.sorted_by(ball => (later_picks(ball, findings, game), -game.balls[ball].innings))
+    :alternate => {
+      turns = picked.map(ball => (later_picks(ball, picked, game), -game.balls[ball].innings, ball))
+      prove every at, ball in picked { turns[at].0 == turn(ball, rule, game) } by {
+        counts_turn(ball, picked, game.balls.size, rule, game)
+      }
+
+      turns.sorted().map(entry => entry.2)
+    }
   }
 }
 
-fn later_picks(ball: Size, findings: [Finding], game: Game) -> Int {
-  require ball < findings.size == game.balls.size
-  claim result == range_list(ball + 1, game.balls.size)
-    .count(other => findings[other].holds and game.balls[other].innings == game.balls[ball].innings)
+fn later_picks(ball: Size, picked: [Size], game: Game) -> Int {
+  innings = game.balls[ball].innings
+  picked.count(other => other > ball and game.balls[other].innings == innings)
+}
 
-  var count = 0
-  for other in ball + 1..findings.size {
-    if findings[other].holds and game.balls[other].innings == game.balls[ball].innings {
-      count += 1
-    }
+// Counting among the picks before `end` is the same as counting among all the balls before it.
+proof fn counts_turn(ball: Size, picked: [Size], end: Size, rule: Rule, game: Game) {
+  require ball < game.balls.size and end <= game.balls.size and is_ascending(picked)
+  require every other: Size {
+    picked.has(other) == (other < end and rule.picks(game, other))
   }
 
-  count
+  claim picked.count(
+    other => other > ball and game.balls[other].innings == game.balls[ball].innings
+  )
+    == range_list(ball + 1, end).count(
+      other => rule.picks(game, other) and game.balls[other].innings == game.balls[ball].innings
+    )
+
+  if end > 0 {
+    prove if rule.picks(game, end - 1) {
+      picked.has(end - 1) and picked[picked.size - 1] == end - 1
+    } by {
+      prove picked.has(end - 1)
+      prove picked.has(picked[picked.size - 1])
+    }
+
+    rest = if rule.picks(game, end - 1) { picked[..picked.size - 1] } else { picked }
+    counts_turn(ball, rest, end - 1, rule, game)
+  }
 }
