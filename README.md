@@ -25,27 +25,50 @@ this one has only been tried in Chromium.
 
 ## The rules that it keeps
 
-These are proved, for any match and any rules:
+These are proved, for any rules, pins and length, and any match whose balls are at least 10 seconds
+apart. Every invented match is proved to be one.
 
-- **A milestone fires once,** on the ball that takes a total to its number or past it, and nobody
-  who gets there is missed. A rule that requires one picks at most one ball for each batter, bowler,
-  partnership, innings or over. What each ball adds to a total, and whose total that is, are only
-  tested. (`cricket/tally.stet`, `rules/rule.stet`)
+- **Each clause and rule picks the balls that it should,** and the explanations get the same answer
+  from a clause as the reel did. What counts as each event (a four, a catch), what each ball adds to
+  a total, the target of the chase and where an innings ends are only tested. (`rules/`)
+- **A milestone fires once,** on the ball that takes a total to its number or past it. A rule that
+  requires one has at most one decision for each batter, bowler, partnership, innings or over. If
+  the rule is on and asks for nothing more, nobody who gets there is missed. (`cricket/tally.stet`,
+  `reel/highlights.stet`)
+- **Each pin, and each ball that a rule picks, gets exactly one decision,** and nothing else gets
+  any. A rule that's switched off picks nothing. A pick has the balls, the lead-in and the run-on
+  that it should. (`reel/picks.stet`, `reel/highlights.stet`)
+- **The reel is filled by priority:** pins in match order, and then the rules from the top, each in
+  the order that it prefers. A pick that isn't left out gets in exactly when it fits beside those
+  kept before it, and the seconds that it needed and that were left are counted correctly. One
+  that's cut for lack of room couldn't be added to the finished reel. (`reel/highlights.stet`)
+- **A ball that's left out is never in the reel,** not even for a second of another's lead-in. The
+  reel has all the footage of each pick that's said to be in, and no other, and never part of a
+  ball. (`reel/highlights.stet`)
 - **Clips are in match order, and no second of footage is in two of them.** (`reel/footage.stet`)
 - **The reel never exceeds its allowed length,** even for a pin. (`reel/reel.stet`)
-- **The reel has all the footage of each pick that's said to be in, and no other.** A pick that's
-  cut for lack of room couldn't be added to the finished reel. (`reel/highlights.stet`)
-- **A pick that's offered to the reel gets in exactly when it fits beside those kept before it,**
-  and the seconds that it needed and that were left are counted correctly. Offering the picks in
-  order of priority, holding back those that were left out, and choosing the balls that each one
-  shows are only tested. (`reel/reel.stet`)
+- **Every clip has a ball and a reason.** It lists just the balls that it shows, and just the picks
+  that brought them in. The next time to play is the first that the reel has, and at any such time
+  there's a ball to show. (`reel/highlights.stet`, `replay/position.stet`)
+- **Both exports are the reel.** Each has a line for each clip, in match order, with the time at
+  which it starts in the reel. The list's heading gives the reel's length. The cut list's times in
+  the recording repeat no second, its seconds add up to the reel's, and no cell runs as a formula.
+  The words that tell each ball, and the rules named beside them, are only tested.
+  (`reel/handoff.stet`)
+- **Marking a ball changes no other ball or match,** and adding a rule or setting its priority in
+  its editor keeps the others in order. Dragging one is only tested. (`plan.stet`)
 
-The proofs are about calls that return, and don't rule out a panic.
+The proofs are about calls that return. Trying a rule on a match is proved not to panic, and the
+rest isn't. They stop at the page: that `desk.stet` and `playback.stet` hand these functions the
+current plan and clips, and that the views draw what comes back, is only tested.
 
-The rest is only tested: the other kinds of clause (sequences also against a plain model), the
-invented matches, pins and leaving out, the wording of the explanations, playback, exports, saving
-and undo, and all that the page draws. The animation is checked only for where the ball and the
-batters end up, and when the stumps break.
+These are checked at run time: no two rules share an id, a saved plan's numbers are in range, and no
+footage lies past the 24th hour. A saved plan that fails gives way to the starter.
+
+The rest is only tested: that the invented matches keep the laws and never change, the result, the
+wording of the explanations, the playback controls, saving and undo, and all that the page draws.
+Sequences, and the whole filling of the reel, are also compared with plain models. The animation is
+checked only for where the ball and the batters end up, and when the stumps break.
 
 ## Where the brief was silent
 
@@ -64,7 +87,7 @@ batters end up, and when the stumps break.
 
 It's all in `site/src`. `cricket/` has the match, `rules/` picks from it, `reel/` fits the picks
 together and `replay/` acts them out, and none of those has any state. `desk.stet` and
-`playback.stet` hold the state, and `views/` draws it.
+`playback.stet` hold the state, and `views/` draws it. The longer lemmas are in `reel/proofs/`.
 
 The page uses Stet's look, data table, sortable list, undo, dialogs, menus, tabs, toasts, tooltips,
 shortcuts and icons. It leaves out four parts that might have fitted:

@@ -33,7 +33,7 @@ pub type Highlights {
 
 pub fn assemble(game: Game, rules: [Rule], marks: Map<Int, Mark>, limit: Size) -> Highlights {
   claim distinct_seconds(result.reel.footage.clips) == result.reel.length() <= limit
-  claim identical(result.game, game)
+  claim identical(result.game, game) and result.reel.limit == limit
 
   // A moment that's said to have had no room really can't be added.
   claim every decision in result.decisions {
@@ -42,8 +42,7 @@ pub fn assemble(game: Game, rules: [Rule], marks: Map<Int, Mark>, limit: Size) -
     }
   }
 
-  // Each pin, and each ball that a rule picks, gets exactly one decision, and nothing else gets
-  // any.
+  // Each pin, and each ball that a rule picks, gets exactly one decision. Nothing else gets any.
   claim every source: Source {
     every ball: Size {
       result.decisions.count(
