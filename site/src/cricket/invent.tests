@@ -1,4 +1,5 @@
 import ../plan { match_count }
+import ./game { Game }
 
 test "a seed always gives the same match" {
   expect invent(7) == invent(7) and invent(7) != invent(8)
@@ -31,6 +32,14 @@ test "a chase stops once it's won" (seed: u16) {
   })
 
   expect runs[1] <= runs[0]
+}
+
+// D'Souza is on 48 with the scores level on 139, and hits the ball far enough for two.
+test "a batter can't run on to a fifty after the winning run" {
+  game = Game(invent(931))
+  last = game.facts[game.facts.size - 1]
+  expect last.runs_needed() == some(1) and last.batter_runs.before == 48
+  expect last.batter_runs.after == 49 and last.team_runs.after == 140
 }
 
 test "the recording has a gap between each ball and the next" (seed: u16) {
