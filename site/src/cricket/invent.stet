@@ -12,6 +12,11 @@ const rota = [10, 9, 10, 9, 6, 7, 8, 7, 8, 6, 7, 8, 6, 7, 8, 6, 9, 10, 9, 10]
 
 pub fn invent(seed: Int) -> List<Ball> {
   claim result.size > 0 and are_spaced(result)
+  claim every at, ball in result {
+    if ball.innings == 2 {
+      stops_at_win(ball, runs_in(result, 1) + 1 - runs_in(result[..at], 2))
+    }
+  }
 
   var rng = random.new(seed)
   team = Team.all[rng.below(2)]
@@ -19,6 +24,16 @@ pub fn invent(seed: Int) -> List<Ball> {
   target = first.sum(ball => ball.total_runs()) + 1
   clock = first[first.size - 1].action.end + innings_break
   first + play(edit rng, Innings { number: 2, team: team.opponent(), target, clock })
+}
+
+// A match ends on the winning run. No ball is bowled after it, and no more runs count, except that
+// a boundary keeps its full value.
+spec fn stops_at_win(ball: Ball, needed: Int) -> Bool {
+  needed > 0 and (ball.total_runs() <= needed or ball.runs == 4 or ball.runs == 6)
+}
+
+spec fn runs_in(balls: [Ball], innings: Int) -> Int {
+  balls.sum(ball => if ball.innings == innings { ball.total_runs() } else { 0 })
 }
 
 data Innings {
@@ -36,12 +51,20 @@ data Innings {
 
 fn play(edit rng: Rng, start: Innings) -> List<Ball> {
   claim are_spaced(result) and every ball in result { start.clock <= ball.action.start }
+  claim every ball in result { ball.innings == start.number }
+  claim every at, ball in result {
+    if start.target is some(target) {
+      stops_at_win(ball, target - start.runs - runs_in(result[..at], start.number))
+    }
+  }
 
   var innings = copy start, balls = List<Ball>()
   while not innings.is_over() {
     invariant every ball in balls {
       start.clock <= ball.action.start and ball.action.end + least_gap <= innings.clock
     }
+
+    invariant innings.runs == start.runs + runs_in(balls, start.number)
 
     ball = innings.bowl(edit rng)
     innings.record(ball)
@@ -89,7 +112,8 @@ table Outcome | runs: Runs | seconds: Int | shortest: Int | longest: Int {
 }
 
 fn Innings.bowl(self, edit rng: Rng) -> Ball {
-  claim result.action.start == @clock
+  claim result.action.start == @clock and result.innings == @number
+  claim if @target is some(target) and @runs < target { stops_at_win(result, target - @runs) }
 
   (batters, fielders) = (@team.players(), @team.opponent().players())
   over = @legal_balls / balls_per_over
