@@ -128,7 +128,7 @@ fn Innings.bowl(self, edit rng: Rng) -> Ball {
     batter: batters[@striker],
     partner: batters[@partner],
     bowler,
-    runs: outcome.runs,
+    runs: @runs_that_count(outcome),
     speed: if bowler.spins { rng.between(82, 99) } else { rng.between(122, 149) },
     direction: rng.between(-150, 150),
     distance: rng.between(outcome.shortest, outcome.longest),
@@ -146,6 +146,12 @@ fn Innings.bowl(self, edit rng: Rng) -> Ball {
   }
 
   ball
+}
+
+// The batters stop running once they've won.
+fn Innings.runs_that_count(self, outcome: Outcome) -> Runs {
+  target = @target else return outcome.runs
+  if outcome is :four | :six { outcome.runs } else { min(outcome.runs, target - @runs) }
 }
 
 fn Innings.likelihood(self, outcome: Outcome, batter: Player) -> F64 {

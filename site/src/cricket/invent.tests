@@ -61,5 +61,5 @@ test "every match that the page offers is the one that saved pins were made on" 
     }
   }
 
-  expect checksum == 224_609_130
+  expect checksum == 695_919_397
 }
