@@ -35,3 +35,19 @@ test "the cut list has each clip's place in the recording, and survives an awkwa
       + `"KOM 19.4 Prabhu hits Lakra for four to fine leg","'=Won, ""at last""; Fours"`,
   ]
 }
+
+// Excel reads a file as UTF-8 only if it begins with a byte-order mark. Otherwise it takes each
+// byte for a letter of the computer's own code page.
+fn as_excel_reads(file: [u8]) -> Text {
+  if file.strip_prefix("\u{feff}") is some(rest) { return rest.utf8_lossy() }
+  file.map(byte => "{Char(byte)}").join("")
+}
+
+test "a rule that's named in Hindi can be read in the cut list" {
+  tab = short_reel()
+  tab.click("Edit The finish")
+  tab.type("Rule name", "आख़िरी गेंद")
+  tab.click("Export")
+  tab.click("Download the cut list (CSV)")
+  expect as_excel_reads(tab.downloads()[0].body).contains("आख़िरी गेंद; Fours")
+}
