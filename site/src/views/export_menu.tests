@@ -1,4 +1,8 @@
+import csv
+import json
 import test_tabs { BrowserTab, open_tab }
+import ../plan { Plan }
+import ../rules/rule { Rule }
 
 with test_tabs
 
@@ -50,4 +54,15 @@ test "a rule that's named in Hindi can be read in the cut list" {
   tab.click("Export")
   tab.click("Download the cut list (CSV)")
   expect as_excel_reads(tab.downloads()[0].body).contains("आख़िरी गेंद; Fours")
+}
+
+test "whoever opens the cut list in Excel reads the name that the editor gave" (name: Text) {
+  rule = Rule { name, clauses: [:finish(:game)] }
+  tab = open_tab("/")
+  tab.store(:local, "plan", json.encode(Plan { rules: [rule] }))
+  tab.click("Export")
+  tab.click("Download the cut list (CSV)")
+  [heading, clip] =
+    csv.rows(as_excel_reads(tab.downloads()[0].body), ',') else panic("there should be one clip")
+  expect heading[0] == "clip" and csv.unescape_formula(clip[6]) == rule.title()
 }
