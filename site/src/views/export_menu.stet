@@ -25,7 +25,10 @@ action copy_list() {
   }
 }
 
+// Without this, Excel garbles any letter outside ASCII, as in a rule that's named in Hindi.
+const byte_order_mark = "\u{feff}"
+
 fn download_cut_list() {
   text = cut_list(desk.highlights, desk.plan.rules)
-  Files.download(File([text], "match-{desk.seed}-cut-list.csv"))
+  Files.download(File([byte_order_mark, text], "match-{desk.seed}-cut-list.csv"))
 }

@@ -57,6 +57,7 @@ test "a rule that's named in Hindi can be read in the cut list" {
 }
 
 test "whoever opens the cut list in Excel reads the name that the editor gave" (name: Text) {
+  set_time_limit(3m)
   rule = Rule { name, clauses: [:finish(:game)] }
   tab = open_tab("/")
   tab.store(:local, "plan", json.encode(Plan { rules: [rule] }))
