@@ -33,8 +33,8 @@ apart. Every invented match is proved to be one.
   a total, the target of the chase and where an innings ends are only tested. (`rules/`)
 - **A milestone fires once,** on the ball that takes a total to its number or past it. A rule that
   requires one has at most one decision for each batter, bowler, partnership, innings or over. If
-  the rule is on and asks for nothing more, nobody who gets there is missed. (`cricket/tally.stet`,
-  `reel/highlights.stet`)
+  the rule is on and asks for nothing more, everyone who gets there is picked, though the pick
+  can still be cut. (`cricket/tally.stet`, `reel/highlights.stet`)
 - **Each pin, and each ball that a rule picks, gets exactly one decision,** and nothing else gets
   any. A rule that's switched off picks nothing. A pick has the balls, the lead-in and the run-on
   that it should. (`reel/picks.stet`, `reel/highlights.stet`)
@@ -49,14 +49,18 @@ apart. Every invented match is proved to be one.
 - **The reel never exceeds its allowed length,** even for a pin. (`reel/reel.stet`)
 - **Every clip has a ball and a reason.** It lists just the balls that it shows, and just the picks
   that brought them in. The next time to play is the first that the reel has, and at any such time
-  there's a ball to show. (`reel/highlights.stet`, `replay/position.stet`)
+  there's a ball of that clip to show. Which of them is on the monitor, and which one each reason is
+  printed under, are only tested. (`reel/highlights.stet`, `replay/position.stet`)
 - **Both exports are the reel.** Each has a line for each clip, in match order, with the time at
   which it starts in the reel. The list's heading gives the reel's length. The cut list's times in
   the recording repeat no second, its seconds add up to the reel's, and no cell runs as a formula.
-  The words that tell each ball, and the rules named beside them, are only tested.
-  (`reel/handoff.stet`)
-- **Marking a ball changes no other ball or match,** and adding a rule or setting its priority in
-  its editor keeps the others in order. Dragging one is only tested. (`plan.stet`)
+  Which balls and rules a line names, its wording, and the downloaded file's encoding are only
+  tested. (`reel/handoff.stet`)
+- **Pinning a ball or leaving it out changes no other ball's mark,** in any match. Adding a rule, or
+  setting its priority in its editor, keeps the others in order. Dragging, editing and deleting one
+  are only tested. (`plan.stet`)
+- **An invented chase stops on the winning run.** Only a boundary can score more than was needed.
+  (`cricket/invent.stet`)
 
 The proofs are about calls that return. Trying a rule on a match is proved not to panic, and the
 rest isn't. They stop at the page: that `desk.stet` and `playback.stet` hand these functions the
@@ -65,10 +69,10 @@ current plan and clips, and that the views draw what comes back, is only tested.
 These are checked at run time: no two rules share an id, a saved plan's numbers are in range, and no
 footage lies past the 24th hour. A saved plan that fails gives way to the starter.
 
-The rest is only tested: that the invented matches keep the laws and never change, the result, the
-wording of the explanations, the playback controls, saving and undo, and all that the page draws.
-Sequences, and the whole filling of the reel, are also compared with plain models. The animation is
-checked only for where the ball and the batters end up, and when the stumps break.
+The rest is only tested: that the invented matches keep the other laws and never change, the
+result, the wording of the explanations, the playback controls, saving and undo, and all that the
+page draws. Sequences, and the whole filling of the reel, are also compared with plain models. The
+animation is checked only for where the ball and the batters end up, and when the stumps break.
 
 ## Where the brief was silent
 
