@@ -11,6 +11,23 @@ this one has only been tried in Chromium.
     stet prove          # proves the claims
     stet test           # runs the tests
 
+## Questions for the owner
+
+1. **Should replaced work be harder to lose?** **Delete rule** and **Go back to the starter rules**
+   don't ask first. Undo brings the rules back only until the page is reloaded, or another tab
+   changes anything, even which match is open. A saved plan that can't be read gives way to the
+   starter without a word, though the browser keeps its text as `plan.unread`. The page could ask
+   first, say when that happens, or save plans as files.
+2. **Should a rule with "any of these holds" fall back on the clause that can stand alone?** Today a
+   pick is cut whole. In match 31, with "a fifty or three big hits running", leaving out KOM 8.2
+   also cuts D'Souza's fifty at 8.4, which a rule of its own would keep.
+3. **Should "Bowler's revenge" need the same bowler?** It picks a bowler's wicket straight after any
+   boundary, so one pick in six follows a hit off someone else, as at DEF 6.1 in match 4. The
+   "Follows" clause would need a choice of "from one bowler", as sequences have.
+4. **Should a wide break a run of dot balls?** It breaks no run, so match 33 has "3 dot balls
+   running" at DEF 4.5, although a run was given away among them.
+5. **Should a tie have a super over?** 73 of the 999 matches are tied, and end there.
+
 ## Using it
 
 - **Rules**, on the left, fill the reel from the top. Drag one to change its priority, or click it
@@ -21,7 +38,8 @@ this one has only been tried in Chromium.
   map** or in **Ball by ball** to watch it, see what each clause made of it, pin it or leave it
   out.
 - The arrows by the score try the same rules on other matches. **Export** gives the highlights list,
-  or a cut list as CSV. Your work is saved in the browser and can be undone, and `?` lists the keys.
+  or a cut list as CSV. Your work is saved in the browser, and can be undone until you reload or
+  work in another tab. `?` lists the keys.
 
 ## The rules that it keeps
 
@@ -78,7 +96,9 @@ animation is checked only for where the ball and the batters end up, and when th
 
 - A big hit is a four or a six. A wide doesn't break a run, and the innings break does. A fourth hit
   running is picked too, and shares the footage that it has in common with the first three.
-- A sequence shows all of its balls or none, so leaving one of them out cuts the whole pick.
+- One batter's or one bowler's run passes over the balls that others faced or bowled.
+- A sequence shows all of its balls or none, so leaving one of them out cuts the whole pick. The
+  same goes for a "Follows" clause, which shows the ball that was followed too.
 - A pick that doesn't fit is cut and never trimmed, and a shorter one of lower priority may then
   take the room. A pick only pays for the seconds that the reel doesn't have yet.
 - Lead-in and run-on go up to 10 seconds each. That's the shortest gap between two balls, so a clip
