@@ -1,4 +1,9 @@
+import json
 import test_tabs { BrowserTab, css, open_tab }
+import ../plan { Plan }
+import ../rules/clause { Milestone }
+import ../rules/rule { Rule }
+import ../rules/sequence { Sequence }
 
 with test_tabs
 
@@ -47,4 +52,48 @@ test "several pins and leave-outs all hold together, after a reload and in what'
   balls = ["DEF 13.3", "DEF 13.4", "DEF 13.5", "KOM 19.3", "KOM 19.4"]
   expect balls.filter(ball => list.contains(ball)) == ["DEF 13.4", "KOM 19.3"]
   expect browser.is_visible("Cuts (5)")
+}
+
+// In match 31, D'Souza hits 4, 4, 6 and 6 from KOM 8.1, and the last of them brings up his fifty.
+fn fifty_or_three_hits() -> BrowserTab {
+  rule = Rule {
+    name: "Either",
+    joiner: :any_of,
+    clauses: [
+      :milestone(Milestone { tally: :batter_runs, target: 50 }),
+      :sequence(Sequence { event: :boundary, count: 3 }),
+    ],
+  }
+
+  browser = open_tab("/")
+  browser.store(:local, "plan", json.encode(Plan { seed: 31, limit: 1200, rules: [rule] }))
+  browser
+}
+
+test "leaving out a four doesn't cut the fifty that an \"any of\" rule also asks for" {
+  browser = fifty_or_three_hits()
+  mark(browser, "Either at KOM 8.2, in", "Leave out")
+  expect browser.is_visible("Either at KOM 8.4, in")
+  browser.click(css("[role=tab]", showing: "Clips"))
+  [clip] = browser.texts(css(".clip", showing: "KOM 8.")) else panic("there should be one clip")
+  expect clip.contains("00:50:58–00:51:09") and clip.contains("KOM 8.4")
+  expect clip.contains("Either D'Souza's score went from 45 to 51. Took 11s")
+
+  browser.click(css("[role=tab]", showing: "Cuts"))
+  expect browser.texts(css(".cut .why")) == [
+    "Either Balls 8.1, 8.2 and 8.3. You left out one of its balls.",
+    "Either Balls 7.6, 8.1 and 8.2. You left out one of its balls.",
+  ]
+}
+
+test "a pick whose own ball is left out is cut whole, with all of its reasons" {
+  browser = fifty_or_three_hits()
+  reason = "Either D'Souza's score went from 45 to 51. Balls 8.2, 8.3 and 8.4."
+  expect browser.texts(css(".clip .why")).any(why => why.starts_with(reason))
+
+  mark(browser, "Either at KOM 8.4, in", "Leave out")
+  expect browser.is_visible("Either at KOM 8.2, in") and browser.is_visible("Either at KOM 8.3, in")
+  browser.click(css("[role=tab]", showing: "Cuts"))
+  expect browser.texts(css(".cut .ball small")) == ["KOM 8.2", "KOM 8.3", "KOM 8.4"]
+  expect browser.texts(css(".cut .why")) == ["{reason} You left out one of its balls."]
 }
