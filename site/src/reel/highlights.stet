@@ -6,7 +6,7 @@ import ../rules/rule { Rule }
 import ../rules/sequence { is_ascending }
 import ./footage { Span, distinct_seconds, in_one_clip, shows }
 import ./picks {
-  Mark, Pick, Source, are_in_priority, by_priority, is_as_asked, is_padded, is_picked,
+  Mark, Pick, Source, are_in_priority, by_priority, can_be_shown, is_as_asked, is_padded, is_picked,
 }
 import ./reel { Fit, Reel, fill, kept }
 
@@ -73,6 +73,12 @@ pub fn assemble(game: Game, rules: [Rule], marks: Map<Int, Mark>, limit: Size) -
         not shows(result.reel.footage.clips, second)
       }
     }
+  }
+
+  // Leaving a ball out cuts only the moments that can't be shown without it.
+  claim every decision in result.decisions {
+    (decision.verdict == :left_out)
+      != can_be_shown(decision.pick.source, decision.pick.ball, game, rules, marks)
   }
 
   // A milestone gets one decision for each batter, bowler, partnership, innings or over.

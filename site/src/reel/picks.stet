@@ -1,7 +1,7 @@
 // The moments that the pins and the rules pick, in the order that they're offered to the reel.
 import json { Json }
 import ../cricket/game { Game, least_gap }
-import ../rules/clause { Finding }
+import ../rules/clause { Clause, Finding }
 import ../rules/rule { Padding, Preference, Rule }
 import ../rules/sequence { is_ascending }
 import ./footage { Footage, Span, distinct_seconds }
@@ -76,6 +76,33 @@ pub spec fn is_picked(
     :pin => marks.get(ball) == some(:pinned)
     :rule(rank) => rank < rules.size and rules[rank].is_on and rules[rank].picks(game, ball)
   }
+}
+
+// The ball isn't left out, and what picked it still holds without the balls that are.
+pub spec fn can_be_shown(
+  source: Source,
+  ball: Size,
+  game: Game,
+  rules: [Rule],
+  marks: Map<Int, Mark>,
+) -> Bool {
+  match source {
+    :pin => marks.get(ball) != some(:left_out)
+    :rule(rank) => still_stands(rules[rank], game, ball, marks)
+  }
+}
+
+spec fn still_stands(rule: Rule, game: Game, at: Size, marks: Map<Int, Mark>) -> Bool {
+  marks.get(at) != some(:left_out) and match rule.joiner {
+    :all_of => every clause in rule.clauses { not needs_left_out(clause, game, at, marks) }
+    :any_of => any clause in rule.clauses {
+      clause.holds_on(game, at) and not needs_left_out(clause, game, at, marks)
+    }
+  }
+}
+
+spec fn needs_left_out(clause: Clause, game: Game, at: Size, marks: Map<Int, Mark>) -> Bool {
+  any ball in clause.rests_on(game, at) { marks.get(ball) == some(:left_out) }
 }
 
 // A pick has the balls that its source calls for, with that source's padding round each.
