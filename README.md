@@ -63,6 +63,10 @@ apart. Every invented match is proved to be one.
 - **A ball that's left out is never in the reel,** not even for a second of another's lead-in. The
   reel has all the footage of each pick that's said to be in, and no other, and never part of a
   ball. (`reel/highlights.stet`)
+- **Leaving a ball out cuts only what needs it.** An "any of" pick is cut for that exactly when its
+  own ball is left out, or every clause that holds needs one that is. Otherwise it sets aside just
+  the clauses that need one. That its reason omits those is only tested. (`reel/highlights.stet`,
+  `reel/picks.stet`)
 - **Clips are in match order, and no second of footage is in two of them.** (`reel/footage.stet`)
 - **The reel never exceeds its allowed length,** even for a pin. (`reel/reel.stet`)
 - **Every clip has a ball and a reason.** It lists just the balls that it shows, and just the picks
@@ -98,7 +102,10 @@ animation is checked only for where the ball and the batters end up, and when th
   running is picked too, and shares the footage that it has in common with the first three.
 - One batter's or one bowler's run passes over the balls that others faced or bowled.
 - A sequence shows all of its balls or none, so leaving one of them out cuts the whole pick. The
-  same goes for a "Follows" clause, which shows the ball that was followed too.
+  same goes for a "Follows" clause, which shows the latest ball that it could follow too.
+- An "any of" rule sets such a clause aside, if another holds that needs no left-out ball. The pick
+  keeps its turn, with just the balls and the reasons of the clauses that remain. If none remains,
+  or the picked ball itself is left out, it's cut whole. No clause is set aside to make room.
 - A pick that doesn't fit is cut and never trimmed, and a shorter one of lower priority may then
   take the room. A pick only pays for the seconds that the reel doesn't have yet.
 - Lead-in and run-on go up to 10 seconds each. That's the shortest gap between two balls, so a clip

@@ -6,7 +6,8 @@ import ../rules/rule { Rule }
 import ../rules/sequence { is_ascending }
 import ./footage { Span, distinct_seconds, in_one_clip, shows }
 import ./picks {
-  Mark, Pick, Source, are_in_priority, by_priority, can_be_shown, is_as_asked, is_padded, is_picked,
+  Mark, Pick, Source, are_in_priority, by_priority, can_be_shown, cut_only_if_needed, is_as_asked,
+  is_padded, is_picked,
 }
 import ./reel { Fit, Reel, fill, kept }
 
@@ -51,7 +52,7 @@ pub fn assemble(game: Game, rules: [Rule], marks: Map<Int, Mark>, limit: Size) -
     }
   }
 
-  claim every decision in result.decisions { is_as_asked(decision.pick, game, rules) }
+  claim every decision in result.decisions { is_as_asked(decision.pick, game, rules, marks) }
 
   // The decisions are made in order of priority, and each depends only on those before it.
   claim are_in_priority(result.decisions.map(decision => decision.pick), game, rules)
@@ -94,6 +95,11 @@ pub fn assemble(game: Game, rules: [Rule], marks: Map<Int, Mark>, limit: Size) -
   decisions = List.filled_by(picks.size, at => decide(picks[at], fits[at], marks))
 
   proof decided_once(decisions)
+  prove every pick in picks {
+    pick.is_left_out(marks) != can_be_shown(pick.source, pick.ball, game, rules, marks)
+  } by {
+    cut_only_if_needed(pick, game, rules, marks)
+  }
 
   // The decisions and `fill` agree on which spans were kept ahead of each pick.
   prove every at in 0..decisions.size { kept_spans(decisions[..at]) == kept(requests[..at], limit) }

@@ -5,7 +5,7 @@ import ../rules/clause { Happening }
 import ../rules/event { Event }
 import ../rules/recipes
 import ../rules/rule { Padding, Preference }
-import ../rules/sequence { Sequence }
+import ../rules/sequence { Aftermath, Sequence }
 import ./footage { longest_recording }
 
 fn rule_for(event: Event, lead_in: Padding = 3, run_on: Padding = 2) -> Rule {
@@ -74,6 +74,37 @@ test "leaving a ball out drops each moment that shows it, and frees the time" {
   expect times(made) == [(77, 87)]
 }
 
+// Each of these holds on the last ball of "4 W 4 6 4", and needs different balls before it.
+const overlapping = Rule {
+  ..three_hits,
+  joiner: :any_of,
+  clauses: three_hits.clauses + [
+    :aftermath(Aftermath { event: :wicket, reach: 3 }),
+    :aftermath(Aftermath { event: :six, reach: 1 }),
+  ],
+}
+
+// The verdict on that ball's pick, with its balls and the number of clauses that it set aside.
+fn last_pick(rule: Rule, left_out: List<Int>, limit: Size) -> (Verdict, List<Size>, Int) {
+  marks = Map.of(left_out, ball => (ball, Mark.left_out))
+  decision = assemble(played("4 W 4 6 4"), [rule], marks, limit).decisions[0]
+  (decision.verdict, decision.pick.balls, decision.pick.set_aside.size)
+}
+
+test "an \"any of\" pick does without the clauses that need a left-out ball, while one remains" {
+  expect last_pick(overlapping, [0], 99) == (:kept, [1, 2, 3, 4], 0)
+  expect last_pick(overlapping, [1], 99) == (:kept, [2, 3, 4], 1)
+  expect last_pick(overlapping, [2], 99) == (:kept, [1, 3, 4], 1)
+  expect last_pick(overlapping, [3], 99) == (:kept, [1, 4], 2)
+  expect last_pick(overlapping, [1, 3], 99) == (:left_out, [1, 2, 3, 4], 0)
+  expect last_pick(overlapping, [2, 4], 99) == (:left_out, [1, 2, 3, 4], 0)
+}
+
+test "no clause is set aside to make room, or in an \"all of\" rule" {
+  expect last_pick(overlapping, [2], 29) == (:no_room, [1, 3, 4], 1)
+  expect last_pick(Rule { ..overlapping, joiner: :all_of }, [2], 99) == (:left_out, [1, 2, 3, 4], 0)
+}
+
 test "any rules show whole balls or none of them, and never one that's left out" (
   seed: u8,
   rules: List<Rule>,
@@ -97,7 +128,8 @@ data Tweak { recipe: u8, is_on: Bool, lead_in: Padding, run_on: Padding, prefere
 type Tweaks = List<Tweak> where it.size <= 6
 
 fn tweaked(tweaks: [Tweak]) -> List<Rule> {
-  ready = recipes.starters.reversed() + recipes.extras
+  either = Rule { ..overlapping, clauses: overlapping.clauses + rule_for(:four).clauses }
+  ready = [either, overlapping] + recipes.starters.reversed() + recipes.extras
   tweaks.map(tweak => Rule {
     ..ready[Int(tweak.recipe) % ready.size],
     is_on: tweak.is_on,
@@ -130,7 +162,15 @@ fn model_wishes(game: Game, rules: [Rule], marks: Map<Int, Mark>) -> List<Wish> 
     var first = List<Wish>(), second = List<Wish>()
     for ball, found in rule.findings(game) {
       if not found.holds { continue }
-      (balls, lead_in, run_on) = (found.earlier + [ball], rule.lead_in, rule.run_on)
+      var balls = found.earlier + [ball]
+      remaining = rule.clauses
+        .map(clause => clause.finding_at(game, ball))
+        .filter(own => own.holds and own.earlier.all(other => marks.get(other) != some(:left_out)))
+      if rule.joiner == :any_of and remaining.size > 0 {
+        balls = remaining.flat_map(own => own.earlier) + [ball]
+      }
+
+      (lead_in, run_on) = (rule.lead_in, rule.run_on)
       edit innings = if game.balls[ball].innings == 1 { first } else { second }
       innings.push(Wish { source: :rule(rank), ball, balls, lead_in, run_on })
     }

@@ -16,11 +16,20 @@ pub const pin_padding: Padding = 4
 pub type Source = pin | rule(rank: Size)
 
 // A moment is decided on one `ball`, but shows all of its `balls`, which are in match order.
-pub data Pick { source: Source, ball: Size, balls: List<Size>, spans: List<Span> }
+// `set_aside` has the clauses of its rule that held, but that it does without.
+pub data Pick {
+  source: Source,
+  ball: Size,
+  balls: List<Size>,
+  spans: List<Span>,
+  set_aside: List<Clause> = [],
+}
 
 // A sequence makes no sense with a ball missing, so it goes if any of them does.
-pub fn Pick.is_left_out(self, marks: Map<Int, Mark>) -> Bool {
-  @balls.any(ball => marks.get(ball) == some(:left_out))
+pub fn Pick.is_left_out(self, marks: Map<Int, Mark>) -> Bool { has_left_out(@balls, marks) }
+
+fn has_left_out(balls: [Size], marks: Map<Int, Mark>) -> Bool {
+  balls.any(ball => marks.get(ball) == some(:left_out))
 }
 
 // How long the moment would run if it were alone in the reel.
@@ -34,7 +43,7 @@ pub fn Pick.length(self) -> Int {
 
 pub fn by_priority(game: Game, rules: [Rule], marks: Map<Int, Mark>) -> List<Pick> {
   claim every pick in result { is_picked(pick.source, pick.ball, game, rules, marks) }
-  claim every pick in result { is_as_asked(pick, game, rules) }
+  claim every pick in result { is_as_asked(pick, game, rules, marks) }
   claim every source: Source {
     every ball: Size {
       if is_picked(source, ball, game, rules, marks) { has_pick(result, source, ball) }
@@ -49,10 +58,29 @@ pub fn by_priority(game: Game, rules: [Rule], marks: Map<Int, Mark>) -> List<Pic
       if pick.source is :rule(earlier) { earlier < rank }
     }
 
-    if rule.is_on { picks.append(picks_of(rule, rank, game)) }
+    if rule.is_on { picks.append(picks_of(rule, rank, game, marks)) }
   }
 
   picks
+}
+
+// A pick has a left-out ball only if there's no way to show it without one.
+pub proof fn cut_only_if_needed(pick: Pick, game: Game, rules: [Rule], marks: Map<Int, Mark>) {
+  require is_picked(pick.source, pick.ball, game, rules, marks)
+  require is_as_asked(pick, game, rules, marks)
+  claim pick.is_left_out(marks) != can_be_shown(pick.source, pick.ball, game, rules, marks)
+
+  if pick.source is :rule(rank) {
+    prove pick.balls.has(pick.ball)
+    prove every clause in rules[rank].clauses {
+      if not pick.set_aside.has(clause) and needs_left_out(clause, game, pick.ball, marks) {
+        pick.is_left_out(marks)
+      }
+    }
+
+    prove if still_stands(rules[rank], game, pick.ball, marks) { not pick.is_left_out(marks) }
+    prove if not still_stands(rules[rank], game, pick.ball, marks) { pick.is_left_out(marks) }
+  }
 }
 
 pub spec fn has_pick(picks: [Pick], source: Source, ball: Int) -> Bool {
@@ -106,17 +134,41 @@ spec fn needs_left_out(clause: Clause, game: Game, at: Size, marks: Map<Int, Mar
 }
 
 // A pick has the balls that its source calls for, with that source's padding round each.
-pub spec fn is_as_asked(pick: Pick, game: Game, rules: [Rule]) -> Bool {
+pub spec fn is_as_asked(pick: Pick, game: Game, rules: [Rule], marks: Map<Int, Mark>) -> Bool {
   match pick.source {
     :pin => pick.balls == [pick.ball] and is_padded_by(pick, game, pin_padding, pin_padding)
-    :rule(rank) => has_balls_of(pick, rules[rank], game)
+    :rule(rank) => has_balls_of(pick, rules[rank], game, marks)
       and is_padded_by(pick, game, rules[rank].lead_in, rules[rank].run_on)
   }
 }
 
-spec fn has_balls_of(pick: Pick, rule: Rule, game: Game) -> Bool {
-  is_ascending(pick.balls) and every ball: Size {
-    pick.balls.has(ball) == (ball == pick.ball or rule.brings_in(game, pick.ball, ball))
+spec fn has_balls_of(pick: Pick, rule: Rule, game: Game, marks: Map<Int, Mark>) -> Bool {
+  are_set_aside(pick.set_aside, rule, game, pick.ball, marks)
+    and is_ascending(pick.balls)
+    and every ball: Size {
+      pick.balls.has(ball)
+        == (ball == pick.ball or is_needed(ball, pick.set_aside, rule, game, pick.ball))
+    }
+}
+
+// A pick that still stands does without the clauses that need a left-out ball. One that doesn't
+// stand keeps them all, so that its cut can be explained.
+spec fn are_set_aside(
+  clauses: [Clause],
+  rule: Rule,
+  game: Game,
+  at: Size,
+  marks: Map<Int, Mark>,
+) -> Bool {
+  every clause in rule.clauses {
+    clauses.has(clause)
+      == (still_stands(rule, game, at, marks) and needs_left_out(clause, game, at, marks))
+  }
+}
+
+spec fn is_needed(other: Size, set_aside: [Clause], rule: Rule, game: Game, at: Size) -> Bool {
+  any clause in rule.clauses {
+    not set_aside.has(clause) and clause.rests_on(game, at).has(other)
   }
 }
 
@@ -196,12 +248,12 @@ fn pins(game: Game, marks: Map<Int, Mark>) -> List<Pick> {
   picks
 }
 
-fn picks_of(rule: Rule, rank: Size, game: Game) -> List<Pick> {
+fn picks_of(rule: Rule, rank: Size, game: Game, marks: Map<Int, Mark>) -> List<Pick> {
   claim every pick in result {
     pick.source == :rule(rank)
       and pick.ball < game.balls.size
       and rule.picks(game, pick.ball)
-      and has_balls_of(pick, rule, game)
+      and has_balls_of(pick, rule, game, marks)
       and is_padded_by(pick, game, rule.lead_in, rule.run_on)
   }
 
@@ -216,14 +268,75 @@ fn picks_of(rule: Rule, rank: Size, game: Game) -> List<Pick> {
   }
 
   findings = rule.findings(game)
-  in_order(findings, rule, game).map(at => pick_at(at, findings[at], rule, rank, game))
+  in_order(findings, rule, game).map(at => pick_at(at, findings[at], rule, rank, game, marks))
 }
 
-fn pick_at(at: Size, found: Finding, rule: Rule, rank: Size, game: Game) -> Pick {
-  balls =
-    List.filled_by(at + 1, ball => Size(ball)).filter(ball => ball == at or found.earlier.has(ball))
+fn pick_at(
+  at: Size,
+  found: Finding,
+  rule: Rule,
+  rank: Size,
+  game: Game,
+  marks: Map<Int, Mark>,
+) -> Pick {
+  proved require at < game.balls.size
+    and rule.picks(game, at)
+    and every other: Size { found.earlier.has(other) == rule.brings_in(game, at, other) }
+  claim result.source == :rule(rank) and result.ball == at
+  claim has_balls_of(result, rule, game, marks)
+  claim is_padded_by(result, game, rule.lead_in, rule.run_on)
+
+  set_aside = clauses_to_set_aside(at, found, rule, game, marks)
+  var earlier = copy found.earlier
+  if not set_aside.is_empty() { earlier = earlier_without(set_aside, rule, game, at) }
+  prove every other: Size {
+    earlier.has(other) == is_needed(other, set_aside, rule, game, at)
+  }
+
+  prove every other in earlier { other < at }
+  balls = List.filled_by(at + 1, ball => Size(ball)).filter(ball => ball == at or earlier.has(ball))
   spans = balls.map(ball => padded(game.balls[ball].action, rule.lead_in, rule.run_on))
-  Pick { source: :rule(rank), ball: at, balls, spans }
+  Pick { source: :rule(rank), ball: at, balls, spans, set_aside }
+}
+
+// An "any of" rule does without each clause that needs a left-out ball, if another clause holds.
+fn clauses_to_set_aside(
+  at: Size,
+  found: Finding,
+  rule: Rule,
+  game: Game,
+  marks: Map<Int, Mark>,
+) -> List<Clause> {
+  proved require at < game.balls.size
+    and every other: Size { found.earlier.has(other) == rule.brings_in(game, at, other) }
+  claim are_set_aside(result, rule, game, at, marks)
+
+  if rule.joiner != :any_of or marks.get(at) == some(:left_out) { return [] }
+
+  // The clauses are only tried again for the few picks that have lost a ball.
+  if not has_left_out(found.earlier, marks) { return [] }
+  broken = rule.clauses.filter(clause => has_left_out(clause.finding_at(game, at).earlier, marks))
+  prove every clause in rule.clauses {
+    broken.has(clause) == needs_left_out(clause, game, at, marks)
+  }
+
+  has_another =
+    rule.clauses.any(clause => not broken.has(clause) and clause.finding_at(game, at).holds)
+  prove has_another == still_stands(rule, game, at, marks)
+  if has_another { broken } else { [] }
+}
+
+fn earlier_without(set_aside: [Clause], rule: Rule, game: Game, at: Size) -> List<Size> {
+  require at < game.balls.size
+  claim every other: Size {
+    result.has(other) == is_needed(other, set_aside, rule, game, at)
+  }
+
+  claim every other in result { other < at }
+
+  rule.clauses
+    .filter(clause => not set_aside.has(clause))
+    .flat_map(clause => clause.finding_at(game, at).earlier)
 }
 
 pub fn padded(action: Span, lead_in: Padding, run_on: Padding) -> Span {

@@ -136,6 +136,8 @@ spec fn Situation.allows(self, value: Int) -> Bool {
 
 // The earlier balls that make a clause hold, in match order.
 pub spec fn Clause.rests_on(self, game: Game, at: Size) -> [Size] {
+  opaque
+
   if not @holds_on(game, at) { return [] }
   match self {
     :sequence(run) => run.hits_before(game.balls, at)[..run.count - 1].reversed()

@@ -61,12 +61,12 @@ pub fn evidence(clause: Clause, found: Finding, game: Game, at: Size) -> Text? {
   }
 }
 
-// Why a rule picked a ball, from those of its clauses that held.
-pub fn reason(rule: Rule, game: Game, at: Size) -> Text {
+// Why a rule picked a ball, from those of its clauses that held and weren't set aside.
+pub fn reason(rule: Rule, game: Game, at: Size, set_aside: [Clause] = []) -> Text {
   var parts = List<Text>()
   for clause in rule.clauses {
     found = clause.finding_at(game, at)
-    if not found.holds { continue }
+    if not found.holds or set_aside.has(clause) { continue }
     parts.push("{evidence(clause, found, game, at) else capitalized(phrase(clause))}.")
   }
 

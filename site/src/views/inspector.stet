@@ -104,6 +104,9 @@ view StateOfPlay(at: Size) {
 }
 
 view Trial(rule: Rule, rank: Size, at: Size) {
+  decisions =
+    desk.highlights.decisions_from(:rule(rank)).filter(decision => decision.pick.ball == at)
+
   <div class="trial">
     <p>
       <SourceTag source={:rule(rank)}/> if not rule.is_on {
@@ -119,6 +122,9 @@ view Trial(rule: Rule, rank: Size, at: Size) {
         <span>
           {capitalized(phrase(clause))}
           if evidence(clause, found, desk.game, at) is some(fact) { " " <small>{fact}</small> }
+          if decisions.any(decision => decision.pick.set_aside.has(clause)) {
+            " " <small>"Set aside, since you left out one of its balls"</small>
+          }
         </span>
       </p>
     }

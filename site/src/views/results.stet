@@ -132,7 +132,7 @@ view Why(decision: Decision) {
   <p class="why">
     <SourceTag source={decision.pick.source}/>
     if decision.pick.source is :rule(rank) and desk.plan.rules.get(rank) is some(rule) {
-      " {wording.reason(rule, desk.game, decision.pick.ball)}"
+      " {wording.reason(rule, desk.game, decision.pick.ball, set_aside: decision.pick.set_aside)}"
     }
     " {explain.verdict(decision)}"
     if consolation(decision, desk.clips) is some(note) { " {note}" }

@@ -86,6 +86,20 @@ test "leaving out a four doesn't cut the fifty that an \"any of\" rule also asks
   ]
 }
 
+test "a ball's details say which clause was set aside, and which balls no longer lead up to it" {
+  browser = fifty_or_three_hits()
+  mark(browser, "Either at KOM 8.2, in", "Leave out")
+  browser.click("Either at KOM 8.4, in")
+  expect browser.texts(css(".check small")) == [
+    "D'Souza's score went from 45 to 51",
+    "Balls 8.2, 8.3 and 8.4",
+    "Set aside, since you left out one of its balls",
+  ]
+  browser.click("Previous ball")
+  expect browser.texts(css(".check small")).last() == "Balls 8.1, 8.2 and 8.3"
+  expect browser.texts(css(".verdict")) == ["Cut You left out one of its balls."]
+}
+
 test "a pick whose own ball is left out is cut whole, with all of its reasons" {
   browser = fifty_or_three_hits()
   reason = "Either D'Souza's score went from 45 to 51. Balls 8.2, 8.3 and 8.4."
