@@ -1,6 +1,8 @@
+import ../cricket/ball { Ball }
 import ../cricket/commentary { reference }
 import ../cricket/game { Game }
 import ../cricket/invent { invent }
+import ../cricket/squads { Player }
 
 const revenge = extras.first_where(rule => rule.name == "Bowler's revenge") else blank
 
@@ -22,4 +24,21 @@ test "a bowler takes no revenge for a hit off someone else" {
 
 test "a bowler's revenge can come on the first ball of their next over" {
   expect revenges_in(2) == ["DEF 17.6, DEF 19.1"]
+}
+
+// This goes forward, and remembers the last ball that each bowler bowled, other than a wide.
+test "a revenge is any wicket whose bowler's last ball was hit for four or six" (seed: u8) {
+  balls = invent(seed)
+  var last_bowled = Map<Player, Ball>(), expected = List<Text>()
+  for ball in balls {
+    if ball.is_bowlers_wicket()
+        and last_bowled.get(ball.bowler) is some(last)
+        and last.runs is 4 | 6 {
+      expected.push("{reference(last)}, {reference(ball)}")
+    }
+
+    if not ball.is_wide() { last_bowled[ball.bowler] = ball }
+  }
+
+  expect revenges_in(seed) == expected
 }
