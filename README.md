@@ -100,7 +100,9 @@ animation is checked only for where the ball and the batters end up, and when th
 
 - A big hit is a four or a six. A wide doesn't break a run, and the innings break does. A fourth hit
   running is picked too, and shares the footage that it has in common with the first three.
-- One batter's or one bowler's run passes over the balls that others faced or bowled.
+- One batter's or one bowler's run passes over the balls that others faced or bowled. A "Follows"
+  clause has the same choice, and starts as "by anyone", as does one that was saved without it.
+  The ready-made "Bowler's revenge" is "from one bowler".
 - A sequence shows all of its balls or none, so leaving one of them out cuts the whole pick. The
   same goes for a "Follows" clause, which shows the latest ball that it could follow too.
 - An "any of" rule sets such a clause aside, if another holds that needs no left-out ball. The pick

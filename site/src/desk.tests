@@ -60,6 +60,30 @@ test "two tabs share the plan, and neither can undo the other's work" {
   expect first.is_disabled("Undo") and not second.is_disabled("Undo")
 }
 
+// The page saved this before a "Follows" clause could be from one bowler.
+const older_plan = `{"seed":4,"limit":1200,"rules":[{"id":8,"name":"Bowler's revenge","colour":7,`
+  + `"is_on":true,"joiner":"all_of","clauses":[`
+  + `{"happening":{"event":"bowlers_wicket","is_negated":false}},`
+  + `{"aftermath":{"event":"boundary","reach":1}}],"lead_in":3,"run_on":3,"preference":"alternate"}],`
+  + `"marked":[{"seed":4,"ball":0,"mark":"pinned"},{"seed":4,"ball":1,"mark":"left_out"}]}`
+
+test "an older plan keeps its picks and its marks, and its \"Follows\" clause is by anyone" {
+  tab = open_tab("/")
+  tab.store(:local, "plan", older_plan)
+  tab.reload()
+  expect tab.texts(css(".summary")) == ["3 of 3 in the reel, adding 1:06"]
+  for ball in ["KOM 17.2", "DEF 6.1", "DEF 7.5"] {
+    expect tab.is_visible("Bowler's revenge at {ball}, in")
+  }
+
+  tab.click("Pinned by you at KOM 0.1, in")
+  tab.click("Next ball")
+  expect tab.attribute("Leave out", "aria-pressed") == "true"
+  tab.click("Edit Bowler's revenge")
+  expect tab.value("By whom") == "anyone"
+  expect tab.texts(css(".sentence"))[0].ends_with("straight after a four or a six by anyone.")
+}
+
 test "a saved plan that's been damaged gives way to the starter" {
   tab = open_tab("/")
   rule = `{"id": 1, "name": "Twin", "clauses": []}`

@@ -34,7 +34,10 @@ pub const extras: List<Rule> = [
   Rule { name: "Monster six", clauses: [ball_is(:six), when(:distance, :at_least, 100)] },
   Rule {
     name: "Bowler's revenge",
-    clauses: [ball_is(:bowlers_wicket), :aftermath(Aftermath { event: :boundary, reach: 1 })],
+    clauses: [
+      ball_is(:bowlers_wicket),
+      :aftermath(Aftermath { event: :boundary, reach: 1, scope: :bowler }),
+    ],
   },
   Rule { name: "Tight chase", clauses: [ball_is(:boundary), when(:balls_left, :at_most, 18)] },
   Rule { name: "Dropped catches", clauses: [ball_is(:dropped_catch)] },

@@ -20,7 +20,7 @@ pub data Sequence { event: Event, count: Count, slack: Slack = 0, scope: Scope =
 pub Sequence is Json
 
 // The event happened on one of the `reach` balls before this one.
-pub data Aftermath { event: Event, reach: Reach }
+pub data Aftermath { event: Event, reach: Reach, scope: Scope = :anyone }
 pub Aftermath is Json
 
 // The earlier balls of the sequence that ends at `at`, in match order, or none if there isn't one.
@@ -52,10 +52,10 @@ pub fn Aftermath.cause(self, balls: [Ball], at: Size) -> Size? {
   claim (result is none) == @causes(balls, at).is_empty()
   claim if result is some(other) { other == @causes(balls, at)[0] }
   claim if result is some(other) {
-    leads_up_to(balls, other, at, :anyone) and @event.happens_on(balls[other])
+    leads_up_to(balls, other, at, @scope) and @event.happens_on(balls[other])
   }
 
-  window = look_back(balls, at, @reach, @event, :anyone)
+  window = look_back(balls, at, @reach, @event, @scope)
   window.first_where(earlier => @event.happens_on(balls[earlier]))
 }
 
@@ -95,7 +95,7 @@ pub spec fn Sequence.hits_before(self, balls: [Ball], at: Size) -> [Size] {
 }
 
 pub spec fn Aftermath.causes(self, balls: [Ball], at: Size) -> [Size] {
-  recent(balls, at, @reach, @event, :anyone).filter(other => @event.happens_on(balls[other]))
+  recent(balls, at, @reach, @event, @scope).filter(other => @event.happens_on(balls[other]))
 }
 
 spec fn recent(balls: [Ball], at: Size, size: Int, event: Event, scope: Scope) -> [Size] {

@@ -58,6 +58,19 @@ test "an aftermath names the latest cause that's within reach" {
   expect causes == [none, some(0), some(1), some(1), some(1), none]
 }
 
+// Naik hits a six off the last ball of Lakra's over, and faces again on the second of Sastry's.
+test "an aftermath passes over other players' balls, and stops at the innings break" {
+  balls = played("0 0 0 0 0 6  1 0 0 0 0 6  0", "0").balls
+  for (scope, at, cause) in [(Scope.anyone, 6, 5), (:batter, 7, 5), (:bowler, 12, 5)] {
+    expect Aftermath { event: :six, reach: 1, scope }.cause(balls, at) == cause
+    expect Aftermath { event: :six, reach: 12, scope }.cause(balls, 13) is none
+  }
+
+  for scope in [Scope.batter, :bowler] {
+    expect Aftermath { event: :six, reach: 1, scope }.cause(balls, 6) is none
+  }
+}
+
 // The model goes forward, and keeps each batter's or bowler's balls in a list of their own.
 test "sequences in a whole match agree with a plain model" (seed: u8, sequence: Sequence) {
   balls = invent(seed)

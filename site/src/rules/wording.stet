@@ -3,7 +3,7 @@ import ../cricket/game { Game }
 import ../cricket/tally { Tally }
 import ./clause { Clause, Finding }
 import ./rule { Rule }
-import ./sequence { Sequence }
+import ./sequence { Aftermath, Sequence }
 
 pub table tally_label(tally: Tally) -> Str {
   :batter_runs    => "a batter's score"
@@ -29,8 +29,7 @@ pub fn phrase(clause: Clause) -> Text {
       "the ball {if asked.is_negated { "isn't" } else { "is" }} {asked.event.one}"
     :milestone(goal) => "{tally_label(goal.tally)} reaches {goal.target}"
     :sequence(run) => sequence_phrase(run)
-    :aftermath(after) if after.reach == 1 => "it comes straight after {after.event.one}"
-    :aftermath(after) => "it comes within {after.reach} balls of {after.event.one}"
+    :aftermath(after) => aftermath_phrase(after)
     :situation(asked) => "{asked.measure.label} {asked.bound.label} {asked.amount}"
     :involves(player) => "{player.full_name()} is involved"
     :finish(finish) => "it's the last ball of {finish.label}"
@@ -40,6 +39,11 @@ pub fn phrase(clause: Clause) -> Text {
 fn sequence_phrase(run: Sequence) -> Text {
   whose = if run.scope == :anyone { "" } else { " {run.scope.label}" }
   "it makes {run.count} {run.event.many} {spread(run.count, run.slack)}{whose}"
+}
+
+fn aftermath_phrase(after: Aftermath) -> Text {
+  how_soon = if after.reach == 1 { "straight after" } else { "within {after.reach} balls of" }
+  "it comes {how_soon} {after.event.one} {after.scope.label}"
 }
 
 pub fn spread(count: Int, slack: Int) -> Text {

@@ -2,7 +2,6 @@ import ../cricket/sample { played }
 import ../cricket/invent { invent }
 import ./clause { Happening, Milestone, Situation }
 import ./recipes
-import ./sequence { Aftermath }
 
 test "the ready-made rules read as sentences" {
   expect (recipes.starters + recipes.extras).map(sentence) == [
@@ -17,7 +16,7 @@ test "the ready-made rules read as sentences" {
     "When a partnership reaches 100.",
     "When a bowler's haul of wickets reaches 3.",
     "When the ball is a six and the length of the hit in metres is at least 100.",
-    "When the ball is a bowler's wicket and it comes straight after a four or a six.",
+    "When the ball is a bowler's wicket and it comes straight after a four or a six from one bowler.",
     "When the ball is a four or a six and the number of balls to go in the chase is at most 18.",
     "When the ball is a dropped catch.",
   ]
@@ -60,7 +59,7 @@ test "a milestone is given as a reason on its own ball, and not on the ones afte
 test phrase {
   :happening(Happening { event: :dot, is_negated: true }) => "the ball isn't a dot ball"
   :sequence(Sequence { event: :six, count: 3, slack: 2, scope: :batter }) => "it makes 3 sixes in 5 balls with one batter on strike"
-  :aftermath(Aftermath { event: :wicket, reach: 4 })      => "it comes within 4 balls of a wicket"
+  :aftermath(Aftermath { event: :wicket, reach: 4 })      => "it comes within 4 balls of a wicket by anyone"
   :involves(:bedi)                                        => "Gurnoor Bedi is involved"
   :finish(:innings)                                       => "it's the last ball of an innings"
 }

@@ -138,13 +138,7 @@ view SequenceFields(run: Sequence, on.set: Sequence) {
       <option value={slack}>{spread(run.count, slack)}</option>
     }
   </select>
-  <select
-    aria-label="By whom"
-    value={run.scope}
-    on.change={on.set(Sequence { ..run, scope: value })}
-  >
-    for choice in Scope.all { <option value={choice.name}>{choice.label}</option> }
-  </select>
+  <ScopeField chosen={run.scope} on.set={on.set(Sequence { ..run, scope: value })}/>
 }
 
 view AftermathFields(after: Aftermath, on.set: Aftermath) {
@@ -158,6 +152,7 @@ view AftermathFields(after: Aftermath, on.set: Aftermath) {
     for reach in 2..=12 { <option value={reach}>"within {reach} balls of"</option> }
   </select>
   <EventField chosen={after.event} on.set={on.set(Aftermath { ..after, event: value })}/>
+  <ScopeField chosen={after.scope} on.set={on.set(Aftermath { ..after, scope: value })}/>
 }
 
 view SituationFields(asked: Situation, on.set: Situation) {
@@ -203,5 +198,11 @@ view EventField(chosen: Event, is_plural: Bool = false, on.set: Event) {
         if is_plural { {choice.many} } else { {choice.one} }
       </option>
     }
+  </select>
+}
+
+view ScopeField(chosen: Scope, on.set: Scope) {
+  <select aria-label="By whom" value={chosen} on.change={on.set(value)}>
+    for choice in Scope.all { <option value={choice.name}>{choice.label}</option> }
   </select>
 }

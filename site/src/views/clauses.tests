@@ -57,6 +57,8 @@ test "a sequence is built from its count, event, spread and scope" {
 
 test "the other kinds of clause read back as they're set" {
   tab = start_with("Follows")
+  expect reads(tab) == "When it comes straight after a six by anyone."
+  tab.type("By whom", "with one batter on strike")
   tab.type("How soon", "within 3 balls of")
   tab.type("Event", "a dropped catch")
   for kind in ["Situation", "Player", "Last ball"] {
@@ -70,7 +72,8 @@ test "the other kinds of clause read back as they're set" {
   tab.type("Player", "Faiz Ansari")
   tab.type("Last ball of", "the match")
   expect reads(tab)
-    == "When it comes within 3 balls of a dropped catch and the speed in km/h is at most 90"
+    == "When it comes within 3 balls of a dropped catch with one batter on strike"
+      + " and the speed in km/h is at most 90"
       + " and Faiz Ansari is involved and it's the last ball of the match."
 }
 
