@@ -1,3 +1,4 @@
+import ../cricket/commentary { reference, symbol }
 import ../cricket/invent { invent }
 import ../cricket/sample { played, scored }
 import ../cricket/squads { Player }
@@ -26,6 +27,28 @@ test "a wide doesn't break a run, but a no-ball that wasn't hit does" {
   expect runs_in(scored("4 wd 4 wd 6"), three_hits) == [[0, 2, 4]]
   expect runs_in(scored("4 nb 4 6"), three_hits).is_empty()
   expect runs_in(scored("wd wd 0 wd"), Sequence { event: :extra, count: 2 }) == [[0, 1]]
+}
+
+// The balls of these overs of the Falcons' innings on which a sequence ends.
+fn falcons_picks(seed: Int, first_over: Int, last_over: Int, sequence: Sequence) -> List<Text> {
+  balls = invent(seed)
+  runs_in(balls, sequence)
+    .map(run => balls[run[run.size - 1]])
+    .filter(ball => ball.batter.team == :falcons and first_over <= ball.over <= last_over)
+    .map(ball => "{reference(ball)} {symbol(ball)}")
+}
+
+test "a wide counts as a ball that isn't a dot" {
+  three_dots = Sequence { event: :dot, count: 3 }
+  expect falcons_picks(33, 4, 4, three_dots) == ["DEF 4.4 •"]
+  expect falcons_picks(33, 4, 5, Sequence { ..three_dots, slack: 1 }) == ["DEF 4.4 •", "DEF 4.5 •"]
+  expect falcons_picks(3, 0, 0, three_hits) == ["DEF 0.5 4"]
+}
+
+test "a ball that comes after a wide doesn't come straight after a dot" {
+  balls = scored("0 wd 4")
+  expect Aftermath { event: :dot, reach: 1 }.cause(balls, 2) is none
+  expect Aftermath { event: :dot, reach: 2 }.cause(balls, 2) == 0
 }
 
 test "a run doesn't cross the innings break" {
