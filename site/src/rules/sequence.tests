@@ -117,3 +117,30 @@ test "sequences in a whole match agree with a plain model" (seed: u8, sequence: 
 
   expect runs_in(balls, sequence) == expected
 }
+
+// How many balls gave runs away from `first` up to `last`, leaving out other players' balls.
+fn scoring_balls(balls: [Ball], first: Size, last: Size, scope: Scope) -> Int {
+  balls[first..last].count(ball => {
+    (ball.runs > 0 or ball.extra is not none)
+      and (scope != :batter or ball.batter == balls[last].batter)
+      and (scope != :bowler or ball.bowler == balls[last].bowler)
+  })
+}
+
+test "no more balls give runs away among dot balls, or after one, than the clause allows" (
+  seed: u8,
+  count: Count,
+  slack: Slack,
+  reach: Reach,
+  scope: Scope,
+) {
+  balls = invent(seed)
+  for run in runs_in(balls, Sequence { event: :dot, count, slack, scope }) {
+    expect scoring_balls(balls, run[0], run[run.size - 1], scope) <= slack
+  }
+
+  for at in 0..balls.size {
+    dot = Aftermath { event: :dot, reach, scope }.cause(balls, at) else continue
+    expect scoring_balls(balls, dot, at, scope) < reach
+  }
+}
