@@ -98,8 +98,10 @@ animation is checked only for where the ball and the batters end up, and when th
 
 ## Where the brief was silent
 
-- A big hit is a four or a six. A wide doesn't break a run, and the innings break does. A fourth hit
-  running is picked too, and shares the footage that it has in common with the first three.
+- A big hit is a four or a six. A fourth hit running is picked too, and shares the footage that it
+  has in common with the first three.
+- Where a sequence or a "Follows" clause looks for dot balls, a wide counts as a ball that isn't
+  one. It breaks no other run. Neither kind of clause looks back past the innings break.
 - One batter's or one bowler's run passes over the balls that others faced or bowled. A "Follows"
   clause has the same choice, and starts as "by anyone", as does one that was saved without it.
   The ready-made "Bowler's revenge" is "from one bowler".

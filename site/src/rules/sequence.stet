@@ -60,7 +60,7 @@ pub fn Aftermath.cause(self, balls: [Ball], at: Size) -> Size? {
 }
 
 // Up to `size` balls of the same innings that come before `at`, latest first. Nobody could have hit
-// a wide, so it's passed over unless it's what we're looking for.
+// a wide, so it's passed over, unless it's what we're looking for or its run spoils a run of dots.
 fn look_back(balls: [Ball], at: Size, size: Int, event: Event, scope: Scope) -> List<Size> {
   require at < balls.size and size >= 0
   claim result == recent(balls, at, size, event, scope)
@@ -77,7 +77,7 @@ fn look_back(balls: [Ball], at: Size, size: Int, event: Event, scope: Scope) -> 
 
     ball = balls[earlier]
     if window.size == size or ball.innings != balls[at].innings { break }
-    is_passed_over = ball.is_wide() and not event.happens_on(ball)
+    is_passed_over = ball.is_wide() and event != :dot and not event.happens_on(ball)
     if scope.joins(ball, balls[at]) and not is_passed_over { window.push(earlier) }
   }
 
@@ -110,9 +110,9 @@ spec fn in_view(balls: [Ball], end: Size, at: Size, event: Event, scope: Scope) 
 
   if end == 0 or balls[end - 1].innings != balls[at].innings { return [] }
   last = Size(end - 1)
-  is_playable = balls[last].extra != some(:wide) or event.happens_on(balls[last])
+  is_counted = balls[last].extra != some(:wide) or event == :dot or event.happens_on(balls[last])
   rest = in_view(balls, last, at, event, scope)
-  if is_playable and leads_up_to(balls, last, at, scope) { [last] + rest } else { rest }
+  if is_counted and leads_up_to(balls, last, at, scope) { [last] + rest } else { rest }
 }
 
 pub spec fn is_ascending(balls: [Size]) -> Bool {

@@ -23,7 +23,7 @@ test "a fourth hit carries the run on" {
   expect runs_in(scored("4 4 4 6"), three_hits) == [[0, 1, 2], [1, 2, 3]]
 }
 
-test "a wide doesn't break a run, but a no-ball that wasn't hit does" {
+test "a wide doesn't break a run of hits, but a no-ball that wasn't hit does" {
   expect runs_in(scored("4 wd 4 wd 6"), three_hits) == [[0, 2, 4]]
   expect runs_in(scored("4 nb 4 6"), three_hits).is_empty()
   expect runs_in(scored("wd wd 0 wd"), Sequence { event: :extra, count: 2 }) == [[0, 1]]
@@ -99,7 +99,7 @@ test "sequences in a whole match agree with a plain model" (seed: u8, sequence: 
   balls = invent(seed)
   var lists = Map<(Int, Player?), List<Size>>(), expected = List<List<Size>>()
   for at, ball in balls {
-    if ball.is_wide() and sequence.event != :extra { continue }
+    if ball.is_wide() and sequence.event is not :extra | :dot { continue }
     whose: Player? = match sequence.scope {
       :anyone => none
       :batter => ball.batter
