@@ -38,3 +38,21 @@ test "a rule's meter shows the share of its picks that are in" {
   expect tab.attribute(css(".rule.tone-5 .meter span"), "style") is some(style)
     and style.contains("60%")
 }
+
+test "going back to the starter rules asks first, and can still be undone" {
+  tab = open_tab("/")
+  starters = tab.texts(css(".title"))
+  tab.click("Add rule")
+  tab.click("Century")
+  tab.click("All rules")
+  tab.click("Go back to the starter rules")
+  expect tab.has_text(css("dialog"), "8 rules will be replaced")
+  tab.click("Cancel")
+  expect tab.texts(css(".title")) == starters + ["8. Century"]
+
+  tab.click("Go back to the starter rules")
+  tab.click("Replace")
+  expect tab.texts(css(".title")) == starters and starters.size == 7
+  tab.click("Undo")
+  expect tab.texts(css(".title")) == starters + ["8. Century"]
+}
