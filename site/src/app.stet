@@ -1,3 +1,4 @@
+import widgets/dialog
 import widgets/toasts
 import widgets/tooltips
 import ./desk
@@ -9,6 +10,9 @@ import ./views/transport { Transport }
 import ./views/results { Results }
 import ./views/rule_list { RulesPane }
 import ./views/top_bar { TopBar }
+
+// No button, key or task puts the starter rules in place of the editor's without a yes.
+claim before desk.restore_starter_rules() { dialog.confirm returned true }
 
 view Page() {
   // A slider or a field sends `change` when it's let go, which ends its step in the history.
