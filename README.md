@@ -40,6 +40,8 @@ this one has only been tried in Chromium.
 - The arrows by the score try the same rules on other matches. **Export** gives the highlights list,
   or a cut list as CSV. Your work is saved in the browser, and can be undone until you reload or
   work in another tab. `?` lists the keys.
+- **Go back to the starter rules** asks first. **Delete rule** doesn't. Either can be undone, but not
+  after a reload, or once another tab has changed anything, even which match is open.
 
 ## The rules that it keeps
 
@@ -81,6 +83,8 @@ apart. Every invented match is proved to be one.
 - **Pinning a ball or leaving it out changes no other ball's mark,** in any match. Adding a rule, or
   setting its priority in its editor, keeps the others in order. Dragging, editing and deleting one
   are only tested. (`plan.stet`)
+- **Going back to the starter rules needs a yes.** What the question says is only tested.
+  (`app.stet`)
 - **An invented chase stops on the winning run.** Only a boundary can score more than was needed.
   (`cricket/invent.stet`)
 

@@ -32,6 +32,7 @@ view Page() {
     </main>
     <Results/>
     <keys.Help/>
+    <dialog.ConfirmDialog/>
     <toasts.ToastList/>
     <tooltips.Tooltips/>
   </div>

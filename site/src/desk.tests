@@ -49,6 +49,7 @@ test "the plan survives a reload, and the starter rules can be had back" {
   tab.reload()
   expect used(tab) == "1:10 of 1:15, 5s spare" and not tab.is_checked("Use Hat-trick")
   tab.click("Go back to the starter rules")
+  tab.click("Replace")
   expect used(tab) == "1:11 of 1:15, 4s spare"
 }
 

@@ -1,6 +1,7 @@
 // The rules, in order of priority.
 import icons { Icon }
 import extra/sortable { Sortable }
+import widgets/dialog
 import widgets/menus
 import ../desk
 import ../plan { Plan }
@@ -55,6 +56,25 @@ view AddRule() {
   </menus.Menu>
 }
 
+// Another tab can change the rules while the question is open, and then it's asked again.
+action ask_to_restore_starters() {
+  skip if running
+
+  loop {
+    rules = copy desk.plan.rules
+    is_agreed = await dialog.confirm(
+      "Go back to the starter rules?",
+      detail: "{rules.size.with_noun("rule", "rules")} will be replaced. You can undo this until you reload or work in another tab.",
+      accept: "Replace",
+      is_destructive: true,
+    )
+    if not is_agreed { return }
+    if desk.plan.rules == rules { break }
+  }
+
+  desk.restore_starter_rules()
+}
+
 view RuleList() {
   live starter_rules = Plan.starter().rules
 
@@ -80,7 +100,7 @@ view RuleList() {
     view row(rule) { <RuleCard rule={rule}/> }
   </Sortable>
   if desk.plan.rules != @starter_rules {
-    <button class="small ghost" on.click={desk.restore_starter_rules()}>
+    <button class="small ghost" on.click={ask_to_restore_starters()}>
       "Go back to the starter rules"
     </button>
   }

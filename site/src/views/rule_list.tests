@@ -56,3 +56,16 @@ test "going back to the starter rules asks first, and can still be undone" {
   tab.click("Undo")
   expect tab.texts(css(".title")) == starters + ["8. Century"]
 }
+
+test "a yes doesn't cover a rule that another tab added while the question was open" {
+  (first, second) = (open_tab("/"), open_tab("/"))
+  first.click("Use Fours")
+  first.click("Go back to the starter rules")
+  expect first.has_text(css("dialog"), "7 rules will be replaced")
+  second.click("Add rule")
+  second.click("Century")
+  first.click("Replace")
+  expect first.has_text(css("dialog"), "8 rules will be replaced")
+  first.press("escape")
+  expect first.count(css("dialog")) == 0 and first.count(css(".title")) == 8
+}
