@@ -93,6 +93,31 @@ test "a saved plan that's been damaged gives way to the starter" {
   expect used(tab) == "5:59 of 6:00, 1s spare"
 }
 
+const unread_notice = "Your saved plan couldn't be read, so this page is showing the starter rules."
+
+fn download_unread(tab: BrowserTab) -> List<u8> {
+  tab.click("Download the unread plan")
+  tab.downloads().last()?.body else panic("there should be a download")
+}
+
+test "a plan that can't be read is announced and can be downloaded, until that's dismissed" {
+  text = `{"seed": 4, "rules": [oops`
+  tab = open_tab("/")
+  expect not tab.is_visible(unread_notice)
+  tab.store(:local, "plan", text, is_heard: false)
+  tab.reload()
+  expect tab.count(css(".title")) == 7 and tab.is_visible(unread_notice)
+  expect download_unread(tab) == text.bytes
+
+  tab.type("Allowed length", "75")
+  tab.reload()
+  expect tab.is_visible(unread_notice) and download_unread(tab) == text.bytes
+
+  tab.click("Dismiss")
+  tab.reload()
+  expect not tab.is_visible(unread_notice) and used(tab) == "1:11 of 1:15, 4s spare"
+}
+
 test "the page goes on working when the browser can't save" {
   tab = open_tab("/")
   tab.set_storage_full(true)
