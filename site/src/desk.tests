@@ -118,6 +118,36 @@ test "a plan that can't be read is announced and can be downloaded, until that's
   expect not tab.is_visible(unread_notice) and used(tab) == "1:11 of 1:15, 4s spare"
 }
 
+type Step = reload | set_length | next_match | undo | work_in_another_tab
+type Steps = List<Step> where it.size <= 4
+
+test "whatever was saved and whatever is done next, only dismissing takes the unread text away" (
+  tail: Text,
+  is_found_while_open: Bool,
+  steps: Steps,
+) {
+  set_time_limit(3m)
+  text = `{"rules": 7` + tail
+  tab = open_tab("/")
+  tab.store(:local, "plan", text, is_heard: is_found_while_open)
+  if not is_found_while_open { tab.reload() }
+  for step in steps {
+    match step {
+      :reload => tab.reload()
+      :set_length => tab.type("Allowed length", "75")
+      :next_match => tab.click("Next match")
+      :undo => if tab.is_enabled("Undo") { tab.click("Undo") }
+      :work_in_another_tab => open_tab("/").click("Previous match")
+    }
+  }
+
+  expect tab.is_visible(unread_notice) and download_unread(tab) == text.bytes
+  tab.click("Dismiss")
+  expect not tab.is_visible(unread_notice)
+  tab.reload()
+  expect not tab.is_visible(unread_notice)
+}
+
 test "the page goes on working when the browser can't save" {
   tab = open_tab("/")
   tab.set_storage_full(true)
