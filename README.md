@@ -42,6 +42,9 @@ this one has only been tried in Chromium.
   work in another tab. `?` lists the keys.
 - **Go back to the starter rules** asks first. **Delete rule** doesn't. Either can be undone, but not
   after a reload, or once another tab has changed anything, even which match is open.
+- If the saved plan can't be read, the page opens on the starter rules, says so, and offers the text
+  as a download. The notice stays, in every tab and through reloads, until it's dismissed. A tab
+  that's already open keeps the plan that it had.
 
 ## The rules that it keeps
 
@@ -96,9 +99,10 @@ These are checked at run time: no two rules share an id, a saved plan's numbers 
 footage lies past the 24th hour. A saved plan that fails gives way to the starter.
 
 The rest is only tested: that the invented matches keep the other laws and never change, the
-result, the wording of the explanations, the playback controls, saving and undo, and all that the
-page draws. Sequences, and the whole filling of the reel, are also compared with plain models. The
-animation is checked only for where the ball and the batters end up, and when the stumps break.
+result, the wording of the explanations, the playback controls, saving and undo, the notice of an
+unread plan, and all that the page draws. Sequences, "Bowler's revenge" and the whole filling of the
+reel are also compared with plain models. The animation is checked only for where the ball and the
+batters end up, and when the stumps break.
 
 ## Where the brief was silent
 

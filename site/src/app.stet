@@ -10,6 +10,7 @@ import ./views/transport { Transport }
 import ./views/results { Results }
 import ./views/rule_list { RulesPane }
 import ./views/top_bar { TopBar }
+import ./views/unread_notice { UnreadNotices }
 
 // No button, key or task puts the starter rules in place of the editor's without a yes.
 claim before desk.restore_starter_rules() { dialog.confirm returned true }
@@ -25,6 +26,7 @@ view Page() {
     <TopBar/>
     <RulesPane/>
     <main class="pane stage-pane">
+      <UnreadNotices/>
       <Monitor/>
       <Transport/>
       <ReelLength/>

@@ -8,9 +8,12 @@ import ./plan { Limit, Plan, Seed }
 import ./reel/highlights { assemble }
 import ./reel/picks { Mark }
 import ./rules/rule { Rule }
+import ./unread { Unread }
+
+const plan_key = "plan"
 
 // Undo would erase another tab's work, so the history goes when one saves.
-live saved = storage.slot("plan", Plan.starter(), on.outside_change: forget_history())
+live saved = storage.slot(plan_key, Plan.starter(), on.outside_change: forget_history())
 pub live plan = @saved.value
 
 // The seed has a value of its own so that the match isn't played again whenever a rule changes.
@@ -85,3 +88,31 @@ pub fn set_rank(id: Int, rank: Size) { change(it => it.set_rank(id, rank)) }
 pub fn restore_starter_rules() { change(it => it.rules = Plan.starter().rules) }
 
 pub fn toggle_mark(ball: Int, mark: Mark) { change(it => it.toggle_mark(ball, mark)) }
+
+live unread = storage.slot("unread-plans", Unread {})
+pub live unread_plans = @unread.value.texts
+
+// `saved` reports no outside change for a text that it can't read, and keeps the plan that it had.
+live other_tabs = storage.watch(plan_key, on.outside_change: note_unread())
+
+task check_saved_plan {
+  restart on @plan
+
+  note_unread()
+}
+
+fn note_unread() {
+  found = find_unread()
+  if found is none and @unread.value == Unread {} { return }
+  @unread.change(it => it.note(found))
+}
+
+pub fn dismiss_unread(text: Str) {
+  found = find_unread()
+  @unread.change(it => it.dismiss(text, found))
+}
+
+fn find_unread() -> Text? {
+  @saved.read_again()
+  if @saved.is_unreadable { Storage.get(:local, plan_key) } else { none }
+}

@@ -1,0 +1,25 @@
+// The saved plans that couldn't be read, each of which has a notice until the editor dismisses it.
+import json { Json }
+
+// A text stays where it was saved until the editor changes something, so every visit finds it
+// again. `dismissed` stops that from bringing its notice back.
+pub data Unread { texts: List<Text> = [], dismissed: Text? = none }
+pub Unread is Json
+
+// `found` is the text that's saved as the plan just now, or none unless that can't be read.
+pub fn Unread.note(edit self, found: Text?) {
+  claim every text: Text {
+    @texts.has(text) == ((old @texts).has(text) or (found == text and old @dismissed != found))
+  }
+
+  if found == @dismissed { return }
+  @dismissed = none
+  if found is some(text) and not @texts.has(text) { @texts.push(text) }
+}
+
+pub fn Unread.dismiss(edit self, text: Str, found: Text?) {
+  claim every other: Text { @texts.has(other) == ((old @texts).has(other) and other != text) }
+
+  @texts.retain(other => other != text)
+  if found == text { @dismissed = found }
+}
