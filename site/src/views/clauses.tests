@@ -1,4 +1,4 @@
-import test_tabs { BrowserTab, css, open_tab }
+import test_tabs { BrowserTab, css, open_tab, role }
 
 with test_tabs
 
@@ -42,6 +42,15 @@ test "a milestone takes a number that suits its total, and ignores one that can'
     enter(tab, "Milestone", mistake)
     expect reads(tab) == "When the team's total reaches 172."
   }
+}
+
+test "a milestone that's too large is refused with its range, and the rule still fires at 50" {
+  tab = open_tab("/")
+  tab.click("Edit Fifty up")
+  enter(tab, "Milestone", "1000")
+  expect tab.texts(role(:alert)) == ["Enter a whole number from 1 to 999."]
+  expect reads(tab) == "When a batter's score reaches 50."
+  expect tab.is_visible("Fifty up at DEF 7.4, in")
 }
 
 test "a sequence is built from its count, event, spread and scope" {
