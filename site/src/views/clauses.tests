@@ -53,6 +53,23 @@ test "a milestone that's too large is refused with its range, and the rule still
   expect tab.is_visible("Fifty up at DEF 7.4, in")
 }
 
+test "each number's field takes all of the range that it gives, and gives it for anything else" {
+  (kind, field, least) = each(("Milestone", "Milestone", 1), ("Situation", "Amount", 0))
+  (tab, is_entered) = (start_with(kind), each(true, false))
+  for mistake in ["{least - 1}", "1000", "abc", "2.5", "99999999999999999999"] {
+    for (good, number) in [("{least}", least), ("999", 999), ("५५", 55)] {
+      enter(tab, field, good)
+      expect reads(tab).ends_with(" {number}.") and tab.count(role(:alert)) == 0
+    }
+
+    // Leaving the field refuses a number, just as Enter does.
+    tab.type(field, mistake)
+    if is_entered { tab.press("enter") } else { tab.click("Rule name") }
+    expect tab.texts(role(:alert)) == ["Enter a whole number from {least} to 999."]
+    expect reads(tab).ends_with(" 55.")
+  }
+}
+
 test "a sequence is built from its count, event, spread and scope" {
   tab = start_with("Sequence")
   tab.type("Event", "wickets")
