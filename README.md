@@ -122,6 +122,8 @@ batters end up, and when the stumps break.
   take the room. A pick only pays for the seconds that the reel doesn't have yet.
 - Lead-in and run-on go up to 10 seconds each. That's the shortest gap between two balls, so a clip
   never starts or ends in the middle of one.
+- A milestone is a whole number from 1 to 999, and a situation's number is from 0 to 999. For
+  anything else the page gives the range, and the rule keeps its last good number.
 - A situation, such as the runs needed, is judged as the bowler runs in.
 - A run out counts for the team, and not for the bowler or toward a hat-trick.
 - The rules and the length apply to every match, while pins belong to one. A tie has no super over.

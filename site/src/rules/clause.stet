@@ -7,8 +7,12 @@ import ../cricket/tally { Tally, is_milestone }
 import ./event { Event }
 import ./sequence { Aftermath, Sequence }
 
-pub type Target = Int where 1 <= it <= 999, "Enter a whole number from 1 to 999."
-pub type Amount = Int where 0 <= it <= 999, "Enter a whole number from 0 to 999."
+pub const least_target = 1
+pub const least_amount = 0
+pub const largest_number = 999
+
+pub type Target = Int where least_target <= it <= largest_number
+pub type Amount = Int where least_amount <= it <= largest_number
 
 pub type Clause =
   | happening(Happening)

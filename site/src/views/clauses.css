@@ -1,7 +1,8 @@
 .words { display: flex; flex-wrap: wrap; align-items: center; gap: 6px }
 select { width: auto; max-width: 100%; field-sizing: content; text-overflow: ellipsis }
 input { width: 4.6em }
-input:invalid { border-color: var(--destructive); outline-color: var(--destructive) }
+input:has(+ .refusal) { border-color: var(--destructive); outline-color: var(--destructive) }
+.refusal { flex-basis: 100% }
 
 .clause {
   padding: 3px 4px 10px 10px;

@@ -1,10 +1,14 @@
 // A rule's clauses, each drawn as a sentence with fields in it.
 import icons { Icon }
+import unicode
 import widgets/menus
 import ../cricket/squads { Player, Team }
 import ../cricket/tally { Tally }
 import ../desk
-import ../rules/clause { Bound, Clause, Finish, Happening, Measure, Milestone, Situation }
+import ../rules/clause {
+  Bound, Clause, Finish, Happening, Measure, Milestone, Situation, largest_number, least_amount,
+  least_target,
+}
 import ../rules/event { Event }
 import ../rules/recipes { Kind, kind_of }
 import ../rules/rule { Joiner, Rule }
@@ -110,11 +114,11 @@ view MilestoneFields(goal: Milestone, on.set: Milestone) {
   </select>
   <span class="words">
     "reaches or passes"
-    <input
-      aria-label="Milestone"
-      inputmode="numeric"
-      value={goal.target}
-      on.change={on.set(Milestone { ..goal, target: value })}
+    <NumberField
+      label="Milestone"
+      number={goal.target}
+      least={least_target}
+      on.set={on.set(Milestone { ..goal, target: value })}
     />
   </span>
 }
@@ -170,11 +174,11 @@ view SituationFields(asked: Situation, on.set: Situation) {
   >
     for choice in Bound.all { <option value={choice.name}>{choice.label}</option> }
   </select>
-  <input
-    aria-label="Amount"
-    inputmode="numeric"
-    value={asked.amount}
-    on.change={on.set(Situation { ..asked, amount: value })}
+  <NumberField
+    label="Amount"
+    number={asked.amount}
+    least={least_amount}
+    on.set={on.set(Situation { ..asked, amount: value })}
   />
 }
 
@@ -205,4 +209,45 @@ view ScopeField(chosen: Scope, on.set: Scope) {
   <select aria-label="By whom" value={chosen} on.change={on.set(value)}>
     for choice in Scope.all { <option value={choice.name}>{choice.label}</option> }
   </select>
+}
+
+// This takes its entry as text, since a field that holds a number refuses one without saying why.
+view NumberField(label: Str, number: Int, least: Int, on.set: Int) {
+  var is_refused = false
+
+  task forget_refusal {
+    restart on number
+
+    @is_refused = false
+  }
+
+  fn enter(text: Str) {
+    if read_number(text) is some(entered) and least <= entered <= largest_number {
+      @is_refused = false
+      on.set(entered)
+    } else {
+      @is_refused = true
+    }
+  }
+
+  <input aria-label={label} inputmode="numeric" value="{number}" on.change={enter(value)}/>
+  if @is_refused {
+    <small class="refusal danger" role="alert">
+      "Enter a whole number from {least} to {largest_number}."
+    </small>
+  }
+}
+
+// The digits may be of any script, as in "५०".
+fn read_number(text: Str) -> Int? {
+  var digits = ""
+  for char in unicode.trim(text).chars {
+    if unicode.digit_value(char) is some(digit) {
+      digits.add("{digit}")
+    } else {
+      digits.push_char(char)
+    }
+  }
+
+  digits.to_int()
 }

@@ -70,6 +70,20 @@ test "each number's field takes all of the range that it gives, and gives it for
   }
 }
 
+test "the range stays by the field that refused a number, until that field's number changes" {
+  tab = open_tab("/")
+  tab.click("Edit Fifty up")
+  tab.click("Add clause")
+  tab.click("Situation")
+  enter(tab, "Milestone", " 60 ")
+  enter(tab, "Milestone", "")
+  expect tab.texts(css("[aria-label='Clause 1'] [role=alert]"))
+    == ["Enter a whole number from 1 to 999."]
+  expect tab.count(role(:alert)) == 1 and tab.value("Milestone") == "60"
+  tab.click("Undo")
+  expect tab.count(role(:alert)) == 0 and tab.value("Milestone") == "50"
+}
+
 test "a sequence is built from its count, event, spread and scope" {
   tab = start_with("Sequence")
   tab.type("Event", "wickets")
