@@ -11,23 +11,6 @@ this one has only been tried in Chromium.
     stet prove          # proves the claims
     stet test           # runs the tests
 
-## Questions for the owner
-
-1. **Should replaced work be harder to lose?** **Delete rule** and **Go back to the starter rules**
-   don't ask first. Undo brings the rules back only until the page is reloaded, or another tab
-   changes anything, even which match is open. A saved plan that can't be read gives way to the
-   starter without a word, though the browser keeps its text as `plan.unread`. The page could ask
-   first, say when that happens, or save plans as files.
-2. **Should a rule with "any of these holds" fall back on the clause that can stand alone?** Today a
-   pick is cut whole. In match 31, with "a fifty or three big hits running", leaving out KOM 8.2
-   also cuts D'Souza's fifty at 8.4, which a rule of its own would keep.
-3. **Should "Bowler's revenge" need the same bowler?** It picks a bowler's wicket straight after any
-   boundary, so one pick in six follows a hit off someone else, as at DEF 6.1 in match 4. The
-   "Follows" clause would need a choice of "from one bowler", as sequences have.
-4. **Should a wide break a run of dot balls?** It breaks no run, so match 33 has "3 dot balls
-   running" at DEF 4.5, although a run was given away among them.
-5. **Should a tie have a super over?** 73 of the 999 matches are tied, and end there.
-
 ## Using it
 
 - **Rules**, on the left, fill the reel from the top. Drag one to change its priority, or click it
@@ -38,10 +21,10 @@ this one has only been tried in Chromium.
   map** or in **Ball by ball** to watch it, see what each clause made of it, pin it or leave it
   out.
 - The arrows by the score try the same rules on other matches. **Export** gives the highlights list,
-  or a cut list as CSV. Your work is saved in the browser, and can be undone until you reload or
-  work in another tab. `?` lists the keys.
-- **Go back to the starter rules** asks first. **Delete rule** doesn't. Either can be undone, but not
-  after a reload, or once another tab has changed anything, even which match is open.
+  or a cut list as CSV. `?` lists the keys.
+- Your work is saved in the browser. It can be undone until you reload, or until another tab changes
+  anything, even which match is open. After that, deleted or replaced rules can't be had back.
+  **Go back to the starter rules** asks first, and **Delete rule** doesn't.
 - If the saved plan can't be read, the page opens on the starter rules, says so, and offers the text
   as a download. The notice stays, in every tab and through reloads, until it's dismissed. A tab
   that's already open keeps the plan that it had.
@@ -126,7 +109,8 @@ batters end up, and when the stumps break.
   anything else the page gives the range, and the rule keeps its last good number.
 - A situation, such as the runs needed, is judged as the bowler runs in.
 - A run out counts for the team, and not for the bowler or toward a hat-trick.
-- The rules and the length apply to every match, while pins belong to one. A tie has no super over.
+- The rules and the length apply to every match, while pins belong to one.
+- A tie ends the match, with no super over.
 
 ## The code
 
