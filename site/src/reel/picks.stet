@@ -71,14 +71,12 @@ pub proof fn cut_only_if_needed(pick: Pick, game: Game, rules: [Rule], marks: Ma
   claim pick.is_left_out(marks) != can_be_shown(pick.source, pick.ball, game, rules, marks)
 
   if pick.source is :rule(rank) {
-    prove pick.balls.has(pick.ball)
     prove every clause in rules[rank].clauses {
       if not pick.set_aside.has(clause) and needs_left_out(clause, game, pick.ball, marks) {
         pick.is_left_out(marks)
       }
     }
 
-    prove if still_stands(rules[rank], game, pick.ball, marks) { not pick.is_left_out(marks) }
     prove if not still_stands(rules[rank], game, pick.ball, marks) { pick.is_left_out(marks) }
   }
 }
