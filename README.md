@@ -69,8 +69,8 @@ apart. Every invented match is proved to be one.
 - **Pinning a ball or leaving it out changes no other ball's mark,** in any match. Adding a rule, or
   setting its priority in its editor, keeps the others in order. Dragging, editing and deleting one
   are only tested. (`plan.stet`)
-- **Going back to the starter rules needs a yes.** What the question says is only tested.
-  (`app.stet`)
+- **"Go back to the starter rules" acts only after a yes.** What the question says, and that a yes
+  replaces the rules, are only tested. (`app.stet`)
 - **An invented chase stops on the winning run.** Only a boundary can score more than was needed.
   (`cricket/invent.stet`)
 
@@ -96,8 +96,8 @@ batters end up, and when the stumps break.
 - One batter's or one bowler's run passes over the balls that others faced or bowled. A "Follows"
   clause has the same choice, and starts as "by anyone", as does one that was saved without it.
   The ready-made "Bowler's revenge" is "from one bowler".
-- A sequence shows all of its balls or none, so leaving one of them out cuts the whole pick. The
-  same goes for a "Follows" clause, which shows the latest ball that it could follow too.
+- A sequence shows all of its balls or none, and a "Follows" clause also shows the latest ball that
+  it could follow. In an "all of" rule, leaving one of those out cuts the whole pick.
 - An "any of" rule sets such a clause aside, if another holds that needs no left-out ball. The pick
   keeps its turn, with just the balls and the reasons of the clauses that remain. If none remains,
   or the picked ball itself is left out, it's cut whole. No clause is set aside to make room.

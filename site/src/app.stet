@@ -12,7 +12,7 @@ import ./views/rule_list { RulesPane }
 import ./views/top_bar { TopBar }
 import ./views/unread_notice { UnreadNotices }
 
-// No button, key or task puts the starter rules in place of the editor's without a yes.
+// Whichever button, key or task calls for it, the editor has agreed first.
 claim before desk.restore_starter_rules() { dialog.confirm returned true }
 
 view Page() {

@@ -18,7 +18,9 @@ pub fn Unread.note(edit self, found: Text?) {
 }
 
 pub fn Unread.dismiss(edit self, text: Str, found: Text?) {
-  claim every other: Text { @texts.has(other) == ((old @texts).has(other) and other != text) }
+  claim every other: Text {
+    @texts.has(other) == ((old @texts).has(other) and other != text)
+  }
 
   @texts.retain(other => other != text)
   if found == text { @dismissed = found }
