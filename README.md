@@ -29,6 +29,25 @@ this one has only been tried in Chromium.
   as a download. The notice stays, in every tab and through reloads, until it's dismissed. A tab
   that's already open keeps the plan that it had.
 
+## Editions
+
+A plan has one to six editions, each with a reel of its own, and the page shows the open one.
+
+- They all have the same match, rules and left-out balls. Each has its own allowed length, padding
+  limit and pins, and its own switch and share for each rule.
+- **The padding limit,** from 0 to 10 seconds, shortens each lead-in and run-on, a pin's too.
+- **A share** is 5% to 100%, in steps of 5. A rule's allowance is that much of the allowed length,
+  rounded down, and only the seconds that its own picks add count against it. A pick that would fit,
+  but would take its rule past that, waits. After the last rule, the waiting picks are offered again
+  in the same order, with no allowances. Pins have no share.
+- **Leaving a ball out** removes its pins in every edition, and it can't be pinned until it's put
+  back.
+- **A name** can't be blank, or another edition's, ignoring case and outer spaces.
+- A first visit has Highlights (6:00), Short (3:00) and Social (1:00). A plan that was saved before
+  there were editions loads as one, "Highlights", with the reel that it had in every match.
+- A new rule starts on, at 100%, in every edition. So do the starters after **Go back to the starter
+  rules**, which keeps the editions and their pins.
+
 ## The rules that it keeps
 
 These are proved, for any rules, pins and length, and any match whose balls are at least 10 seconds
@@ -109,7 +128,7 @@ batters end up, and when the stumps break.
   anything else the page gives the range, and the rule keeps its last good number.
 - A situation, such as the runs needed, is judged as the bowler runs in.
 - A run out counts for the team, and not for the bowler or toward a hat-trick.
-- The rules and the length apply to every match, while pins belong to one.
+- Pins and left-out balls belong to one match, and all else applies to every match.
 - A tie ends the match, with no super over.
 
 ## The code
