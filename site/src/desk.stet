@@ -7,6 +7,7 @@ import ./cricket/invent { invent }
 import ./plan { Limit, Plan, Seed }
 import ./reel/highlights { assemble }
 import ./reel/picks { Mark }
+import ./reel/terms { Terms }
 import ./rules/rule { Rule }
 import ./unread { Unread }
 
@@ -20,7 +21,7 @@ pub live plan = @saved.value
 pub live seed = @plan.seed
 pub live game = Game(invent(@seed))
 pub live marks = @plan.marks()
-pub live highlights = assemble(@game, @plan.rules, @marks, @plan.limit)
+pub live highlights = assemble(@game, @plan.rules, @marks, Terms { limit: @plan.limit })
 pub live clips = @highlights.clips()
 
 var history = History<Plan>.new(max_steps: 200)

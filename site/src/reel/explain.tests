@@ -4,6 +4,7 @@ import ../rules/rule { Padding, Rule }
 import ../rules/sequence { Sequence }
 import ./highlights { assemble }
 import ./picks { Mark }
+import ./terms { Terms }
 
 fn sixes(lead_in: Padding) -> Rule {
   Rule { name: "", clauses: [:happening(Happening { event: :six })], lead_in, run_on: 0 }
@@ -11,7 +12,8 @@ fn sixes(lead_in: Padding) -> Rule {
 
 test "each kind of decision is explained, with its own figures" {
   game = played("6")
-  made = assemble(game, [sixes(2), sixes(1), sixes(9), sixes(5), sixes(6)], Map(), 10)
+  made =
+    assemble(game, [sixes(2), sixes(1), sixes(9), sixes(5), sixes(6)], Map(), Terms { limit: 10 })
   expect made.decisions.map(verdict) == [
     "Took 7s of the 10s left.",
     "Its footage was in already, so it cost nothing.",
@@ -26,7 +28,7 @@ test "each kind of decision is explained, with its own figures" {
 
 test "a ball that's left out is put down to the editor" {
   game = played("6")
-  made = assemble(game, [sixes(2)], Map.of([0], ball => (ball, Mark.left_out)), 60)
+  made = assemble(game, [sixes(2)], Map.of([0], ball => (ball, Mark.left_out)), Terms { limit: 60 })
   expect made.decisions.map(verdict) == ["You left this ball out."]
   expect consolation(made.decisions[0], made.clips()) is none
 }
@@ -37,26 +39,31 @@ expect duration(59) == "59s" and duration(60) == "1:00"
 const pair = Rule { name: "Pair", clauses: [:sequence(Sequence { event: :boundary, count: 2 })] }
 
 test "a rule's summary counts only its picks that are in, and only their seconds" {
-  made = assemble(played("6 6 6 6"), [sixes(2)], Map.of([3], ball => (ball, Mark.left_out)), 15)
+  made = assemble(played("6 6 6 6"), [sixes(2)], Map.of([3], ball => (ball, Mark.left_out)), Terms {
+    limit: 15,
+  })
+
   expect made.decisions.map(decision => decision.verdict) == [:left_out, :kept, :kept, :no_room]
   expect summary(made.decisions) == "2 of 4 in the reel, adding 14s"
 }
 
 // The two balls have 25 seconds each, of which 5 are the same.
 test "a sequence whose own balls overlap isn't said to share them with the reel" {
-  made = assemble(played("4 4"), [Rule { ..pair, lead_in: 10, run_on: 10 }], Map(), 60)
+  made =
+    assemble(played("4 4"), [Rule { ..pair, lead_in: 10, run_on: 10 }], Map(), Terms { limit: 60 })
   expect made.decisions.map(verdict) == ["Took 45s of the 1:00 left."]
 }
 
 test "a sequence that's cut is consoled only by the ball that it was picked on" {
   for (marks, note) in [("6 4", none), ("4 6", some("The ball itself is still in clip 1."))] {
-    made = assemble(played(marks), [sixes(2), pair], Map(), 10)
+    made = assemble(played(marks), [sixes(2), pair], Map(), Terms { limit: 10 })
     expect consolation(made.decisions[1], made.clips()) == note
   }
 }
 
 test "each rule behind a clip is named once, after any pin" {
   rules = [Rule { ..pair, lead_in: 10, run_on: 10 }, sixes(2)]
-  made = assemble(played("4 6 6"), rules, Map.of([0], ball => (ball, Mark.pinned)), 100)
+  made =
+    assemble(played("4 6 6"), rules, Map.of([0], ball => (ball, Mark.pinned)), Terms { limit: 100 })
   expect picked_by(made.clips()[0].reasons, rules) == ["Pinned by you", "Pair", "Untitled rule"]
 }

@@ -3,6 +3,7 @@ import ../cricket/sample { played }
 import ../rules/clause { Happening }
 import ../rules/recipes
 import ./highlights { assemble }
+import ./terms { Terms }
 
 fn seconds_of(time: Str) -> Int {
   var total = 0
@@ -19,7 +20,7 @@ test "both lists are in match order, and a merged clip tells each of its balls" 
     Rule { name: "Outs", clauses: [:happening(Happening { event: :wicket })], lead_in: 10 },
     Rule { name: "Fours", clauses: [:happening(Happening { event: :four })], run_on: 5 },
   ]
-  made = assemble(played("4 0 4 W"), rules, Map(), 60)
+  made = assemble(played("4 0 4 W"), rules, Map(), Terms { limit: 60 })
   four = "Naik hits Lakra for four to long-on"
   expect highlights_list(made).lines() == [
     "No result: highlights (0:44)",
@@ -42,7 +43,7 @@ test "both lists are in match order, and a merged clip tells each of its balls" 
 }
 
 test "an empty reel leaves just the headings" {
-  made = assemble(played("4", "6"), [], Map(), 60)
+  made = assemble(played("4", "6"), [], Map(), Terms { limit: 60 })
   expect highlights_list(made) == "Deccan Falcons won by 10 wickets: highlights (0:00)"
   expect csv.rows(cut_list(made, []), ',').size == 1
 }
@@ -53,7 +54,7 @@ test "the two lists read back as the same reel, whatever a rule is called" (
   limit: u8,
 ) {
   rules = recipes.starters.map(rule => Rule { ..rule, name })
-  made = assemble(Game(invent(seed)), rules, Map(), 30 + 4 * Int(limit))
+  made = assemble(Game(invent(seed)), rules, Map(), Terms { limit: 30 + 4 * Int(limit) })
   (rows, lines) = (csv.rows(cut_list(made, rules), ',')[1..], highlights_list(made).lines()[1..])
   expect rows.size == lines.size > 0
   var elapsed = 0, last_out = -1

@@ -10,6 +10,7 @@ import ./picks {
   is_padded, is_picked,
 }
 import ./reel { Fit, Reel, fill, kept }
+import ./terms { Terms }
 
 part proofs/highlights
 
@@ -32,7 +33,8 @@ pub type Highlights {
 
   claim every decision in @decisions { is_padded(decision.pick, @game) }
 
-pub fn assemble(game: Game, rules: [Rule], marks: Map<Int, Mark>, limit: Size) -> Highlights {
+pub fn assemble(game: Game, rules: [Rule], marks: Map<Int, Mark>, terms: Terms) -> Highlights {
+  spec limit = terms.limit
   claim distinct_seconds(result.reel.footage.clips) == result.reel.length() <= limit
   claim identical(result.game, game) and result.reel.limit == limit
 
@@ -52,7 +54,7 @@ pub fn assemble(game: Game, rules: [Rule], marks: Map<Int, Mark>, limit: Size) -
     }
   }
 
-  claim every decision in result.decisions { is_as_asked(decision.pick, game, rules, marks) }
+  claim every decision in result.decisions { is_as_asked(decision.pick, game, rules, marks, terms) }
 
   // The decisions are made in order of priority, and each depends only on those before it.
   claim are_in_priority(result.decisions.map(decision => decision.pick), game, rules)
@@ -89,20 +91,22 @@ pub fn assemble(game: Game, rules: [Rule], marks: Map<Int, Mark>, limit: Size) -
     }
   }
 
-  picks = by_priority(game, rules, marks)
+  picks = by_priority(game, rules, marks, terms)
   requests = picks.map(pick => if pick.is_left_out(marks) { List<Span>() } else { pick.spans })
-  (reel, fits) = fill(requests, limit)
+  (reel, fits) = fill(requests, terms.limit)
   decisions = List.filled_by(picks.size, at => decide(picks[at], fits[at], marks))
 
   proof decided_once(decisions)
   prove every pick in picks {
     pick.is_left_out(marks) != can_be_shown(pick.source, pick.ball, game, rules, marks)
   } by {
-    cut_only_if_needed(pick, game, rules, marks)
+    cut_only_if_needed(pick, game, rules, marks, terms)
   }
 
   // The decisions and `fill` agree on which spans were kept ahead of each pick.
-  prove every at in 0..decisions.size { kept_spans(decisions[..at]) == kept(requests[..at], limit) }
+  prove every at in 0..decisions.size {
+    kept_spans(decisions[..at]) == kept(requests[..at], terms.limit)
+  }
 
   // No padding reaches another ball, which is what keeps a left-out ball out.
   proof whole_balls(decisions, game)

@@ -26,28 +26,33 @@ const three_hits = Rule {
 }
 
 test "the reel is filled by priority, but plays in match order" {
-  made = assemble(played("4 6 W"), [rule_for(:wicket), rule_for(:six), rule_for(:four)], Map(), 25)
+  made = assemble(
+    played("4 6 W"),
+    [rule_for(:wicket), rule_for(:six), rule_for(:four)],
+    Map(),
+    Terms { limit: 25 },
+  )
   expect verdicts(made) == [(2, :kept), (1, :kept), (0, :no_room)]
   expect times(made) == [(37, 47), (57, 67)]
 }
 
 test "lead-in that reaches the clip before joins the two" {
   game = played("W W 0 W")
-  made = assemble(game, [rule_for(:wicket, lead_in: 10, run_on: 7)], Map(), 100)
+  made = assemble(game, [rule_for(:wicket, lead_in: 10, run_on: 7)], Map(), Terms { limit: 100 })
   expect times(made) == [(10, 52), (70, 92)]
   listed = made.clips().map(clip => (clip.offset, clip.balls, clip.reasons.size))
   expect listed == [(0, [0, 1], 2), (42, [3], 1)]
 }
 
 test "a sequence brings all of its balls, and a later rule gets them for nothing" {
-  made = assemble(played("4 6 4"), [three_hits, rule_for(:six)], Map(), 30)
+  made = assemble(played("4 6 4"), [three_hits, rule_for(:six)], Map(), Terms { limit: 30 })
   expect times(made) == [(17, 27), (37, 47), (57, 67)]
   expect made.decisions.map(decision => decision.fit.needed) == [30, 0]
 }
 
 test "a rule's own picks are tried in the order that it prefers" (preference: Preference) {
   rule = Rule { ..rule_for(:six), preference }
-  made = assemble(played("6 6 6", "6 6"), [rule], Map(), 0)
+  made = assemble(played("6 6 6", "6 6"), [rule], Map(), Terms { limit: 0 })
   expect made.decisions.map(decision => Int(decision.pick.ball)) == match preference {
     :earliest => [0, 1, 2, 3, 4]
     :latest => [4, 3, 2, 1, 0]
@@ -56,20 +61,35 @@ test "a rule's own picks are tried in the order that it prefers" (preference: Pr
 }
 
 test "a rule that's switched off picks nothing" {
-  made = assemble(played("6"), [Rule { ..rule_for(:six), is_on: false }], Map(), 60)
+  made =
+    assemble(played("6"), [Rule { ..rule_for(:six), is_on: false }], Map(), Terms { limit: 60 })
   expect made.decisions.is_empty()
 }
 
 test "pins go first, but can't stretch the reel" {
   marks = Map.of([1, 2], ball => (ball, Mark.pinned))
-  made = assemble(played("W 0 0"), [rule_for(:wicket)], marks, 22)
+  made = assemble(played("W 0 0"), [rule_for(:wicket)], marks, Terms { limit: 22 })
   expect verdicts(made) == [(1, :kept), (2, :no_room), (0, :no_room)]
   expect times(made) == [(36, 49)]
 }
 
+test "the padding limit shortens each lead-in and run-on that's over it, a pin's too" {
+  (game, marks) = (played("W 0"), Map.of([1], ball => (ball, Mark.pinned)))
+  rules = [rule_for(:wicket, lead_in: 8, run_on: 1)]
+  expect times(assemble(game, rules, marks, Terms { limit: 60, padding_limit: 5 }))
+    == [(15, 26), (36, 49)]
+  expect times(assemble(game, rules, marks, Terms { limit: 60, padding_limit: 2 }))
+    == [(18, 26), (38, 47)]
+  expect times(assemble(game, rules, marks, Terms { limit: 60, padding_limit: 0 }))
+    == [(20, 25), (40, 45)]
+}
+
 test "leaving a ball out drops each moment that shows it, and frees the time" {
   marks = Map.of([1], ball => (ball, Mark.left_out))
-  made = assemble(played("4 6 4 W"), [three_hits, rule_for(:six), rule_for(:wicket)], marks, 10)
+  made = assemble(played("4 6 4 W"), [three_hits, rule_for(:six), rule_for(:wicket)], marks, Terms {
+    limit: 10,
+  })
+
   expect verdicts(made) == [(2, :left_out), (1, :left_out), (3, :kept)]
   expect times(made) == [(77, 87)]
 }
@@ -87,7 +107,7 @@ const overlapping = Rule {
 // The verdict on that ball's pick, with its balls and the number of clauses that it set aside.
 fn last_pick(rule: Rule, left_out: List<Int>, limit: Size) -> (Verdict, List<Size>, Int) {
   marks = Map.of(left_out, ball => (ball, Mark.left_out))
-  decision = assemble(played("4 W 4 6 4"), [rule], marks, limit).decisions[0]
+  decision = assemble(played("4 W 4 6 4"), [rule], marks, Terms { limit: limit }).decisions[0]
   (decision.verdict, decision.pick.balls, decision.pick.set_aside.size)
 }
 
@@ -113,7 +133,7 @@ test "any rules show whole balls or none of them, and never one that's left out"
 ) {
   game = Game(invent(seed))
   marks = Map.of([Int(skipped)], ball => (ball, Mark.left_out))
-  clips = assemble(game, rules, marks, limit).reel.footage.clips
+  clips = assemble(game, rules, marks, Terms { limit: limit }).reel.footage.clips
   for at, ball in game.balls {
     for clip in clips {
       if clip.end <= ball.action.start or ball.action.end <= clip.start { continue }
@@ -141,7 +161,7 @@ fn tweaked(tweaks: [Tweak]) -> List<Rule> {
 
 // Each mark goes on a ball that the rules pick or on one beside it, where it makes a difference.
 fn marks_near_picks(game: Game, rules: [Rule], drawn: [(u8, Mark)]) -> Map<Int, Mark> {
-  picked = by_priority(game, rules, Map()).flat_map(pick => pick.balls) + [1]
+  picked = by_priority(game, rules, Map(), Terms { limit: 0 }).flat_map(pick => pick.balls) + [1]
   Map.of(
     drawn,
     ((place, mark)) => (picked[Int(place) / 3 % picked.size] + Int(place) % 3 - 1, mark),
@@ -194,6 +214,7 @@ test "the decisions and the reel agree with a plain model" (
   tweaks: Tweaks,
   drawn: List<(u8, Mark)>,
   limit: u8,
+  padding_limit: Padding,
 ) {
   (game, rules) = (Game(invent(seed)), tweaked(tweaks))
   (marks, allowed) = (marks_near_picks(game, rules, drawn), 30 + 4 * Int(limit))
@@ -203,7 +224,8 @@ test "the decisions and the reel agree with a plain model" (
     for ball in wish.balls {
       action = game.balls[ball].action
       for second in action.start - wish.lead_in..action.end + wish.run_on {
-        if not seconds.has(second) { fresh.add(second) }
+        is_near = action.start - padding_limit <= second < action.end + padding_limit
+        if is_near and not seconds.has(second) { fresh.add(second) }
       }
     }
 
@@ -216,7 +238,7 @@ test "the decisions and the reel agree with a plain model" (
     expected.push((wish.source, wish.ball, verdict))
   }
 
-  made = assemble(game, rules, marks, allowed)
+  made = assemble(game, rules, marks, Terms { limit: allowed, padding_limit })
   expect made.decisions.map(it => (it.pick.source, Int(it.pick.ball), it.verdict)) == expected
   expect made.reel.footage.clips.flat_map(
     clip => List.filled_by(clip.length(), i => clip.start + i)
@@ -230,7 +252,7 @@ test "no pin or padding shows any of the balls that were left out" (
 ) {
   (game, rules) = (Game(invent(seed)), tweaked(tweaks))
   marks = marks_near_picks(game, rules, drawn)
-  clips = assemble(game, rules, marks, longest_recording).reel.footage.clips
+  clips = assemble(game, rules, marks, Terms { limit: longest_recording }).reel.footage.clips
   for at, ball in game.balls {
     mark = marks.get(at) else continue
     is_touched = clips.any(clip => clip.start < ball.action.end and ball.action.start < clip.end)
@@ -242,21 +264,22 @@ test "the longest padding stops just short of a ball that's left out, across the
   var balls = copy played("6 6 6 0").balls
   for at, edit ball in balls { ball.action = Span { start: 15 * at + 5, end: 15 * at + 10 } }
   marks = Map.of([(1, Mark.left_out), (3, Mark.pinned)], entry => entry)
-  made = assemble(Game(balls), [rule_for(:six, lead_in: 10, run_on: 10)], marks, 100)
+  made =
+    assemble(Game(balls), [rule_for(:six, lead_in: 10, run_on: 10)], marks, Terms { limit: 100 })
   expect verdicts(made) == [(3, :kept), (2, :kept), (1, :left_out), (0, :kept)]
   expect times(made) == [(0, 20), (25, 59)]
 }
 
 test "a mark on a ball that the match doesn't have does nothing" {
   marks = Map.of([-1, 2], ball => (ball, Mark.pinned))
-  expect assemble(played("0 0"), [], marks, 60).decisions.is_empty()
+  expect assemble(played("0 0"), [], marks, Terms { limit: 60 }).decisions.is_empty()
 }
 
 test "a clip lists each of its reasons once, and has one for every ball" (
   seed: u8,
   tweaks: Tweaks,
 ) {
-  for clip in assemble(Game(invent(seed)), tweaked(tweaks), Map(), 600).clips() {
+  for clip in assemble(Game(invent(seed)), tweaked(tweaks), Map(), Terms { limit: 600 }).clips() {
     listed = clip.balls.flat_map(ball => clip.reasons_after(ball))
     expect listed.size == clip.reasons.size and clip.reasons.all(reason => listed.has(reason))
     expect clip.balls.all(ball => clip.reasons.any(reason => reason.pick.balls.has(ball)))
@@ -266,7 +289,7 @@ test "a clip lists each of its reasons once, and has one for every ball" (
 test "a sequence is listed after its last ball in each of its clips" {
   wicket = rule_for(:wicket, lead_in: 10, run_on: 0)
   hits = Rule { ..three_hits, lead_in: 10, run_on: 5 }
-  clips = assemble(played("4 wd 6 4 W"), [hits, wicket], Map(), 100).clips()
+  clips = assemble(played("4 wd 6 4 W"), [hits, wicket], Map(), Terms { limit: 100 }).clips()
   listed = clips.map(clip => clip.balls.map(ball => (ball, clip.reasons_after(ball).size)))
   expect listed == [[(0, 1)], [(2, 0), (3, 1), (4, 1)]]
 }

@@ -5,6 +5,7 @@ import ../rules/clause { Clause, Finding }
 import ../rules/rule { Padding, Preference, Rule }
 import ../rules/sequence { is_ascending }
 import ./footage { Footage, Span, distinct_seconds }
+import ./terms { Terms }
 
 // The editor's own say on a ball, which overrides the rules.
 pub type Mark = pinned | left_out
@@ -41,9 +42,9 @@ pub fn Pick.length(self) -> Int {
   alone.length()
 }
 
-pub fn by_priority(game: Game, rules: [Rule], marks: Map<Int, Mark>) -> List<Pick> {
+pub fn by_priority(game: Game, rules: [Rule], marks: Map<Int, Mark>, terms: Terms) -> List<Pick> {
   claim every pick in result { is_picked(pick.source, pick.ball, game, rules, marks) }
-  claim every pick in result { is_as_asked(pick, game, rules, marks) }
+  claim every pick in result { is_as_asked(pick, game, rules, marks, terms) }
   claim every source: Source {
     every ball: Size {
       if is_picked(source, ball, game, rules, marks) { has_pick(result, source, ball) }
@@ -52,22 +53,22 @@ pub fn by_priority(game: Game, rules: [Rule], marks: Map<Int, Mark>) -> List<Pic
 
   claim are_in_priority(result, game, rules)
 
-  var picks = pins(game, marks)
+  var picks = pins(game, marks, terms)
   for rank, rule in rules {
     invariant every pick in picks {
       if pick.source is :rule(earlier) { earlier < rank }
     }
 
-    if rule.is_on { picks.append(picks_of(rule, rank, game, marks)) }
+    if rule.is_on { picks.append(picks_of(rule, rank, game, marks, terms)) }
   }
 
   picks
 }
 
 // A pick has a left-out ball only if there's no way to show it without one.
-pub proof fn cut_only_if_needed(pick: Pick, game: Game, rules: [Rule], marks: Map<Int, Mark>) {
+pub proof fn cut_only_if_needed(pick: Pick, game: Game, rules: [Rule], marks: Map<Int, Mark>, terms: Terms) {
   require is_picked(pick.source, pick.ball, game, rules, marks)
-  require is_as_asked(pick, game, rules, marks)
+  require is_as_asked(pick, game, rules, marks, terms)
   claim pick.is_left_out(marks) != can_be_shown(pick.source, pick.ball, game, rules, marks)
 
   if pick.source is :rule(rank) {
@@ -131,12 +132,13 @@ spec fn needs_left_out(clause: Clause, game: Game, at: Size, marks: Map<Int, Mar
   any ball in clause.rests_on(game, at) { marks.get(ball) == some(:left_out) }
 }
 
-// A pick has the balls that its source calls for, with that source's padding round each.
-pub spec fn is_as_asked(pick: Pick, game: Game, rules: [Rule], marks: Map<Int, Mark>) -> Bool {
+// A pick has the balls that its source calls for, with that source's padding round each, as far as
+// the padding limit allows.
+pub spec fn is_as_asked(pick: Pick, game: Game, rules: [Rule], marks: Map<Int, Mark>, terms: Terms) -> Bool {
   match pick.source {
-    :pin => pick.balls == [pick.ball] and is_padded_by(pick, game, pin_padding, pin_padding)
+    :pin => pick.balls == [pick.ball] and is_padded_by(pick, game, pin_padding, pin_padding, terms)
     :rule(rank) => has_balls_of(pick, rules[rank], game, marks)
-      and is_padded_by(pick, game, rules[rank].lead_in, rules[rank].run_on)
+      and is_padded_by(pick, game, rules[rank].lead_in, rules[rank].run_on, terms)
   }
 }
 
@@ -170,11 +172,11 @@ spec fn is_needed(other: Size, set_aside: [Clause], rule: Rule, game: Game, at: 
   }
 }
 
-spec fn is_padded_by(pick: Pick, game: Game, lead_in: Int, run_on: Int) -> Bool {
+spec fn is_padded_by(pick: Pick, game: Game, lead_in: Int, run_on: Int, terms: Terms) -> Bool {
   pick.spans.size == pick.balls.size and every i, ball in pick.balls {
     ball < game.balls.size
-      and pick.spans[i].start == max(0, game.balls[ball].action.start - lead_in)
-      and pick.spans[i].end == game.balls[ball].action.end + run_on
+      and pick.spans[i].start == max(0, game.balls[ball].action.start - min(lead_in, terms.padding_limit))
+      and pick.spans[i].end == game.balls[ball].action.end + min(run_on, terms.padding_limit)
   }
 }
 
@@ -217,13 +219,13 @@ spec fn turn(ball: Size, rule: Rule, game: Game) -> Int {
   )
 }
 
-fn pins(game: Game, marks: Map<Int, Mark>) -> List<Pick> {
+fn pins(game: Game, marks: Map<Int, Mark>, terms: Terms) -> List<Pick> {
   claim every pick in result {
     pick.source == :pin
       and pick.ball < game.balls.size
       and marks.get(pick.ball) == some(:pinned)
       and pick.balls == [pick.ball]
-      and is_padded_by(pick, game, pin_padding, pin_padding)
+      and is_padded_by(pick, game, pin_padding, pin_padding, terms)
   }
 
   claim every ball in 0..game.balls.size {
@@ -239,20 +241,20 @@ fn pins(game: Game, marks: Map<Int, Mark>) -> List<Pick> {
   var picks = List<Pick>()
   for at, ball in game.balls {
     if marks.get(at) != some(:pinned) { continue }
-    spans = [padded(ball.action, pin_padding, pin_padding)]
+    spans = [padded(ball.action, pin_padding, pin_padding, terms)]
     picks.push(Pick { source: :pin, ball: at, balls: [at], spans })
   }
 
   picks
 }
 
-fn picks_of(rule: Rule, rank: Size, game: Game, marks: Map<Int, Mark>) -> List<Pick> {
+fn picks_of(rule: Rule, rank: Size, game: Game, marks: Map<Int, Mark>, terms: Terms) -> List<Pick> {
   claim every pick in result {
     pick.source == :rule(rank)
       and pick.ball < game.balls.size
       and rule.picks(game, pick.ball)
       and has_balls_of(pick, rule, game, marks)
-      and is_padded_by(pick, game, rule.lead_in, rule.run_on)
+      and is_padded_by(pick, game, rule.lead_in, rule.run_on, terms)
   }
 
   claim every ball in 0..game.balls.size {
@@ -266,7 +268,7 @@ fn picks_of(rule: Rule, rank: Size, game: Game, marks: Map<Int, Mark>) -> List<P
   }
 
   findings = rule.findings(game)
-  in_order(findings, rule, game).map(at => pick_at(at, findings[at], rule, rank, game, marks))
+  in_order(findings, rule, game).map(at => pick_at(at, findings[at], rule, rank, game, marks, terms))
 }
 
 fn pick_at(
@@ -276,13 +278,14 @@ fn pick_at(
   rank: Size,
   game: Game,
   marks: Map<Int, Mark>,
+  terms: Terms,
 ) -> Pick {
   proved require at < game.balls.size
     and rule.picks(game, at)
     and every other: Size { found.earlier.has(other) == rule.brings_in(game, at, other) }
   claim result.source == :rule(rank) and result.ball == at
   claim has_balls_of(result, rule, game, marks)
-  claim is_padded_by(result, game, rule.lead_in, rule.run_on)
+  claim is_padded_by(result, game, rule.lead_in, rule.run_on, terms)
 
   set_aside = clauses_to_set_aside(at, found, rule, game, marks)
   var earlier = copy found.earlier
@@ -293,7 +296,7 @@ fn pick_at(
 
   prove every other in earlier { other < at }
   balls = List.filled_by(at + 1, ball => Size(ball)).filter(ball => ball == at or earlier.has(ball))
-  spans = balls.map(ball => padded(game.balls[ball].action, rule.lead_in, rule.run_on))
+  spans = balls.map(ball => padded(game.balls[ball].action, rule.lead_in, rule.run_on, terms))
   Pick { source: :rule(rank), ball: at, balls, spans, set_aside }
 }
 
@@ -337,10 +340,12 @@ fn earlier_without(set_aside: [Clause], rule: Rule, game: Game, at: Size) -> Lis
     .flat_map(clause => clause.finding_at(game, at).earlier)
 }
 
-pub fn padded(action: Span, lead_in: Padding, run_on: Padding) -> Span {
-  claim result.start == max(0, action.start - lead_in) and result.end == action.end + run_on
+pub fn padded(action: Span, lead_in: Padding, run_on: Padding, terms: Terms) -> Span {
+  claim result.start == max(0, action.start - min(lead_in, terms.padding_limit))
+    and result.end == action.end + min(run_on, terms.padding_limit)
 
-  Span { start: max(0, action.start - lead_in), end: action.end + run_on }
+  (before, after) = (min(lead_in, terms.padding_limit), min(run_on, terms.padding_limit))
+  Span { start: max(0, action.start - before), end: action.end + after }
 }
 
 // The balls that a rule picks, in the order that it prefers.

@@ -3,6 +3,7 @@ import ../reel/footage { Footage }
 import ../reel/highlights { assemble }
 import ../rules/clause { Happening }
 import ../rules/rule { Rule }
+import ../reel/terms { Terms }
 
 const clips = [Span { start: 10, end: 20 }, Span { start: 50, end: 55 }]
 
@@ -35,7 +36,7 @@ test "the picture changes as the bowler starts the run-up, and is blank outside 
     run_on: 10,
   }
 
-  made = assemble(played("6 6"), [sixes], Map(), 60)
+  made = assemble(played("6 6"), [sixes], Map(), Terms { limit: 60 })
   heads = [9_999, 10_000, 37_499, 37_500, 54_999, 55_000]
   expect heads.map(head => ball_on_screen(made.clips(), made.game, head))
     == [none, some(0), some(0), some(1), some(1), none]
