@@ -46,13 +46,20 @@ pub fn picked_by(decisions: [Decision], rules: [Rule]) -> List<Text> {
 }
 
 pub fn verdict(decision: Decision) -> Text {
+  wait = decision.fit.wait else return last_turn(decision)
+  "It waited, since it needed {duration(wait.needed)} and its rule had used {duration(wait.used)}"
+    + " of its {duration(wait.allowance)} allowance. Second turn: {last_turn(decision)}"
+}
+
+fn last_turn(decision: Decision) -> Text {
   (needed, room) = (duration(decision.fit.needed), duration(decision.fit.room))
   shared = decision.pick.length() - decision.fit.needed
+  when = if decision.fit.wait is none { "by its turn" } else { "by then" }
   match decision.verdict {
     :left_out if decision.pick.balls.size > 1 => "You left out one of its balls."
     :left_out => "You left this ball out."
-    :no_room if decision.fit.room == 0 => "Needed {needed}, but the reel was full by its turn."
-    :no_room => "Needed {needed}, but the reel had only {room} left by its turn."
+    :no_room if decision.fit.room == 0 => "Needed {needed}, but the reel was full {when}."
+    :no_room => "Needed {needed}, but the reel had only {room} left {when}."
     :kept if decision.fit.needed == 0 => "Its footage was in already, so it cost nothing."
     :kept if shared > 0 =>
       "Took {needed} of the {room} left, and shares {duration(shared)} that was in already."

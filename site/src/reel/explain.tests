@@ -4,7 +4,7 @@ import ../rules/rule { Padding, Rule }
 import ../rules/sequence { Sequence }
 import ./highlights { assemble }
 import ./picks { Mark }
-import ./terms { Terms }
+import ./terms { Setting, Terms }
 
 fn sixes(lead_in: Padding) -> Rule {
   Rule { name: "", clauses: [:happening(Happening { event: :six })], lead_in, run_on: 0 }
@@ -24,6 +24,19 @@ test "each kind of decision is explained, with its own figures" {
   clips = made.clips()
   expect consolation(made.decisions[2], clips) == "The ball itself is still in clip 1."
   expect consolation(made.decisions[0], clips) is none
+}
+
+// The first rule's allowance is 10 seconds, and the second brings in the last two balls themselves.
+test "a pick that waited gives its rule's allowance, what was used, and how its second turn went" {
+  rules = [Rule { ..sixes(2), id: 1 }, Rule { ..pair, lead_in: 0, run_on: 0 }]
+  terms = Terms { limit: 20, settings: Map.of([1], id => (id, Setting { share: 50 })) }
+  waited = "It waited, since it needed 7s and its rule had used 7s of its 10s allowance."
+  expect assemble(played("6 0 6 6"), rules, Map(), terms).decisions.map(verdict) == [
+    "Took 7s of the 20s left.",
+    "{waited} Second turn: Took 2s of the 8s left, and shares 5s that was in already.",
+    "{waited} Second turn: Needed 7s, but the reel had only 6s left by then.",
+    "Took 5s of the 13s left, and shares 5s that was in already.",
+  ]
 }
 
 test "a ball that's left out is put down to the editor" {

@@ -9,8 +9,8 @@ import ./picks {
   Mark, Pick, Source, are_in_priority, by_priority, can_be_shown, cut_only_if_needed, is_as_asked,
   is_padded, is_picked,
 }
-import ./reel { Fit, Reel, fill, kept }
-import ./terms { Terms }
+import ./reel { Fit, Outcome, Reel, Request, fill, is_fair }
+import ./terms { Terms, whole_share }
 
 part proofs/highlights
 
@@ -18,7 +18,7 @@ pub type Verdict = kept | no_room | left_out
 
 pub data Decision { pick: Pick, verdict: Verdict, fit: Fit }
 
-// The decisions are in the order that they were made.
+// The decisions are in order of priority, which is the order of their first turns.
 pub type Highlights {
   pub readonly game: Game,
   pub readonly reel: Reel,
@@ -56,10 +56,22 @@ pub fn assemble(game: Game, rules: [Rule], marks: Map<Int, Mark>, terms: Terms) 
 
   claim every decision in result.decisions { is_as_asked(decision.pick, game, rules, marks, terms) }
 
-  // The decisions are made in order of priority, and each depends only on those before it.
+  // Both rounds go in order of priority, and each turn depends only on those before it.
   claim are_in_priority(result.decisions.map(decision => decision.pick), game, rules)
-  claim every at, decision in result.decisions {
-    follows_from(decision, kept_spans(result.decisions[..at]), marks, limit)
+  claim every at in 0..result.decisions.size {
+    had_fair_turns(result.decisions, at, rules, marks, terms)
+  }
+
+  // No rule goes past its share until every rule has had its turn.
+  claim every rank, rule in rules {
+    100 * seconds_used(:rule(rank), result.decisions) <= limit * terms.setting(rule.id).share
+  }
+
+  // Only a share that's under 100% makes anything wait, so a pin never does.
+  claim every decision in result.decisions {
+    if decision.fit.wait is not none {
+      decision.pick.source is :rule(rank) and terms.setting(rules[rank].id).share < whole_share
+    }
   }
 
   // A ball is shown whole if a moment that's in has it, and otherwise not for one second.
@@ -92,20 +104,20 @@ pub fn assemble(game: Game, rules: [Rule], marks: Map<Int, Mark>, terms: Terms) 
   }
 
   picks = by_priority(game, rules, marks, terms)
-  requests = picks.map(pick => if pick.is_left_out(marks) { List<Span>() } else { pick.spans })
-  (reel, fits) = fill(requests, terms.limit)
-  decisions = List.filled_by(picks.size, at => decide(picks[at], fits[at], marks))
+  requests = picks.map(pick => Request {
+    source: pick.source,
+    spans: if pick.is_left_out(marks) { [] } else { pick.spans },
+    allowance: allowance_of(pick.source, rules, terms),
+  })
+
+  (reel, outcomes) = fill(requests, terms.limit)
+  decisions = List.filled_by(picks.size, at => decide(picks[at], outcomes[at].fit, marks))
 
   proof decided_once(decisions)
   prove every pick in picks {
     pick.is_left_out(marks) != can_be_shown(pick.source, pick.ball, game, rules, marks)
   } by {
     cut_only_if_needed(pick, game, rules, marks, terms)
-  }
-
-  // The decisions and `fill` agree on which spans were kept ahead of each pick.
-  prove every at in 0..decisions.size {
-    kept_spans(decisions[..at]) == kept(requests[..at], terms.limit)
   }
 
   // No padding reaches another ball, which is what keeps a left-out ball out.
@@ -119,6 +131,11 @@ pub fn assemble(game: Game, rules: [Rule], marks: Map<Int, Mark>, terms: Terms) 
   }
 
   Highlights { game, reel, decisions }
+}
+
+// Pins have no share, so they may take the whole reel.
+fn allowance_of(source: Source, rules: [Rule], terms: Terms) -> Size {
+  if source is :rule(rank) { terms.allowance(rules[rank].id) } else { terms.limit }
 }
 
 pub spec fn is_kept_ball(decisions: [Decision], ball: Size) -> Bool {
@@ -177,19 +194,59 @@ spec fn is_never_missed(
   }
 }
 
-pub spec fn kept_spans(decisions: [Decision]) -> [Span] {
-  decisions.flat_map(decision => if decision.verdict == :kept { decision.pick.spans } else { [] })
-}
-
-spec fn follows_from(decision: Decision, ahead: [Span], marks: Map<Int, Mark>, limit: Int) -> Bool {
-  if any ball in decision.pick.balls { marks.get(ball) == some(:left_out) } {
-    return decision.verdict == :left_out
+spec fn had_fair_turns(
+  decisions: [Decision],
+  at: Int,
+  rules: [Rule],
+  marks: Map<Int, Mark>,
+  terms: Terms,
+) -> Bool {
+  (decision, ahead) = (decisions[at], decisions[..at])
+  (pick, fit) = (decision.pick, decision.fit)
+  if any ball in pick.balls { marks.get(ball) == some(:left_out) } {
+    return decision.verdict == :left_out and fit.wait is none
   }
 
-  with_it = distinct_seconds(ahead + decision.pick.spans)
-  decision.verdict == (if with_it <= limit { Verdict.kept } else { Verdict.no_room })
-    and decision.fit.room == limit - distinct_seconds(ahead)
-    and decision.fit.needed == with_it - distinct_seconds(ahead)
+  allowance = match pick.source {
+    :pin => terms.limit
+    :rule(rank) => terms.allowance(rules[rank].id)
+  }
+
+  decision.verdict == (if fit.is_kept { Verdict.kept } else { Verdict.no_room })
+    and is_fair(
+      Outcome { request: Request { source: pick.source, spans: pick.spans, allowance }, fit },
+      kept_at_once(ahead),
+      seconds_used(pick.source, ahead),
+      kept_at_once(decisions) + kept_after_waiting(ahead),
+      terms.limit,
+    )
+}
+
+spec fn kept_at_once(decisions: [Decision]) -> [Span] {
+  decisions.flat_map(it => if it.verdict == :kept and it.fit.wait is none {
+    it.pick.spans
+  } else {
+    []
+  })
+}
+
+spec fn kept_after_waiting(decisions: [Decision]) -> [Span] {
+  decisions.flat_map(it => if it.verdict == :kept and it.fit.wait is not none {
+    it.pick.spans
+  } else {
+    []
+  })
+}
+
+// The seconds that a source's own picks added at their first turns.
+spec fn seconds_used(source: Source, decisions: [Decision]) -> Int {
+  decisions.sum(it => {
+    if it.pick.source == source and it.verdict == :kept and it.fit.wait is none {
+      it.fit.needed
+    } else {
+      0
+    }
+  })
 }
 
 fn decide(pick: Pick, fit: Fit, marks: Map<Int, Mark>) -> Decision {

@@ -7,6 +7,8 @@ import ../rules/recipes
 import ../rules/rule { Padding, Preference }
 import ../rules/sequence { Aftermath, Sequence }
 import ./footage { longest_recording }
+import ./reel { Wait }
+import ./terms { Setting }
 
 fn rule_for(event: Event, lead_in: Padding = 3, run_on: Padding = 2) -> Rule {
   Rule { name: "", clauses: [:happening(Happening { event })], lead_in, run_on }
@@ -144,19 +146,39 @@ test "any rules show whole balls or none of them, and never one that's left out"
 
 // Rules that are drawn whole seldom pick anything, so these are ready-made ones with drawn
 // settings.
-data Tweak { recipe: u8, is_on: Bool, lead_in: Padding, run_on: Padding, preference: Preference }
+type Twentieths = Int where 1 <= it <= 20
+
+data Tweak {
+  recipe: u8,
+  is_on: Bool,
+  share: Twentieths,
+  lead_in: Padding,
+  run_on: Padding,
+  preference: Preference,
+}
+
 type Tweaks = List<Tweak> where it.size <= 6
 
 fn tweaked(tweaks: [Tweak]) -> List<Rule> {
   either = Rule { ..overlapping, clauses: overlapping.clauses + rule_for(:four).clauses }
   ready = [either, overlapping] + recipes.starters.reversed() + recipes.extras
-  tweaks.map(tweak => Rule {
-    ..ready[Int(tweak.recipe) % ready.size],
-    is_on: tweak.is_on,
-    lead_in: tweak.lead_in,
-    run_on: tweak.run_on,
-    preference: tweak.preference,
+  List.filled_by(tweaks.size, rank => Rule {
+    ..ready[Int(tweaks[rank].recipe) % ready.size],
+    id: tweaks.size - rank,
+    is_on: tweaks[rank].is_on,
+    lead_in: tweaks[rank].lead_in,
+    run_on: tweaks[rank].run_on,
+    preference: tweaks[rank].preference,
   })
+}
+
+fn settings_of(tweaks: [Tweak]) -> Map<Int, Setting> {
+  var settings = Map<Int, Setting>()
+  for rank, tweak in tweaks {
+    settings[tweaks.size - rank] = Setting { share: 5 * tweak.share }
+  }
+
+  settings
 }
 
 // Each mark goes on a ball that the rules pick or on one beside it, where it makes a difference.
@@ -208,6 +230,21 @@ fn model_wishes(game: Game, rules: [Rule], marks: Map<Int, Mark>) -> List<Wish> 
   wishes
 }
 
+fn lacking(wish: Wish, game: Game, padding_limit: Int, seconds: Set<Int>) -> Set<Int> {
+  var fresh = Set<Int>()
+  for ball in wish.balls {
+    action = game.balls[ball].action
+    for second in action.start - wish.lead_in..action.end + wish.run_on {
+      is_near = action.start - padding_limit <= second < action.end + padding_limit
+      if is_near and not seconds.has(second) { fresh.add(second) }
+    }
+  }
+
+  fresh
+}
+
+data Fate { source: Source, ball: Int, verdict: Verdict, wait: Wait? = none }
+
 // The model's reel is just a set of seconds.
 test "the decisions and the reel agree with a plain model" (
   seed: u8,
@@ -218,28 +255,50 @@ test "the decisions and the reel agree with a plain model" (
 ) {
   (game, rules) = (Game(invent(seed)), tweaked(tweaks))
   (marks, allowed) = (marks_near_picks(game, rules, drawn), 30 + 4 * Int(limit))
-  var seconds = Set<Int>(), expected = List<(Source, Int, Verdict)>()
-  for wish in model_wishes(game, rules, marks) {
-    var fresh = Set<Int>()
-    for ball in wish.balls {
-      action = game.balls[ball].action
-      for second in action.start - wish.lead_in..action.end + wish.run_on {
-        is_near = action.start - padding_limit <= second < action.end + padding_limit
-        if is_near and not seconds.has(second) { fresh.add(second) }
+  wishes = model_wishes(game, rules, marks)
+  var seconds = Set<Int>(), expected = List<Fate>(), used = List.filled(rules.size, 0)
+  for wish in wishes {
+    fresh = lacking(wish, game, padding_limit, seconds)
+    var fate = Fate { source: wish.source, ball: wish.ball, verdict: :kept }
+    if wish.balls.any(ball => marks.get(ball) == some(:left_out)) {
+      fate.verdict = :left_out
+    } else if seconds.size + fresh.size > allowed {
+      fate.verdict = :no_room
+    } else if wish.source is :rule(rank) {
+      allowance = allowed * tweaks[rank].share / 20
+      if used[rank] + fresh.size > allowance {
+        fate.wait = Wait { needed: fresh.size, used: used[rank], allowance }
+      } else {
+        used[rank] += fresh.size
       }
     }
 
-    var verdict: Verdict = if seconds.size + fresh.size <= allowed { :kept } else { :no_room }
-    if wish.balls.any(ball => marks.get(ball) == some(:left_out)) { verdict = :left_out }
-    if verdict == :kept {
+    if fate.verdict == :kept and fate.wait is none {
       for second in fresh { seconds.add(second) }
     }
 
-    expected.push((wish.source, wish.ball, verdict))
+    expected.push(fate)
   }
 
-  made = assemble(game, rules, marks, Terms { limit: allowed, padding_limit })
-  expect made.decisions.map(it => (it.pick.source, Int(it.pick.ball), it.verdict)) == expected
+  for at, wish in wishes {
+    if expected[at].wait is none { continue }
+    fresh = lacking(wish, game, padding_limit, seconds)
+    if seconds.size + fresh.size > allowed {
+      expected[at].verdict = :no_room
+    } else {
+      for second in fresh { seconds.add(second) }
+    }
+  }
+
+  terms = Terms { limit: allowed, padding_limit, settings: settings_of(tweaks) }
+  made = assemble(game, rules, marks, terms)
+  expect expected == made.decisions.map(it => Fate {
+    source: it.pick.source,
+    ball: it.pick.ball,
+    verdict: it.verdict,
+    wait: it.fit.wait,
+  })
+
   expect made.reel.footage.clips.flat_map(
     clip => List.filled_by(clip.length(), i => clip.start + i)
   ) == seconds.keys().sorted()
@@ -252,7 +311,11 @@ test "no pin or padding shows any of the balls that were left out" (
 ) {
   (game, rules) = (Game(invent(seed)), tweaked(tweaks))
   marks = marks_near_picks(game, rules, drawn)
-  clips = assemble(game, rules, marks, Terms { limit: longest_recording }).reel.footage.clips
+  clips = assemble(game, rules, marks, Terms {
+    limit: longest_recording,
+    settings: settings_of(tweaks),
+  }).reel.footage.clips
+
   for at, ball in game.balls {
     mark = marks.get(at) else continue
     is_touched = clips.any(clip => clip.start < ball.action.end and ball.action.start < clip.end)
@@ -279,7 +342,10 @@ test "a clip lists each of its reasons once, and has one for every ball" (
   seed: u8,
   tweaks: Tweaks,
 ) {
-  for clip in assemble(Game(invent(seed)), tweaked(tweaks), Map(), Terms { limit: 600 }).clips() {
+  for clip in assemble(Game(invent(seed)), tweaked(tweaks), Map(), Terms {
+    limit: 600,
+    settings: settings_of(tweaks),
+  }).clips() {
     listed = clip.balls.flat_map(ball => clip.reasons_after(ball))
     expect listed.size == clip.reasons.size and clip.reasons.all(reason => listed.has(reason))
     expect clip.balls.all(ball => clip.reasons.any(reason => reason.pick.balls.has(ball)))

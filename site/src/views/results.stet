@@ -97,7 +97,7 @@ view Cuts(cuts: [Decision]) {
     <p class="empty">"Nothing was cut."</p>
   } else {
     <p class="hint preface">
-      "These are in the order that they were tried. Click one to watch it or pin it."
+      "These are in the order that they were first tried. Click one to watch it or pin it."
     </p>
   }
   <ol>
