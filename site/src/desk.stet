@@ -4,10 +4,10 @@ import extra/sortable
 import extra/undo { History }
 import ./cricket/game { Game }
 import ./cricket/invent { invent }
-import ./plan { Limit, Plan, Seed }
-import ./reel/highlights { assemble }
+import ./edition { Limit }
+import ./plan { Plan, Seed }
 import ./reel/picks { Mark }
-import ./reel/terms { Terms }
+import ./reel/terms { Setting }
 import ./rules/rule { Rule }
 import ./unread { Unread }
 
@@ -20,9 +20,17 @@ pub live plan = @saved.value
 // The seed has a value of its own so that the match isn't played again whenever a rule changes.
 pub live seed = @plan.seed
 pub live game = Game(invent(@seed))
-pub live marks = @plan.marks()
-pub live highlights = assemble(@game, @plan.rules, @marks, Terms { limit: @plan.limit })
+pub live edition = @plan.editions[@plan.open]
+pub live terms = @edition.terms()
+pub live marks = @plan.marks(@plan.open)
+pub live highlights = @plan.highlights(@plan.open, @game)
 pub live clips = @highlights.clips()
+
+live starter = Plan.starter()
+
+// Whether the open edition has just the starter rules, each on at 100%.
+pub live has_starter_rules =
+  @plan.rules == @starter.rules and @plan.rules.all(rule => @terms.setting(rule.id) == Setting {})
 
 var history = History<Plan>.new(max_steps: 200)
 pub live can_undo = @history.can_undo()
@@ -62,7 +70,11 @@ pub fn step_forward() {
 
 pub fn open_match(chosen: Seed) { change(it => it.seed = chosen) }
 
-pub fn set_limit(limit: Limit) { change(it => it.limit = limit, is_gesture: true) }
+pub fn set_limit(limit: Limit) { change(it => it.set_limit(limit), is_gesture: true) }
+
+pub fn switch_rule(id: Int, is_on: Bool) {
+  change(it => it.set_setting(id, Setting { ..@terms.setting(id), is_on }))
+}
 
 pub fn change_rule(id: Int, make: fn(edit Rule)) { change(it => it.change_rule(id, make)) }
 
@@ -86,9 +98,14 @@ pub fn move_rule(move: sortable.Move<Int>) {
 
 pub fn set_rank(id: Int, rank: Size) { change(it => it.set_rank(id, rank)) }
 
-pub fn restore_starter_rules() { change(it => it.rules = Plan.starter().rules) }
+pub fn restore_starter_rules() { change(it => it.restore_starter_rules()) }
 
-pub fn toggle_mark(ball: Int, mark: Mark) { change(it => it.toggle_mark(ball, mark)) }
+pub fn toggle_mark(ball: Int, mark: Mark) {
+  change(it => match mark {
+    :pinned => it.toggle_pin(ball)
+    :left_out => it.toggle_left_out(ball)
+  })
+}
 
 live unread = storage.slot("unread-plans", Unread {})
 pub live unread_plans = @unread.value.texts

@@ -1,33 +1,52 @@
-// Everything that an editor chooses. The match and the reel are worked out from this.
+// Everything that an editor chooses. The match and the reels are worked out from this.
 import json { Json }
+import unicode
+import ./cricket/game { Game }
+import ./edition { Edition, Limit, first_name }
+import ./reel/highlights { Highlights, assemble }
 import ./reel/picks { Mark }
+import ./reel/terms { Setting }
+import ./rules/clause { Clause }
 import ./rules/recipes
-import ./rules/rule { Rule }
+import ./rules/rule { Joiner, Padding, Preference, Rule }
 
-pub const shortest_reel = 30
-pub const longest_reel = 1200
+part old_plan
+
+pub const most_editions = 6
 pub const match_count = 999
 pub const colour_count = 10
 
 // A match is known by the seed that it's invented from.
 pub type Seed = Int where 1 <= it <= match_count
-pub type Limit = Int where shortest_reel <= it <= longest_reel
 
 // The first visit opens on this match because it has a hat-trick and a close finish.
 const opening_match = 32
 
 // A mark belongs to one ball of one match.
-pub data MarkedBall { seed: Seed, ball: Int, mark: Mark }
+pub data MatchBall { seed: Seed, ball: Int }
+pub MatchBall is Json
 
-// The rules are in order of priority.
-pub data Plan {
-  seed: Seed = opening_match,
-  limit: Limit = 360,
-  rules: List<Rule> = [],
-  marked: List<MarkedBall> = [],
-} where Set.of(rules.map(rule => rule.id)).size == rules.size
+// The rules are in order of priority, and `open` is the place of the edition that the page shows.
+pub type Plan {
+  pub seed: Seed = opening_match,
+  pub rules: List<Rule> = [],
+  pub readonly left_out: List<MatchBall> = [],
+  pub readonly editions: List<Edition> = [Edition { name: first_name }],
+  pub readonly open: Size = 0,
+}
+  where Set.of(rules.map(rule => rule.id)).size == rules.size
+    and Set.of(editions.map(edition => unicode.name_key(edition.name))).size == editions.size
+  claim @open < @editions.size <= most_editions
+  // No edition has a pin on a ball that's left out.
+  claim every edition in @editions {
+    every ball in edition.pins { not @left_out.has(ball) }
+  }
 
-pub Plan is Json
+pub Plan is Json {
+  is_saved = true
+  version = 2
+  fn upgrade(take saved: PlanV1) -> Plan { saved.as_one_edition() }
+}
 
 pub fn Plan.starter() -> Plan {
   var plan = Plan {}
@@ -41,12 +60,37 @@ pub fn Plan.add(edit self, rule: Rule) -> Int {
   claim @rules[@rules.size - 1]
     == Rule { ..rule, id: result, colour: @rules[@rules.size - 1].colour }
   claim every other in old @rules { other.id != result }
+  claim every edition in @editions {
+    edition.terms().setting(result) == Setting { is_on: true, share: 100 }
+  }
 
   id = (@rules.map(other => other.id).max() else 0) + 1
   colours = List.filled_by(colour_count, colour => Size(colour))
   colour = colours.min_by(colour => @rules.count(other => other.colour == colour)) else 0
   @rules.push(Rule { ..rule, id, colour })
+
+  // A rule that was deleted may have had this id.
+  for edit edition in @editions { edition.settings.swap_remove(id) }
+
   id
+}
+
+pub fn Plan.restore_starter_rules(edit self) {
+  // Every rule is then on at 100%, and each edition keeps all else that's its own.
+  claim @editions.size == old @editions.size and every place, edition in @editions {
+    edition.settings.is_empty()
+      and identical(edition, Edition { ..(old @editions)[place], settings: edition.settings })
+  }
+
+  claim identical(self, Plan { ..old self, rules: @rules, editions: @editions })
+
+  @rules = Plan.starter().rules
+  for edit edition in @editions { edition.settings = Map() }
+}
+
+// All that going back to the starter rules would replace.
+pub fn Plan.rules_and_settings(self) -> (List<Rule>, List<Map<Int, Setting>>) {
+  (@rules, @editions.map(edition => edition.settings))
 }
 
 pub fn Plan.change_rule(edit self, id: Int, change: fn(edit Rule)) {
@@ -68,30 +112,95 @@ pub fn Plan.set_rank(edit self, id: Int, rank: Size) {
   @rules.insert(min(rank, @rules.size), rule)
 }
 
-// The marks on the balls of the match that's open.
-pub fn Plan.marks(self) -> Map<Int, Mark> {
-  claim every ball: Int {
-    result.has(ball) == any entry in @marked { entry.seed == @seed and entry.ball == ball }
-  }
+// The reel of the edition at this place, where `game` is the match that's open.
+pub fn Plan.highlights(self, place: Size, game: Game) -> Highlights {
+  require place < @editions.size
 
-  claim every ball, mark in result { @marked.has(MarkedBall { seed: @seed, ball, mark }) }
-
-  Map.of(@marked.filter(entry => entry.seed == @seed), entry => (entry.ball, entry.mark))
+  assemble(game, @rules, @marks(place), @editions[place].terms())
 }
 
-// Gives a ball this mark in place of any other, or takes the mark off if the ball has it already.
-pub fn Plan.toggle_mark(edit self, ball: Int, mark: Mark) {
-  claim @marks().get(ball)
-    == if (old self).marks().get(ball) == some(mark) { none } else { some(mark) }
+// Nothing differs but the open edition.
+pub spec fn Plan.is_same_elsewhere(self, before: Plan) -> Bool {
+  identical(self, Plan { ..before, editions: @editions })
+    and @editions.size == before.editions.size
+    and every place, edition in @editions {
+      place == @open or identical(edition, before.editions[place])
+    }
+}
 
-  // Nothing changes for another ball, or for the same ball of another match.
-  claim every entry: MarkedBall {
-    if entry.seed != @seed or entry.ball != ball { @marked.has(entry) == (old @marked).has(entry) }
+pub fn Plan.set_limit(edit self, limit: Limit) {
+  claim @is_same_elsewhere(old self)
+
+  @editions[@open].limit = limit
+}
+
+pub fn Plan.set_setting(edit self, id: Int, setting: Setting) {
+  claim @is_same_elsewhere(old self)
+
+  @editions[@open].settings[id] = setting
+}
+
+// The marks that the edition at this place has on the balls of the match that's open.
+pub fn Plan.marks(self, place: Size) -> Map<Int, Mark> {
+  require place < @editions.size
+  claim every ball: Int {
+    (result.get(ball) == some(:pinned))
+      == @editions[place].pins.has(MatchBall { seed: @seed, ball })
   }
 
-  claim identical(self, Plan { ..old self, marked: @marked })
+  claim every ball: Int {
+    (result.get(ball) == some(:left_out)) == @left_out.has(MatchBall { seed: @seed, ball })
+  }
 
-  (seed, had_it) = (@seed, @marks().get(ball) == some(mark))
-  @marked.retain(entry => entry.seed != seed or entry.ball != ball)
-  if not had_it { @marked.push(MarkedBall { seed, ball, mark }) }
+  var marks = Map<Int, Mark>()
+  for entry in @editions[place].pins {
+    if entry.seed == @seed { marks[entry.ball] = :pinned }
+  }
+
+  for entry in @left_out {
+    if entry.seed == @seed { marks[entry.ball] = :left_out }
+  }
+
+  marks
+}
+
+// Pins a ball in the open edition, or takes its pin off. A ball that's left out can't be pinned.
+pub fn Plan.toggle_pin(edit self, ball: Int) {
+  spec toggled = MatchBall { seed: old @seed, ball }
+  claim @is_same_elsewhere(old self)
+  claim every entry: MatchBall {
+    (@editions[@open].pins.has(entry) != (old @editions)[@open].pins.has(entry))
+      == (entry == toggled and not @left_out.has(toggled))
+  }
+
+  chosen = MatchBall { seed: @seed, ball }
+  if not @left_out.has(chosen) { toggle(edit @editions[@open].pins, chosen) }
+}
+
+// Leaves a ball out of every edition, or puts it back.
+pub fn Plan.toggle_left_out(edit self, ball: Int) {
+  spec toggled = MatchBall { seed: old @seed, ball }
+  claim every entry: MatchBall {
+    (@left_out.has(entry) != (old @left_out).has(entry)) == (entry == toggled)
+  }
+
+  // It's then pinned nowhere, and nothing else changes.
+  claim identical(self, Plan { ..old self, left_out: @left_out, editions: @editions })
+  claim @editions.size == old @editions.size and every place, edition in old @editions {
+    identical(@editions[place], Edition { ..edition, pins: @editions[place].pins })
+      and @editions[place].pins == edition.pins.filter(entry => entry != toggled)
+  }
+
+  chosen = MatchBall { seed: @seed, ball }
+  for edit edition in @editions { edition.pins.retain(entry => entry != chosen) }
+
+  toggle(edit @left_out, chosen)
+}
+
+fn toggle(edit balls: List<MatchBall>, ball: MatchBall) {
+  claim every entry: MatchBall {
+    (balls.has(entry) != (old balls).has(entry)) == (entry == ball)
+  }
+
+  if balls.has(ball) { balls.retain(entry => entry != ball) } else { balls.push(ball) }
 }

@@ -50,7 +50,7 @@ pub fn assemble(game: Game, rules: [Rule], marks: Map<Int, Mark>, terms: Terms) 
     every ball: Size {
       result.decisions.count(
         decision => decision.pick.source == source and decision.pick.ball == ball
-      ) == Int(is_picked(source, ball, game, rules, marks))
+      ) == Int(is_picked(source, ball, game, rules, marks, terms))
     }
   }
 
@@ -99,7 +99,9 @@ pub fn assemble(game: Game, rules: [Rule], marks: Map<Int, Mark>, terms: Terms) 
   // A milestone gets one decision for each batter, bowler, partnership, innings or over.
   claim every rank, rule in rules {
     every clause in rule.clauses {
-      if clause is :milestone(goal) { fires_once(goal, rule, :rule(rank), result.decisions, game) }
+      if clause is :milestone(goal) {
+        fires_once(goal, rule, :rule(rank), result.decisions, game, terms)
+      }
     }
   }
 
@@ -124,10 +126,12 @@ pub fn assemble(game: Game, rules: [Rule], marks: Map<Int, Mark>, terms: Terms) 
   proof whole_balls(decisions, game)
   prove every rank, rule in rules {
     every clause in rule.clauses {
-      if clause is :milestone(goal) { fires_once(goal, rule, :rule(rank), decisions, game) }
+      if clause is :milestone(goal) { fires_once(goal, rule, :rule(rank), decisions, game, terms) }
     }
   } by {
-    if clause is :milestone(goal) { milestone_decided(goal, rule, :rule(rank), decisions, game) }
+    if clause is :milestone(goal) {
+      milestone_decided(goal, rule, :rule(rank), decisions, game, terms)
+    }
   }
 
   Highlights { game, reel, decisions }
@@ -149,9 +153,10 @@ spec fn fires_once(
   source: Source,
   decisions: [Decision],
   game: Game,
+  terms: Terms,
 ) -> Bool {
   is_required = rule.joiner == :all_of or rule.clauses.size == 1
-  is_enough = rule.is_on and (rule.joiner == :any_of or rule.clauses.size == 1)
+  is_enough = terms.setting(rule.id).is_on and (rule.joiner == :any_of or rule.clauses.size == 1)
   (if is_required { is_never_repeated(goal, source, decisions, game) })
     and (if is_enough { is_never_missed(goal, source, decisions, game) })
 }

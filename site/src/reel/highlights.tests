@@ -63,8 +63,8 @@ test "a rule's own picks are tried in the order that it prefers" (preference: Pr
 }
 
 test "a rule that's switched off picks nothing" {
-  made =
-    assemble(played("6"), [Rule { ..rule_for(:six), is_on: false }], Map(), Terms { limit: 60 })
+  settings = Map.of([0], id => (id, Setting { is_on: false }))
+  made = assemble(played("6"), [rule_for(:six)], Map(), Terms { limit: 60, settings })
   expect made.decisions.is_empty()
 }
 
@@ -165,7 +165,6 @@ fn tweaked(tweaks: [Tweak]) -> List<Rule> {
   List.filled_by(tweaks.size, rank => Rule {
     ..ready[Int(tweaks[rank].recipe) % ready.size],
     id: tweaks.size - rank,
-    is_on: tweaks[rank].is_on,
     lead_in: tweaks[rank].lead_in,
     run_on: tweaks[rank].run_on,
     preference: tweaks[rank].preference,
@@ -175,7 +174,7 @@ fn tweaked(tweaks: [Tweak]) -> List<Rule> {
 fn settings_of(tweaks: [Tweak]) -> Map<Int, Setting> {
   var settings = Map<Int, Setting>()
   for rank, tweak in tweaks {
-    settings[tweaks.size - rank] = Setting { share: 5 * tweak.share }
+    settings[tweaks.size - rank] = Setting { is_on: tweak.is_on, share: 5 * tweak.share }
   }
 
   settings
@@ -192,15 +191,15 @@ fn marks_near_picks(game: Game, rules: [Rule], drawn: [(u8, Mark)]) -> Map<Int, 
 
 data Wish { source: Source, ball: Int, balls: List<Size>, lead_in: Int, run_on: Int }
 
-fn model_wishes(game: Game, rules: [Rule], marks: Map<Int, Mark>) -> List<Wish> {
+fn model_wishes(game: Game, tweaks: [Tweak], marks: Map<Int, Mark>) -> List<Wish> {
   var wishes = List<Wish>()
   for ball in 0..game.balls.size {
     if marks.get(ball) != some(:pinned) { continue }
     wishes.push(Wish { source: :pin, ball, balls: [ball], lead_in: 4, run_on: 4 })
   }
 
-  for rank, rule in rules {
-    if not rule.is_on { continue }
+  for rank, rule in tweaked(tweaks) {
+    if not tweaks[rank].is_on { continue }
     var first = List<Wish>(), second = List<Wish>()
     for ball, found in rule.findings(game) {
       if not found.holds { continue }
@@ -255,7 +254,7 @@ test "the decisions and the reel agree with a plain model" (
 ) {
   (game, rules) = (Game(invent(seed)), tweaked(tweaks))
   (marks, allowed) = (marks_near_picks(game, rules, drawn), 30 + 4 * Int(limit))
-  wishes = model_wishes(game, rules, marks)
+  wishes = model_wishes(game, tweaks, marks)
   var seconds = Set<Int>(), expected = List<Fate>(), used = List.filled(rules.size, 0)
   for wish in wishes {
     fresh = lacking(wish, game, padding_limit, seconds)

@@ -43,11 +43,11 @@ pub fn Pick.length(self) -> Int {
 }
 
 pub fn by_priority(game: Game, rules: [Rule], marks: Map<Int, Mark>, terms: Terms) -> List<Pick> {
-  claim every pick in result { is_picked(pick.source, pick.ball, game, rules, marks) }
+  claim every pick in result { is_picked(pick.source, pick.ball, game, rules, marks, terms) }
   claim every pick in result { is_as_asked(pick, game, rules, marks, terms) }
   claim every source: Source {
     every ball: Size {
-      if is_picked(source, ball, game, rules, marks) { has_pick(result, source, ball) }
+      if is_picked(source, ball, game, rules, marks, terms) { has_pick(result, source, ball) }
     }
   }
 
@@ -59,15 +59,21 @@ pub fn by_priority(game: Game, rules: [Rule], marks: Map<Int, Mark>, terms: Term
       if pick.source is :rule(earlier) { earlier < rank }
     }
 
-    if rule.is_on { picks.append(picks_of(rule, rank, game, marks, terms)) }
+    if terms.setting(rule.id).is_on { picks.append(picks_of(rule, rank, game, marks, terms)) }
   }
 
   picks
 }
 
 // A pick has a left-out ball only if there's no way to show it without one.
-pub proof fn cut_only_if_needed(pick: Pick, game: Game, rules: [Rule], marks: Map<Int, Mark>, terms: Terms) {
-  require is_picked(pick.source, pick.ball, game, rules, marks)
+pub proof fn cut_only_if_needed(
+  pick: Pick,
+  game: Game,
+  rules: [Rule],
+  marks: Map<Int, Mark>,
+  terms: Terms,
+) {
+  require is_picked(pick.source, pick.ball, game, rules, marks, terms)
   require is_as_asked(pick, game, rules, marks, terms)
   claim pick.is_left_out(marks) != can_be_shown(pick.source, pick.ball, game, rules, marks)
 
@@ -98,10 +104,12 @@ pub spec fn is_picked(
   game: Game,
   rules: [Rule],
   marks: Map<Int, Mark>,
+  terms: Terms,
 ) -> Bool {
   ball < game.balls.size and match source {
     :pin => marks.get(ball) == some(:pinned)
-    :rule(rank) => rank < rules.size and rules[rank].is_on and rules[rank].picks(game, ball)
+    :rule(rank) =>
+      rank < rules.size and terms.setting(rules[rank].id).is_on and rules[rank].picks(game, ball)
   }
 }
 
@@ -134,7 +142,13 @@ spec fn needs_left_out(clause: Clause, game: Game, at: Size, marks: Map<Int, Mar
 
 // A pick has the balls that its source calls for, with that source's padding round each, as far as
 // the padding limit allows.
-pub spec fn is_as_asked(pick: Pick, game: Game, rules: [Rule], marks: Map<Int, Mark>, terms: Terms) -> Bool {
+pub spec fn is_as_asked(
+  pick: Pick,
+  game: Game,
+  rules: [Rule],
+  marks: Map<Int, Mark>,
+  terms: Terms,
+) -> Bool {
   match pick.source {
     :pin => pick.balls == [pick.ball] and is_padded_by(pick, game, pin_padding, pin_padding, terms)
     :rule(rank) => has_balls_of(pick, rules[rank], game, marks)
@@ -175,7 +189,8 @@ spec fn is_needed(other: Size, set_aside: [Clause], rule: Rule, game: Game, at: 
 spec fn is_padded_by(pick: Pick, game: Game, lead_in: Int, run_on: Int, terms: Terms) -> Bool {
   pick.spans.size == pick.balls.size and every i, ball in pick.balls {
     ball < game.balls.size
-      and pick.spans[i].start == max(0, game.balls[ball].action.start - min(lead_in, terms.padding_limit))
+      and pick.spans[i].start
+        == max(0, game.balls[ball].action.start - min(lead_in, terms.padding_limit))
       and pick.spans[i].end == game.balls[ball].action.end + min(run_on, terms.padding_limit)
   }
 }
@@ -268,7 +283,8 @@ fn picks_of(rule: Rule, rank: Size, game: Game, marks: Map<Int, Mark>, terms: Te
   }
 
   findings = rule.findings(game)
-  in_order(findings, rule, game).map(at => pick_at(at, findings[at], rule, rank, game, marks, terms))
+  in_order(findings, rule, game)
+    .map(at => pick_at(at, findings[at], rule, rank, game, marks, terms))
 }
 
 fn pick_at(

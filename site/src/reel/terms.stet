@@ -9,11 +9,11 @@ pub const whole_share = 100
 pub type Share = Int where share_step <= it <= whole_share and it % share_step == 0
 
 // How an edition uses one rule.
-pub data Setting { share: Share = whole_share }
+pub data Setting { is_on: Bool = true, share: Share = whole_share }
 pub Setting is Json
 
-// `limit` is the allowed length, in seconds. The settings are by each rule's id, and a rule that has
-// none gets the default.
+// `limit` is the allowed length, in seconds. The settings are by each rule's id, and a rule that
+// has none gets the default.
 pub data Terms {
   limit: Size,
   padding_limit: Padding = longest_padding,

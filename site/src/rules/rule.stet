@@ -23,7 +23,6 @@ pub data Rule {
   key id: Int = 0,
   name: Text,
   colour: Size = 0,
-  is_on: Bool = true,
   joiner: Joiner = :all_of,
   clauses: List<Clause>,
   lead_in: Padding = 3,

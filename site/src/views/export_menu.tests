@@ -59,8 +59,10 @@ test "a rule that's named in Hindi can be read in the cut list" {
 test "whoever opens the cut list in Excel reads the name that the editor gave" (name: Text) {
   set_time_limit(3m)
   rule = Rule { name, clauses: [:finish(:game)] }
+  var plan = Plan.starter()
+  plan.rules = [rule]
   tab = open_tab("/")
-  tab.store(:local, "plan", json.encode(Plan { rules: [rule] }))
+  tab.store(:local, "plan", json.encode(plan))
   tab.click("Export")
   tab.click("Download the cut list (CSV)")
   [heading, clip] =

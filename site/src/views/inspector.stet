@@ -109,7 +109,7 @@ view Trial(rule: Rule, rank: Size, at: Size) {
 
   <div class="trial">
     <p>
-      <SourceTag source={:rule(rank)}/> if not rule.is_on {
+      <SourceTag source={:rule(rank)}/> if not desk.terms.setting(rule.id).is_on {
         <span class="hint">" is switched off"</span>
       }
     </p>

@@ -53,6 +53,7 @@ test "a pin goes ahead of every rule, and the reel still fits" {
   choose(tab, "Varma hits Ansari for four to cover")
   tab.click("Ball details")
   tab.click("Leave out")
+  tab.click("Leave out")
   tab.click("Pin")
   expect tab.attribute("Leave out", "aria-pressed") == "false"
   expect tab.texts(css(".verdict"))[0] == "In Took 13s of the 30s left."

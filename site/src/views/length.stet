@@ -1,5 +1,5 @@
 import ../desk
-import ../plan { longest_reel, shortest_reel }
+import ../edition { longest_reel, shortest_reel }
 import ../reel/explain { clock, duration }
 
 pub view ReelLength() {
@@ -13,14 +13,14 @@ pub view ReelLength() {
         min={shortest_reel}
         max={longest_reel}
         step="15"
-        aria-valuetext={clock(desk.plan.limit)}
-        value={desk.plan.limit}
+        aria-valuetext={clock(desk.edition.limit)}
+        value={desk.edition.limit}
         on.input={desk.set_limit(value)}
       />
     </label>
     <p class="used">
       <b>{clock(@used)}</b>
-      " of {clock(desk.plan.limit)}, {duration(desk.plan.limit - @used)} spare"
+      " of {clock(desk.edition.limit)}, {duration(desk.edition.limit - @used)} spare"
     </p>
   </div>
 }

@@ -40,7 +40,7 @@ pub view MatchMap() {
       <ScoreChart/>
       if not desk.highlights.decisions_from(:pin).is_empty() { <Lane source={:pin}/> }
       for rank, rule in desk.plan.rules {
-        if rule.is_on { <Lane source={:rule(rank)}/> }
+        if desk.terms.setting(rule.id).is_on { <Lane source={:rule(rank)}/> }
       }
     </div>
   </section>

@@ -65,8 +65,11 @@ fn fifty_or_three_hits() -> BrowserTab {
     ],
   }
 
+  var plan = Plan.starter()
+  (plan.seed, plan.rules) = (31, [rule])
+  plan.set_limit(1200)
   browser = open_tab("/")
-  browser.store(:local, "plan", json.encode(Plan { seed: 31, limit: 1200, rules: [rule] }))
+  browser.store(:local, "plan", json.encode(plan))
   browser
 }
 

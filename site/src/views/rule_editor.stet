@@ -33,7 +33,7 @@ pub view RuleEditor(rule: Rule, rank: Size, on.close) {
     <div class="readback" role="status">
       <p class="sentence">{sentence(rule)}</p>
       <p class="hint summary">
-        if rule.is_on {
+        if desk.terms.setting(rule.id).is_on {
           {summary(desk.highlights.decisions_from(:rule(rank)))}
         } else {
           "Switched off"

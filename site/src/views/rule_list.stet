@@ -4,7 +4,6 @@ import extra/sortable { Sortable }
 import widgets/dialog
 import widgets/menus
 import ../desk
-import ../plan { Plan }
 import ../reel/explain { summary }
 import ../rules/recipes
 import ../rules/rule { Rule }
@@ -61,23 +60,21 @@ action ask_to_restore_starters() {
   skip if running
 
   loop {
-    rules = copy desk.plan.rules
+    at_stake = desk.plan.rules_and_settings()
     is_agreed = await dialog.confirm(
       "Go back to the starter rules?",
-      detail: "{rules.size.with_noun("rule", "rules")} will be replaced. You can undo this until you reload or work in another tab.",
+      detail: "{desk.plan.rules.size.with_noun("rule", "rules")} will be replaced. You can undo this until you reload or work in another tab.",
       accept: "Replace",
       is_destructive: true,
     )
     if not is_agreed { return }
-    if desk.plan.rules == rules { break }
+    if desk.plan.rules_and_settings() == at_stake { break }
   }
 
   desk.restore_starter_rules()
 }
 
 view RuleList() {
-  live starter_rules = Plan.starter().rules
-
   <header>
     <h2>"Rules"</h2>
     <AddRule/>
@@ -99,7 +96,7 @@ view RuleList() {
   >
     view row(rule) { <RuleCard rule={rule}/> }
   </Sortable>
-  if desk.plan.rules != @starter_rules {
+  if not desk.has_starter_rules {
     <button class="small ghost" on.click={ask_to_restore_starters()}>
       "Go back to the starter rules"
     </button>
@@ -109,9 +106,10 @@ view RuleList() {
 view RuleCard(rule: Rule) {
   rank = desk.plan.rules.find_where(other => other.id == rule.id) else return
   decisions = desk.highlights.decisions_from(:rule(rank))
+  setting = desk.terms.setting(rule.id)
   kept = decisions.count(decision => decision.verdict == :kept)
 
-  <div class="rule {tone(:rule(rank))}" class.off={not rule.is_on}>
+  <div class="rule {tone(:rule(rank))}" class.off={not setting.is_on}>
     <button
       class="plain body"
       id="rule-{rule.id}"
@@ -124,15 +122,15 @@ view RuleCard(rule: Rule) {
         <span class="meter">
           <span style.width="{100 * kept / max(1, decisions.size)}%"></span>
         </span>
-        if rule.is_on { {summary(decisions)} } else { "Switched off" }
+        if setting.is_on { {summary(decisions)} } else { "Switched off" }
       </span>
     </button>
     <input
       type="checkbox"
       role="switch"
       aria-label="Use {rule.title()}"
-      checked={rule.is_on}
-      on.change={desk.change_rule(rule.id, it => it.is_on = checked)}
+      checked={setting.is_on}
+      on.change={desk.switch_rule(rule.id, checked)}
     />
   </div>
 }

@@ -49,7 +49,7 @@ view Strip() {
   live length = desk.highlights.reel.length()
   live second = playback.elapsed / 1000
 
-  fn percent(seconds: Int) -> F64 { 100.0 * F64(seconds) / F64(desk.plan.limit) }
+  fn percent(seconds: Int) -> F64 { 100.0 * F64(seconds) / F64(desk.edition.limit) }
 
   <div class="strip">
     for clip in desk.clips {

@@ -5,12 +5,12 @@ import ../desk
 import ../plan { Plan }
 
 pub view UnreadNotices() {
-  live starter_rules = Plan.starter().rules
+  live first_visit = Plan.starter().rules_and_settings()
 
   for text in desk.unread_plans {
     <div class="alert warning" role="alert">
       <p>
-        if desk.plan.rules == @starter_rules {
+        if desk.has_starter_rules or desk.plan.rules_and_settings() == @first_visit {
           "Your saved plan couldn't be read, so this page is showing the starter rules."
         } else {
           "A saved plan couldn't be read, so the rules here took its place."

@@ -40,6 +40,7 @@ proof fn milestone_decided(
   source: Source,
   decisions: [Decision],
   game: Game,
+  terms: Terms,
 ) {
   require rule.clauses.has(:milestone(goal)) and are_distinct(decisions)
   require every decision in decisions {
@@ -47,14 +48,14 @@ proof fn milestone_decided(
   }
 
   require every ball in 0..game.balls.size {
-    if rule.is_on and rule.picks(game, ball) {
+    if terms.setting(rule.id).is_on and rule.picks(game, ball) {
       any decision in decisions {
         decision.pick.source == source and decision.pick.ball == ball
       }
     }
   }
 
-  claim fires_once(goal, rule, source, decisions, game)
+  claim fires_once(goal, rule, source, decisions, game, terms)
 
   never_twice(goal.tally, game.balls, goal.target)
   prove every owner: (Int, Int) {

@@ -1,0 +1,82 @@
+import test_tabs { css, open_tab }
+import ./cricket/invent { invent }
+
+// The page saved this before there were editions. It has the starter rules with "Three big hits"
+// off, a length of 3:00, DEF 2.1 pinned and DEF 13.4 left out.
+const saved_text = `{"seed":32,"limit":180,"rules":[`
+  + `{"id":1,"name":"The finish","colour":0,"is_on":true,"joiner":"all_of","clauses":[`
+  + `{"finish":"game"}],"lead_in":8,"run_on":10,"preference":"alternate"},`
+  + `{"id":2,"name":"Hat-trick","colour":1,"is_on":true,"joiner":"all_of","clauses":[`
+  + `{"sequence":{"event":"bowlers_wicket","count":3,"slack":0,"scope":"bowler"}}],`
+  + `"lead_in":5,"run_on":6,"preference":"alternate"},`
+  + `{"id":3,"name":"Fifty up","colour":2,"is_on":true,"joiner":"all_of","clauses":[`
+  + `{"milestone":{"tally":"batter_runs","target":50}}],`
+  + `"lead_in":4,"run_on":7,"preference":"alternate"},`
+  + `{"id":4,"name":"Three big hits","colour":3,"is_on":false,"joiner":"all_of","clauses":[`
+  + `{"sequence":{"event":"boundary","count":3,"slack":0,"scope":"anyone"}}],`
+  + `"lead_in":7,"run_on":6,"preference":"latest"},`
+  + `{"id":5,"name":"Wickets","colour":4,"is_on":true,"joiner":"all_of","clauses":[`
+  + `{"happening":{"event":"wicket","is_negated":false}}],`
+  + `"lead_in":3,"run_on":4,"preference":"alternate"},`
+  + `{"id":6,"name":"Sixes","colour":5,"is_on":true,"joiner":"all_of","clauses":[`
+  + `{"happening":{"event":"six","is_negated":false}}],`
+  + `"lead_in":2,"run_on":2,"preference":"alternate"},`
+  + `{"id":7,"name":"Fours","colour":6,"is_on":true,"joiner":"all_of","clauses":[`
+  + `{"happening":{"event":"four","is_negated":false}}],`
+  + `"lead_in":2,"run_on":1,"preference":"alternate"}],`
+  + `"marked":[{"seed":32,"ball":12,"mark":"pinned"},{"seed":32,"ball":84,"mark":"left_out"}]}`
+
+test "an old plan loads with no notice, as one edition with the reel that it had" with test_tabs {
+  tab = open_tab("/")
+  tab.store(:local, "plan", saved_text, is_heard: false)
+  tab.reload()
+  expect tab.count(css(".alert")) == 0 and not tab.is_checked("Use Three big hits")
+  expect tab.is_visible("Clips (13)") and tab.is_visible("Cuts (52)")
+  expect tab.texts(css(".used")) == ["2:59 of 3:00, 1s spare"]
+  clips = tab.texts(css(".clip .times .end"))
+  expect clips[0] == "00:03:29–00:03:42"
+
+  // This saves it in the new form.
+  tab.click("Next match")
+  tab.click("Previous match")
+  tab.reload()
+  expect tab.count(css(".alert")) == 0 and tab.texts(css(".clip .times .end")) == clips
+}
+
+// The digest came from the program as it was before editions.
+test "an old plan has exactly the clips that it had, in every match" {
+  set_time_limit(2m)
+  var plan = json.decode_saved<Plan>(saved_text), digest = 0
+  expect plan.rules == Plan.starter().rules
+  for seed in 1..=match_count {
+    plan.seed = seed
+    for clip in plan.highlights(0, Game(invent(seed))).reel.footage.clips {
+      digest = ((digest * 10_007 + clip.start) * 10_007 + clip.end) % 1_000_000_007
+    }
+  }
+
+  expect digest == 547_492_372
+}
+
+test "an old rule loses nothing but its switch" (rule: RuleV1) {
+  was = json.encode(PlanV1 { rules: [rule] }).replace(`,"is_on":` + "{rule.is_on}", "")
+  expect was.contains(json.encode(rule.without_switch()))
+}
+
+type Few = Int where 1 <= it <= 3
+
+test "each match keeps the marks that it had" (drawn: List<(Few, Few, Mark)>, seed: Few) {
+  marked = drawn.map(entry => MarkedBall { seed: entry.0, ball: entry.1, mark: entry.2 })
+  var plan = json.decode_saved<Plan>(json.encode(PlanV1 { marked }))
+  plan.seed = seed
+  expect plan.marks(0)
+    == Map.of(marked.filter(entry => entry.seed == seed), entry => (entry.ball, entry.mark))
+}
+
+test "a saved plan that marks a ball twice goes by the later mark, which one press takes off" {
+  marked = [Mark.pinned, :left_out].map(mark => MarkedBall { seed: 1, ball: 5, mark })
+  var plan = PlanV1 { seed: 1, marked }.as_one_edition()
+  expect plan.marks(0).get(5) == some(:left_out)
+  plan.toggle_left_out(5)
+  expect plan.left_out.is_empty() and plan.editions[0].pins.is_empty()
+}
