@@ -2,9 +2,13 @@
 select { width: auto; max-width: 100%; field-sizing: content; text-overflow: ellipsis }
 input { width: 4.6em }
 input:has(+ .refusal) { border-color: var(--destructive); outline-color: var(--destructive) }
-.refusal { flex-basis: 100% }
+
+/* A refusal can appear in the middle of a click, so it has a line kept for it and moves nothing. */
+.clause:has(input) { padding-bottom: 1.9em }
+.refusal { position: absolute; bottom: 3px; left: 10px }
 
 .clause {
+  position: relative;
   padding: 3px 4px 10px 10px;
   border: 1px solid var(--border);
   border-radius: 8px;

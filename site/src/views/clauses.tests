@@ -70,6 +70,17 @@ test "each number's field takes all of the range that it gives, and gives it for
   }
 }
 
+test "a refusal moves nothing, so the click that leaves the field doesn't miss" {
+  tab = open_tab("/")
+  tab.resize(1280, 900)
+  tab.click("Edit Fifty up")
+  top = tab.bounding_box("Add clause").y
+  tab.type("Milestone", "-1")
+  tab.click("Add clause")
+  expect tab.count(role(:alert)) == 1 and tab.is_visible("Situation")
+  expect tab.bounding_box("Add clause").y == top
+}
+
 test "the range stays by the field that refused a number, until that field's number changes" {
   tab = open_tab("/")
   tab.click("Edit Fifty up")
