@@ -2,6 +2,7 @@ import widgets/dialog
 import widgets/toasts
 import widgets/tooltips
 import ./desk
+import ./views/editions { Editions }
 import ./views/keys
 import ./views/length { ReelLength }
 import ./views/match_map { MatchMap }
@@ -27,10 +28,12 @@ view Page() {
     <RulesPane/>
     <main class="pane stage-pane">
       <UnreadNotices/>
-      <Monitor/>
-      <Transport/>
-      <ReelLength/>
-      <MatchMap/>
+      <Editions>
+        <Monitor/>
+        <Transport/>
+        <ReelLength/>
+        <MatchMap/>
+      </Editions>
     </main>
     <Results/>
     <keys.Help/>

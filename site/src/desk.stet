@@ -23,7 +23,10 @@ pub live game = Game(invent(@seed))
 pub live edition = @plan.editions[@plan.open]
 pub live terms = @edition.terms()
 pub live marks = @plan.marks(@plan.open)
-pub live highlights = @plan.highlights(@plan.open, @game)
+
+// There's a reel for each edition, and `highlights` is the open one's.
+pub live reels = List.filled_by(@plan.editions.size, place => @plan.highlights(place, @game))
+pub live highlights = @reels[@plan.open]
 pub live clips = @highlights.clips()
 
 live starter = Plan.starter()
@@ -69,6 +72,8 @@ pub fn step_forward() {
 }
 
 pub fn open_match(chosen: Seed) { change(it => it.seed = chosen) }
+
+pub fn open_edition(place: Size) { change(it => it.open_edition(place)) }
 
 pub fn set_limit(limit: Limit) { change(it => it.set_limit(limit), is_gesture: true) }
 

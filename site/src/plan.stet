@@ -51,7 +51,21 @@ pub Plan is Json {
 pub fn Plan.starter() -> Plan {
   var plan = Plan {}
   for rule in recipes.starters { _ = plan.add(rule) }
-  plan
+  (big_hits, wickets) = (plan.id_of("Three big hits"), plan.id_of("Wickets"))
+
+  var short = Edition { name: "Short", limit: 180, padding_limit: 2 }
+  short.settings[big_hits] = Setting { share: 20 }
+  short.settings[wickets] = Setting { share: 40 }
+
+  var social = Edition { name: "Social", limit: 60, padding_limit: 1 }
+  social.settings[big_hits] = Setting { is_on: false }
+  social.settings[wickets] = Setting { share: 40 }
+
+  Plan { rules: plan.rules, editions: [Edition { name: first_name }, short, social] }
+}
+
+fn Plan.id_of(self, name: Str) -> Int {
+  @rules.first_where(rule => rule.name == name)?.id else panic("there's no such starter rule")
 }
 
 // Adds a rule at the lowest priority, in the least used colour, and returns its id.
@@ -117,6 +131,13 @@ pub fn Plan.highlights(self, place: Size, game: Game) -> Highlights {
   require place < @editions.size
 
   assemble(game, @rules, @marks(place), @editions[place].terms())
+}
+
+pub fn Plan.open_edition(edit self, place: Size) {
+  require place < @editions.size
+  claim identical(self, Plan { ..old self, open: place })
+
+  @open = place
 }
 
 // Nothing differs but the open edition.
