@@ -7,8 +7,8 @@ import ./cricket/invent { invent }
 import ./edition { Limit }
 import ./plan { Plan, Seed }
 import ./reel/picks { Mark }
-import ./reel/terms { Setting }
-import ./rules/rule { Rule }
+import ./reel/terms { Setting, Share }
+import ./rules/rule { Padding, Rule }
 import ./unread { Unread }
 
 const plan_key = "plan"
@@ -76,6 +76,14 @@ pub fn open_match(chosen: Seed) { change(it => it.seed = chosen) }
 pub fn open_edition(place: Size) { change(it => it.open_edition(place)) }
 
 pub fn set_limit(limit: Limit) { change(it => it.set_limit(limit), is_gesture: true) }
+
+pub fn set_padding_limit(seconds: Padding) {
+  change(it => it.set_padding_limit(seconds), is_gesture: true)
+}
+
+pub fn set_share(id: Int, share: Share) {
+  change(it => it.set_setting(id, Setting { ..@terms.setting(id), share }), is_gesture: true)
+}
 
 pub fn switch_rule(id: Int, is_on: Bool) {
   change(it => it.set_setting(id, Setting { ..@terms.setting(id), is_on }))

@@ -155,6 +155,12 @@ pub fn Plan.set_limit(edit self, limit: Limit) {
   @editions[@open].limit = limit
 }
 
+pub fn Plan.set_padding_limit(edit self, seconds: Padding) {
+  claim @is_same_elsewhere(old self)
+
+  @editions[@open].padding_limit = seconds
+}
+
 pub fn Plan.set_setting(edit self, id: Int, setting: Setting) {
   claim @is_same_elsewhere(old self)
 

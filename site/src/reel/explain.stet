@@ -1,5 +1,5 @@
 // Says in words why each moment is in the reel, or isn't.
-import ../rules/rule { Rule }
+import ../rules/rule { Padding, Rule }
 import ./highlights { Clip, Decision }
 import ./picks { Source }
 
@@ -74,6 +74,18 @@ pub fn summary(decisions: [Decision]) -> Text {
   seconds =
     decisions.filter(decision => decision.verdict == :kept).sum(decision => decision.fit.needed)
   "{kept} of {decisions.size} in the reel, adding {duration(seconds)}"
+}
+
+// What an edition's padding limit does to a rule, if it does anything.
+pub fn shortening(rule: Rule, edition: Str, limit: Padding) -> Text? {
+  shortened = match (rule.lead_in > limit, rule.run_on > limit) {
+    (true, true) => "lead-in and the run-on"
+    (true, false) => "lead-in"
+    (false, true) => "run-on"
+    (false, false) => return none
+  }
+
+  "In {edition}, the padding limit shortens the {shortened} to {limit}s."
 }
 
 pub fn clip_showing(clips: [Clip], ball: Size) -> Size? {

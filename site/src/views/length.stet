@@ -1,6 +1,7 @@
 import ../desk
 import ../edition { longest_reel, shortest_reel }
 import ../reel/explain { clock, duration }
+import ../rules/rule { longest_padding }
 
 pub view ReelLength() {
   live used = desk.highlights.reel.length()
@@ -22,5 +23,18 @@ pub view ReelLength() {
       <b>{clock(@used)}</b>
       " of {clock(desk.edition.limit)}, {duration(desk.edition.limit - @used)} spare"
     </p>
+    <div class="padding-limit">
+      <label>
+        <span>"Padding limit"</span>
+        <input
+          type="range"
+          min="0"
+          max={longest_padding}
+          value={desk.edition.padding_limit}
+          on.input={desk.set_padding_limit(value)}
+        />
+      </label>
+      <b>"{desk.edition.padding_limit}s"</b>
+    </div>
   </div>
 }

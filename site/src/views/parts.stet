@@ -3,8 +3,10 @@ import ../cricket/ball { Ball }
 import ../cricket/commentary { symbol }
 import ../desk
 import ../plan { colour_count }
-import ../reel/explain { source_title }
+import ../reel/explain { source_title, summary }
 import ../reel/picks { Source }
+import ../reel/terms { whole_share }
+import ../rules/rule { Rule }
 
 // The class that sets `--tone` to a source's colour.
 pub fn tone(source: Source) -> HtmlName {
@@ -13,6 +15,14 @@ pub fn tone(source: Source) -> HtmlName {
 }
 
 pub fn title(source: Source) -> Text { source_title(source, desk.plan.rules) }
+
+// How a rule fares in the open edition.
+pub fn rule_summary(rule: Rule, rank: Size) -> Text {
+  setting = desk.terms.setting(rule.id)
+  decisions = desk.highlights.decisions_from(:rule(rank))
+  fared: Text = if setting.is_on { summary(decisions) } else { "Switched off" }
+  if setting.share < whole_share { "{fared} ({setting.share}% share)" } else { fared }
+}
 
 pub view SourceTag(source: Source) {
   <span class="source {tone(source)}">{title(source)}</span>

@@ -1,7 +1,7 @@
 .editor { display: grid; grid-template-columns: minmax(0, 1fr); gap: 10px }
 header { display: flex; justify-content: space-between }
 h3 { margin: 8px 0 0; font-size: 0.95rem }
-p { margin: 0 }
+p { margin: 0; overflow-wrap: anywhere }
 
 .name { color: var(--tone); font-size: 1.1rem; font-weight: 650 }
 
@@ -14,11 +14,11 @@ p { margin: 0 }
   background: var(--card);
 }
 
-.padding {
+.padding, .share {
   display: grid;
-  grid-template-columns: 4.2em minmax(0, 1fr) 2.4em;
+  grid-template-columns: 4.2em minmax(0, 1fr) 2.8em;
   align-items: center;
   gap: 8px;
 }
 
-.padding b { text-align: right }
+.padding b, .share b { text-align: right }

@@ -1,11 +1,12 @@
 // Edits one rule. There's no Save, since each change goes straight into the reel.
 import icons { Icon }
 import ../desk
-import ../reel/explain { summary }
+import ../reel/explain { duration, shortening }
+import ../reel/terms { share_step, whole_share }
 import ../rules/rule { Padding, Preference, Rule, longest_padding }
 import ../rules/wording { sentence }
 import ./clauses { Clauses }
-import ./parts { tone }
+import ./parts { rule_summary, tone }
 
 pub view RuleEditor(rule: Rule, rank: Size, on.close) {
   fn delete() {
@@ -32,17 +33,12 @@ pub view RuleEditor(rule: Rule, rank: Size, on.close) {
     />
     <div class="readback" role="status">
       <p class="sentence">{sentence(rule)}</p>
-      <p class="hint summary">
-        if desk.terms.setting(rule.id).is_on {
-          {summary(desk.highlights.decisions_from(:rule(rank)))}
-        } else {
-          "Switched off"
-        }
-      </p>
+      <p class="hint summary">{rule_summary(rule, rank)}</p>
     </div>
     <Clauses rule={rule}/>
     <Timing rule={rule}/>
     <Priority rule={rule} rank={rank}/>
+    <ShareSlider rule={rule}/>
   </div>
 }
 
@@ -58,6 +54,9 @@ view Timing(rule: Rule) {
     seconds={rule.run_on}
     on.set={desk.adjust_rule(rule.id, it => it.run_on = value)}
   />
+  if shortening(rule, desk.edition.name, desk.edition.padding_limit) is some(note) {
+    <p class="hint shortening">{note}</p>
+  }
 }
 
 view Priority(rule: Rule, rank: Size) {
@@ -82,6 +81,29 @@ view Priority(rule: Rule, rank: Size) {
       for choice in Preference.all { <option value={choice.name}>{choice.label}</option> }
     </select>
   </label>
+}
+
+view ShareSlider(rule: Rule) {
+  share = desk.terms.setting(rule.id).share
+
+  <div class="share">
+    <span aria-hidden="true">"Share"</span>
+    <input
+      type="range"
+      aria-label="Share"
+      aria-valuetext="{share}%"
+      min={share_step}
+      max={whole_share}
+      step={share_step}
+      value={share}
+      on.input={desk.set_share(rule.id, value)}
+    />
+    <b>"{share}%"</b>
+  </div>
+  <p class="hint allowance">
+    "In {desk.edition.name}, its allowance is {duration(desk.terms.allowance(rule.id))}."
+    if share < whole_share { " Picks past that wait until every rule has had its turn." }
+  </p>
 }
 
 view PaddingSlider(label: Str, seconds: Padding, on.set: Padding) {

@@ -1,4 +1,5 @@
-import test_tabs { css, open_tab }
+import test_tabs { BrowserTab, css, open_tab }
+import ./edition_steps { clip_times, first_visit, listed, open_edition, totals }
 
 with test_tabs
 
@@ -79,4 +80,91 @@ test "a rule that gets the id of one that was undone doesn't open by itself" {
   tab.click("Undo")
   tab.click("Undo")
   expect tab.texts(css(".title")).last() == "7. Fours"
+}
+
+// "The finish" has a lead-in of 8 and a run-on of 10, and "Fours" has 2 and 1.
+test "the editor says what the padding limit shortens, and the rule keeps its own padding" {
+  tab = open_tab("/")
+  tab.click("Edit The finish")
+  expect tab.count(css(".shortening")) == 0
+  tab.type("Padding limit", "8")
+  expect tab.is_visible("In Highlights, the padding limit shortens the run-on to 8s.")
+  tab.type("Padding limit", "0")
+  expect tab.is_visible(
+    "In Highlights, the padding limit shortens the lead-in and the run-on to 0s."
+  )
+  expect clip_times(tab).last() == "01:07:18–01:07:23" and tab.value("Run-on") == "10"
+  expect listed(tab)[1..] == first_visit[1..]
+
+  tab.click("All rules")
+  tab.click("Edit Fours")
+  open_edition(tab, "Social")
+  expect tab.is_visible("In Social, the padding limit shortens the lead-in to 1s.")
+  open_edition(tab, "Short")
+  expect tab.count(css(".shortening")) == 0
+}
+
+fn set_share(tab: BrowserTab, name: Str, share: Int) {
+  tab.click("Edit {name}")
+  tab.type("Share", "{share}")
+  tab.click("All rules")
+}
+
+test "a share makes room for the rules below, in its own edition" {
+  tab = open_tab("/")
+  open_edition(tab, "Short")
+  expect tab.texts(css(".summary"))[3..5] == [
+    "1 of 3 in the reel, adding 27s (20% share)",
+    "11 of 11 in the reel, adding 1:12 (40% share)",
+  ]
+  expect tab.is_visible("Three big hits at KOM 19.1, in")
+    and tab.is_visible("Sixes at DEF 16.4, in")
+  tab.click("Cuts (45)")
+  expect tab.texts(css(".cut .why"))[0]
+    == "Three big hits Balls 16.2, 16.3 and 16.4."
+      + " It waited, since it needed 27s and its rule had used 27s of its 36s allowance."
+      + " Second turn: Needed 18s, but the reel had only 1s left by then."
+      + " The ball itself is still in clip 10."
+
+  set_share(tab, "Three big hits", 100)
+  summaries = tab.texts(css(".summary"))
+  expect summaries[3] == "3 of 3 in the reel, adding 1:03" and summaries[4].starts_with("9 of 11")
+  expect listed(tab)[0] == first_visit[0] and listed(tab)[2] == first_visit[2]
+}
+
+fn social_without(names: List<Text>) -> BrowserTab {
+  tab = open_tab("/")
+  open_edition(tab, "Social")
+  for name in names { tab.click("Use {name}") }
+  tab
+}
+
+test "the picks that waited take the time that's left, in the same order" {
+  tab = social_without(["The finish", "Hat-trick", "Fifty up", "Fours"])
+  set_share(tab, "Wickets", 50)
+  set_share(tab, "Sixes", 20)
+  expect totals(tab) == "Clips (8), Cuts (13), 0:56" and tab.is_visible("Sixes at KOM 18.6, in")
+  expect tab.count(css(".clip", showing: "It waited")) == 3
+  for (ball, left) in [("KOM 0.2", 25), ("DEF 13.4", 18), ("DEF 13.3", 11)] {
+    expect tab.texts(css(".clip", showing: ball))[0]
+      .ends_with("had used 28s of its 30s allowance. Second turn: Took 7s of the {left}s left.")
+  }
+
+  set_share(tab, "Sixes", 100)
+  expect tab.texts(css(".summary"))[4..6]
+    == ["4 of 11 in the reel, adding 28s (50% share)", "4 of 10 in the reel, adding 28s"]
+}
+
+test "an allowance is rounded down" {
+  tab = social_without(["The finish", "Hat-trick", "Fifty up"])
+  tab.type("Allowed length", "135")
+  set_share(tab, "Wickets", 10)
+  expect tab.texts(css(".summary"))[4..] == [
+    "1 of 11 in the reel, adding 7s (10% share)",
+    "10 of 10 in the reel, adding 1:10",
+    "8 of 41 in the reel, adding 56s",
+  ]
+  expect tab.is_visible("Wickets at KOM 4.1, in") and listed(tab)[2] == "Social 2:13"
+  tab.click("Edit Wickets")
+  expect tab.texts(css(".allowance"))[0].starts_with("In Social, its allowance is 13s.")
 }

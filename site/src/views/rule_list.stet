@@ -4,11 +4,10 @@ import extra/sortable { Sortable }
 import widgets/dialog
 import widgets/menus
 import ../desk
-import ../reel/explain { summary }
 import ../rules/recipes
 import ../rules/rule { Rule }
 import ../rules/wording { sentence }
-import ./parts { tone }
+import ./parts { rule_summary, tone }
 import ./rule_editor { RuleEditor }
 
 // The rule that's open in the editor, which takes the list's place.
@@ -84,6 +83,7 @@ view RuleList() {
   } else {
     <p class="hint">
       "The reel fills from the top. Drag a rule to change its priority, or click it to edit."
+      " Each edition has its own switches and shares."
     </p>
   }
   <Sortable
@@ -122,7 +122,7 @@ view RuleCard(rule: Rule) {
         <span class="meter">
           <span style.width="{100 * kept / max(1, decisions.size)}%"></span>
         </span>
-        if setting.is_on { {summary(decisions)} } else { "Switched off" }
+        {rule_summary(rule, rank)}
       </span>
     </button>
     <input
