@@ -56,6 +56,9 @@
 .stage-pane { grid-area: stage }
 .results-pane { grid-area: results; gap: 0; padding: 0; border-left: 1px solid var(--border) }
 
+/* An edition's name may be of any length. */
+.editions [role="tab"] { max-width: 100%; height: auto; text-align: left }
+
 .hint { margin: 0; color: var(--muted-foreground); font-size: 0.86rem }
 
 @media (max-width: 1120px) {

@@ -5,7 +5,7 @@ import extra/undo { History }
 import ./cricket/game { Game }
 import ./cricket/invent { invent }
 import ./edition { Limit }
-import ./plan { Plan, Seed }
+import ./plan { NameRefusal, Plan, Seed }
 import ./reel/picks { Mark }
 import ./reel/terms { Setting, Share }
 import ./rules/rule { Padding, Rule }
@@ -74,6 +74,16 @@ pub fn step_forward() {
 pub fn open_match(chosen: Seed) { change(it => it.seed = chosen) }
 
 pub fn open_edition(place: Size) { change(it => it.open_edition(place)) }
+
+pub fn add_edition() { change(it => it.add_edition()) }
+
+pub fn delete_edition() { change(it => it.delete_edition()) }
+
+pub fn rename_edition(place: Size, typed: Str) -> NameRefusal? {
+  var refusal: NameRefusal? = none
+  change(it => refusal = it.rename_edition(place, typed))
+  refusal
+}
 
 pub fn set_limit(limit: Limit) { change(it => it.set_limit(limit), is_gesture: true) }
 

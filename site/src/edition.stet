@@ -27,3 +27,8 @@ pub const first_name: Name = "Highlights"
 pub fn Edition.terms(self) -> Terms {
   Terms { limit: @limit, padding_limit: @padding_limit, settings: @settings }
 }
+
+// Case and outer spaces make no difference.
+pub fn Edition.is_named(self, name: Str) -> Bool {
+  unicode.name_key(@name) == unicode.name_key(name)
+}

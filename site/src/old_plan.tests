@@ -1,5 +1,6 @@
 import test_tabs { css, open_tab }
 import ./cricket/invent { invent }
+import ./views/edition_steps { clip_times, listed }
 
 // The page saved this before there were editions. It has the starter rules with "Three big hits"
 // off, a length of 3:00, DEF 2.1 pinned and DEF 13.4 left out.
@@ -33,14 +34,17 @@ test "an old plan loads with no notice, as one edition with the reel that it had
   expect tab.count(css(".alert")) == 0 and not tab.is_checked("Use Three big hits")
   expect tab.is_visible("Clips (13)") and tab.is_visible("Cuts (52)")
   expect tab.texts(css(".used")) == ["2:59 of 3:00, 1s spare"]
-  clips = tab.texts(css(".clip .times .end"))
+  expect listed(tab) == ["Highlights 2:59"] and tab.is_disabled("Delete edition")
+  expect tab.value("Padding limit") == "10"
+  expect not tab.texts(css(".summary")).any(summary => summary.contains("%"))
+  clips = clip_times(tab)
   expect clips[0] == "00:03:29–00:03:42"
 
   // This saves it in the new form.
   tab.click("Next match")
   tab.click("Previous match")
   tab.reload()
-  expect tab.count(css(".alert")) == 0 and tab.texts(css(".clip .times .end")) == clips
+  expect tab.count(css(".alert")) == 0 and clip_times(tab) == clips
 }
 
 // The digest came from the program as it was before editions.

@@ -2,7 +2,7 @@
 import json { Json }
 import unicode
 import ./cricket/game { Game }
-import ./edition { Edition, Limit, first_name }
+import ./edition { Edition, Limit, Name, first_name }
 import ./reel/highlights { Highlights, assemble }
 import ./reel/picks { Mark }
 import ./reel/terms { Setting }
@@ -140,29 +140,82 @@ pub fn Plan.open_edition(edit self, place: Size) {
   @open = place
 }
 
-// Nothing differs but the open edition.
-pub spec fn Plan.is_same_elsewhere(self, before: Plan) -> Bool {
+// Adds a copy of the open edition after the others, and opens it.
+pub fn Plan.add_edition(edit self) {
+  require @editions.size < most_editions
+  claim identical(self, Plan { ..old self, editions: @editions, open: old @editions.size })
+  claim @editions.size == @open + 1 and identical(@editions[..@open], (old @editions)[..])
+  claim identical(@editions[@open], Edition {
+    ..(old @editions)[old @open],
+    name: @editions[@open].name,
+  })
+
+  original = copy @editions[@open]
+  var name = "{original.name} copy", number = 1
+  while @editions.any(other => other.is_named(name)) {
+    number += 1
+    name = "{original.name} copy {number}"
+  }
+
+  @editions.push(Edition { ..original, name })
+  @open = @editions.size - 1
+}
+
+// Deletes the open edition, and opens the one that takes its place, or else the last.
+pub fn Plan.delete_edition(edit self) {
+  require @editions.size > 1
+  claim identical(self, Plan { ..old self, editions: @editions, open: @open })
+  claim identical(@editions[..], (old @editions).without(old @open))
+
+  @editions.remove(@open)
+  @open = min(@open, @editions.size - 1)
+}
+
+pub type NameRefusal = blank | taken(by_edition: Text)
+
+pub fn Plan.rename_edition(edit self, place: Size, typed: Str) -> NameRefusal? {
+  require place < @editions.size
+  spec trimmed = unicode.trim(typed)
+  claim (result is none)
+    == (not trimmed.is_empty() and every at, other in old @editions {
+      at == place or unicode.name_key(other.name) != unicode.name_key(trimmed)
+    })
+
+  claim if result is none { @editions[place].name == trimmed } else { identical(self, old self) }
+  claim @is_same_but_for(place, old self)
+
+  name = Name.of(unicode.trim(typed)) else return :blank
+  for at, other in @editions {
+    if at != place and other.is_named(name) { return :taken(other.name) }
+  }
+
+  @editions[place].name = name
+  none
+}
+
+// Nothing differs but the edition at this place.
+pub spec fn Plan.is_same_but_for(self, changed: Int, before: Plan) -> Bool {
   identical(self, Plan { ..before, editions: @editions })
     and @editions.size == before.editions.size
     and every place, edition in @editions {
-      place == @open or identical(edition, before.editions[place])
+      place == changed or identical(edition, before.editions[place])
     }
 }
 
 pub fn Plan.set_limit(edit self, limit: Limit) {
-  claim @is_same_elsewhere(old self)
+  claim @is_same_but_for(@open, old self)
 
   @editions[@open].limit = limit
 }
 
 pub fn Plan.set_padding_limit(edit self, seconds: Padding) {
-  claim @is_same_elsewhere(old self)
+  claim @is_same_but_for(@open, old self)
 
   @editions[@open].padding_limit = seconds
 }
 
 pub fn Plan.set_setting(edit self, id: Int, setting: Setting) {
-  claim @is_same_elsewhere(old self)
+  claim @is_same_but_for(@open, old self)
 
   @editions[@open].settings[id] = setting
 }
@@ -194,7 +247,7 @@ pub fn Plan.marks(self, place: Size) -> Map<Int, Mark> {
 // Pins a ball in the open edition, or takes its pin off. A ball that's left out can't be pinned.
 pub fn Plan.toggle_pin(edit self, ball: Int) {
   spec toggled = MatchBall { seed: old @seed, ball }
-  claim @is_same_elsewhere(old self)
+  claim @is_same_but_for(@open, old self)
   claim every entry: MatchBall {
     (@editions[@open].pins.has(entry) != (old @editions)[@open].pins.has(entry))
       == (entry == toggled and not @left_out.has(toggled))

@@ -6,3 +6,5 @@
 small { flex: none; color: var(--muted-foreground) }
 
 .open-edition { display: flex; flex: 1 0 auto; flex-direction: column; gap: 12px; padding: 0 }
+.tools { display: flex; margin-left: auto }
+.refusal { margin: 0; overflow-wrap: anywhere }
