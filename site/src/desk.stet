@@ -29,6 +29,15 @@ pub live reels = List.filled_by(@plan.editions.size, place => @plan.highlights(p
 pub live highlights = @reels[@plan.open]
 pub live clips = @highlights.clips()
 
+pub fn editions_showing(ball: Size) -> List<Text> {
+  var names = List<Text>()
+  for place, made in @reels {
+    if made.shows_ball(ball) { names.push(@plan.editions[place].name) }
+  }
+
+  names
+}
+
 live starter = Plan.starter()
 
 // Whether the open edition has just the starter rules, each on at 100%.

@@ -88,6 +88,12 @@ pub fn shortening(rule: Rule, edition: Str, limit: Padding) -> Text? {
   "In {edition}, the padding limit shortens the {shortened} to {limit}s."
 }
 
+pub fn shown_in(editions: [Text]) -> Text {
+  last = editions.last() else return "No edition shows this ball."
+  if editions.size == 1 { return "Shown in {last}." }
+  "Shown in {editions[..editions.size - 1].join(", ")} and {last}."
+}
+
 pub fn clip_showing(clips: [Clip], ball: Size) -> Size? {
   claim match result {
     some(number) => any clip in clips { clip.number == number and clip.balls.has(ball) }

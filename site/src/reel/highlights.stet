@@ -266,6 +266,12 @@ fn decide(pick: Pick, fit: Fit, marks: Map<Int, Mark>) -> Decision {
   Decision { pick, verdict, fit }
 }
 
+pub fn Highlights.shows_ball(self, ball: Size) -> Bool {
+  claim result == is_kept_ball(@decisions, ball)
+
+  @decisions.any(decision => decision.verdict == :kept and decision.pick.balls.has(ball))
+}
+
 pub fn Highlights.decisions_from(self, source: Source) -> List<Decision> {
   @decisions.filter(decision => decision.pick.source == source)
 }

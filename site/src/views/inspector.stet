@@ -1,9 +1,10 @@
 // All about one ball: the facts that were derived for it, and what each rule made of them.
 import icons { Icon }
+import widgets/toasts
 import ../cricket/commentary { headline, reference }
 import ../desk
 import ../playback
-import ../reel/explain { clip_showing }
+import ../reel/explain { clip_showing, shown_in }
 import ../reel/picks { Mark, Source }
 import ../rules/rule { Rule }
 import ../rules/wording { capitalized, evidence, phrase }
@@ -40,12 +41,14 @@ pub view Inspector(at: Size) {
       </button>
     </header>
     <h2><BallMark ball={ball}/><span class="headline">{headline(desk.game, at)}</span></h2>
+    <p class="shown-in">{shown_in(desk.editions_showing(at))}</p>
     <div class="buttons">
       <MarkButtons at={at}/>
       <button class="small" on.click={playback.replay_ball(at)}>
         <Icon name={icons.rotate_ccw}/>"Replay"
       </button>
     </div>
+    <PinRefusal at={at}/>
     <StateOfPlay at={at}/>
     <h3>"What each rule made of it"</h3>
     if desk.marks.get(at) == some(:pinned) {
@@ -55,17 +58,30 @@ pub view Inspector(at: Size) {
   </div>
 }
 
+const pin_refusal =
+  "This ball is left out of every edition, so it can't be pinned until it's put back."
+
+pub view PinRefusal(at: Size) {
+  if desk.marks.get(at) == some(:left_out) { <p class="hint">{pin_refusal}</p> }
+}
+
 // Marking a ball can take it out of the reel, so the monitor is held on it.
 pub fn mark_ball(at: Size, mark: Mark) {
   playback.show_ball(at)
   desk.toggle_mark(at, mark)
+
+  // The key for pinning works even when the ball's buttons aren't in view.
+  if mark == :pinned and desk.marks.get(at) == some(:left_out) {
+    toasts.show(pin_refusal, kind: :warning)
+  }
 }
 
 pub view MarkButtons(at: Size) {
   <button
     class="small"
     aria-pressed={desk.marks.get(at) == some(:pinned)}
-    data-tip="Put this ball ahead of every rule"
+    data-tip="Put this ball ahead of every rule, in this edition"
+    disabled={desk.marks.get(at) == some(:left_out)}
     on.click={mark_ball(at, :pinned)}
   >
     <Icon name={icons.pin}/>"Pin"
@@ -73,7 +89,7 @@ pub view MarkButtons(at: Size) {
   <button
     class="small"
     aria-pressed={desk.marks.get(at) == some(:left_out)}
-    data-tip="Keep this ball out, whatever the rules say"
+    data-tip="Keep this ball out of every edition, whatever the rules say"
     on.click={mark_ball(at, :left_out)}
   >
     <Icon name={icons.scissors}/>"Leave out"

@@ -1,4 +1,5 @@
 import test_tabs { BrowserTab, css, open_tab, wait }
+import ./edition_steps { first_visit, listed, open_edition, totals }
 
 with test_tabs
 
@@ -81,4 +82,46 @@ test "the details and the monitor agree with the scorebook" {
   expect tab.texts(css("dd"))[..5] == ["26/1", "18 off 8", "1 for 14", "19", "7"]
   expect tab.texts(css(".bug > *")) == ["DEF 26/1", "2.3 ov", "Varma 18 (8)", "Bhoir 1/14"]
   expect tab.texts(css(".verdict")) == ["Cut Needed 9s, but the reel had only 1s left by its turn."]
+}
+
+test "a ball's details name the editions that show it" {
+  tab = open_tab("/")
+  open_edition(tab, "Social")
+  tab.click("Wickets at DEF 0.5, cut")
+  expect tab.is_visible("Shown in Highlights and Short.")
+  tab.click("Next ball")
+  tab.click("Pin")
+  expect tab.is_visible("Shown in Social.")
+  tab.click("The finish at KOM 19.4, in")
+  expect tab.is_visible("Shown in Highlights, Short and Social.")
+}
+
+test "a ball that's left out leaves every edition, and can't be pinned until it's put back" {
+  tab = open_tab("/")
+  open_edition(tab, "Short")
+  for button in ["Hat-trick at DEF 13.5, in", "Previous ball", "Pin"] { tab.click(button) }
+  expect tab.is_visible("Pinned by you at DEF 13.4, in")
+  open_edition(tab, "Social")
+  tab.click("Leave out")
+  expect tab.is_visible("No edition shows this ball.")
+  expect tab.is_disabled("Pin") and tab.is_visible(pin_refusal)
+  tab.press("p")
+  expect tab.has_text(css(".toast"), pin_refusal)
+  expect listed(tab) == ["Highlights 5:53", "Short 2:59", "Social 0:55"]
+  for (name, clips) in [("Highlights", 21), ("Short", 20), ("Social", 8)] {
+    open_edition(tab, name)
+    expect tab.is_visible("Clips ({clips})") and tab.is_visible("Hat-trick at DEF 13.5, cut")
+    expect tab.count(css(".lane.tone-pin")) == 0
+  }
+
+  tab.click("Leave out")
+  expect listed(tab) == first_visit and tab.is_enabled("Pin")
+  for (name, expected) in [
+    ("Highlights", "Clips (20), Cuts (38), 5:59"),
+    ("Short", "Clips (20), Cuts (45), 2:59"),
+    ("Social", "Clips (8), Cuts (55), 0:55"),
+  ] {
+    open_edition(tab, name)
+    expect totals(tab) == expected and tab.count(css(".lane.tone-pin")) == 0
+  }
 }

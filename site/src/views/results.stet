@@ -7,7 +7,7 @@ import ../reel/explain { clock, consolation, duration, timecode }
 import ../reel/highlights { Clip, Decision }
 import ../rules/wording
 import ../playback
-import ./inspector { Inspector, MarkButtons }
+import ./inspector { Inspector, MarkButtons, PinRefusal }
 import ./parts { BallMark, SourceTag, tone }
 
 type Tab = reel | cuts | ball
@@ -125,6 +125,7 @@ view BallLine(at: Size) {
       <MarkButtons at={at}/>
       <button class="small ghost" on.click={inspect(at)}>"Details"</button>
     </div>
+    <PinRefusal at={at}/>
   }
 }
 
