@@ -62,7 +62,9 @@ action ask_to_restore_starters() {
     at_stake = desk.plan.rules_and_settings()
     is_agreed = await dialog.confirm(
       "Go back to the starter rules?",
-      detail: "{desk.plan.rules.size.with_noun("rule", "rules")} will be replaced. You can undo this until you reload or work in another tab.",
+      detail: "{desk.plan.rules.size.with_noun("rule", "rules")} will be replaced."
+        + " Each starter rule will be on, at 100%, in every edition. The editions and their pins stay."
+        + " You can undo this until you reload or work in another tab.",
       accept: "Replace",
       is_destructive: true,
     )

@@ -1,4 +1,5 @@
 import test_tabs { css, open_tab }
+import ./edition_steps { open_edition }
 
 with test_tabs
 
@@ -68,4 +69,48 @@ test "a yes doesn't cover a rule that another tab added while the question was o
   expect first.has_text(css("dialog"), "8 rules will be replaced")
   first.press("escape")
   expect first.count(css("dialog")) == 0 and first.count(css(".title")) == 8
+}
+
+test "the starter rules come back on, at 100%, in every edition, which keeps all else" {
+  tab = open_tab("/")
+  expect not tab.is_visible("Go back to the starter rules")
+  open_edition(tab, "Social")
+  tab.click("Ball details")
+  tab.click("Pin")
+  open_edition(tab, "Short")
+  tab.click("Go back to the starter rules")
+  expect tab.has_text(css("dialog"), "Each starter rule will be on, at 100%, in every edition.")
+  tab.click("Replace")
+  for name in ["Short", "Social"] {
+    open_edition(tab, name)
+    expect not tab.texts(css(".summary")).any(it => it.contains("%") or it.contains("off"))
+  }
+
+  expect tab.value("Allowed length") == "60" and tab.value("Padding limit") == "1"
+  expect tab.is_visible("Pinned by you at KOM 19.4, in")
+}
+
+test "a yes doesn't cover a switch that another tab changed, in any edition" {
+  (first, second) = (open_tab("/"), open_tab("/"))
+  open_edition(first, "Short")
+  first.click("Go back to the starter rules")
+  open_edition(second, "Social")
+  second.click("Use Fours")
+  open_edition(second, "Short")
+  first.click("Replace")
+  expect first.has_text(css("dialog"), "7 rules will be replaced")
+}
+
+test "a new rule is on, at 100%, in every edition, even with the id of one that wasn't" {
+  tab = open_tab("/")
+  open_edition(tab, "Social")
+  tab.click("Use Fours")
+  tab.click("Edit Fours")
+  tab.type("Share", "5")
+  expect tab.texts(css(".summary")) == ["Switched off (5% share)"]
+  open_edition(tab, "Short")
+  for button in ["Delete rule", "Add rule", "Century"] { tab.click(button) }
+  open_edition(tab, "Social")
+  expect tab.texts(css(".summary")) == ["Picks nothing in this match"]
+    and tab.value("Share") == "100"
 }
