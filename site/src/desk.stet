@@ -6,6 +6,7 @@ import ./cricket/game { Game }
 import ./cricket/invent { invent }
 import ./edition { Limit }
 import ./plan { NameRefusal, Plan, Seed }
+import ./reel/handoff { NamedReel }
 import ./reel/picks { Mark }
 import ./reel/terms { Setting, Share }
 import ./rules/rule { Padding, Rule }
@@ -25,18 +26,12 @@ pub live terms = @edition.terms()
 pub live marks = @plan.marks(@plan.open)
 
 // There's a reel for each edition, and `highlights` is the open one's.
-pub live reels = List.filled_by(@plan.editions.size, place => @plan.highlights(place, @game))
-pub live highlights = @reels[@plan.open]
+pub live reels = List.filled_by(@plan.editions.size, place => NamedReel {
+  name: @plan.editions[place].name,
+  highlights: @plan.highlights(place, @game),
+})
+pub live highlights = @reels[@plan.open].highlights
 pub live clips = @highlights.clips()
-
-pub fn editions_showing(ball: Size) -> List<Text> {
-  var names = List<Text>()
-  for place, made in @reels {
-    if made.shows_ball(ball) { names.push(@plan.editions[place].name) }
-  }
-
-  names
-}
 
 live starter = Plan.starter()
 

@@ -7,7 +7,7 @@ import ./explain { clock, picked_by, read_clock, read_timecode, timecode }
 import ./footage { Span }
 import ./highlights { Clip, Highlights }
 
-pub fn highlights_list(highlights: Highlights) -> Text {
+pub fn highlights_list(highlights: Highlights, edition: Str) -> Text {
   spec spans = highlights.reel.footage.clips
   spec lines = result.bytes.parts('\n')
   claim lines.size == 1 + spans.size
@@ -20,7 +20,7 @@ pub fn highlights_list(highlights: Highlights) -> Text {
   }
 
   game = highlights.game
-  heading = "{game.outcome()}: highlights ({clock(highlights.reel.length())})"
+  heading = "{game.outcome()}: {edition.replace("\n", " ")} ({clock(highlights.reel.length())})"
   written = [heading] + highlights.clips().map(clip => list_line(game, clip))
   prove every line in written { not line.has('\n') }
   prove written.join("\n").bytes.parts('\n') == written.map(line => line.bytes)
@@ -40,8 +40,39 @@ pub fn cut_list(highlights: Highlights, rules: [Rule]) -> Text {
   // No rule's name can run as a formula in a spreadsheet.
   claim csv.is_formula_free(result)
 
+  as_csv([columns] + cut_rows(highlights, rules))
+}
+
+pub data NamedReel { name: Text, highlights: Highlights }
+
+// Every edition's cut list, one after another, with its name in a first column.
+pub fn joint_cut_list(reels: [NamedReel], rules: [Rule]) -> Text {
+  claim reads_back_as(result, [joint_columns] + joint_rows(reels, rules))
+
+  // No edition's name can run as a formula either.
+  claim csv.is_formula_free(result)
+
+  as_csv([joint_columns] + joint_rows(reels, rules))
+}
+
+fn joint_rows(reels: [NamedReel], rules: [Rule]) -> List<List<Text>> {
+  reels.flat_map(named => named_rows(named, rules))
+}
+
+fn named_rows(named: NamedReel, rules: [Rule]) -> List<List<Text>> {
+  spec own = cut_rows(named.highlights, rules)
+  claim result.size == own.size
+  claim every at, row in result {
+    row.size == 8 and row[0] == named.name and row[1..] == own[at]
+  }
+
+  cut_rows(named.highlights, rules).map(row => [named.name] + row)
+}
+
+fn as_csv(rows: [List<Text>]) -> Text {
+  claim reads_back_as(result, rows) and csv.is_formula_free(result)
+
   var out = csv.Writer.for_people(',')
-  rows = [columns] + cut_rows(highlights, rules)
   for at, row in rows {
     invariant reads_back_as(out.pending_text(), rows[..at])
 
@@ -63,6 +94,8 @@ spec fn reads_back_as(text: [u8], rows: [List<Text>]) -> Bool {
 const columns: List<Text> = [
   "clip", "reel_in", "source_in", "source_out", "seconds", "story", "picked_by",
 ]
+
+const joint_columns: List<Text> = ["edition"] + columns
 
 // A clip runs from its source_in up to, but not including, its source_out.
 fn cut_rows(highlights: Highlights, rules: [Rule]) -> List<List<Text>> {

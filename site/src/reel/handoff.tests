@@ -22,8 +22,8 @@ test "both lists are in match order, and a merged clip tells each of its balls" 
   ]
   made = assemble(played("4 0 4 W"), rules, Map(), Terms { limit: 60 })
   four = "Naik hits Lakra for four to long-on"
-  expect highlights_list(made).lines() == [
-    "No result: highlights (0:44)",
+  expect highlights_list(made, "Short").lines() == [
+    "No result: Short (0:44)",
     "0:00  KOM 0.1 {four}",
     "0:13  KOM 0.3 {four}; KOM 0.4 Lakra bowls Naik for 8",
   ]
@@ -44,18 +44,19 @@ test "both lists are in match order, and a merged clip tells each of its balls" 
 
 test "an empty reel leaves just the headings" {
   made = assemble(played("4", "6"), [], Map(), Terms { limit: 60 })
-  expect highlights_list(made) == "Deccan Falcons won by 10 wickets: highlights (0:00)"
+  expect highlights_list(made, "Social") == "Deccan Falcons won by 10 wickets: Social (0:00)"
   expect csv.rows(cut_list(made, []), ',').size == 1
 }
 
-test "the two lists read back as the same reel, whatever a rule is called" (
+test "the two lists read back as the same reel, whatever a rule or an edition is called" (
   seed: u8,
   name: Text,
   limit: u8,
 ) {
   rules = recipes.starters.map(rule => Rule { ..rule, name })
   made = assemble(Game(invent(seed)), rules, Map(), Terms { limit: 30 + 4 * Int(limit) })
-  (rows, lines) = (csv.rows(cut_list(made, rules), ',')[1..], highlights_list(made).lines()[1..])
+  (rows, lines) =
+    (csv.rows(cut_list(made, rules), ',')[1..], highlights_list(made, name).lines()[1..])
   expect rows.size == lines.size > 0
   var elapsed = 0, last_out = -1
   for at, row in rows {
@@ -68,4 +69,9 @@ test "the two lists read back as the same reel, whatever a rule is called" (
   }
 
   expect elapsed == made.reel.length()
+  joint = csv.rows(joint_cut_list([NamedReel { name, highlights: made }], rules), ',')[1..]
+  expect joint.size == rows.size
+  for at, row in joint {
+    expect csv.unescape_formula(row[0]) == name and row[1..] == rows[at]
+  }
 }

@@ -24,12 +24,11 @@ pub view Editions(children: view()) {
 }
 
 view Label(place: Size) {
-  edition = desk.plan.editions.get(place) else return
-  made = desk.reels.get(place) else return
+  named = desk.reels.get(place) else return
 
-  <span class="edition-name">{edition.name}</span>
+  <span class="edition-name">{named.name}</span>
   " "
-  <small>{clock(made.reel.length())}</small>
+  <small>{clock(named.highlights.reel.length())}</small>
 }
 
 view Tools() {

@@ -1,24 +1,34 @@
 import browser
 import icons { Icon }
+import unicode
 import widgets/menus
 import widgets/toasts
 import ../desk
-import ../reel/handoff { cut_list, highlights_list }
+import ../reel/handoff { cut_list, highlights_list, joint_cut_list }
 
 pub view ExportMenu() {
-  <menus.Menu aria-label="Export" disabled={desk.clips.is_empty()}>
+  live are_all_empty = desk.reels.all(named => named.highlights.reel.length() == 0)
+
+  <menus.Menu aria-label="Export" disabled={@are_all_empty}>
     view label() {
       <Icon name={icons.download}/><span class="wide-only">"Export"</span>
     }
-    <menus.MenuItem on.click={copy_list()}>"Copy the highlights list"</menus.MenuItem>
-    <menus.MenuItem on.click={download_cut_list()}>"Download the cut list (CSV)"</menus.MenuItem>
+    <menus.MenuItem disabled={desk.clips.is_empty()} on.click={copy_list()}>
+      "Copy the highlights list"
+    </menus.MenuItem>
+    <menus.MenuItem disabled={desk.clips.is_empty()} on.click={download_cut_list()}>
+      "Download the cut list (CSV)"
+    </menus.MenuItem>
+    <menus.MenuItem on.click={download_joint_cut_list()}>
+      "Download every edition's cut list (CSV)"
+    </menus.MenuItem>
   </menus.Menu>
 }
 
 action copy_list() {
   skip if running
 
-  if await Clipboard.write(highlights_list(desk.highlights)) {
+  if await Clipboard.write(highlights_list(desk.highlights, desk.edition.name)) {
     toasts.show("The highlights list is copied.", kind: :success)
   } else {
     toasts.show("This browser wouldn't copy it. Download the cut list instead.", kind: :error)
@@ -30,5 +40,18 @@ const byte_order_mark = "\u{feff}"
 
 fn download_cut_list() {
   text = cut_list(desk.highlights, desk.plan.rules)
-  Files.download(File([byte_order_mark, text], "match-{desk.seed}-cut-list.csv"))
+  name = "match-{desk.seed}-{for_file_name(desk.edition.name)}-cut-list.csv"
+  Files.download(File([byte_order_mark, text], name))
+}
+
+fn download_joint_cut_list() {
+  text = joint_cut_list(desk.reels, desk.plan.rules)
+  Files.download(File([byte_order_mark, text], "match-{desk.seed}-all-editions.csv"))
+}
+
+// Hyphens take the place of spaces, and of the characters that some systems refuse.
+fn for_file_name(name: Str) -> Text {
+  lowered = unicode.lower(name)
+  words = unicode.split_where(lowered, char => char.is_space() or `\/:*?"<>|`.contains("{char}"))
+  words.filter(word => not word.is_empty()).join("-")
 }

@@ -3,6 +3,7 @@ import json
 import test_tabs { BrowserTab, open_tab }
 import ../plan { Plan }
 import ../rules/rule { Rule }
+import ./edition_steps { open_edition }
 
 with test_tabs
 
@@ -18,7 +19,7 @@ test "the highlights list has each clip's time in the reel" {
   tab.click("Copy the highlights list")
   expect tab.is_visible("The highlights list is copied.")
   expect tab.copied() == """
-    Konkan Mariners won by 7 wickets: highlights (0:39)
+    Konkan Mariners won by 7 wickets: Highlights (0:39)
     0:00  KOM 18.1 Prabhu hits Sastry for four to third man
     0:16  KOM 19.4 Prabhu hits Lakra for four to fine leg
     """
@@ -31,7 +32,7 @@ test "the cut list has each clip's place in the recording, and survives an awkwa
   tab.click("Export")
   tab.click("Download the cut list (CSV)")
   [file] = tab.downloads() else panic("there should be one download")
-  expect file.name == "match-32-cut-list.csv"
+  expect file.name == "match-32-highlights-cut-list.csv"
   expect file.text().lines()[1..] == [
     `"1","00:00:00","01:04:55","01:05:11","16",`
       + `"KOM 18.1 Prabhu hits Sastry for four to third man","Fifty up; Fours"`,
@@ -68,4 +69,57 @@ test "whoever opens the cut list in Excel reads the name that the editor gave" (
   [heading, clip] =
     csv.rows(as_excel_reads(tab.downloads()[0].body), ',') else panic("there should be one clip")
   expect heading[0] == "clip" and csv.unescape_formula(clip[6]) == rule.title()
+}
+
+test "both exports give the open edition, and say which it is" {
+  tab = open_tab("/")
+  open_edition(tab, "Social")
+  for button in ["Export", "Copy the highlights list", "Export", "Download the cut list (CSV)"] {
+    tab.click(button)
+  }
+
+  list = tab.copied() else panic("the list should be copied")
+  expect list.lines()[0] == "Konkan Mariners won by 7 wickets: Social (0:55)"
+  [file] = tab.downloads() else panic("there should be one download")
+  expect file.name == "match-32-social-cut-list.csv"
+  expect list.lines().size == 9 and file.text().lines().size == 9
+}
+
+expect for_file_name(`TV: "9/16" छोटा`) == "tv-9-16-छोटा"
+
+const every_edition = "Download every edition's cut list (CSV)"
+
+test "one download has every edition's cut list, in the editions' order" {
+  tab = open_tab("/")
+  open_edition(tab, "Short")
+  tab.click("Export")
+  tab.click(every_edition)
+  [file] = tab.downloads() else panic("there should be one download")
+  rows = csv.rows(as_excel_reads(file.body), ',')
+  expect file.name == "match-32-all-editions.csv" and rows.size == 49
+  expect rows[0].join(",") == "edition,clip,reel_in,source_in,source_out,seconds,story,picked_by"
+  for (name, first, clips, seconds) in [
+    ("Highlights", 1, 20, 359), ("Short", 21, 20, 179), ("Social", 41, 8, 55),
+  ] {
+    own = rows[first..first + clips]
+    for at, row in own { expect row[0] == name and row[1] == "{at + 1}" }
+    expect own[0][2] == "00:00:00"
+    expect own.sum(row => row[5].to_int() else panic("not a number")) == seconds
+  }
+}
+
+// With 10 seconds of padding, the hat-trick is too long for 0:30.
+test "that download is there while any edition has a clip, even if the open one has none" {
+  var plan = Plan.starter()
+  plan.rules.retain(rule => rule.name == "Hat-trick")
+  plan.set_limit(30)
+  tab = open_tab("/")
+  tab.store(:local, "plan", json.encode(plan))
+  tab.click("Export")
+  expect tab.is_disabled("Copy the highlights list")
+    and tab.is_disabled("Download the cut list (CSV)")
+  tab.click(every_edition)
+  expect tab.downloads()[0].text().lines().size == 7
+  tab.click("Next match")
+  expect tab.is_disabled("Export")
 }

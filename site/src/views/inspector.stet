@@ -12,6 +12,11 @@ import ./parts { BallMark, SourceTag }
 
 pub view Inspector(at: Size) {
   ball = desk.game.balls.get(at) else return
+  showing = desk.reels.filter_map(reel => if reel.highlights.shows_ball(at) {
+    some(reel.name)
+  } else {
+    none
+  })
 
   <div class="inspector">
     <header>
@@ -41,7 +46,7 @@ pub view Inspector(at: Size) {
       </button>
     </header>
     <h2><BallMark ball={ball}/><span class="headline">{headline(desk.game, at)}</span></h2>
-    <p class="shown-in">{shown_in(desk.editions_showing(at))}</p>
+    <p class="shown-in">{shown_in(showing)}</p>
     <div class="buttons">
       <MarkButtons at={at}/>
       <button class="small" on.click={playback.replay_ball(at)}>
