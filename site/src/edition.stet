@@ -17,7 +17,7 @@ pub data Edition {
   limit: Limit = 360,
   padding_limit: Padding = longest_padding,
   settings: Map<Int, Setting> = Map(),
-  pins: List<MatchBall> = [],
+  pins: Set<MatchBall> = Set(),
 }
 
 pub Edition is Json

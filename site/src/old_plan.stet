@@ -38,13 +38,13 @@ pub fn PlanV1.as_one_edition(self) -> Plan {
     name: first_name,
     limit: @limit,
     settings: Map.of(@rules, rule => (rule.id, Setting { is_on: rule.is_on })),
-    pins: marks.keys().filter(ball => marks.get(ball) == some(:pinned)),
+    pins: Set.of(marks.keys().filter(ball => marks.get(ball) == some(:pinned))),
   }
 
   Plan {
     seed: @seed,
     rules: @rules.map(rule => rule.without_switch()),
-    left_out: marks.keys().filter(ball => marks.get(ball) == some(:left_out)),
+    left_out: Set.of(marks.keys().filter(ball => marks.get(ball) == some(:left_out))),
     editions: [only],
   }
 }

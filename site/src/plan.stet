@@ -30,7 +30,7 @@ pub MatchBall is Json
 pub type Plan {
   pub seed: Seed = opening_match,
   pub rules: List<Rule> = [],
-  pub readonly left_out: List<MatchBall> = [],
+  pub readonly left_out: Set<MatchBall> = Set(),
   pub readonly editions: List<Edition> = [Edition { name: first_name }],
   pub readonly open: Size = 0,
 }
@@ -38,6 +38,7 @@ pub type Plan {
     and Set.of(editions.map(edition => unicode.name_key(edition.name))).size == editions.size
   claim @open < @editions.size <= most_editions
   // No edition has a pin on a ball that's left out.
+  // allow(slow-guard): This looks each pin up once, in a Set.
   claim every edition in @editions {
     every ball in edition.pins { not @left_out.has(ball) }
   }
@@ -268,19 +269,21 @@ pub fn Plan.toggle_left_out(edit self, ball: Int) {
   claim identical(self, Plan { ..old self, left_out: @left_out, editions: @editions })
   claim @editions.size == old @editions.size and every place, edition in old @editions {
     identical(@editions[place], Edition { ..edition, pins: @editions[place].pins })
-      and @editions[place].pins == edition.pins.filter(entry => entry != toggled)
+      and every entry: MatchBall {
+        @editions[place].pins.has(entry) == (edition.pins.has(entry) and entry != toggled)
+      }
   }
 
   chosen = MatchBall { seed: @seed, ball }
-  for edit edition in @editions { edition.pins.retain(entry => entry != chosen) }
+  for edit edition in @editions { edition.pins.swap_remove(chosen) }
 
   toggle(edit @left_out, chosen)
 }
 
-fn toggle(edit balls: List<MatchBall>, ball: MatchBall) {
+fn toggle(edit balls: Set<MatchBall>, ball: MatchBall) {
   claim every entry: MatchBall {
     (balls.has(entry) != (old balls).has(entry)) == (entry == ball)
   }
 
-  if balls.has(ball) { balls.retain(entry => entry != ball) } else { balls.push(ball) }
+  if balls.has(ball) { balls.swap_remove(ball) } else { balls.add(ball) }
 }
