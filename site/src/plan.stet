@@ -3,6 +3,7 @@ import json { Json }
 import unicode
 import ./cricket/game { Game }
 import ./edition { Edition, Limit, Name, first_name }
+import ./reel/footage { shows }
 import ./reel/highlights { Highlights, assemble }
 import ./reel/picks { Mark }
 import ./reel/terms { Setting }
@@ -130,6 +131,16 @@ pub fn Plan.set_rank(edit self, id: Int, rank: Size) {
 // The reel of the edition at this place, where `game` is the match that's open.
 pub fn Plan.highlights(self, place: Size, game: Game) -> Highlights {
   require place < @editions.size
+  claim result.reel.length() <= @editions[place].limit
+
+  // No edition shows a second of a ball that's left out.
+  claim every at, ball in game.balls {
+    if @left_out.has(MatchBall { seed: @seed, ball: at }) {
+      every second in ball.action.start..ball.action.end {
+        not shows(result.reel.footage.clips, second)
+      }
+    }
+  }
 
   assemble(game, @rules, @marks(place), @editions[place].terms())
 }
@@ -201,6 +212,19 @@ pub spec fn Plan.is_same_but_for(self, changed: Int, before: Plan) -> Bool {
     and every place, edition in @editions {
       place == changed or identical(edition, before.editions[place])
     }
+}
+
+// Changing what's one edition's own never changes another's reel.
+pub proof fn others_keep_their_reels(
+  before: Plan,
+  after: Plan,
+  changed: Size,
+  other: Size,
+  game: Game,
+) {
+  require after.is_same_but_for(changed, before)
+  require other < before.editions.size and other != changed
+  claim identical(after.highlights(other, game), before.highlights(other, game))
 }
 
 pub fn Plan.set_limit(edit self, limit: Limit) {
