@@ -30,6 +30,7 @@ pub live reels = List.filled_by(@plan.editions.size, place => NamedReel {
   name: @plan.editions[place].name,
   highlights: @plan.highlights(place, @game),
 })
+
 pub live highlights = @reels[@plan.open].highlights
 pub live clips = @highlights.clips()
 

@@ -34,15 +34,19 @@ pub type Plan {
   pub readonly left_out: Set<MatchBall> = Set(),
   pub readonly editions: List<Edition> = [Edition { name: first_name }],
   pub readonly open: Size = 0,
-}
-  where Set.of(rules.map(rule => rule.id)).size == rules.size
-    and Set.of(editions.map(edition => unicode.name_key(edition.name))).size == editions.size
+} where have_own_ids(rules) and have_own_names(editions)
   claim @open < @editions.size <= most_editions
   // No edition has a pin on a ball that's left out.
   // allow(slow-guard): This looks each pin up once, in a Set.
   claim every edition in @editions {
     every ball in edition.pins { not @left_out.has(ball) }
   }
+
+fn have_own_ids(rules: [Rule]) -> Bool { Set.of(rules.map(rule => rule.id)).size == rules.size }
+
+fn have_own_names(editions: [Edition]) -> Bool {
+  Set.of(editions.map(edition => unicode.name_key(edition.name))).size == editions.size
+}
 
 pub Plan is Json {
   is_saved = true
@@ -224,7 +228,10 @@ pub proof fn others_keep_their_reels(
 ) {
   require after.is_same_but_for(changed, before)
   require other < before.editions.size and other != changed
-  claim identical(after.highlights(other, game), before.highlights(other, game))
+  claim if before.highlights(other, game) returns was
+      and after.highlights(other, game) returns now {
+    identical(now, was)
+  }
 }
 
 pub fn Plan.set_limit(edit self, limit: Limit) {
@@ -257,16 +264,22 @@ pub fn Plan.marks(self, place: Size) -> Map<Int, Mark> {
     (result.get(ball) == some(:left_out)) == @left_out.has(MatchBall { seed: @seed, ball })
   }
 
-  var marks = Map<Int, Mark>()
-  for entry in @editions[place].pins {
-    if entry.seed == @seed { marks[entry.ball] = :pinned }
+  marks_in_match(@seed, @editions[place].pins, @left_out)
+}
+
+fn marks_in_match(seed: Seed, pins: Set<MatchBall>, left_out: Set<MatchBall>) -> Map<Int, Mark> {
+  claim every ball: Int {
+    entry = MatchBall { seed, ball }
+    result.has(ball) == (pins.has(entry) or left_out.has(entry))
+      and (result.get(ball) == some(:left_out)) == left_out.has(entry)
   }
 
-  for entry in @left_out {
-    if entry.seed == @seed { marks[entry.ball] = :left_out }
+  marked = (pins.keys() + left_out.keys()).filter(entry => entry.seed == seed)
+  prove every entry: MatchBall {
+    marked.has(entry) == (entry.seed == seed and (pins.has(entry) or left_out.has(entry)))
   }
 
-  marks
+  Map.of(marked, it => (it.ball, if left_out.has(it) { Mark.left_out } else { Mark.pinned }))
 }
 
 // Pins a ball in the open edition, or takes its pin off. A ball that's left out can't be pinned.

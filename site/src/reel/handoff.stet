@@ -70,6 +70,7 @@ fn named_rows(named: NamedReel, rules: [Rule]) -> List<List<Text>> {
 }
 
 fn as_csv(rows: [List<Text>]) -> Text {
+  require rows.all(row => not row.is_empty())
   claim reads_back_as(result, rows) and csv.is_formula_free(result)
 
   var out = csv.Writer.for_people(',')

@@ -9,7 +9,9 @@ import ./picks {
   Mark, Pick, Source, are_in_priority, by_priority, can_be_shown, cut_only_if_needed, is_as_asked,
   is_padded, is_picked,
 }
-import ./reel { Fit, Outcome, Reel, Request, fill, is_fair }
+import ./reel {
+  Fit, Outcome, Reel, Request, are_fair, fill, is_fair, kept_first, kept_second, used_by,
+}
 import ./terms { Terms, whole_share }
 
 part proofs/highlights
@@ -121,6 +123,9 @@ pub fn assemble(game: Game, rules: [Rule], marks: Map<Int, Mark>, terms: Terms) 
   } by {
     cut_only_if_needed(pick, game, rules, marks, terms)
   }
+
+  // The decisions and `fill` agree on what was kept and used ahead of each turn.
+  proof fair_as_filled(decisions, outcomes, rules, marks, terms)
 
   // No padding reaches another ball, which is what keeps a left-out ball out.
   proof whole_balls(decisions, game)

@@ -4,6 +4,8 @@ import ./footage {
 }
 import ./picks { Source }
 
+part proofs/reel
+
 // The allowance is for all of the source's requests together.
 pub data Request { source: Source, spans: List<Span>, allowance: Size }
 
@@ -66,28 +68,48 @@ pub fn fill(requests: [Request], limit: Size) -> (Reel, List<Outcome>) {
   }
 
   // Each decision, and the figures that explain it, depend only on the turns that come first.
-  claim every i, outcome in outcomes {
-    is_fair(
-      outcome,
-      kept_first(outcomes[..i]),
-      used_by(outcome.request.source, outcomes[..i]),
-      kept_first(outcomes) + kept_second(outcomes[..i]),
-      limit,
-    )
-  }
+  claim are_fair(outcomes, limit)
 
   // Nothing that was cut could be added to the finished reel.
   claim every outcome in outcomes {
     outcome.fit.is_kept or distinct_seconds(reel.footage.clips + outcome.request.spans) > limit
   }
 
+  // A source is never said to have used more than the reel has by then.
+  claim every i, outcome in outcomes {
+    used_by(outcome.request.source, outcomes[..i]) <= distinct_seconds(kept_first(outcomes[..i]))
+  }
+
   (started, first) = first_turns(requests, limit)
-  second_turns(started, first)
+  (filled, decided) = second_turns(started, first)
+  proof both_rounds(decided, first, limit)
+  proof used_is_in_reel(decided, limit, decided.size)
+  proof cuts_stay_cut(decided, filled.footage.clips, limit)
+  (filled, decided)
 }
 
 fn first_turns(requests: [Request], limit: Size) -> (Reel, List<Outcome>) {
+  spec reel = result.0
+  spec outcomes = result.1
+  claim reel.limit == limit and outcomes.size == requests.size
+  claim every i, outcome in outcomes { outcome.request == requests[i] }
+  claim show_the_same(reel.footage.clips, kept_first(outcomes))
+  claim every i, outcome in outcomes { had_first_turn(outcome, outcomes[..i], limit) }
+
   var filling = Reel(limit), decided = List<Outcome>(), spent = Map<Source, Int>()
-  for request in requests {
+  for at, request in requests {
+    invariant filling.limit == limit and decided.size == at
+    invariant every i, outcome in decided { outcome.request == requests[i] }
+    invariant show_the_same(filling.footage.clips, kept_first(decided))
+    invariant every source: Source { (spent.get(source) else 0) == used_by(source, decided) }
+    invariant every i, outcome in decided { had_first_turn(outcome, decided[..i], limit) }
+
+    // The merged reel is as long as the unmerged one, both without this request and with it.
+    proof same_is_as_long(filling.footage.clips, kept_first(decided))
+    proof same_is_as_long(
+      filling.footage.clips + request.spans,
+      kept_first(decided) + request.spans,
+    )
     used = spent.get(request.source) else 0
     var fit = filling.offer(request.spans, request.allowance - used)
     if fit.is_kept {
@@ -103,8 +125,30 @@ fn first_turns(requests: [Request], limit: Size) -> (Reel, List<Outcome>) {
 }
 
 fn second_turns(take filling: Reel, first: [Outcome]) -> (Reel, List<Outcome>) {
+  proved require show_the_same(filling.footage.clips, kept_first(first))
+  proved require every i, outcome in first { had_first_turn(outcome, first[..i], filling.limit) }
+  spec limit = old filling.limit
+  spec outcomes = result.1
+  claim result.0.limit == limit and have_same_first_turns(outcomes, first)
+  claim show_the_same(result.0.footage.clips, kept_first(first) + kept_second(outcomes))
+  claim every i, outcome in outcomes {
+    had_any_second_turn(outcome, kept_first(first) + kept_second(outcomes[..i]), limit)
+  }
+
   var decided = List<Outcome>()
-  for outcome in first {
+  for at, outcome in first {
+    invariant filling.limit == limit and have_same_first_turns(decided, first[..at])
+    invariant show_the_same(filling.footage.clips, kept_first(first) + kept_second(decided))
+    invariant every i, done in decided {
+      had_any_second_turn(done, kept_first(first) + kept_second(decided[..i]), limit)
+    }
+
+    spec ahead = kept_first(first) + kept_second(decided)
+    proof same_is_as_long(filling.footage.clips, ahead)
+    proof same_is_as_long(
+      filling.footage.clips + outcome.request.spans,
+      ahead + outcome.request.spans,
+    )
     var fit = outcome.fit
     if fit.wait is not none {
       fit = Fit { ..filling.offer(outcome.request.spans, filling.limit), wait: fit.wait }
@@ -114,6 +158,18 @@ fn second_turns(take filling: Reel, first: [Outcome]) -> (Reel, List<Outcome>) {
   }
 
   (filling, decided)
+}
+
+pub spec fn are_fair(outcomes: [Outcome], limit: Int) -> Bool {
+  every i, outcome in outcomes {
+    is_fair(
+      outcome,
+      kept_first(outcomes[..i]),
+      used_by(outcome.request.source, outcomes[..i]),
+      kept_first(outcomes) + kept_second(outcomes[..i]),
+      limit,
+    )
+  }
 }
 
 // At the request's first turn, the reel had `ahead`, and its source had `used` some seconds. At any

@@ -111,3 +111,93 @@ proof fn starts_alike(pick: Pick, game: Game, clip: Span, balls: [Size]) {
 
   claim pick.spans.any(part => clip.has(part.start)) == pick.balls.any(ball => balls.has(ball))
 }
+
+// A pick that's left out is offered with no spans.
+spec fn are_decided_by(
+  decisions: [Decision],
+  outcomes: [Outcome],
+  rules: [Rule],
+  marks: Map<Int, Mark>,
+  terms: Terms,
+) -> Bool {
+  decisions.size == outcomes.size and every i, decision in decisions {
+    (pick, request) = (decision.pick, outcomes[i].request)
+    decision.fit == outcomes[i].fit
+      and request.source == pick.source
+      and (match pick.source {
+        :pin => request.allowance == terms.limit
+        :rule(rank) => rank < rules.size and request.allowance == terms.allowance(rules[rank].id)
+      })
+      and if pick.is_left_out(marks) {
+        decision.verdict == :left_out and request.spans.is_empty()
+      } else {
+        request.spans == pick.spans
+          and decision.verdict
+            == (if decision.fit.is_kept { Verdict.kept } else { Verdict.no_room })
+      }
+  }
+}
+
+proof fn same_so_far(
+  decisions: [Decision],
+  outcomes: [Outcome],
+  rules: [Rule],
+  marks: Map<Int, Mark>,
+  terms: Terms,
+  end: Size,
+) {
+  require are_decided_by(decisions, outcomes, rules, marks, terms)
+  require are_fair(outcomes, terms.limit) and end <= decisions.size
+  claim kept_at_once(decisions[..end]) == kept_first(outcomes[..end])
+  claim kept_after_waiting(decisions[..end]) == kept_second(outcomes[..end])
+  claim every source: Source {
+    seconds_used(source, decisions[..end]) == used_by(source, outcomes[..end])
+  }
+
+  if end > 0 {
+    same_so_far(decisions, outcomes, rules, marks, terms, end - 1)
+  }
+}
+
+proof fn fair_as_filled(
+  decisions: [Decision],
+  outcomes: [Outcome],
+  rules: [Rule],
+  marks: Map<Int, Mark>,
+  terms: Terms,
+) {
+  require are_decided_by(decisions, outcomes, rules, marks, terms)
+  require are_fair(outcomes, terms.limit)
+  claim every at in 0..decisions.size { had_fair_turns(decisions, at, rules, marks, terms) } by {
+    request = outcomes[at].request
+    same_so_far(decisions, outcomes, rules, marks, terms, at)
+    within_allowance(outcomes, request.source, request.allowance, terms.limit, at)
+  }
+
+  claim every rank, rule in rules {
+    seconds_used(:rule(rank), decisions) <= terms.allowance(rule.id)
+  } by {
+    within_allowance(outcomes, :rule(rank), terms.allowance(rule.id), terms.limit, outcomes.size)
+  }
+
+  same_so_far(decisions, outcomes, rules, marks, terms, decisions.size)
+}
+
+proof fn within_allowance(
+  outcomes: [Outcome],
+  source: Source,
+  allowance: Size,
+  limit: Int,
+  end: Size,
+) {
+  require are_fair(outcomes, limit) and end <= outcomes.size
+  require every outcome in outcomes {
+    if outcome.request.source == source { outcome.request.allowance == allowance }
+  }
+
+  claim used_by(source, outcomes[..end]) <= allowance
+
+  if end > 0 {
+    within_allowance(outcomes, source, allowance, limit, end - 1)
+  }
+}
