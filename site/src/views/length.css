@@ -3,11 +3,10 @@ label { display: flex; flex: 1 1 240px; align-items: center; gap: 12px; white-sp
 input { flex: 1; min-width: 0 }
 .used { min-width: 11.5em; margin: 0; color: var(--muted-foreground); text-align: right }
 .used b { color: var(--foreground); font-size: 1.1rem }
-.padding-limit { display: flex; flex: 0 1 220px; align-items: center; gap: 8px; min-width: 0 }
-.padding-limit label { flex-basis: 0; min-width: 0 }
+.padding-limit { display: flex; flex-basis: 100%; align-items: center; gap: 8px }
+.padding-limit label { flex: 0 1 280px; min-width: 0 }
 .padding-limit b { min-width: 1.8em; text-align: right }
 
 @media (max-width: 700px) {
   .used { text-align: left }
-  .padding-limit { flex-basis: 100% }
 }
