@@ -2,7 +2,7 @@
 
 A cricket highlight rule builder. An editor writes rules such as "a batter's score reaches 50" or
 "three big hits running". The page tries them on every ball of an invented Twenty20 match, fits the
-clips into a reel of limited length, plays it, and explains each inclusion and each cut.
+clips into reels of limited length, plays them, and explains each inclusion and each cut.
 
 It's written in Stet and runs in the browser, with no server. Stet's pages are experimental, and
 this one has only been tried in Chromium.
@@ -14,17 +14,19 @@ this one has only been tried in Chromium.
 ## Using it
 
 - **Rules**, on the left, fill the reel from the top. Drag one to change its priority, or click it
-  to edit its clauses, its lead-in and its run-on. **Add rule** has ready-made ones.
-- **Allowed length** sets the limit, and **Watch the reel** plays it. There's no real footage, so
-  each ball is acted out from the record.
+  to edit its clauses, its lead-in, its run-on and its share. **Add rule** has ready-made ones.
+- The tabs above the monitor are the **editions**. **Add** copies the open one, and **Rename** and
+  **Delete** act on it.
+- **Allowed length** and **Padding limit** are the open edition's, and **Watch the reel** plays it.
+  There's no real footage, so each ball is acted out from the record.
 - **Clips** and **Cuts** give the reason for every decision. Click a ball there, on the **Match
   map** or in **Ball by ball** to watch it, see what each clause made of it, pin it or leave it
   out.
-- The arrows by the score try the same rules on other matches. **Export** gives the highlights list,
-  or a cut list as CSV. `?` lists the keys.
+- The arrows by the score try the same rules on other matches. **Export** gives the open edition's
+  highlights list or its cut list as CSV, or every edition's cut list in one. `?` lists the keys.
 - Your work is saved in the browser. It can be undone until you reload, or until another tab changes
-  anything, even which match is open. After that, deleted or replaced rules can't be had back.
-  **Go back to the starter rules** asks first, and **Delete rule** doesn't.
+  anything, even which match or edition is open. After that, what was deleted or replaced can't be
+  had back. **Go back to the starter rules** asks first, and deleting a rule or an edition doesn't.
 - If the saved plan can't be read, the page opens on the starter rules, says so, and offers the text
   as a download. The notice stays, in every tab and through reloads, until it's dismissed. A tab
   that's already open keeps the plan that it had.
@@ -50,8 +52,8 @@ A plan has one to six editions, each with a reel of its own, and the page shows 
 
 ## The rules that it keeps
 
-These are proved, for any rules, pins and length, and any match whose balls are at least 10 seconds
-apart. Every invented match is proved to be one.
+These are proved of every edition, for any rules, pins, length, padding limit and shares, and any
+match whose balls are at least 10 seconds apart. Every invented match is proved to be one.
 
 - **Each clause and rule picks the balls that it should,** and the explanations get the same answer
   from a clause as the reel did. What counts as each event (a four, a catch), what each ball adds to
@@ -62,11 +64,21 @@ apart. Every invented match is proved to be one.
   can still be cut. (`cricket/tally.stet`, `reel/highlights.stet`)
 - **Each pin, and each ball that a rule picks, gets exactly one decision,** and nothing else gets
   any. A rule that's switched off picks nothing. A pick has the balls, the lead-in and the run-on
-  that it should. (`reel/picks.stet`, `reel/highlights.stet`)
+  that it should, within the padding limit. (`reel/picks.stet`, `reel/highlights.stet`)
 - **The reel is filled by priority:** pins in match order, and then the rules from the top, each in
-  the order that it prefers. A pick that isn't left out gets in exactly when it fits beside those
-  kept before it, and the seconds that it needed and that were left are counted correctly. One
-  that's cut for lack of room couldn't be added to the finished reel. (`reel/highlights.stet`)
+  the order that it prefers. A pick that isn't left out waits exactly when it fits but would take
+  its rule past its allowance. At its last turn, it gets in exactly when it fits beside those kept
+  by then. The seconds that it needed, that its rule had used and that were left are counted
+  correctly. One that's cut for lack of room couldn't be added to the finished reel.
+  (`reel/highlights.stet`)
+- **No rule goes past its allowance until every rule has had its turn.** A pin never waits, and nor
+  does a pick whose rule is at 100%. (`reel/highlights.stet`)
+- **Changing an edition's name, length, padding limit, pins, switches or shares changes no other
+  edition's reel.** Adding or deleting one leaves the others as they were, and there are always one
+  to six. A new name is refused exactly when it's blank or another's. (`plan.stet`)
+- **An old plan loads as one edition** with its length and switches, a padding limit of 10 and every
+  share at 100%. That its rules and marks come through, and so its reels, is only tested, for one
+  plan against the old program in all 999 matches. (`old_plan.stet`)
 - **A ball that's left out is never in the reel,** not even for a second of another's lead-in. The
   reel has all the footage of each pick that's said to be in, and no other, and never part of a
   ball. (`reel/highlights.stet`)
@@ -84,12 +96,17 @@ apart. Every invented match is proved to be one.
   which it starts in the reel. The list's heading gives the reel's length. The cut list's times in
   the recording repeat no second, its seconds add up to the reel's, and no cell runs as a formula.
   Which balls and rules a line names, its wording, and the downloaded file's encoding are only
-  tested. (`reel/handoff.stet`)
-- **Pinning a ball or leaving it out changes no other ball's mark,** in any match. Adding a rule, or
-  setting its priority in its editor, keeps the others in order. Dragging, editing and deleting one
-  are only tested. (`plan.stet`)
-- **"Go back to the starter rules" acts only after a yes.** What the question says, and that a yes
-  replaces the rules, are only tested. (`app.stet`)
+  tested, as is the edition's name in the heading and the file's name. (`reel/handoff.stet`)
+- **In the download of every edition,** an edition's rows are its own cut list's, after its name,
+  and no cell runs as a formula. That every edition is there, in order, is only tested.
+  (`reel/handoff.stet`)
+- **Pinning a ball or leaving it out changes no other ball's mark,** in any match, and a ball that's
+  left out is pinned in no edition. (`plan.stet`)
+- **A new rule is on, at 100%, in every edition.** Adding it, or setting its priority in its editor,
+  keeps the others in order. Dragging, editing and deleting one are only tested. (`plan.stet`)
+- **"Go back to the starter rules" acts only after a yes.** It leaves every rule on, at 100%, and
+  the editions otherwise as they were. What the question says, and that a yes replaces the rules,
+  are only tested. (`app.stet`, `plan.stet`)
 - **An invented chase stops on the winning run.** Only a boundary can score more than was needed.
   (`cricket/invent.stet`)
 
@@ -97,8 +114,9 @@ The proofs are about calls that return. Trying a rule on a match is proved not t
 rest isn't. They stop at the page: that `desk.stet` and `playback.stet` hand these functions the
 current plan and clips, and that the views draw what comes back, is only tested.
 
-These are checked at run time: no two rules share an id, a saved plan's numbers are in range, and no
-footage lies past the 24th hour. A saved plan that fails gives way to the starter.
+These are checked at run time: no two rules share an id, no edition's name is blank or another's, a
+saved plan's numbers are in range, and no footage lies past the 24th hour. A saved plan that fails
+gives way to the starter.
 
 The rest is only tested: that the invented matches keep the other laws and never change, the
 result, the wording of the explanations, the playback controls, saving and undo, the notice of an
@@ -129,12 +147,21 @@ batters end up, and when the stumps break.
 - A situation, such as the runs needed, is judged as the bowler runs in.
 - A run out counts for the team, and not for the bowler or toward a hat-trick.
 - Pins and left-out balls belong to one match, and all else applies to every match.
+- A copy goes last and is opened, as "Short copy", or "Short copy 2" if that's taken. Deleting an
+  edition opens the next, or else the last. Names are saved without their outer spaces.
+- Opening an edition is a step for Undo, and other tabs follow it, just as for a match. The monitor
+  keeps its place.
+- A pick that waited keeps its first turn's place among the cuts and a clip's reasons. The seconds
+  in a rule's summary include its second turns, so they can be more than its allowance.
+- **Go back to the starter rules** is offered unless the open edition has just the starters, each
+  on at 100%. So a first visit offers it in Short and Social, and not in Highlights.
 - A tie ends the match, with no super over.
 
 ## The code
 
 It's all in `site/src`. `cricket/` has the match, `rules/` picks from it, `reel/` fits the picks
-together and `replay/` acts them out, and none of those has any state. `desk.stet` and
+together and `replay/` acts them out, and none of those has any state. `plan.stet` and
+`edition.stet` are what's saved, and `old_plan.stet` reads what was saved before. `desk.stet` and
 `playback.stet` hold the state, and `views/` draws it. The longer lemmas are in `reel/proofs/`.
 
 The page uses Stet's look, data table, sortable list, undo, dialogs, menus, tabs, toasts, tooltips,
