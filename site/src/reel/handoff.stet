@@ -74,11 +74,7 @@ fn as_csv(rows: [List<Text>]) -> Text {
   claim reads_back_as(result, rows) and csv.is_formula_free(result)
 
   var out = csv.Writer.for_people(',')
-  for at, row in rows {
-    invariant reads_back_as(out.pending_text(), rows[..at])
-
-    out.write_row(row)
-  }
+  for row in rows { out.write_row(row) }
 
   out.take_text()
 }

@@ -136,14 +136,15 @@ fn second_turns(take filling: Reel, first: [Outcome]) -> (Reel, List<Outcome>) {
   }
 
   var decided = List<Outcome>()
-  for at, outcome in first {
-    invariant filling.limit == limit and have_same_first_turns(decided, first[..at])
+  for outcome in first {
     invariant show_the_same(filling.footage.clips, kept_first(first) + kept_second(decided))
     invariant every i, done in decided {
       had_any_second_turn(done, kept_first(first) + kept_second(decided[..i]), limit)
     }
 
     spec ahead = kept_first(first) + kept_second(decided)
+
+    // As in the first round, merging changes neither length.
     proof same_is_as_long(filling.footage.clips, ahead)
     proof same_is_as_long(
       filling.footage.clips + outcome.request.spans,
