@@ -17,8 +17,8 @@ this one has only been tried in Chromium.
   to edit its clauses, its lead-in, its run-on and its share. **Add rule** has ready-made ones.
 - The tabs above the monitor are the **editions**. **Add** copies the open one, and **Rename** and
   **Delete** act on it.
-- **Allowed length** and **Padding limit** are the open edition's, and **Watch the reel** plays it.
-  There's no real footage, so each ball is acted out from the record.
+- **Allowed length**, **Fill the slot** and **Padding limit** are the open edition's, and **Watch
+  the reel** plays it. There's no real footage, so each ball is acted out from the record.
 - **Clips** and **Cuts** give the reason for every decision. Click a ball there, on the **Match
   map** or in **Ball by ball** to watch it, see what each clause made of it, pin it or leave it
   out.
@@ -36,7 +36,7 @@ this one has only been tried in Chromium.
 A plan has one to six editions, each with a reel of its own, and the page shows the open one.
 
 - They all have the same match, rules and left-out balls. Each has its own allowed length, padding
-  limit and pins, and its own switch and share for each rule.
+  limit, **Fill the slot** and pins, and its own switch and share for each rule.
 - **The padding limit,** from 0 to 10 seconds, shortens each lead-in and run-on, a pin's too.
 - **A share** is 5% to 100%, in steps of 5. A rule's allowance is that much of the allowed length,
   rounded down, and only the seconds that its own picks add count against it. A pick that would fit,
@@ -49,6 +49,28 @@ A plan has one to six editions, each with a reel of its own, and the page shows 
   there were editions loads as one, "Highlights", with the reel that it had in every match.
 - A new rule starts on, at 100%, in every edition. So do the starters after **Go back to the starter
   rules**, which keeps the editions and their pins.
+
+## Filling the slot
+
+**Fill the slot** is off on a first visit, and in a plan that was saved before it existed. **Go back
+to the starter rules** leaves it alone.
+
+- When it's on, the picks are decided just as when it's off. The spare seconds are then dealt to the
+  ends of the clips, one at a time, from the last clip back to the first and round again. A reel
+  with no clips stays empty.
+- Those seconds belong to no pick. No padding limit, run-on, allowance or rule's summary counts
+  them, and a clip that gained some says how many.
+- **A clip is never held into the next ball or the next clip.** It stops there, and the others take
+  its turns. If they've all stopped, the reel stays short, and the page says why.
+- A clip that's held right up to the next one stays a clip of its own, so none is renumbered.
+
+### Open questions
+
+- The ticket doesn't say that a held clip ever stops. But dealing on would show a left-out ball,
+  part of a ball, a ball that was cut, or a second twice, so the rules below were kept instead.
+  Should a reel that's still short then gain seconds some other way, such as before its clips?
+- The record doesn't say where the recording ends. So a clip of the match's last ball is held for as
+  long as it takes, which can be minutes in a reel with few picks. Is there that much footage?
 
 ## The rules that it keeps
 
