@@ -62,6 +62,50 @@ test "an old plan has exactly the clips that it had, in every match" {
   expect digest == 547_492_372
 }
 
+// The page saved this before an edition could fill its slot. It has three of the starter rules,
+// DEF 13.4 left out, and DEF 2.1 pinned in Short, which is open.
+const saved_editions = `{"stet_version":2,"seed":32,"rules":[`
+  + `{"id":2,"name":"Hat-trick","colour":1,"joiner":"all_of","clauses":[`
+  + `{"sequence":{"event":"bowlers_wicket","count":3,"slack":0,"scope":"bowler"}}],`
+  + `"lead_in":5,"run_on":6,"preference":"alternate"},`
+  + `{"id":5,"name":"Wickets","colour":4,"joiner":"all_of","clauses":[`
+  + `{"happening":{"event":"wicket","is_negated":false}}],`
+  + `"lead_in":3,"run_on":4,"preference":"alternate"},`
+  + `{"id":6,"name":"Sixes","colour":5,"joiner":"all_of","clauses":[`
+  + `{"happening":{"event":"six","is_negated":false}}],`
+  + `"lead_in":2,"run_on":2,"preference":"alternate"}],`
+  + `"left_out":[{"seed":32,"ball":84}],"editions":[`
+  + `{"name":"Highlights","limit":360,"padding_limit":10,"settings":[],"pins":[]},`
+  + `{"name":"Short","limit":180,"padding_limit":2,"settings":`
+  + `[[4,{"is_on":true,"share":20}],[5,{"is_on":true,"share":40}]],"pins":[{"seed":32,"ball":12}]},`
+  + `{"name":"Social","limit":60,"padding_limit":1,"settings":`
+  + `[[4,{"is_on":false,"share":100}],[5,{"is_on":true,"share":40}]],"pins":[]}],"open":1}`
+
+// The digest came from the program as it was before an edition could fill its slot.
+test "old editions have exactly the clips that they had, in every match" {
+  set_time_limit(2m)
+  var plan = json.decode_saved<Plan>(saved_editions), digest = 0
+  for seed in 1..=match_count {
+    plan.seed = seed
+    game = Game(invent(seed))
+    for place in 0..3 {
+      for clip in plan.highlights(place, game).reel.footage.clips {
+        digest = ((digest * 10_007 + clip.start) * 10_007 + clip.end) % 1_000_000_007
+      }
+    }
+  }
+
+  expect digest == 933_106_036
+}
+
+test "old editions load with no notice, and with the lengths that they had" with test_tabs {
+  tab = open_tab("/")
+  tab.store(:local, "plan", saved_editions, is_heard: false)
+  tab.reload()
+  expect tab.count(css(".alert")) == 0
+  expect listed(tab) == ["Highlights 3:30", "Short 3:00", "Social 0:56"]
+}
+
 test "an old rule loses nothing but its switch" (rule: RuleV1) {
   was = json.encode(PlanV1 { rules: [rule] }).replace(`,"is_on":` + "{rule.is_on}", "")
   expect was.contains(json.encode(rule.without_switch()))
