@@ -135,14 +135,12 @@ pub fn Plan.set_rank(edit self, id: Int, rank: Size) {
 // The reel of the edition at this place, where `game` is the match that's open.
 pub fn Plan.highlights(self, place: Size, game: Game) -> Highlights {
   require place < @editions.size
-  claim result.reel.length() <= @editions[place].limit
+  claim result.length() <= @editions[place].limit
 
   // No edition shows a second of a ball that's left out.
   claim every at, ball in game.balls {
     if @left_out.has(MatchBall { seed: @seed, ball: at }) {
-      every second in ball.action.start..ball.action.end {
-        not shows(result.reel.footage.clips, second)
-      }
+      every second in ball.action.start..ball.action.end { not shows(result.spans, second) }
     }
   }
 

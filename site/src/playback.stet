@@ -11,7 +11,7 @@ var cue = Cue.poster
 var is_running = false
 pub var speed = 2
 
-live spans = desk.highlights.reel.footage.clips
+live spans = desk.highlights.spans
 
 // A change to the plan can take the footage from under the head, which then moves to the next clip.
 live showing: Cue = match @cue {

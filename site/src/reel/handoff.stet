@@ -8,10 +8,10 @@ import ./footage { Span }
 import ./highlights { Clip, Highlights }
 
 pub fn highlights_list(highlights: Highlights, edition: Str) -> Text {
-  spec spans = highlights.reel.footage.clips
+  spec spans = highlights.spans
   spec lines = result.bytes.parts('\n')
   claim lines.size == 1 + spans.size
-  claim lines[0].ends_with("({clock(highlights.reel.length())})")
+  claim lines[0].ends_with("({clock(highlights.length())})")
 
   // Each clip's line has the time at which those before it have played, and then its own story.
   claim every at in 0..spans.size {
@@ -20,7 +20,7 @@ pub fn highlights_list(highlights: Highlights, edition: Str) -> Text {
   }
 
   game = highlights.game
-  heading = "{game.outcome()}: {edition.replace("\n", " ")} ({clock(highlights.reel.length())})"
+  heading = "{game.outcome()}: {edition.replace("\n", " ")} ({clock(highlights.length())})"
   written = [heading] + highlights.clips().map(clip => list_line(game, clip))
   prove every line in written { not line.has('\n') }
   prove written.join("\n").bytes.parts('\n') == written.map(line => line.bytes)
@@ -96,7 +96,7 @@ const joint_columns: List<Text> = ["edition"] + columns
 
 // A clip runs from its source_in up to, but not including, its source_out.
 fn cut_rows(highlights: Highlights, rules: [Rule]) -> List<List<Text>> {
-  spec spans = highlights.reel.footage.clips
+  spec spans = highlights.spans
   claim result.size == spans.size
   claim every at, row in result {
     row.size == 7
@@ -112,7 +112,7 @@ fn cut_rows(highlights: Highlights, rules: [Rule]) -> List<List<Text>> {
     every earlier in 0..later { source_out(result[earlier]) < source_in(result[later]) }
   }
 
-  claim result.sum(seconds) == highlights.reel.length() <= highlights.reel.limit
+  claim result.sum(seconds) == highlights.length() <= highlights.picked.limit
 
   highlights.clips().map(clip => cut_row(highlights.game, clip, rules))
 }

@@ -68,7 +68,7 @@ test "the two lists read back as the same reel, whatever a rule or an edition is
     (elapsed, last_out) = (elapsed + source_to - source_from, source_to)
   }
 
-  expect elapsed == made.reel.length()
+  expect elapsed == made.length()
   joint = csv.rows(joint_cut_list([NamedReel { name, highlights: made }], rules), ',')[1..]
   expect joint.size == rows.size
   for at, row in joint {

@@ -20,31 +20,34 @@ pub type Verdict = kept | no_room | left_out
 
 pub data Decision { pick: Pick, verdict: Verdict, fit: Fit }
 
-// The decisions are in order of priority, which is the order of their first turns.
+// The decisions are in order of priority, which is the order of their first turns. `picked` is the
+// footage that they bring in, and `spans` has its clips as they're played.
 pub type Highlights {
   pub readonly game: Game,
-  pub readonly reel: Reel,
+  pub readonly picked: Reel,
   pub readonly decisions: List<Decision>,
+  pub readonly spans: List<Span>,
 }
-  // The reel has the moments that are said to be in it, whole, and nothing else.
+  // The picked footage is the moments that are said to be in, whole, and nothing else.
   claim every second: Int {
-    shows(@reel.footage.clips, second) == any decision in @decisions {
+    shows(@picked.footage.clips, second) == any decision in @decisions {
       decision.verdict == :kept and shows(decision.pick.spans, second)
     }
   }
 
   claim every decision in @decisions { is_padded(decision.pick, @game) }
+  claim @spans == @picked.footage.clips
+
+pub fn Highlights.length(self) -> Int { @spans.sum(span => span.length()) }
 
 pub fn assemble(game: Game, rules: [Rule], marks: Map<Int, Mark>, terms: Terms) -> Highlights {
   spec limit = terms.limit
-  claim distinct_seconds(result.reel.footage.clips) == result.reel.length() <= limit
-  claim identical(result.game, game) and result.reel.limit == limit
+  claim distinct_seconds(result.spans) == result.length() <= limit
+  claim identical(result.game, game) and result.picked.limit == limit
 
   // A moment that's said to have had no room really can't be added.
   claim every decision in result.decisions {
-    if decision.verdict == :no_room {
-      distinct_seconds(result.reel.footage.clips + decision.pick.spans) > limit
-    }
+    if decision.verdict == :no_room { distinct_seconds(result.spans + decision.pick.spans) > limit }
   }
 
   // Each pin, and each ball that a rule picks, gets exactly one decision. Nothing else gets any.
@@ -79,16 +82,14 @@ pub fn assemble(game: Game, rules: [Rule], marks: Map<Int, Mark>, terms: Terms) 
   // A ball is shown whole if a moment that's in has it, and otherwise not for one second.
   claim every at, ball in game.balls {
     every second in ball.action.start..ball.action.end {
-      shows(result.reel.footage.clips, second) == is_kept_ball(result.decisions, at)
+      shows(result.spans, second) == is_kept_ball(result.decisions, at)
     }
   }
 
   // No rule, pin or lead-in shows any of a ball that was left out.
   claim every at, ball in game.balls {
     if marks.get(at) == some(:left_out) {
-      every second in ball.action.start..ball.action.end {
-        not shows(result.reel.footage.clips, second)
-      }
+      every second in ball.action.start..ball.action.end { not shows(result.spans, second) }
     }
   }
 
@@ -139,7 +140,7 @@ pub fn assemble(game: Game, rules: [Rule], marks: Map<Int, Mark>, terms: Terms) 
     }
   }
 
-  Highlights { game, reel, decisions }
+  Highlights { game, picked: reel, decisions, spans: reel.footage.clips }
 }
 
 // Pins have no share, so they may take the whole reel.
@@ -293,9 +294,9 @@ pub type Clip {
   claim @balls.size > 0 and @reasons.size > 0
 
 pub fn Highlights.clips(self) -> List<Clip> {
-  claim result.map(clip => clip.span) == @reel.footage.clips
+  claim result.map(clip => clip.span) == @spans
   claim every at, clip in result {
-    clip.number == at + 1 and clip.offset == @reel.footage.clips[..at].sum(span => span.length())
+    clip.number == at + 1 and clip.offset == @spans[..at].sum(span => span.length())
   }
 
   claim every clip in result {
@@ -303,7 +304,7 @@ pub fn Highlights.clips(self) -> List<Clip> {
   }
 
   var clips = List<Clip>(), offset = 0
-  for at, span in @reel.footage.clips {
+  for at, span in @spans {
     clips.push(@clip_at(at, offset))
     offset += span.length()
   }
@@ -312,13 +313,11 @@ pub fn Highlights.clips(self) -> List<Clip> {
 }
 
 fn Highlights.clip_at(self, at: Size, offset: Int) -> Clip {
-  require at < @reel.footage.clips.size
-  claim result.number == at + 1
-    and result.span == @reel.footage.clips[at]
-    and result.offset == offset
+  require at < @spans.size
+  claim result.number == at + 1 and result.span == @spans[at] and result.offset == offset
   claim lists_its_balls(result, @game) and lists_its_reasons(result, @decisions)
 
-  span = @reel.footage.clips[at]
+  span = @spans[at]
   proof parts_of_clip(self, span)
   reasons = @decisions.filter(decision => {
     decision.verdict == :kept and decision.pick.spans.any(part => span.has(part.start))

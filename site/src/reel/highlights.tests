@@ -15,7 +15,7 @@ fn rule_for(event: Event, lead_in: Padding = 3, run_on: Padding = 2) -> Rule {
 }
 
 fn times(made: Highlights) -> List<(Int, Int)> {
-  made.reel.footage.clips.map(clip => (Int(clip.start), Int(clip.end)))
+  made.spans.map(clip => (Int(clip.start), Int(clip.end)))
 }
 
 fn verdicts(made: Highlights) -> List<(Int, Verdict)> {
@@ -135,7 +135,7 @@ test "any rules show whole balls or none of them, and never one that's left out"
 ) {
   game = Game(invent(seed))
   marks = Map.of([Int(skipped)], ball => (ball, Mark.left_out))
-  clips = assemble(game, rules, marks, Terms { limit: limit }).reel.footage.clips
+  clips = assemble(game, rules, marks, Terms { limit: limit }).spans
   for at, ball in game.balls {
     for clip in clips {
       if clip.end <= ball.action.start or ball.action.end <= clip.start { continue }
@@ -298,9 +298,8 @@ test "the decisions and the reel agree with a plain model" (
     wait: it.fit.wait,
   })
 
-  expect made.reel.footage.clips.flat_map(
-    clip => List.filled_by(clip.length(), i => clip.start + i)
-  ) == seconds.keys().sorted()
+  expect made.spans.flat_map(clip => List.filled_by(clip.length(), i => clip.start + i))
+    == seconds.keys().sorted()
 }
 
 test "no pin or padding shows any of the balls that were left out" (
@@ -313,7 +312,7 @@ test "no pin or padding shows any of the balls that were left out" (
   clips = assemble(game, rules, marks, Terms {
     limit: longest_recording,
     settings: settings_of(tweaks),
-  }).reel.footage.clips
+  }).spans
 
   for at, ball in game.balls {
     mark = marks.get(at) else continue

@@ -28,7 +28,7 @@ view Label(place: Size) {
 
   <span class="edition-name">{named.name}</span>
   " "
-  <small>{clock(named.highlights.reel.length())}</small>
+  <small>{clock(named.highlights.length())}</small>
 }
 
 view Tools() {

@@ -7,7 +7,7 @@ import ../desk
 import ../reel/handoff { cut_list, highlights_list, joint_cut_list }
 
 pub view ExportMenu() {
-  live are_all_empty = desk.reels.all(named => named.highlights.reel.length() == 0)
+  live are_all_empty = desk.reels.all(named => named.highlights.length() == 0)
 
   <menus.Menu aria-label="Export" disabled={@are_all_empty}>
     view label() {

@@ -4,7 +4,7 @@ import ../reel/explain { clock, duration }
 import ../rules/rule { longest_padding }
 
 pub view ReelLength() {
-  live used = desk.highlights.reel.length()
+  live used = desk.highlights.length()
 
   <div class="length">
     <label>

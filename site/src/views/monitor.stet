@@ -41,7 +41,7 @@ pub view Monitor() {
 }
 
 view Poster() {
-  length = clock(desk.highlights.reel.length())
+  length = clock(desk.highlights.length())
 
   <div class="poster">
     <div>

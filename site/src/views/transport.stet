@@ -46,7 +46,7 @@ pub view Transport() {
 }
 
 view Strip() {
-  live length = desk.highlights.reel.length()
+  live length = desk.highlights.length()
   live second = playback.elapsed / 1000
 
   fn percent(seconds: Int) -> F64 { 100.0 * F64(seconds) / F64(desk.edition.limit) }

@@ -77,7 +77,7 @@ proof fn milestone_decided(
 }
 
 proof fn parts_of_clip(highlights: Highlights, clip: Span) {
-  require highlights.reel.footage.clips.has(clip)
+  require highlights.picked.footage.clips.has(clip)
   claim any decision in highlights.decisions {
     decision.verdict == :kept and shows(decision.pick.spans, clip.start)
   }
@@ -97,7 +97,7 @@ proof fn parts_of_clip(highlights: Highlights, clip: Span) {
     clip.contains(ball.action) or clip.is_clear_of(ball.action)
   } by {
     if is_kept_ball(highlights.decisions, at) {
-      in_one_clip(highlights.reel.footage, clip, ball.action)
+      in_one_clip(highlights.picked.footage, clip, ball.action)
     }
   }
 }
