@@ -22,7 +22,7 @@ pub spec fn shows(spans: [Span], second: Int) -> Bool { spans.any(span => span.h
 
 pub spec fn are_in_match_order(clips: [Span]) -> Bool {
   every later in 0..clips.size {
-    every earlier in 0..later { clips[earlier].end < clips[later].start }
+    every earlier in 0..later { clips[earlier].end <= clips[later].start }
   }
 }
 

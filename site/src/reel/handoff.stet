@@ -109,7 +109,15 @@ fn cut_rows(highlights: Highlights, rules: [Rule]) -> List<List<Text>> {
 
   // Whoever follows the rows gets match order, no second twice, and the reel's own length.
   claim every later in 0..result.size {
-    every earlier in 0..later { source_out(result[earlier]) < source_in(result[later]) }
+    every earlier in 0..later { source_out(result[earlier]) <= source_in(result[later]) }
+  }
+
+  // Only a clip that's held can end just where a later one starts.
+  claim every later in 0..result.size {
+    every earlier in 0..later {
+      source_out(result[earlier]) < source_in(result[later])
+        or spans[earlier].end > highlights.picked.footage.clips[earlier].end
+    }
   }
 
   claim result.sum(seconds) == highlights.length() <= highlights.picked.limit

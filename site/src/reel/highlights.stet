@@ -5,6 +5,7 @@ import ../rules/clause { Milestone }
 import ../rules/rule { Rule }
 import ../rules/sequence { is_ascending }
 import ./footage { Span, distinct_seconds, in_one_clip, shows }
+import ./holds { hold_clips }
 import ./picks {
   Mark, Pick, Source, are_in_priority, by_priority, can_be_shown, cut_only_if_needed, is_as_asked,
   is_padded, is_picked,
@@ -21,7 +22,7 @@ pub type Verdict = kept | no_room | left_out
 pub data Decision { pick: Pick, verdict: Verdict, fit: Fit }
 
 // The decisions are in order of priority, which is the order of their first turns. `picked` is the
-// footage that they bring in, and `spans` has its clips as they're played.
+// footage that they bring in, and `spans` has its clips as they're played, with any holds.
 pub type Highlights {
   pub readonly game: Game,
   pub readonly picked: Reel,
@@ -36,7 +37,6 @@ pub type Highlights {
   }
 
   claim every decision in @decisions { is_padded(decision.pick, @game) }
-  claim @spans == @picked.footage.clips
 
 pub fn Highlights.length(self) -> Int { @spans.sum(span => span.length()) }
 
@@ -44,6 +44,7 @@ pub fn assemble(game: Game, rules: [Rule], marks: Map<Int, Mark>, terms: Terms) 
   spec limit = terms.limit
   claim distinct_seconds(result.spans) == result.length() <= limit
   claim identical(result.game, game) and result.picked.limit == limit
+  claim result.spans == result.picked.footage.clips
 
   // A moment that's said to have had no room really can't be added.
   claim every decision in result.decisions {
@@ -141,6 +142,11 @@ pub fn assemble(game: Game, rules: [Rule], marks: Map<Int, Mark>, terms: Terms) 
   }
 
   Highlights { game, picked: reel, decisions, spans: reel.footage.clips }
+}
+
+// Uses up the spare seconds, as far as the clips have room to be held.
+pub fn Highlights.fill_slot(edit self) {
+  @spans = hold_clips(@picked.footage, @game, @picked.limit - @picked.length())
 }
 
 // Pins have no share, so they may take the whole reel.
@@ -282,11 +288,13 @@ pub fn Highlights.decisions_from(self, source: Source) -> List<Decision> {
   @decisions.filter(decision => decision.pick.source == source)
 }
 
-// One unbroken stretch of the reel, which starts `offset` seconds into it.
+// One unbroken stretch of the reel, which starts `offset` seconds into it. The last `held` seconds
+// of its span are there to fill the slot.
 pub type Clip {
   pub readonly key number: Size,
   pub readonly span: Span,
   pub readonly offset: Int,
+  pub readonly held: Size,
   pub readonly balls: List<Size>,
   pub readonly reasons: List<Decision>,
 }
@@ -339,7 +347,8 @@ fn Highlights.clip_at(self, at: Size, offset: Int) -> Clip {
     starts_alike(decision.pick, @game, span, balls)
   }
 
-  Clip { number: at + 1, span, offset, balls, reasons }
+  held = span.end - @picked.footage.clips[at].end
+  Clip { number: at + 1, span, offset, held, balls, reasons }
 }
 
 // A clip lists, in match order, each ball that it shows any of, and it shows the whole of each.

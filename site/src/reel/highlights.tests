@@ -357,3 +357,68 @@ test "a sequence is listed after its last ball in each of its clips" {
   listed = clips.map(clip => clip.balls.map(ball => (ball, clip.reasons_after(ball).size)))
   expect listed == [[(0, 1)], [(2, 0), (3, 1), (4, 1)]]
 }
+
+fn filled(take made: Highlights) -> Highlights {
+  made.fill_slot()
+  made
+}
+
+test "a held clip stops at a ball that wasn't picked or was left out, and the reel stays short" {
+  marks = Map.of([3], ball => (ball, Mark.left_out))
+  made = filled(assemble(played("W 0 W W"), [rule_for(:wicket)], marks, Terms { limit: 99 }))
+  expect times(made) == [(17, 40), (57, 80)] and made.length() == 46
+}
+
+// The six needs 25 seconds, and 24 are spare.
+test "a held clip stops at a ball that was cut" {
+  rules = [rule_for(:wicket), rule_for(:six, lead_in: 10, run_on: 10)]
+  made = filled(assemble(played("W 6"), rules, Map(), Terms { limit: 34 }))
+  expect verdicts(made) == [(0, :kept), (1, :no_room)] and times(made) == [(17, 40)]
+}
+
+test "a held clip stops at the next one without joining it, and the last ball's takes the rest" {
+  made = filled(assemble(played("W W"), [rule_for(:wicket)], Map(), Terms { limit: 99 }))
+  expect times(made) == [(17, 37), (37, 116)]
+  expect made.clips().map(clip => (clip.offset, clip.held, clip.balls))
+    == [(0, 10, [0]), (20, 69, [1])]
+}
+
+test "no clip is held past the 24th hour" {
+  made = filled(assemble(played("W"), [rule_for(:wicket)], Map(), Terms { limit: 100_000 }))
+  expect times(made) == [(17, longest_recording)]
+}
+
+// The model deals each second by itself, unless a ball or a clip has it already.
+fn model_holds(made: Highlights, limit: Int) -> List<(Int, Int)> {
+  var clips = times(made), taken = Set<Int>()
+  for span in made.spans + made.game.balls.map(ball => ball.action) {
+    for second in span.start..span.end { taken.add(second) }
+  }
+
+  var spare = limit - clips.sum(((start, end)) => end - start)
+  for _ in 0..limit {
+    for at in reverse 0..clips.size {
+      if spare == 0 or taken.has(clips[at].1) { continue }
+      clips[at].1 += 1
+      spare -= 1
+    }
+  }
+
+  clips
+}
+
+test "filling the slot agrees with a plain model, and changes no clip's balls or reasons" (
+  seed: u8,
+  tweaks: Tweaks,
+  drawn: List<(u8, Mark)>,
+  limit: u8,
+  padding_limit: Padding,
+) {
+  (game, rules, allowed) = (Game(invent(seed)), tweaked(tweaks), 30 + 4 * Int(limit))
+  terms = Terms { limit: allowed, padding_limit, settings: settings_of(tweaks) }
+  before = assemble(game, rules, marks_near_picks(game, rules, drawn), terms)
+  after = filled(before)
+  expect times(after) == model_holds(before, allowed) and after.decisions == before.decisions
+  expect after.clips().map(clip => (clip.span.length() - clip.held, clip.balls, clip.reasons))
+    == before.clips().map(clip => (clip.span.length(), clip.balls, clip.reasons))
+}

@@ -1,4 +1,23 @@
 // Holds a reel's clips longer, to use up its spare seconds.
+import ../cricket/game { Game }
+import ./footage { Footage, Span, longest_recording }
+
+pub fn hold_clips(footage: Footage, game: Game, spare: Size) -> List<Span> {
+  clips = footage.clips
+  holds = deal(spare, List.filled_by(clips.size, at => room_after(footage, at, game)))
+  List.filled_by(clips.size, at => Span { ..clips[at], end: clips[at].end + holds[at] })
+}
+
+// A clip stops at the next clip, whose seconds it would repeat, and at the next ball, which may be
+// one that was cut or left out.
+fn room_after(footage: Footage, at: Size, game: Game) -> Size {
+  require at < footage.clips.size
+
+  end = footage.clips[at].end
+  next_clip = footage.clips.get(at + 1)?.start else longest_recording
+  next_ball = game.balls.first_where(ball => ball.action.start >= end)?.action.start
+  min(next_clip, next_ball else longest_recording) - end
+}
 
 // Deals one second at a time, from the last clip back to the first and round again. A clip takes no
 // more than its room, and its turns then go to the others.
