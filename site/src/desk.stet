@@ -92,6 +92,8 @@ pub fn rename_edition(place: Size, typed: Str) -> NameRefusal? {
 
 pub fn set_limit(limit: Limit) { change(it => it.set_limit(limit), is_gesture: true) }
 
+pub fn set_fills_slot(is_on: Bool) { change(it => it.set_fills_slot(is_on)) }
+
 pub fn set_padding_limit(seconds: Padding) {
   change(it => it.set_padding_limit(seconds), is_gesture: true)
 }

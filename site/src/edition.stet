@@ -15,6 +15,7 @@ pub type Name = Text where not unicode.trim(it).is_empty()
 pub data Edition {
   name: Name,
   limit: Limit = 360,
+  fills_slot: Bool = false,
   padding_limit: Padding = longest_padding,
   settings: Map<Int, Setting> = Map(),
   pins: Set<MatchBall> = Set(),

@@ -28,6 +28,7 @@ pub fn PlanV1.as_one_edition(self) -> Plan {
   spec edition = result.editions[0]
   claim result.seed == @seed and result.rules == @rules.map(rule => rule.without_switch())
   claim result.editions.size == 1 and edition.limit == @limit and edition.padding_limit == 10
+  claim not edition.fills_slot
   claim every rule in @rules {
     edition.terms().setting(rule.id) == Setting { is_on: rule.is_on, share: 100 }
   }

@@ -1,6 +1,6 @@
 import test_tabs { css, open_tab }
 import ./cricket/invent { invent }
-import ./views/edition_steps { clip_times, listed }
+import ./views/edition_steps { clip_times, listed, open_edition }
 
 // The page saved this before there were editions. It has the starter rules with "Three big hits"
 // off, a length of 3:00, DEF 2.1 pinned and DEF 13.4 left out.
@@ -35,7 +35,7 @@ test "an old plan loads with no notice, as one edition with the reel that it had
   expect tab.is_visible("Clips (13)") and tab.is_visible("Cuts (52)")
   expect tab.texts(css(".used")) == ["2:59 of 3:00, 1s spare"]
   expect listed(tab) == ["Highlights 2:59"] and tab.is_disabled("Delete edition")
-  expect tab.value("Padding limit") == "10"
+  expect tab.value("Padding limit") == "10" and not tab.is_checked("Fill the slot")
   expect not tab.texts(css(".summary")).any(summary => summary.contains("%"))
   clips = clip_times(tab)
   expect clips[0] == "00:03:29–00:03:42"
@@ -104,6 +104,10 @@ test "old editions load with no notice, and with the lengths that they had" with
   tab.reload()
   expect tab.count(css(".alert")) == 0
   expect listed(tab) == ["Highlights 3:30", "Short 3:00", "Social 0:56"]
+  for name in ["Highlights", "Short", "Social"] {
+    open_edition(tab, name)
+    expect not tab.is_checked("Fill the slot")
+  }
 }
 
 test "an old rule loses nothing but its switch" (rule: RuleV1) {

@@ -144,7 +144,9 @@ pub fn Plan.highlights(self, place: Size, game: Game) -> Highlights {
     }
   }
 
-  assemble(game, @rules, @marks(place), @editions[place].terms())
+  var made = assemble(game, @rules, @marks(place), @editions[place].terms())
+  if @editions[place].fills_slot { made.fill_slot() }
+  made
 }
 
 pub fn Plan.open_edition(edit self, place: Size) {
@@ -236,6 +238,13 @@ pub fn Plan.set_limit(edit self, limit: Limit) {
   claim @is_same_but_for(@open, old self)
 
   @editions[@open].limit = limit
+}
+
+pub fn Plan.set_fills_slot(edit self, is_on: Bool) {
+  claim @is_same_but_for(@open, old self)
+  claim identical(@editions[@open], Edition { ..(old @editions)[@open], fills_slot: is_on })
+
+  @editions[@open].fills_slot = is_on
 }
 
 pub fn Plan.set_padding_limit(edit self, seconds: Padding) {

@@ -24,6 +24,7 @@ type Step =
   | delete
   | rename(Text)
   | set_limit(Limit)
+  | set_fills_slot(Bool)
   | set_padding_limit(Padding)
   | set_setting(Few, Bool, Twentieths)
   | pin(Few)
@@ -39,6 +40,7 @@ fn take_step(edit plan: Plan, step: Step) {
     :delete => if plan.editions.size > 1 { plan.delete_edition() }
     :rename(name) => _ = plan.rename_edition(plan.open, name)
     :set_limit(limit) => plan.set_limit(limit)
+    :set_fills_slot(is_on) => plan.set_fills_slot(is_on)
     :set_padding_limit(seconds) => plan.set_padding_limit(seconds)
     :set_setting(id, is_on, share) => plan.set_setting(id + 1, Setting { is_on, share: 5 * share })
     :pin(ball) => plan.toggle_pin(82 + ball)
@@ -58,7 +60,8 @@ test "any step leaves a plan that reads back, and only leaving out reaches anoth
     for was_at, edition in before.editions {
       if was_at == before.open or step is :leave_out(_) { continue }
       place = plan.editions.find(edition) else panic("another edition has changed")
-      expect plan.highlights(place, game).decisions == before.highlights(was_at, game).decisions
+      (now, was) = (plan.highlights(place, game), before.highlights(was_at, game))
+      expect now.decisions == was.decisions and now.spans == was.spans
     }
   }
 }

@@ -108,6 +108,30 @@ test "one download has every edition's cut list, in the editions' order" {
   }
 }
 
+test "all three exports have the longer clips of an edition that fills its slot" {
+  tab = open_tab("/")
+  open_edition(tab, "Social")
+  tab.click("Fill the slot")
+  for item in ["Copy the highlights list", "Download the cut list (CSV)", every_edition] {
+    tab.click("Export")
+    tab.click(item)
+  }
+
+  lines = (tab.copied() else panic("the list should be copied")).lines()
+  expect lines[0].ends_with("Social (1:00)")
+  expect lines[1..].map(line => line[..4]).join(" ") == "0:00 0:07 0:14 0:21 0:29 0:37 0:44 0:52"
+  [own, joint] = tab.downloads().map(file => csv.rows(as_excel_reads(file.body), ',')) else {
+    panic("there should be two downloads")
+  }
+
+  expect own.map(row => row[4]).join(" ") == "seconds 7 7 7 8 8 7 8 8"
+  expect own[8][..4] == ["8", "00:00:52", "01:07:17", "01:07:25"]
+  for (name, seconds) in [("Highlights", 359), ("Short", 179), ("Social", 60)] {
+    rows = joint.filter(row => row[0] == name)
+    expect rows.sum(row => row[5].to_int() else panic("not a number")) == seconds
+  }
+}
+
 // With 10 seconds of padding, the hat-trick is too long for 0:30.
 test "that download is there while any edition has a clip, even if the open one has none" {
   var plan = Plan.starter()

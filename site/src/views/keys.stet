@@ -49,6 +49,7 @@ pub view Help() {
       <li>"Each pick gets its lead-in and run-on. Overlaps merge, so no second is shown twice."</li>
       <li>"Pins go in first, then the rules from the top. Whatever doesn't fit is cut whole."</li>
       <li>"A pick that would take its rule past its share waits, and is offered again last."</li>
+      <li>"“Fill the slot” then holds the clips longer, but never into the next ball or clip."</li>
       <li>"Each edition has its own length, padding limit, pins, switches and shares."</li>
       <li>"The clips play in match order. Both the match and its pictures are invented."</li>
     </ol>

@@ -23,6 +23,15 @@ pub view ReelLength() {
       <b>{clock(@used)}</b>
       " of {clock(desk.edition.limit)}, {duration(desk.edition.limit - @used)} spare"
     </p>
+    <label class="fill">
+      <input
+        type="checkbox"
+        role="switch"
+        checked={desk.edition.fills_slot}
+        on.change={desk.set_fills_slot(checked)}
+      />
+      <span>"Fill the slot"</span>
+    </label>
     <div class="padding-limit">
       <label>
         <span>"Padding limit"</span>

@@ -1,0 +1,98 @@
+import test_tabs { BrowserTab, css, open_tab }
+import ../rules/recipes
+import ./edition_steps { clip_times, first_visit, listed, open_edition, totals }
+
+with test_tabs
+
+fn filled_social() -> BrowserTab {
+  tab = open_tab("/")
+  open_edition(tab, "Social")
+  tab.click("Fill the slot")
+  tab
+}
+
+fn leave_on_only(tab: BrowserTab, names: [Text]) {
+  for rule in recipes.starters {
+    if tab.is_checked("Use {rule.name}") != names.has(rule.name) { tab.click("Use {rule.name}") }
+  }
+}
+
+test "filling Social's slot holds its last five clips, changes no other edition, and is undone" {
+  tab = open_tab("/")
+  open_edition(tab, "Social")
+  before = clip_times(tab)
+  expect not tab.is_checked("Fill the slot")
+  tab.click("Fill the slot")
+  expect totals(tab) == "Clips (8), Cuts (55), 1:00" and clip_times(tab)[..3] == before[..3]
+  expect clip_times(tab)[3] == "00:23:27–00:23:35"
+  expect tab.texts(css(".clip .times span"))[14..] == ["at 0:52, for 8s", "01:07:17–01:07:25"]
+  expect listed(tab) == ["Highlights 5:59", "Short 2:59", "Social 1:00"]
+  tab.click("Undo")
+  expect not tab.is_checked("Fill the slot") and listed(tab) == first_visit
+}
+
+test "one spare second goes to the last clip, past the longest run-on" {
+  tab = open_tab("/")
+  before = clip_times(tab)
+  tab.click("Fill the slot")
+  expect clip_times(tab) == before[..19] + ["01:07:10–01:07:34"]
+  expect tab.texts(css(".used")) == ["6:00 of 6:00, 0s spare"]
+}
+
+test "the held seconds count in no rule's summary" {
+  tab = open_tab("/")
+  open_edition(tab, "Social")
+  tab.type("Allowed length", "90")
+  leave_on_only(tab, ["Wickets"])
+  (summaries, reasons) = (tab.texts(css(".summary")), tab.texts(css(".why")))
+  expect totals(tab) == "Clips (11), Cuts (0), 1:17"
+  tab.click("Fill the slot")
+  expect totals(tab) == "Clips (11), Cuts (0), 1:30"
+  expect summaries[4].contains("11 of 11 in the reel, adding 1:17")
+  expect tab.texts(css(".summary")) == summaries and tab.texts(css(".why")) == reasons
+}
+
+test "the monitor stays on a clip's ball for as long as it's held" {
+  tab = filled_social()
+  leave_on_only(tab, ["Hat-trick"])
+  expect clip_times(tab) == ["00:22:30–00:22:50", "00:23:00–00:23:20", "00:23:27–00:23:47"]
+  tab.click("Ball details")
+  tab.type("Position in the reel", "19")
+  expect tab.texts(css(".place, .slate")) == ["Clip 1 of 3 00:22:49", "DEF 13.3, in clip 1"]
+  tab.type("Position in the reel", "20")
+  expect tab.texts(css(".place, .slate")) == ["Clip 2 of 3 00:23:00", "DEF 13.4, in clip 2"]
+}
+
+test "the switch applies to every match, is saved, and is copied with its edition" {
+  tab = filled_social()
+  tab.click("Next match")
+  tab.reload()
+  expect tab.is_checked("Fill the slot") and listed(tab)[2] == "Social 1:00"
+  expect clip_times(tab)[7..] == ["01:01:59–01:02:06"]
+  tab.click("Add edition")
+  expect tab.is_checked("Fill the slot")
+  tab.click("Fill the slot")
+  expect listed(tab)[2..] == ["Social 1:00", "Social copy 0:55"]
+}
+
+test "a reel with no clips stays empty" {
+  tab = filled_social()
+  leave_on_only(tab, [])
+  expect totals(tab) == "Clips (0), Cuts (0), 0:00" and listed(tab)[2] == "Social 0:00"
+}
+
+test "going back to the starter rules leaves each edition's switch alone" {
+  tab = filled_social()
+  tab.click("Go back to the starter rules")
+  tab.click("Replace")
+  expect tab.is_checked("Use Three big hits") and tab.is_checked("Fill the slot")
+  open_edition(tab, "Short")
+  expect not tab.is_checked("Fill the slot")
+}
+
+test "another tab gets the switch, and keeps it through a change of its own" {
+  other = open_tab("/")
+  tab = filled_social()
+  other.type("Allowed length", "75")
+  expect other.is_checked("Fill the slot") and listed(tab)[2] == "Social 1:15"
+}
