@@ -44,6 +44,9 @@ pub view ReelLength() {
         />
       </label>
       <b>"{desk.edition.padding_limit}s"</b>
+      if desk.edition.fills_slot and 0 < @used < desk.edition.limit {
+        <p class="hint unfilled">"Still short: every clip has reached the next ball or clip."</p>
+      }
     </div>
   </div>
 }

@@ -17,6 +17,10 @@ fn leave_on_only(tab: BrowserTab, names: [Text]) {
   }
 }
 
+fn held(seconds: Int, clips: Size) -> List<Text> {
+  List.filled(clips, "Held {seconds}s longer to fill the slot.")
+}
+
 test "filling Social's slot holds its last five clips, changes no other edition, and is undone" {
   tab = open_tab("/")
   open_edition(tab, "Social")
@@ -24,11 +28,13 @@ test "filling Social's slot holds its last five clips, changes no other edition,
   expect not tab.is_checked("Fill the slot")
   tab.click("Fill the slot")
   expect totals(tab) == "Clips (8), Cuts (55), 1:00" and clip_times(tab)[..3] == before[..3]
+  expect tab.texts(css(".held")) == held(1, 5) and tab.count(css(".clip:nth-child(4) .held")) == 1
   expect clip_times(tab)[3] == "00:23:27–00:23:35"
   expect tab.texts(css(".clip .times span"))[14..] == ["at 0:52, for 8s", "01:07:17–01:07:25"]
   expect listed(tab) == ["Highlights 5:59", "Short 2:59", "Social 1:00"]
   tab.click("Undo")
   expect not tab.is_checked("Fill the slot") and listed(tab) == first_visit
+  expect tab.count(css(".held, .unfilled")) == 0
 }
 
 test "one spare second goes to the last clip, past the longest run-on" {
@@ -37,6 +43,7 @@ test "one spare second goes to the last clip, past the longest run-on" {
   tab.click("Fill the slot")
   expect clip_times(tab) == before[..19] + ["01:07:10–01:07:34"]
   expect tab.texts(css(".used")) == ["6:00 of 6:00, 0s spare"]
+  expect tab.texts(css(".held")) == held(1, 1) and tab.count(css(".unfilled")) == 0
 }
 
 test "the held seconds count in no rule's summary" {
@@ -48,6 +55,7 @@ test "the held seconds count in no rule's summary" {
   expect totals(tab) == "Clips (11), Cuts (0), 1:17"
   tab.click("Fill the slot")
   expect totals(tab) == "Clips (11), Cuts (0), 1:30"
+  expect tab.texts(css(".held")) == held(1, 9) + held(2, 2)
   expect summaries[4].contains("11 of 11 in the reel, adding 1:17")
   expect tab.texts(css(".summary")) == summaries and tab.texts(css(".why")) == reasons
 }
@@ -56,6 +64,7 @@ test "the monitor stays on a clip's ball for as long as it's held" {
   tab = filled_social()
   leave_on_only(tab, ["Hat-trick"])
   expect clip_times(tab) == ["00:22:30–00:22:50", "00:23:00–00:23:20", "00:23:27–00:23:47"]
+  expect tab.texts(css(".held")) == held(13, 3)
   tab.click("Ball details")
   tab.type("Position in the reel", "19")
   expect tab.texts(css(".place, .slate")) == ["Clip 1 of 3 00:22:49", "DEF 13.3, in clip 1"]
@@ -79,6 +88,21 @@ test "a reel with no clips stays empty" {
   tab = filled_social()
   leave_on_only(tab, [])
   expect totals(tab) == "Clips (0), Cuts (0), 0:00" and listed(tab)[2] == "Social 0:00"
+  expect tab.count(css(".unfilled")) == 0
+}
+
+// DEF 13.4 is bowled at 00:23:01. The wicket at DEF 19.6 is held through the innings break.
+test "no clip is held into a left-out ball or any other, and the page says why the reel is short" {
+  tab = filled_social()
+  for button in ["Wickets at DEF 13.3, in", "Next ball", "Leave out"] { tab.click(button) }
+  tab.click(css("[role=tab]", showing: "Clips"))
+  leave_on_only(tab, ["Wickets"])
+  tab.type("Allowed length", "1200")
+  expect clip_times(tab).has("00:22:30–00:23:01")
+  expect tab.is_visible("Held 2:29 longer to fill the slot.")
+  expect tab.texts(css(".used")) == ["7:02 of 20:00, 12:58 spare"]
+  expect tab.texts(css(".unfilled"))
+    == ["Still short: every clip has reached the next ball or clip."]
 }
 
 test "going back to the starter rules leaves each edition's switch alone" {

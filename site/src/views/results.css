@@ -44,7 +44,7 @@ p { margin: 0 }
 .headline { flex: 1; font-weight: 550; line-height: 1.25 }
 .ball small { color: var(--muted-foreground); font-size: 0.78rem; white-space: nowrap }
 
-.why {
+.why, .held {
   color: var(--muted-foreground);
   font-size: 0.82rem;
   line-height: 1.35;
