@@ -135,7 +135,12 @@ pub fn Plan.set_rank(edit self, id: Int, rank: Size) {
 // The reel of the edition at this place, where `game` is the match that's open.
 pub fn Plan.highlights(self, place: Size, game: Game) -> Highlights {
   require place < @editions.size
-  claim result.length() <= @editions[place].limit
+  claim result.length() <= result.picked.limit == @editions[place].limit
+  claim if @editions[place].fills_slot {
+    result.is_filled()
+  } else {
+    result.spans == result.picked.footage.clips
+  }
 
   // No edition shows a second of a ball that's left out.
   claim every at, ball in game.balls {
@@ -231,6 +236,21 @@ pub proof fn others_keep_their_reels(
   claim if before.highlights(other, game) returns was
       and after.highlights(other, game) returns now {
     identical(now, was)
+  }
+}
+
+// Filling the slot changes no decision, none of a decision's figures, and none of the picked
+// footage.
+pub proof fn filling_changes_no_decision(before: Plan, after: Plan, place: Size, game: Game) {
+  require after.is_same_but_for(place, before) and place < before.editions.size
+  require identical(after.editions[place], Edition {
+    ..before.editions[place],
+    fills_slot: after.editions[place].fills_slot,
+  })
+
+  claim if before.highlights(place, game) returns was
+      and after.highlights(place, game) returns now {
+    identical(now.decisions, was.decisions) and identical(now.picked, was.picked)
   }
 }
 

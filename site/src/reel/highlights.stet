@@ -5,7 +5,7 @@ import ../rules/clause { Milestone }
 import ../rules/rule { Rule }
 import ../rules/sequence { is_ascending }
 import ./footage { Span, distinct_seconds, in_one_clip, shows }
-import ./holds { hold_clips }
+import ./holds { are_held, are_held_in_turn, have_all_stopped, hold_clips }
 import ./picks {
   Mark, Pick, Source, are_in_priority, by_priority, can_be_shown, cut_only_if_needed, is_as_asked,
   is_padded, is_picked,
@@ -37,6 +37,9 @@ pub type Highlights {
   }
 
   claim every decision in @decisions { is_padded(decision.pick, @game) }
+  claim are_held(@spans, @picked.footage.clips, @game)
+  // Even with its holds, the reel never exceeds its allowed length.
+  claim @spans.sum(span => span.length()) <= @picked.limit
 
 pub fn Highlights.length(self) -> Int { @spans.sum(span => span.length()) }
 
@@ -146,7 +149,24 @@ pub fn assemble(game: Game, rules: [Rule], marks: Map<Int, Mark>, terms: Terms) 
 
 // Uses up the spare seconds, as far as the clips have room to be held.
 pub fn Highlights.fill_slot(edit self) {
+  claim identical(self, Highlights { ..old self, spans: @spans })
+  claim @is_filled()
+
+  // A ball is still shown whole if a moment that's in has it, and otherwise not for one second.
+  claim every at, ball in @game.balls {
+    every second in ball.action.start..ball.action.end {
+      shows(@spans, second) == is_kept_ball(@decisions, at)
+    }
+  }
+
+  proof whole_balls(@decisions, @game)
   @spans = hold_clips(@picked.footage, @game, @picked.limit - @picked.length())
+  proof holds_show_no_ball(self)
+}
+
+pub spec fn Highlights.is_filled(self) -> Bool {
+  (@length() == @picked.limit or have_all_stopped(@spans, @game))
+    and are_held_in_turn(@spans, @picked.footage.clips, @game)
 }
 
 // Pins have no share, so they may take the whole reel.
@@ -307,6 +327,7 @@ pub fn Highlights.clips(self) -> List<Clip> {
     clip.number == at + 1 and clip.offset == @spans[..at].sum(span => span.length())
   }
 
+  claim every at, clip in result { clip.held == @spans[at].end - @picked.footage.clips[at].end }
   claim every clip in result {
     lists_its_balls(clip, @game) and lists_its_reasons(clip, @decisions)
   }
@@ -323,10 +344,12 @@ pub fn Highlights.clips(self) -> List<Clip> {
 fn Highlights.clip_at(self, at: Size, offset: Int) -> Clip {
   require at < @spans.size
   claim result.number == at + 1 and result.span == @spans[at] and result.offset == offset
+  claim result.held == @spans[at].end - @picked.footage.clips[at].end
   claim lists_its_balls(result, @game) and lists_its_reasons(result, @decisions)
 
   span = @spans[at]
-  proof parts_of_clip(self, span)
+  proof parts_of_clip(self, @picked.footage.clips[at])
+  proof parts_of_held_clip(self, at)
   reasons = @decisions.filter(decision => {
     decision.verdict == :kept and decision.pick.spans.any(part => span.has(part.start))
   })

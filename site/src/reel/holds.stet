@@ -1,11 +1,43 @@
 // Holds a reel's clips longer, to use up its spare seconds.
 import ../cricket/game { Game }
-import ./footage { Footage, Span, longest_recording }
+import ./footage { Footage, Span, are_in_match_order, longest_recording }
 
 pub fn hold_clips(footage: Footage, game: Game, spare: Size) -> List<Span> {
+  spec gained = result.sum(span => span.length()) - footage.length()
+  claim are_held(result, footage.clips, game) and are_held_in_turn(result, footage.clips, game)
+  claim gained == spare or (gained < spare and have_all_stopped(result, game))
+
   clips = footage.clips
   holds = deal(spare, List.filled_by(clips.size, at => room_after(footage, at, game)))
   List.filled_by(clips.size, at => Span { ..clips[at], end: clips[at].end + holds[at] })
+}
+
+// Each span is a picked clip with only its end moved, and never into a ball or another clip.
+pub spec fn are_held(spans: [Span], picked: [Span], game: Game) -> Bool {
+  spans.size == picked.size and are_in_match_order(spans) and every at, span in spans {
+    span.start == picked[at].start
+      and span.end >= picked[at].end
+      and every ball in game.balls { not (picked[at].end <= ball.action.start < span.end) }
+  }
+}
+
+// A clip that could run on is behind no earlier clip, and at most a second behind a later one.
+pub spec fn are_held_in_turn(spans: [Span], picked: [Span], game: Game) -> Bool {
+  every at, span in spans {
+    has_stopped(span, spans, game) or every other in 0..spans.size {
+      spans[other].end - picked[other].end <= span.end - picked[at].end + Int(other > at)
+    }
+  }
+}
+
+pub spec fn have_all_stopped(spans: [Span], game: Game) -> Bool {
+  every span in spans { has_stopped(span, spans, game) }
+}
+
+spec fn has_stopped(span: Span, spans: [Span], game: Game) -> Bool {
+  span.end == longest_recording
+    or spans.any(other => other.start == span.end)
+    or game.balls.any(ball => ball.action.start == span.end)
 }
 
 // A clip stops at the next clip, whose seconds it would repeat, and at the next ball, which may be
@@ -24,16 +56,21 @@ fn room_after(footage: Footage, at: Size, game: Game) -> Size {
 fn deal(spare: Size, rooms: [Size]) -> List<Size> {
   claim result.size == rooms.size and every at, hold in result { hold <= rooms[at] }
   claim result.sum() == spare or (result.sum() < spare and result == rooms)
-
-  // A clip that has room left is behind no earlier clip, and at most a second behind a later one.
   claim every at, hold in result {
     every other in 0..result.size { hold == rooms[at] or result[other] <= hold + Int(other > at) }
   }
 
   var holds = List.filled(rooms.size, Size(0)), left = spare
-  while left > 0 and holds != rooms {
+  for round in 0..(rooms.max() else 0) {
+    invariant holds.sum() + left == spare
+      and every i, hold in holds { hold == min(rooms[i], round) }
+
     for at in reverse 0..rooms.size {
-      if left > 0 and holds[at] < rooms[at] {
+      invariant holds.sum() + left == spare
+      invariant every i, hold in holds { hold == min(rooms[i], round + Int(i >= at)) }
+
+      if left == 0 { return holds }
+      if holds[at] < rooms[at] {
         holds[at] += 1
         left -= 1
       }

@@ -89,7 +89,9 @@ view ClipCard(clip: Clip) {
       <BallLine at={at}/>
       for place, decision in clip.reasons_after(at) key place { <Why decision={decision}/> }
     }
-    if clip.held > 0 { <p class="held">"Held {duration(clip.held)} longer to fill the slot."</p> }
+    if clip.held > 0 {
+      <p class="held">"Held {duration(clip.held)} longer to fill the slot."</p>
+    }
   </li>
 }
 

@@ -102,6 +102,42 @@ proof fn parts_of_clip(highlights: Highlights, clip: Span) {
   }
 }
 
+// A hold has none of any pick or ball, so each is in the held clip just if it's in the picked one.
+proof fn parts_of_held_clip(highlights: Highlights, at: Size) {
+  require at < highlights.spans.size
+
+  spec clip = highlights.spans[at]
+  spec picked = highlights.picked.footage.clips[at]
+  claim every decision in highlights.decisions {
+    every part in decision.pick.spans {
+      if decision.verdict == :kept { picked.contains(part) or clip.is_clear_of(part) }
+    }
+  }
+
+  claim every ball in highlights.game.balls {
+    picked.contains(ball.action) or clip.is_clear_of(ball.action)
+  }
+
+  parts_of_clip(highlights, picked)
+  prove every second in picked.end..clip.end { not shows(highlights.picked.footage.clips, second) }
+}
+
+proof fn holds_show_no_ball(highlights: Highlights) {
+  claim every ball in highlights.game.balls {
+    every second in ball.action.start..ball.action.end {
+      shows(highlights.spans, second) == shows(highlights.picked.footage.clips, second)
+    }
+  }
+
+  prove every at, clip in highlights.spans {
+    every ball in highlights.game.balls {
+      highlights.picked.footage.clips[at].contains(ball.action) or clip.is_clear_of(ball.action)
+    }
+  } by {
+    parts_of_held_clip(highlights, at)
+  }
+}
+
 proof fn starts_alike(pick: Pick, game: Game, clip: Span, balls: [Size]) {
   require is_padded(pick, game)
   require every part in pick.spans { clip.contains(part) or clip.is_clear_of(part) }
