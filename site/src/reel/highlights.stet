@@ -159,7 +159,6 @@ pub fn Highlights.fill_slot(edit self) {
     }
   }
 
-  proof whole_balls(@decisions, @game)
   @spans = hold_clips(@picked.footage, @game, @picked.limit - @picked.length())
   proof holds_show_no_ball(self)
 }
@@ -366,8 +365,6 @@ fn Highlights.clip_at(self, at: Size, offset: Int) -> Clip {
       decision.pick.spans.any(part => span.has(part.start))
         == decision.pick.balls.any(ball => balls.has(ball))
     }
-  } by {
-    starts_alike(decision.pick, @game, span, balls)
   }
 
   held = span.end - @picked.footage.clips[at].end

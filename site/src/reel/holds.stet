@@ -67,6 +67,8 @@ fn deal(spare: Size, rooms: [Size]) -> List<Size> {
 
     for at in reverse 0..rooms.size {
       invariant holds.sum() + left == spare
+
+      // The clips that have had this round's turn are a second ahead, unless they've stopped.
       invariant every i, hold in holds { hold == min(rooms[i], round + Int(i >= at)) }
 
       if left == 0 { return holds }

@@ -138,16 +138,6 @@ proof fn holds_show_no_ball(highlights: Highlights) {
   }
 }
 
-proof fn starts_alike(pick: Pick, game: Game, clip: Span, balls: [Size]) {
-  require is_padded(pick, game)
-  require every part in pick.spans { clip.contains(part) or clip.is_clear_of(part) }
-  require every ball in 0..game.balls.size {
-    balls.has(ball) == clip.has(game.balls[ball].action.start)
-  }
-
-  claim pick.spans.any(part => clip.has(part.start)) == pick.balls.any(ball => balls.has(ball))
-}
-
 // A pick that's left out is offered with no spans.
 spec fn are_decided_by(
   decisions: [Decision],
