@@ -74,8 +74,9 @@ to the starter rules** leaves it alone.
 
 ## The rules that it keeps
 
-These are proved of every edition, for any rules, pins, length, padding limit and shares, and any
-match whose balls are at least 10 seconds apart. Every invented match is proved to be one.
+These are proved of every edition, for any rules, pins, length, padding limit and shares, whether or
+not it fills its slot, and for any match whose balls are at least 10 seconds apart. Every invented
+match is proved to be one.
 
 - **Each clause and rule picks the balls that it should,** and the explanations get the same answer
   from a clause as the reel did. What counts as each event (a four, a catch), what each ball adds to
@@ -91,25 +92,36 @@ match whose balls are at least 10 seconds apart. Every invented match is proved 
   the order that it prefers. A pick that isn't left out waits exactly when it fits but would take
   its rule past its allowance. At its last turn, it gets in exactly when it fits beside those kept
   by then. The seconds that it needed, that its rule had used and that were left are counted
-  correctly. One that's cut for lack of room couldn't be added to the finished reel.
-  (`reel/highlights.stet`)
+  correctly. One that's cut for lack of room couldn't be added to the finished reel, even
+  before any clip is held. (`reel/highlights.stet`)
 - **No rule goes past its allowance until every rule has had its turn.** A pin never waits, and nor
   does a pick whose rule is at 100%. (`reel/highlights.stet`)
-- **Changing an edition's name, length, padding limit, pins, switches or shares changes no other
-  edition's reel.** Adding or deleting one leaves the others as they were, and there are always one
-  to six. A new name is refused exactly when it's blank or another's. (`plan.stet`)
-- **An old plan loads as one edition** with its length and switches, a padding limit of 10 and every
-  share at 100%. That its rules and marks come through, and so its reels, is only tested, for one
-  plan against the old program in all 999 matches. (`old_plan.stet`)
-- **A ball that's left out is never in the reel,** not even for a second of another's lead-in. The
-  reel has all the footage of each pick that's said to be in, and no other, and never part of a
-  ball. (`reel/highlights.stet`)
+- **Fill the slot changes no decision,** and none of the figures that a decision records. With it
+  off, no clip is held. (`plan.stet`)
+- **With it on, the reel is exactly its allowed length,** unless it's empty or every clip has
+  reached the next ball, the next clip or the 24th hour. Only the clips' ends move. A clip that
+  could run on is held as long as any before it, and within a second of any after it. The wording
+  of "Held 2s longer", and of why a reel is still short, is only tested. (`reel/holds.stet`,
+  `reel/highlights.stet`)
+- **Changing an edition's name, length, padding limit, Fill the slot, pins, switches or shares
+  changes no other edition's reel.** Adding or deleting one leaves the others as they were, and
+  there are always one to six. A new name is refused exactly when it's blank or another's.
+  (`plan.stet`)
+- **A plan from before editions loads as one,** with its length and switches, a padding limit of 10,
+  every share at 100% and Fill the slot off. That its rules and marks come through, and so its
+  reels, is only tested, for one plan against the old program in all 999 matches. So is a plan with
+  editions from before Fill the slot. (`old_plan.stet`)
+- **A ball that's left out is never in the reel,** not even for a second of another's lead-in or
+  hold. The reel has all the footage of each pick that's said to be in, and no other but the holds.
+  It has no ball that no such pick has, and never part of a ball. (`reel/highlights.stet`)
 - **Leaving a ball out cuts only what needs it.** An "any of" pick is cut for that exactly when its
   own ball is left out, or every clause that holds needs one that is. Otherwise it sets aside just
   the clauses that need one. That its reason omits those is only tested. (`reel/highlights.stet`,
   `reel/picks.stet`)
-- **Clips are in match order, and no second of footage is in two of them.** (`reel/footage.stet`)
-- **The reel never exceeds its allowed length,** even for a pin. (`reel/reel.stet`)
+- **Clips are in match order, and no second of footage is in two of them.** (`reel/footage.stet`,
+  `reel/holds.stet`)
+- **The reel never exceeds its allowed length,** even for a pin or a hold. (`reel/reel.stet`,
+  `reel/highlights.stet`)
 - **Every clip has a ball and a reason.** It lists just the balls that it shows, and just the picks
   that brought them in. The next time to play is the first that the reel has, and at any such time
   there's a ball of that clip to show. Which of them is on the monitor, and which one each reason is
@@ -142,9 +154,9 @@ gives way to the starter.
 
 The rest is only tested: that the invented matches keep the other laws and never change, the
 result, the wording of the explanations, the playback controls, saving and undo, the notice of an
-unread plan, and all that the page draws. Sequences, "Bowler's revenge" and the whole filling of the
-reel are also compared with plain models. The animation is checked only for where the ball and the
-batters end up, and when the stumps break.
+unread plan, and all that the page draws. Sequences, "Bowler's revenge", the whole filling of the
+reel and its holds are also compared with plain models. The animation is checked only for where the
+ball and the batters end up, and when the stumps break.
 
 ## Where the brief was silent
 
