@@ -17,12 +17,21 @@ import ./views/unread_notice { UnreadNotices }
 claim before desk.restore_starter_rules() { dialog.confirm returned true }
 
 view Page() {
+  // A press on a slider's track moves it before it gets the focus, and the drag is still one step.
+  var is_pressed = false
+
   // A slider or a field sends `change` when it's let go, which ends its step in the history.
   <div
     class="suite dark"
     on.change={desk.end_gesture()}
     on.keydown={keys.press(event)}
-    on.focusin={desk.end_gesture()}
+    on.focusin={if not @is_pressed { desk.end_gesture() }}
+    on.pointerdown={
+      @is_pressed = true
+      desk.end_gesture()
+    }
+    on.pointerup={@is_pressed = false}
+    on.pointercancel={@is_pressed = false}
   >
     <TopBar/>
     <RulesPane/>

@@ -34,6 +34,19 @@ test "a drag of the slider is one step, and the next drag is another" {
   expect used(tab) == lengths[0] and tab.is_disabled("Undo")
 }
 
+test "a drag is one step wherever on the slider it starts" {
+  tab = open_tab("/")
+  width = tab.bounding_box("Allowed length").width
+
+  // The thumb is about 0.3 of the way along.
+  tab.point_at("Allowed length", each(0.3, 0.8) * width, 10.0)
+  tab.pointer_down()
+  tab.point_at("Allowed length", 20.0, 10.0)
+  tab.pointer_up()
+  tab.click("Undo")
+  expect tab.value("Allowed length") == "360" and tab.is_disabled("Undo")
+}
+
 test "undoing the rule that's being edited goes back to the list" {
   tab = open_tab("/")
   tab.click("Add rule")
