@@ -74,89 +74,91 @@ to the starter rules** leaves it alone.
 
 ## The rules that it keeps
 
-These are proved of every edition, for any rules, pins, length, padding limit and shares, whether or
-not it fills its slot, and for any match whose balls are at least 10 seconds apart. Every invented
-match is proved to be one.
+These are proved for any rules, pins, length, padding limit and shares, whether or not the slot is
+filled, and for any match whose balls are at least 10 seconds apart. Every invented match is proved
+to be one.
+
+The proofs cover how a reel is worked out from those choices. That the page records each choice,
+works out each edition's reel from the right ones, and draws the result, is only tested.
 
 - **Each clause and rule picks the balls that it should,** and the explanations get the same answer
   from a clause as the reel did. What counts as each event (a four, a catch), what each ball adds to
   a total, the target of the chase and where an innings ends are only tested. (`rules/`)
 - **A milestone fires once,** on the ball that takes a total to its number or past it. A rule that
-  requires one has at most one decision for each batter, bowler, partnership, innings or over. If
+  requires one picks at most one ball for each batter, bowler, partnership, innings or over. If
   the rule is on and asks for nothing more, everyone who gets there is picked, though the pick
   can still be cut. (`cricket/tally.stet`, `reel/highlights.stet`)
-- **Each pin, and each ball that a rule picks, gets exactly one decision,** and nothing else gets
-  any. A rule that's switched off picks nothing. A pick has the balls, the lead-in and the run-on
-  that it should, within the padding limit. (`reel/picks.stet`, `reel/highlights.stet`)
+- **Each pin, and each ball that a rule picks, gets exactly one decision,** in or cut, and nothing
+  else gets any. A rule that's switched off picks nothing. A pick has the balls, the lead-in and the
+  run-on that it should, within the padding limit. (`reel/picks.stet`, `reel/highlights.stet`)
 - **The reel is filled by priority:** pins in match order, and then the rules from the top, each in
-  the order that it prefers. A pick that isn't left out waits exactly when it fits but would take
-  its rule past its allowance. At its last turn, it gets in exactly when it fits beside those kept
-  by then. The seconds that it needed, that its rule had used and that were left are counted
-  correctly. One that's cut for lack of room couldn't be added to the finished reel, even
-  before any clip is held. (`reel/highlights.stet`)
+  the order that it prefers. A pick that isn't left out gets in if it fits, unless it would take its
+  rule past its allowance. Then it waits, and gets in if it still fits at its second turn. The
+  seconds that it needed, that its rule had used and that were left are counted correctly. A pick
+  that's cut for lack of room wouldn't fit the finished reel, even with no clip held.
+  (`reel/highlights.stet`)
 - **No rule goes past its allowance until every rule has had its turn.** A pin never waits, and nor
   does a pick whose rule is at 100%. (`reel/highlights.stet`)
-- **Fill the slot changes no decision,** and none of the figures that a decision records. With it
-  off, no clip is held. (`plan.stet`)
+- **Fill the slot changes no decision,** and none of the figures behind one. With it off, no clip is
+  held. (`plan.stet`)
 - **With it on, the reel is exactly its allowed length,** unless it's empty or every clip has
-  reached the next ball, the next clip or the 24th hour. Only the clips' ends move. A clip that
-  could run on is held as long as any before it, and within a second of any after it. The wording
-  of "Held 2s longer", and of why a reel is still short, is only tested. (`reel/holds.stet`,
-  `reel/highlights.stet`)
+  reached the next ball, the next clip or the recording's limit of 24 hours. Only the clips' ends
+  move. A clip that still has room is held at least as long as each earlier clip, and at most a
+  second less than each later one. (`reel/holds.stet`, `reel/highlights.stet`)
 - **Changing an edition's name, length, padding limit, Fill the slot, pins, switches or shares
   changes no other edition's reel.** Adding or deleting one leaves the others as they were, and
   there are always one to six. A new name is refused exactly when it's blank or another's.
   (`plan.stet`)
-- **A plan from before editions loads as one,** with its length and switches, a padding limit of 10,
-  every share at 100% and Fill the slot off. That its rules and marks come through, and so its
-  reels, is only tested, for one plan against the old program in all 999 matches. So is a plan with
-  editions from before Fill the slot. (`old_plan.stet`)
+- **A plan from before editions loads as one edition,** with its length and switches, a padding
+  limit of 10, every share at 100% and Fill the slot off. That an older plan keeps its rules, pins,
+  left-out balls and reels is only tested. One plan of each older form is compared with the old
+  program, in all 999 matches. (`old_plan.stet`)
 - **A ball that's left out is never in the reel,** not even for a second of another's lead-in or
-  hold. The reel has all the footage of each pick that's said to be in, and no other but the holds.
-  It has no ball that no such pick has, and never part of a ball. (`reel/highlights.stet`)
-- **Leaving a ball out cuts only what needs it.** An "any of" pick is cut for that exactly when its
-  own ball is left out, or every clause that holds needs one that is. Otherwise it sets aside just
-  the clauses that need one. That its reason omits those is only tested. (`reel/highlights.stet`,
+  hold. A ball runs from the bowler's last strides until it's dead, so the start of its run-up and
+  what follows it can still be shown. (`reel/highlights.stet`)
+- **The reel has all the footage of each pick that's in,** and no other but the holds. It shows only
+  those picks' balls, and never part of a ball. (`reel/highlights.stet`)
+- **A pick is cut for a left-out ball only if it needs that ball.** An "any of" pick sets aside the
+  clauses that need one, and is cut if none that holds remains, or its own ball is left out. The
+  reel is then filled afresh, so other picks can gain or lose their room. (`reel/highlights.stet`,
   `reel/picks.stet`)
 - **Clips are in match order, and no second of footage is in two of them.** (`reel/footage.stet`,
   `reel/holds.stet`)
 - **The reel never exceeds its allowed length,** even for a pin or a hold. (`reel/reel.stet`,
   `reel/highlights.stet`)
 - **Every clip has a ball and a reason.** It lists just the balls that it shows, and just the picks
-  that brought them in. The next time to play is the first that the reel has, and at any such time
-  there's a ball of that clip to show. Which of them is on the monitor, and which one each reason is
+  that brought them in. A jump over a gap between clips skips none of the reel, and the monitor
+  always has one of the clip's balls to show. Which ball that is, and which one each reason is
   printed under, are only tested. (`reel/highlights.stet`, `replay/position.stet`)
-- **Both exports are the reel.** Each has a line for each clip, in match order, with the time at
-  which it starts in the reel. The list's heading gives the reel's length. The cut list's times in
-  the recording repeat no second, its seconds add up to the reel's, and no cell runs as a formula.
-  Which balls and rules a line names, its wording, and the downloaded file's encoding are only
-  tested, as is the edition's name in the heading and the file's name. (`reel/handoff.stet`)
-- **In the download of every edition,** an edition's rows are its own cut list's, after its name,
-  and no cell runs as a formula. That every edition is there, in order, is only tested.
-  (`reel/handoff.stet`)
+- **The highlights list and the cut list have the reel's times.** Each has a line for each clip, in
+  match order, with the time at which it starts in the reel. The list's heading gives the reel's
+  length. The cut list has each clip's times in the recording, and its seconds add up to the reel's.
+  Which balls, rules and edition they name, the column headings, and the file's name and encoding
+  are only tested. (`reel/handoff.stet`)
+- **No cell of either CSV download runs as a formula.** That the download of every edition has each
+  one's own cut list, after its name and in order, is only tested. (`reel/handoff.stet`)
 - **Pinning a ball or leaving it out changes no other ball's mark,** in any match, and a ball that's
   left out is pinned in no edition. (`plan.stet`)
 - **A new rule is on, at 100%, in every edition.** Adding it, or setting its priority in its editor,
   keeps the others in order. Dragging, editing and deleting one are only tested. (`plan.stet`)
 - **"Go back to the starter rules" acts only after a yes.** It leaves every rule on, at 100%, and
-  the editions otherwise as they were. What the question says, and that a yes replaces the rules,
-  are only tested. (`app.stet`, `plan.stet`)
+  the editions otherwise as they were. That a yes replaces the rules is only tested. (`app.stet`,
+  `plan.stet`)
 - **An invented chase stops on the winning run.** Only a boundary can score more than was needed.
   (`cricket/invent.stet`)
 
-The proofs are about calls that return. Trying a rule on a match is proved not to panic, and the
-rest isn't. They stop at the page: that `desk.stet` and `playback.stet` hand these functions the
-current plan and clips, and that the views draw what comes back, is only tested.
+Trying a rule on a match is proved not to panic. The other proofs say nothing of a step that panics
+or never ends.
 
 These are checked at run time: no two rules share an id, no edition's name is blank or another's, a
 saved plan's numbers are in range, and no footage lies past the 24th hour. A saved plan that fails
 gives way to the starter.
 
 The rest is only tested: that the invented matches keep the other laws and never change, the
-result, the wording of the explanations, the playback controls, saving and undo, the notice of an
-unread plan, and all that the page draws. Sequences, "Bowler's revenge", the whole filling of the
-reel and its holds are also compared with plain models. The animation is checked only for where the
-ball and the batters end up, and when the stumps break.
+result, all wording (such as which clauses a reason gives, and "Held 2s longer"), the playback
+controls, saving and undo, and the notice of an unread plan. Sequences, "Bowler's revenge", the
+whole filling of the reel and its holds are also compared with plain models. The animation is
+checked only for where the ball and the batters end up, and when the stumps break.
 
 ## Where the brief was silent
 
