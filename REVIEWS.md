@@ -12,7 +12,7 @@ One bug: Undo can lose deleted work sooner than the page promises. No wrong reel
   reload, or until another tab changes anything", and gives no other limit.
 - **What it did.** Undo stops at match 32 with six rules, and "Hat-trick" is gone for good, with no
   warning. After 199 presses it does come back. The arrows are the only way to another match, and
-  the tickets speak of trying rules over 300.
+  the tickets speak of trying rules over 300 matches.
 - **Another way there.** Add "Century", and agree to **Go back to the starter rules**, whose question
   says "You can undo this until you reload or work in another tab." Hold an arrow key on **Allowed
   length** to take it to 20:00, down to 0:30 and up again. Undo never gets back to "Century".
@@ -38,8 +38,8 @@ Each was seen in match 32, from a first visit. The first four are gaps that READ
 7. **An edition's name has no limit.** With one of 240 Latin letters, or 80 Hindi ones, **Download the
    cut list** gave no file and no message. That was headless Chromium, and a desktop one may differ.
 
-Neither 1 nor 2 arises with the starter editions. By the model below, all three fill exactly in all
-999 matches, and no clip is held over 6 seconds.
+The starter editions are hardly touched by 1 and 2. By the model below, all three fill exactly in
+all 999 matches, and no clip is held over 6 seconds.
 
 ### What was tried
 
