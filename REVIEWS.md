@@ -60,3 +60,62 @@ All of it was on the built page in Chromium, unless it says "by the model".
 Four slips were planted in a copy, and every claim was still proved: ignoring an edition's padding
 limit, giving its reel the rules in reverse, giving every edition the first one's rows in the joint
 download, and swapping the headings `source_in` and `source_out`. The tests caught each of them.
+
+## 2027-01-09, second review, at 8c48d4b
+
+Two small bugs, and neither changes a reel or loses work. No wrong pick, export or panic was found.
+The code hasn't changed since the review above, so its bug and its questions are still open.
+
+### Bug: the monitor plays the reel about 2% fast
+
+- **Input.** On a first visit, open Social and turn on **Fill the slot**, which makes it 1:00. Set the
+  speed to 1×, and time **Watch the reel** until the poster comes back.
+- **Right answer.** 60 seconds. The page says 1:00, and the ticket's slots are exact.
+- **What it did.** It took 58.9 seconds, at a steady 60 frames a second. Highlights, filled to 6:00,
+  took 88.4 seconds at 4×, and not 90. So an editor with a stopwatch finds a full reel short.
+
+### Bug: a number's refusal stays after a good number is entered
+
+- **Input.** Open "Fifty up", and enter 1000 as its number, which is rightly refused. Then type 50
+  and press Enter.
+- **Right answer.** The refusal goes, since 50 is allowed and the rule has it.
+- **What it did.** The field shows 50, and the page still says "Enter a whole number from 1 to 999."
+  It also stays if the total is changed to "a partnership", whose number is 50 too.
+
+### For the owner to decide
+
+Each was seen in match 32. The first five start from a first visit.
+
+1. **A double click on a rule can change it.** The second click lands on the editor that has just
+   opened. In a window of 1440 by 900, one in the middle of "Three big hits" takes its run-on from
+   6s to 5s, and Highlights from 5:59 to 5:56. One on "Sixes" sets its share to 55%. Both are saved.
+2. **Scrolling on a phone can move a slider.** At 390 by 800, with emulated touch, a swipe up that
+   starts on **Allowed length** scrolls the page, and also changes 6:00 to 14:30. Chromium does that
+   with any slider, but here it's saved at once, for every match.
+3. **The highlights list never names a milestone.** In Social's, Khatri's fifty reads only "KOM 14.5
+   Khatri takes 1 off Baig to third man". Nothing in the list says that Ansari took a hat-trick.
+4. **A dot on the match map can open its neighbour.** The dots overlap, so a click on the middle of
+   the wicket at DEF 19.6 opens KOM 0.2. That's so for 15 of the 70 dots at 1440 pixels wide, and 32
+   at 390. The details name the ball that was opened, and **Pin** and **Leave out** act on that one.
+5. **"Player" picks more than its hint says.** The hint is "Facing, bowling or taking the catch", but
+   D'Souza's clause picks the catch that he drops at DEF 2.1. Run outs and stumpings count too.
+6. **A tab left open from before editions causes false alarms.** With one open, built from 4c03dc3,
+   four changes in today's page and one in the old tab left four notices that "A saved plan couldn't
+   be read". Today's page shows them, through a reload too, though its plan is whole.
+
+### What was tried
+
+All of it was on the built page in Chromium.
+
+- All 999 matches, scored again from the page's own commentary by a separate scorer. Every total,
+  result and dismissed batter's score agreed. So did all 29,850 picks of 11 rules, which covered
+  seven milestones, hat-tricks, big hits, dot balls and "Bowler's revenge".
+- 6,000 random clicks, keys and entries, with no error. At 885 points the rules, controls, clips, cuts
+  and map were the same as a fresh load of the saved plan. In all 51 runs, Undo got back to the first
+  plan and Redo to the last.
+- Plans saved by five earlier versions, each built from its commit. Each loaded with no notice, and
+  with the same clips. A tab left open on any of them didn't overwrite today's plan.
+- Touch drags and swipes, blocked storage (the page works, and says that it can't save), the copied
+  list, sorting **Ball by ball**, and typing a number while the reel plays.
+- Six window sizes down to 320 pixels, with six editions and a long rule name. Every control outside
+  the map could be reached.
