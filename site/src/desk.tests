@@ -1,4 +1,4 @@
-import test_tabs { BrowserTab, css, open_tab }
+import test_tabs { BrowserTab, browser_only, css, open_tab }
 
 with test_tabs
 
@@ -14,6 +14,57 @@ test "a deleted rule comes back in its place, and goes again" {
   expect tab.texts(css(".title")) == before
   tab.click("Redo")
   expect tab.texts(css(".title"))[2] == "3. Three big hits"
+}
+
+fn press_times(tab: BrowserTab, target: Str, times: Int) {
+  for _ in 0..times { tab.click(target) }
+}
+
+fn match_and_rules(tab: BrowserTab) -> Text {
+  "{tab.texts(css(".outcome"))[0].cut(':').0}, {tab.count(css(".title"))} rules"
+}
+
+fn expect_deletion_undone_from(last_match: Int) {
+  tab = open_tab("/")
+  tab.click("Edit Hat-trick")
+  tab.click("Delete rule")
+  press_times(tab, "Next match", last_match - 32)
+  press_times(tab, "Undo", last_match - 32)
+  expect match_and_rules(tab) == "Match 32, 6 rules"
+  tab.click("Undo")
+  expect tab.texts(css(".title"))[1] == "2. Hat-trick" and tab.is_disabled("Undo")
+  press_times(tab, "Redo", last_match - 31)
+  expect match_and_rules(tab) == "Match {last_match}, 6 rules" and tab.is_disabled("Redo")
+}
+
+test "a deleted rule can be had back 200 matches later" {
+  set_time_limit(5m)
+  expect_deletion_undone_from(232)
+}
+
+// This takes five minutes, so it waits for `stet test --browser`.
+test "a deleted rule can be had back from the last match" {
+  browser_only()
+  set_time_limit(20m)
+  expect_deletion_undone_from(999)
+}
+
+test "a replaced rule can be had back after an arrow key has been held on a slider" {
+  set_time_limit(5m)
+  tab = open_tab("/")
+  for target in ["Add rule", "Century", "All rules", "Go back to the starter rules", "Replace"] {
+    tab.click(target)
+  }
+
+  tab.focus("Allowed length")
+  for (key, end) in [("right", "1200"), ("left", "30"), ("right", "1200")] {
+    tab.key_down(key)
+    while tab.value("Allowed length") != end { tab.key_repeat(key) }
+    tab.key_up(key)
+  }
+
+  while not tab.is_visible("Edit Century") { tab.click("Undo") }
+  expect tab.value("Allowed length") == "360"
 }
 
 test "a drag of the slider is one step, and the next drag is another" {
