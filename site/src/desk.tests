@@ -1,3 +1,4 @@
+import random
 import test_tabs { BrowserTab, browser_only, css, open_tab }
 
 with test_tabs
@@ -65,6 +66,67 @@ test "a replaced rule can be had back after an arrow key has been held on a slid
 
   while not tab.is_visible("Edit Century") { tab.click("Undo") }
   expect tab.value("Allowed length") == "360"
+}
+
+type Move = next_match | fill_slot | lengthen | shorten | add_edition | delete_edition | undo | redo
+
+fn make_move(tab: BrowserTab, move: Move) {
+  (target, key) = match move {
+    :next_match => ("Next match", "enter")
+    :fill_slot => ("Fill the slot", "space")
+    :lengthen => ("Allowed length", "right")
+    :shorten => ("Allowed length", "left")
+    :add_edition => ("Add edition", "enter")
+    :delete_edition => ("Delete edition", "enter")
+    :undo => ("Undo", "enter")
+    :redo => ("Redo", "enter")
+  }
+
+  if tab.is_enabled(target) { tab.press_in(target, key) }
+}
+
+fn saved_text(tab: BrowserTab) -> Text { tab.stored(:local, "plan") else "" }
+
+// The walk is longer than the 1,000 steps that extra/undo keeps unless it's told otherwise.
+test "however long the way here, Undo and Redo pass through every plan that was on it" {
+  set_time_limit(10m)
+  var dice = random.new(1)
+  tab = open_tab("/")
+
+  // A plan with no rules is quick to draw.
+  tab.store(:local, "plan", `{"seed": 2}`)
+  tab.click("Previous match")
+  tab.reload()
+  var plans: List<Text> = [saved_text(tab)]
+  var at = 0
+  while at < 1100 {
+    move = Move.all[dice.below(Move.all.size)]
+    make_move(tab, move)
+    match move {
+      :undo => at = max(at - 1, 0)
+      :redo => at = min(at + 1, plans.size - 1)
+      else => if saved_text(tab) != plans[at] {
+        at += 1
+        plans.truncate(at)
+        plans.push(saved_text(tab))
+      }
+    }
+
+    expect saved_text(tab) == plans[at]
+  }
+
+  for earlier in reverse plans[..at] {
+    make_move(tab, :undo)
+    expect saved_text(tab) == earlier
+  }
+
+  expect tab.is_disabled("Undo")
+  for later in plans[1..] {
+    make_move(tab, :redo)
+    expect saved_text(tab) == later
+  }
+
+  expect tab.is_disabled("Redo")
 }
 
 test "a drag of the slider is one step, and the next drag is another" {
