@@ -24,9 +24,10 @@ this one has only been tried in Chromium.
   out.
 - The arrows by the score try the same rules on other matches. **Export** gives the open edition's
   highlights list or its cut list as CSV, or every edition's cut list in one. `?` lists the keys.
-- Your work is saved in the browser. It can be undone until you reload, or until another tab changes
-  anything, even which match or edition is open. After that, what was deleted or replaced can't be
-  had back. **Go back to the starter rules** asks first, and deleting a rule or an edition doesn't.
+- Your work is saved in the browser. **Undo** and **Redo** reach every step, however many there are,
+  until you reload, or until another tab changes anything, even which match or edition is open.
+  After that, what was deleted or replaced can't be had back. **Go back to the starter rules** asks
+  first, and deleting a rule or an edition doesn't.
 - If the saved plan can't be read, the page opens on the starter rules, says so, and offers the text
   as a download. The notice stays, in every tab and through reloads, until it's dismissed. A tab
   that's already open keeps the plan that it had.

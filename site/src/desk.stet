@@ -40,7 +40,8 @@ live starter = Plan.starter()
 pub live has_starter_rules =
   @plan.rules == @starter.rules and @plan.rules.all(rule => @terms.setting(rule.id) == Setting {})
 
-var history = History<Plan>.new(max_steps: 200)
+// Undo is the only way back to deleted work, so no step is ever forgotten.
+var history = History<Plan>.new(max_steps: Size.largest())
 pub live can_undo = @history.can_undo()
 pub live can_redo = @history.can_redo()
 
