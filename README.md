@@ -28,6 +28,9 @@ this one has only been tried in Chromium.
   until you reload, or until another tab changes anything, even which match or edition is open.
   After that, what was deleted or replaced can't be had back. **Go back to the starter rules** asks
   first, and deleting a rule or an edition doesn't.
+- The second click of a double click, or a double tap, never acts on a control or an edition that
+  the first brought up. So it only opens a rule, and **Add** and **Delete** act once. Quick clicks on
+  the match arrows, **Undo** and **Redo** count one each.
 - If the saved plan can't be read, the page opens on the starter rules, says so, and offers the text
   as a download. The notice stays, in every tab and through reloads, until it's dismissed. A tab
   that's already open keeps the plan that it had.

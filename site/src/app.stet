@@ -2,6 +2,7 @@ import widgets/dialog
 import widgets/toasts
 import widgets/tooltips
 import ./desk
+import ./views/double_clicks
 import ./views/editions { Editions }
 import ./views/keys
 import ./views/length { ReelLength }
@@ -23,6 +24,7 @@ view Page() {
   // A slider or a field sends `change` when it's let go, which ends its step in the history.
   <div
     class="suite dark"
+    on.mount={double_clicks.guard()}
     on.change={desk.end_gesture()}
     on.keydown={keys.press(event)}
     on.focusin={if not @is_pressed { desk.end_gesture() }}

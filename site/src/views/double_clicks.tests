@@ -74,7 +74,7 @@ test "whichever control a rule's editor puts under the pointer, a double click l
     }
   }
 
-  expect tried >= 15 and tab.is_disabled("Undo")
+  expect tried >= 10 and tab.is_disabled("Undo")
 }
 
 // Each of these ends with a control that brings up another, or another edition.

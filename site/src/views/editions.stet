@@ -46,6 +46,7 @@ view Tools() {
     <button
       class="small ghost"
       aria-label="Add edition"
+      data-single-click=""
       data-tip="Copy this edition, for up to {most_editions} in all"
       disabled={desk.plan.editions.size == most_editions}
       on.click={desk.add_edition()}
@@ -62,6 +63,7 @@ view Tools() {
     <button
       class="small ghost"
       aria-label="Delete edition"
+      data-single-click=""
       disabled={desk.plan.editions.size == 1}
       on.click={desk.delete_edition()}
     >
