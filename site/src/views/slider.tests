@@ -1,0 +1,40 @@
+import test_tabs { BrowserTab, css, open_blank_tab, wait }
+
+with test_tabs
+
+fn phone() -> BrowserTab {
+  tab = open_blank_tab()
+  tab.add_touch_screen()
+  tab.resize(390, 800)
+  tab.visit("/")
+  tab
+}
+
+fn scrolled(tab: BrowserTab) -> F64 { -tab.bounding_box(css(".suite")).y }
+
+// The finger starts this far along the target, from 0 to 1.
+fn swipe(tab: BrowserTab, target: Str, along: F64, right: F64 = 0.0, down: F64 = 0.0) {
+  box = tab.bounding_box(target)
+  (x, y) = (along * box.width, box.height / 2.0)
+  tab.finger_down(target, x, y)
+  tab.finger_move(target, x + right, y + down)
+  tab.finger_up()
+}
+
+test "a swipe up from a slider only scrolls, and a drag of its handle is one step" {
+  tab = phone()
+  for slider in ["Allowed length", "Padding limit"] {
+    before = scrolled(tab)
+    swipe(tab, slider, 0.5, down: -200.0)
+    expect scrolled(tab) > before + 100.0
+  }
+
+  expect tab.texts(css(".used, .padding-limit b")) == ["5:59 of 6:00, 1s spare", "10s"]
+  expect tab.value("Allowed length") == "360" and tab.is_disabled("Undo")
+
+  // The handle is about 0.3 of the way along.
+  swipe(tab, "Allowed length", 0.3, right: 190.0)
+  expect tab.texts(css(".used"))[0].contains("of 20:00")
+  tab.click("Undo")
+  expect tab.value("Allowed length") == "360" and tab.is_disabled("Undo")
+}
