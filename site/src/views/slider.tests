@@ -1,4 +1,4 @@
-import test_tabs { BrowserTab, css, open_blank_tab, wait }
+import test_tabs { BoundingBox, BrowserTab, css, open_blank_tab, wait }
 
 with test_tabs
 
@@ -37,4 +37,37 @@ test "a swipe up from a slider only scrolls, and a drag of its handle is one ste
   expect tab.texts(css(".used"))[0].contains("of 20:00")
   tab.click("Undo")
   expect tab.value("Allowed length") == "360" and tab.is_disabled("Undo")
+}
+
+// What's saved, and what every field, button and figure shows.
+fn everything(tab: BrowserTab) -> (Text?, Text) { (tab.stored(:local, "plan"), tab.screen()) }
+
+// Scrolls the page to put this field near the middle of the window, and says where it then is.
+fn bring_into_view(tab: BrowserTab, fields: Str, place: Size) -> BoundingBox {
+  tab.scroll_by(css(".suite"), 0.0, tab.bounding_boxes(fields)[place].y - 400.0)
+  wait(1s)
+  tab.bounding_boxes(fields)[place]
+}
+
+test "a swipe that scrolls changes nothing else, whichever field it starts on" {
+  set_time_limit(5m)
+  (along, right, down) = each((0.1, 0.0, -120.0), (0.9, -90.0, -100.0), (0.3, 20.0, 120.0))
+  tab = phone()
+
+  // This leaves a step each for Undo and Redo.
+  for target in ["Next match", "Next match", "Undo", "Edit Three big hits"] { tab.click(target) }
+  before = everything(tab)
+  fields = css("input, select")
+  for place in 0..tab.count(fields) {
+    box = bring_into_view(tab, fields, place)
+    from = scrolled(tab)
+    (x, y) = (box.x + along * box.width, from + box.y + box.height / 2.0)
+    tab.finger_down(css(".suite"), x, y)
+    tab.finger_move(css(".suite"), x + right, y + down)
+    tab.finger_up()
+    expect scrolled(tab) != from and everything(tab) == before
+  }
+
+  tab.click("Undo")
+  expect tab.texts(css(".outcome"))[0].starts_with("Match 32:") and tab.is_disabled("Undo")
 }
