@@ -31,6 +31,8 @@ this one has only been tried in Chromium.
 - The second click of a double click, or a double tap, never acts on a control or an edition that
   the first brought up. So it only opens a rule, and **Add** and **Delete** act once. Quick clicks on
   the match arrows, **Undo** and **Redo** count one each.
+- A swipe that scrolls changes nothing, even if it starts on a slider, and nor does the touch that
+  stops the page. A tap on a slider sets it, and so does a sideways drag, as one step for Undo.
 - If the saved plan can't be read, the page opens on the starter rules, says so, and offers the text
   as a download. The notice stays, in every tab and through reloads, until it's dismissed. A tab
   that's already open keeps the plan that it had.

@@ -11,6 +11,7 @@ import ./views/monitor { Monitor }
 import ./views/transport { Transport }
 import ./views/results { Results }
 import ./views/rule_list { RulesPane }
+import ./views/slider
 import ./views/top_bar { TopBar }
 import ./views/unread_notice { UnreadNotices }
 
@@ -24,7 +25,10 @@ view Page() {
   // A slider or a field sends `change` when it's let go, which ends its step in the history.
   <div
     class="suite dark"
-    on.mount={double_clicks.guard()}
+    on.mount={
+      double_clicks.guard()
+      slider.watch_scrolling()
+    }
     on.change={desk.end_gesture()}
     on.keydown={keys.press(event)}
     on.focusin={if not @is_pressed { desk.end_gesture() }}

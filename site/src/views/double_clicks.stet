@@ -18,7 +18,8 @@ var is_mouse = true
 // The control that was pressed last, not counting stray presses.
 var aimed_at: Element? = none
 
-var is_stray = false
+// Whether the latest press is the rest of a double click, and is to be ignored.
+pub var is_stray = false
 
 pub fn guard() {
   document.on_pointerdown(event => note_pointer(event), capture: true)

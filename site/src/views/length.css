@@ -1,6 +1,6 @@
 .length { display: flex; flex-wrap: wrap; align-items: center; gap: 4px 14px }
 label { display: flex; flex: 1 1 240px; align-items: center; gap: 12px; white-space: nowrap }
-input[type="range"] { flex: 1; min-width: 0 }
+.slider { flex: 1; min-width: 0 }
 .used { min-width: 11.5em; margin: 0; color: var(--muted-foreground); text-align: right }
 .used b { color: var(--foreground); font-size: 1.1rem }
 .fill { flex: none; gap: 8px }

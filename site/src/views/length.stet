@@ -2,6 +2,7 @@ import ../desk
 import ../edition { longest_reel, shortest_reel }
 import ../reel/explain { clock, duration }
 import ../rules/rule { longest_padding }
+import ./slider { Slider }
 
 pub view ReelLength() {
   live used = desk.highlights.length()
@@ -9,14 +10,14 @@ pub view ReelLength() {
   <div class="length">
     <label>
       <span>"Allowed length"</span>
-      <input
-        type="range"
+      <Slider
+        class="slider"
         min={shortest_reel}
         max={longest_reel}
         step="15"
         aria-valuetext={clock(desk.edition.limit)}
-        value={desk.edition.limit}
-        on.input={desk.set_limit(value)}
+        number={desk.edition.limit}
+        on.set={desk.set_limit(value)}
       />
     </label>
     <p class="used">
@@ -35,12 +36,12 @@ pub view ReelLength() {
     <div class="padding-limit">
       <label>
         <span>"Padding limit"</span>
-        <input
-          type="range"
+        <Slider
+          class="slider"
           min="0"
           max={longest_padding}
-          value={desk.edition.padding_limit}
-          on.input={desk.set_padding_limit(value)}
+          number={desk.edition.padding_limit}
+          on.set={desk.set_padding_limit(value)}
         />
       </label>
       <b>"{desk.edition.padding_limit}s"</b>

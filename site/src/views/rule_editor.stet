@@ -7,6 +7,7 @@ import ../rules/rule { Padding, Preference, Rule, longest_padding }
 import ../rules/wording { sentence }
 import ./clauses { Clauses }
 import ./parts { rule_summary, tone }
+import ./slider { Slider }
 
 pub view RuleEditor(rule: Rule, rank: Size, on.close) {
   fn delete() {
@@ -88,15 +89,14 @@ view ShareSlider(rule: Rule) {
 
   <div class="share">
     <span aria-hidden="true">"Share"</span>
-    <input
-      type="range"
+    <Slider
       aria-label="Share"
       aria-valuetext="{share}%"
       min={share_step}
       max={whole_share}
       step={share_step}
-      value={share}
-      on.input={desk.set_share(rule.id, value)}
+      number={share}
+      on.set={desk.set_share(rule.id, value)}
     />
     <b>"{share}%"</b>
   </div>
@@ -109,13 +109,12 @@ view ShareSlider(rule: Rule) {
 view PaddingSlider(label: Str, seconds: Padding, on.set: Padding) {
   <div class="padding">
     <span aria-hidden="true">{label}</span>
-    <input
-      type="range"
+    <Slider
       aria-label={label}
       min="0"
       max={longest_padding}
-      value={seconds}
-      on.input={on.set(value)}
+      number={seconds}
+      on.set={on.set(value)}
     />
     <b>"{seconds}s"</b>
   </div>

@@ -1,4 +1,4 @@
-import test_tabs { BoundingBox, BrowserTab, css, open_blank_tab, wait }
+import test_tabs { BoundingBox, BrowserTab, css, open_blank_tab, open_tab, wait }
 
 with test_tabs
 
@@ -33,7 +33,7 @@ test "a swipe up from a slider only scrolls, and a drag of its handle is one ste
   expect tab.value("Allowed length") == "360" and tab.is_disabled("Undo")
 
   // The handle is about 0.3 of the way along.
-  swipe(tab, "Allowed length", 0.3, right: 190.0)
+  swipe(tab, "Allowed length", 0.3, right: 0.7 * tab.bounding_box("Allowed length").width)
   expect tab.texts(css(".used"))[0].contains("of 20:00")
   tab.click("Undo")
   expect tab.value("Allowed length") == "360" and tab.is_disabled("Undo")
@@ -70,4 +70,38 @@ test "a swipe that scrolls changes nothing else, whichever field it starts on" {
 
   tab.click("Undo")
   expect tab.texts(css(".outcome"))[0].starts_with("Match 32:") and tab.is_disabled("Undo")
+}
+
+test "a tap sets a slider, and a drag sets it before the finger lifts" {
+  tab = phone()
+  swipe(tab, "Padding limit", 0.5, down: -50.0)
+  tab.tap("Padding limit")
+  expect tab.texts(css(".padding-limit b")) == ["5s"]
+  wait(1s)
+  tab.finger_down("Padding limit", tab.bounding_box("Padding limit").width / 2.0, 10.0)
+  tab.finger_move("Padding limit", 0.0, 30.0)
+  expect tab.texts(css(".padding-limit b")) == ["0s"]
+  tab.finger_up()
+  tab.click("Undo")
+  expect tab.value("Padding limit") == "5"
+}
+
+test "the keys still work on a slider that a swipe started on" {
+  tab = phone()
+  swipe(tab, "Allowed length", 0.8, down: -50.0)
+  tab.press_in("Allowed length", "right")
+  expect tab.texts(css(".used"))[0].contains("of 6:15")
+}
+
+test "a double tap on a rule leaves alone the slider that comes under the finger" {
+  tab = open_tab("/")
+  tab.resize(1440, 900)
+  card = tab.bounding_box("Edit Three big hits")
+  (x, y) = (card.x + card.width / 2.0, card.y + card.height / 2.0)
+  for (pause, run_on) in [(0s, "6"), (0s, "6"), (1s, "5")] {
+    wait(pause)
+    tab.finger_down(css(".suite"), x, y)
+    tab.finger_up()
+    expect tab.value("Run-on") == run_on
+  }
 }

@@ -35,7 +35,7 @@ select { width: auto }
 }
 
 /* The slider is unseen, and gives the strip its keys and its dragging. */
-input {
+.position {
   position: absolute;
   inset-block: 0;
   height: 100%;
@@ -45,8 +45,8 @@ input {
   cursor: pointer;
 }
 
-input::-webkit-slider-thumb { width: 1px }
-input::-moz-range-thumb { width: 1px }
+.position::-webkit-slider-thumb { width: 1px }
+.position::-moz-range-thumb { width: 1px }
 
 @media (max-width: 700px) {
   .transport { flex-wrap: wrap; justify-content: space-between }

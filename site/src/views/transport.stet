@@ -4,6 +4,7 @@ import ../desk
 import ../playback
 import ../reel/explain { clock }
 import ./parts { tone }
+import ./slider { Slider }
 
 pub view Transport() {
   live is_empty = desk.clips.is_empty()
@@ -60,15 +61,15 @@ view Strip() {
       ></span>
     }
     if @length > 0 {
-      <input
-        type="range"
+      <Slider
+        class="position"
         aria-label="Position in the reel"
         aria-valuetext={clock(@second)}
         min="0"
         max={@length - 1}
         style.width="{percent(@length)}%"
-        value={@second}
-        on.input={playback.seek(value)}
+        number={@second}
+        on.set={playback.seek(value)}
       />
       <span class="playhead" style.left="{percent(playback.elapsed) / 1000.0}%"></span>
     }
