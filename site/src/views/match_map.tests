@@ -1,4 +1,4 @@
-import test_tabs { css, open_tab }
+import test_tabs { BoundingBox, BrowserTab, css, open_tab, role, wait }
 import ../cricket/sample { played }
 
 test "each pick has a dot in its rule's lane, which is filled if it's in the reel" with test_tabs {
@@ -39,4 +39,35 @@ test "a clip's band is as wide as its balls" with test_tabs {
   tab = open_tab("/")
   (map, band) = (tab.bounding_box(css(".overlay")), tab.bounding_box(css(".band:nth-child(11)")))
   expect (band.width / map.width * 244.0 - 4.0).abs() < 0.1
+}
+
+fn middle(dot: BoundingBox) -> (F64, F64) { (dot.x + dot.width / 2.0, dot.y + dot.height / 2.0) }
+
+// The balls that the tip names at this point of the window, and that a click there then opens.
+fn tip_and_opened(tab: BrowserTab, x: F64, y: F64) -> (List<Text>, Text) {
+  tab.point_at(css(".suite"), x, y)
+  wait(400ms)
+  tips = tab.texts(role(:tooltip)).map(tip => Text(tip.cut(':').0))
+  tab.pointer_down()
+  tab.pointer_up()
+
+  // A press hides the tip until the pointer has been away.
+  tab.hover(css("h1"))
+  (tips, tab.texts(css(".place"))[0].cut(',').0)
+}
+
+test "the middle of a dot opens its own ball, where others overlap it" with test_tabs {
+  tab = open_tab("/")
+  tab.resize(1440, 900)
+  for (rule, ball, verdict) in [
+    ("Wickets", "DEF 13.3", "in"),
+    ("Wickets", "DEF 13.4", "in"),
+    ("Wickets", "DEF 13.5", "in"),
+    ("Wickets", "DEF 19.6", "in"),
+    ("Wickets", "KOM 0.2", "in"),
+    ("Fours", "KOM 19.3", "cut"),
+  ] {
+    (x, y) = middle(tab.bounding_box("{rule} at {ball}, {verdict}"))
+    expect tip_and_opened(tab, x, y) == ([ball], ball)
+  }
 }
