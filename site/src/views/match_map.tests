@@ -71,3 +71,42 @@ test "the middle of a dot opens its own ball, where others overlap it" with test
     expect tip_and_opened(tab, x, y) == ([ball], ball)
   }
 }
+
+data Dot { x: F64, y: F64, ball: Text }
+
+// The dots of one row as they're drawn, from left to right.
+fn dots_in(tab: BrowserTab, lane: Str) -> List<Dot> {
+  var dots = List<Dot>()
+  for index, box in tab.bounding_boxes(css("{lane} .dot")) {
+    tip = tab.attribute(css("{lane} .dot:nth-of-type({index + 1})"), "data-tip")
+      else panic("no tip")
+    (x, y) = middle(box)
+    dots.push(Dot { x, y, ball: tip.cut(':').0 })
+  }
+
+  dots.sort_with((a, b) => a.x < b.x)
+  dots
+}
+
+test "anywhere on a dot, the tip and a click both give the nearest in its row" with test_tabs {
+  set_time_limit(5m)
+  tab = open_tab("/")
+  tab.resize(1440, 900)
+  var tried = 0
+  for lane in 0..7 {
+    dots = dots_in(tab, ".lane.tone-{lane}")
+    for index, dot in dots {
+      expect tip_and_opened(tab, dot.x, dot.y) == ([dot.ball], dot.ball)
+      tried += 1
+
+      // Where two overlap, the line between them is half way.
+      next = dots.get(index + 1) else continue
+      if next.x - dot.x > 7.0 { continue }
+      half_way = (dot.x + next.x) / 2.0
+      expect tip_and_opened(tab, half_way - 0.2, dot.y - 2.0) == ([dot.ball], dot.ball)
+      expect tip_and_opened(tab, half_way + 0.2, dot.y + 2.0) == ([next.ball], next.ball)
+    }
+  }
+
+  expect tried == 70
+}
