@@ -22,6 +22,10 @@ this one has only been tried in Chromium.
 - **Clips** and **Cuts** give the reason for every decision. Click a ball there, on the **Match
   map** or in **Ball by ball** to watch it, see what each clause made of it, pin it or leave it
   out.
+- Where dots overlap on the map, a click opens the one in that row whose middle is nearest, in or
+  cut, and the earlier on a tie. The tip names the same ball. With under two pixels to a ball, as on
+  a phone, that can't always be the ball that you meant, so check **Ball details**, whose arrows step
+  to its neighbours.
 - The arrows by the score try the same rules on other matches. **Export** gives the open edition's
   highlights list or its cut list as CSV, or every edition's cut list in one. `?` lists the keys.
 - Your work is saved in the browser. **Undo** and **Redo** reach every step, however many there are,

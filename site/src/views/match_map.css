@@ -89,6 +89,7 @@ svg { display: block; width: 100%; height: 100% }
   border-radius: 2px;
   background: var(--tone);
   opacity: 0.6;
+  pointer-events: none;
 }
 
 .dot {
@@ -106,7 +107,9 @@ svg { display: block; width: 100%; height: 100% }
 }
 
 .dot.kept { z-index: 1; border-color: var(--tone); background: var(--tone) }
-button.dot:hover { z-index: 2; scale: 1.5 }
+
+/* This brings it under the pointer, so its tip is the one that shows. */
+.lane:hover .aimed-at { z-index: 2; scale: 1.5 }
 
 @media (max-width: 700px) {
   .map { --label-width: 5rem }

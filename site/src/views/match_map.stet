@@ -104,17 +104,47 @@ fn outline(game: Game, innings: Int, top: F64) -> Text {
   points.join(" ")
 }
 
+// The ball whose middle is nearest, and the earlier on a tie. `position` is measured in balls, and
+// is rounded to a hundredth of one so that a tie is exact.
+fn nearest(balls: [Size], position: F64) -> Size? {
+  hundredths = try (100.0 * position).round().to_int()
+  balls.min_by(at => ((100 * at + 50 - hundredths).abs(), at))
+}
+
 view Lane(source: Source) {
+  live decisions = desk.highlights.decisions_from(source)
+
+  // How far along the lane the pointer last was, from 0 to 1, or none if that was on no dot.
+  var pointer: F64? = none
+
+  // Dots overlap, so the one that's meant isn't always the one that's drawn on top.
+  live aimed_at: Size? = if @pointer is some(along) {
+    nearest(@decisions.map(decision => decision.pick.ball), along * F64(desk.game.balls.size))
+  } else {
+    none
+  }
+
+  fn follow(to: PointerEvent) {
+    @pointer = if to.target_is_self { none } else { to.x / to.width }
+  }
+
   <span class="label {tone(source)}">{title(source)}</span>
-  <div class="lane {tone(source)}" role="presentation" on.click={inspect_at(event.x, event.width)}>
-    for decision in desk.highlights.decisions_from(source) key decision.pick.ball {
-      <Marker decision={decision}/>
+  <div
+    class="lane {tone(source)}"
+    role="presentation"
+    on.pointerover={follow(event)}
+    on.pointermove={follow(event)}
+    on.click={if @aimed_at is some(at) { inspect(at) } else { inspect_at(event.x, event.width) }}
+  >
+    for decision in @decisions key decision.pick.ball {
+      <Marker decision={decision} is_aimed_at={@aimed_at == decision.pick.ball}/>
     }
   </div>
 }
 
 // The lists reach every pick by keyboard, so these hundreds of dots stay out of the Tab order.
-view Marker(decision: Decision) {
+// A screen reader's click has a count of 0, and is the only kind that the lane doesn't handle.
+view Marker(decision: Decision, is_aimed_at: Bool) {
   (first, at) = (decision.pick.balls[0], decision.pick.ball)
   ball = desk.game.balls.get(at) else return
   is_kept = decision.verdict == :kept
@@ -129,11 +159,13 @@ view Marker(decision: Decision) {
   <button
     class="plain dot"
     class.kept={is_kept}
+    class.aimed-at={is_aimed_at}
     tabindex="-1"
     style.left="{middle_of(at)}%"
     aria-label="{title(decision.pick.source)} at {reference(ball)}, {if is_kept { "in" } else { "cut" }}"
     data-tip="{reference(ball)}: {headline(desk.game, at)}"
     on.click={
+      if event.click_count > 0 { return }
       event.stop_propagation()
       inspect(at)
     }

@@ -110,3 +110,39 @@ test "anywhere on a dot, the tip and a click both give the nearest in its row" w
 
   expect tried == 70
 }
+
+test "a tie goes to the earlier ball, whichever the rule prefers" {
+  expect nearest([7, 4], 6.0) == 4 and nearest([4, 7], 6.0) == 4 and nearest([4, 7], 6.01) == 7
+  expect nearest([], 6.0) is none
+}
+
+test "the tip keeps up as the pointer glides over dots that overlap" with test_tabs {
+  tab = open_tab("/")
+  tab.resize(1440, 900)
+  for ball in ["DEF 13.3", "DEF 13.4", "DEF 13.5", "DEF 13.4"] {
+    (x, y) = middle(tab.bounding_box("Wickets at {ball}, in"))
+    tab.point_at(css(".suite"), x, y)
+    wait(400ms)
+    expect tab.texts(role(:tooltip))[0].starts_with("{ball}:")
+  }
+}
+
+test "a click in a row that's on no dot opens the ball that's under it" with test_tabs {
+  tab = open_tab("/")
+  tab.resize(1440, 900)
+  (x, y) = middle(tab.bounding_box("Wickets at DEF 13.3, in"))
+  expect tip_and_opened(tab, x, y).1 == "DEF 13.3"
+  expect tip_and_opened(tab, tab.bounding_box(css(".lane.tone-4")).x + 1.0, y) == ([], "DEF 0.1")
+}
+
+test "a finger opens the nearest dot too, and a screen reader the one that it names"
+    with test_tabs {
+  tab = open_tab("/")
+  tab.resize(1440, 900)
+  (x, y) = middle(tab.bounding_box("Wickets at DEF 19.6, in"))
+  tab.finger_down(css(".suite"), x, y)
+  tab.finger_up()
+  expect tab.texts(css(".place"))[0].starts_with("DEF 19.6,")
+  tab.press_in("Wickets at DEF 13.4, in", "enter")
+  expect tab.texts(css(".place"))[0].starts_with("DEF 13.4,")
+}
