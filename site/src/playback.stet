@@ -1,7 +1,9 @@
 // What the monitor is showing.
 import ./desk
 import ./reel/explain { clip_showing }
-import ./replay/position { ball_on_screen, next_shown, recording_time, reel_time, run_up }
+import ./replay/position {
+  ball_on_screen, next_shown, play_on, recording_time, reel_time, run_up, time_between,
+}
 
 // The poster is a still of the top pick. A single ball can be shown whether it's in the reel or
 // not. `head` is a time in the recording, in milliseconds.
@@ -99,9 +101,7 @@ task play {
   var last_frame = await Window.next_frame()
   loop {
     now = await Window.next_frame()
-
-    // A hidden tab gets no frames, and shouldn't miss half the reel when it comes back.
-    advance((now - last_frame).round().to_int_clamped(0, 250) * @speed)
+    advance(time_between(last_frame, now) * @speed)
     last_frame = now
   }
 }
@@ -110,7 +110,7 @@ fn advance(milliseconds: Int) {
   later = @head + milliseconds
   match @showing {
     :poster => rewind()
-    :reel(_) => @cue = :reel(next_shown(@spans, later) else return rewind())
+    :reel(_) => @cue = :reel(play_on(@spans, @head, milliseconds) else return rewind())
     :single(at, _) => if later < still_of(at) { @cue = :single(at, later) } else { show_ball(at) }
   }
 }

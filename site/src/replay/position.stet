@@ -49,6 +49,16 @@ pub fn recording_time(clips: [Span], reel_time: Int) -> Int? {
   none
 }
 
+// Where the head is after playing this much more, or none if the reel is over by then.
+pub fn play_on(clips: [Span], head: Int, milliseconds: Int) -> Int? {
+  next_shown(clips, head + milliseconds)
+}
+
+// A hidden tab gets no frames, and shouldn't miss half the reel when it comes back.
+pub fn time_between(last_frame: F64, frame: F64) -> Int {
+  (frame - last_frame).round().to_int_clamped(0, 250)
+}
+
 // The picture stays on a ball until the bowler starts the run-up to the next one in its clip.
 pub const run_up = 2500
 
