@@ -1,4 +1,6 @@
+import ../cricket/invent { invent }
 import ../cricket/sample { played }
+import ../plan { Plan }
 import ../reel/footage { Footage }
 import ../reel/highlights { assemble }
 import ../rules/clause { Happening }
@@ -40,4 +42,23 @@ test "the picture changes as the bowler starts the run-up, and is blank outside 
   heads = [9_999, 10_000, 37_499, 37_500, 54_999, 55_000]
   expect heads.map(head => ball_on_screen(made.clips(), made.game, head))
     == [none, some(0), some(0), some(1), some(1), none]
+}
+
+// How many seconds a screen takes to play these clips. Its frames don't come at whole milliseconds.
+fn seconds_to_play(spans: [Span], speed: Int, frame_rate: F64) -> F64 {
+  var head = spans[0].start * 1000, frames = 0.0
+  loop {
+    gap = time_between(1000.0 * frames / frame_rate, 1000.0 * (frames + 1.0) / frame_rate)
+    frames += 1.0
+    head = play_on(spans, head, gap * speed) else return frames / frame_rate
+  }
+}
+
+test "filled, Social takes 60 seconds at 1×, and Highlights 90 at 4×" {
+  (place, speed, seconds) = each((2, 1, 60.0), (0, 4, 90.0))
+  var plan = Plan.starter()
+  plan.open_edition(place)
+  plan.set_fills_slot(true)
+  spans = plan.highlights(place, Game(invent(plan.seed))).spans
+  expect (seconds_to_play(spans, speed, each(60.0, 144.0)) - seconds).abs() < 0.25
 }
