@@ -1,4 +1,5 @@
 import test_tabs { BrowserTab, css, open_tab, wait }
+import ./views/edition_steps { open_edition }
 
 with test_tabs
 
@@ -109,4 +110,45 @@ test "the poster passes over a top pick that was left out" {
   tab.reload()
   tab.click("Ball details")
   expect tab.texts(css(".place"))[0].starts_with("DEF 13.5, in clip")
+}
+
+fn filled_reel(edition: Str, times: Int, frame_rate: Int) -> BrowserTab {
+  tab = open_tab("/")
+  tab.set_frame_rate(frame_rate)
+  open_edition(tab, edition)
+  tab.click("Fill the slot")
+  tab.type("Speed", "{times}×")
+  tab
+}
+
+// Whether the poster comes back after this long, to within a quarter of a second.
+fn ends_after(tab: BrowserTab, time: Duration) -> Bool {
+  wait(time - 250ms)
+  is_early = tab.is_visible("Watch the reel")
+  wait(500ms)
+  not is_early and tab.is_visible("Watch the reel")
+}
+
+// replay/position.tests has the faster rates, whose frames don't come at whole milliseconds.
+test "a reel takes its length divided by the speed, even on a slow screen" {
+  set_time_limit(3m)
+  (edition, times, time) = each(("Social", 1, 60s), ("Highlights", 8, 45s))
+  tab = filled_reel(edition, times, each(3, 5))
+  tab.click("Watch the reel")
+  expect ends_after(tab, time)
+}
+
+test "a hidden tab misses none of the reel" {
+  set_time_limit(3m)
+  away = each(900ms, 10m)
+  tab = filled_reel("Social", 4, 10)
+  tab.click("Watch the reel")
+  for _ in 0..3 {
+    wait(2s)
+    tab.hide()
+    wait(away)
+    tab.show()
+  }
+
+  expect ends_after(tab, 9s)
 }

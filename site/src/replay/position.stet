@@ -51,6 +51,15 @@ pub fn recording_time(clips: [Span], reel_time: Int) -> Int? {
 
 // Where the head is after playing this much more, or none if the reel is over by then.
 pub fn play_on(clips: [Span], head: Int, milliseconds: Int) -> Int? {
+  // No time is lost or gained, even over a gap between clips.
+  claim if are_in_match_order(clips) and is_shown(clips, head) and milliseconds >= 0 {
+    spec due = reel_time(clips, head) + milliseconds
+    match result {
+      some(time) => is_shown(clips, time) and reel_time(clips, time) == due
+      none => due >= 1000 * clips.sum(clip => clip.length())
+    }
+  }
+
   next_shown(clips, head + milliseconds)
 }
 

@@ -62,3 +62,23 @@ test "filled, Social takes 60 seconds at 1×, and Highlights 90 at 4×" {
   spans = plan.highlights(place, Game(invent(plan.seed))).spans
   expect (seconds_to_play(spans, speed, each(60.0, 144.0)) - seconds).abs() < 0.25
 }
+
+type FrameRate = Int where 1 <= it <= 500
+type Pace = Int where 1 <= it <= 8
+type Seconds = Int where 1 <= it <= 12
+
+test "any reel ends on the first frame after its length divided by the speed" (
+  gaps_and_lengths: List<(u8, Seconds)>,
+  speed: Pace,
+  frame_rate: FrameRate,
+) {
+  var spans: List<Span> = [clips[0]]
+  for (gap, length) in gaps_and_lengths {
+    start = spans[spans.size - 1].end + gap
+    spans.push(Span { start, end: start + length })
+  }
+
+  due = F64(spans.sum(span => span.length())) / F64(speed)
+  late = seconds_to_play(spans, speed, F64(frame_rate)) - due
+  expect -0.001 < late < 1.0 / F64(frame_rate) + 0.001
+}
