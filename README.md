@@ -19,6 +19,8 @@ this one has only been tried in Chromium.
   **Delete** act on it.
 - **Allowed length**, **Fill the slot** and **Padding limit** are the open edition's, and **Watch
   the reel** plays it. There's no real footage, so each ball is acted out from the record.
+- A reel plays for its length divided by the speed, at any frame rate, and the poster is back on the
+  next frame. It waits while the tab is hidden, or if the page is frozen for over 1.5 seconds.
 - **Clips** and **Cuts** give the reason for every decision. Click a ball there, on the **Match
   map** or in **Ball by ball** to watch it, see what each clause made of it, pin it or leave it
   out.

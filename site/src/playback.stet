@@ -1,4 +1,5 @@
 // What the monitor is showing.
+import browser
 import ./desk
 import ./reel/explain { clip_showing }
 import ./replay/position {
@@ -95,10 +96,20 @@ task rewind_for_each_match {
   rewind()
 }
 
-task play {
-  run while @is_running
+var is_in_sight = true
 
-  var last_frame = await Window.next_frame()
+task watch_visibility {
+  loop {
+    @is_in_sight = Window.is_visible()
+    await Window.wait_for(["visibilitychange"])
+  }
+}
+
+// The reel waits for a hidden tab, which then misses none of it.
+task play {
+  run while @is_running and @is_in_sight
+
+  var last_frame = window.performance.now()
   loop {
     now = await Window.next_frame()
     advance(time_between(last_frame, now) * @speed)

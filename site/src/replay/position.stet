@@ -52,20 +52,45 @@ pub fn recording_time(clips: [Span], reel_time: Int) -> Int? {
 // Where the head is after playing this much more, or none if the reel is over by then.
 pub fn play_on(clips: [Span], head: Int, milliseconds: Int) -> Int? {
   // No time is lost or gained, even over a gap between clips.
-  claim if are_in_match_order(clips) and is_shown(clips, head) and milliseconds >= 0 {
-    spec due = reel_time(clips, head) + milliseconds
-    match result {
-      some(time) => is_shown(clips, time) and reel_time(clips, time) == due
-      none => due >= 1000 * clips.sum(clip => clip.length())
+  spec is_in_reel = are_in_match_order(clips) and is_shown(clips, head) and milliseconds >= 0
+  spec due = reel_time(clips, head) + milliseconds
+  claim if is_in_reel {
+    (result is none) == (due >= 1000 * clips.sum(clip => clip.length()))
+  }
+
+  claim if is_in_reel and result is some(time) { is_shown(clips, time) }
+  claim if is_in_reel and result is some(time) and reel_time(clips, time) returns played {
+    played == due
+  }
+
+  later = try recording_time(clips, reel_time(clips, head) + milliseconds)
+  proof reel_time_by_clip(clips, later)
+  later
+}
+
+// The clips before a time count whole, and those after it count for nothing.
+proof fn reel_time_by_clip(clips: [Span], time: Int) {
+  spec played = clips.sum(clip => (time - clip.start * 1000).clamp(0, clip.length() * 1000))
+  claim if every clip in clips { 1000 * clip.end <= time } {
+    played == 1000 * clips.sum(clip => clip.length())
+  }
+
+  claim every at, clip in clips {
+    if are_in_match_order(clips) and 1000 * clip.start <= time < 1000 * clip.end {
+      played == 1000 * clips[..at].sum(earlier => earlier.length()) + time - 1000 * clip.start
     }
   }
 
-  next_shown(clips, head + milliseconds)
+  if not clips.is_empty() { reel_time_by_clip(clips[..clips.size - 1], time) }
 }
 
-// A hidden tab gets no frames, and shouldn't miss half the reel when it comes back.
+// No screen is this slow. The page was frozen or the device asleep, and nobody saw that time pass.
+const longest_frame = 1500
+
+// Each frame's time is rounded, and not the gap, so that the errors can't add up.
 pub fn time_between(last_frame: F64, frame: F64) -> Int {
-  (frame - last_frame).round().to_int_clamped(0, 250)
+  gap = (frame.round() - last_frame.round()).to_int() else panic("a frame's time is a number")
+  if 0 <= gap <= longest_frame { gap } else { 0 }
 }
 
 // The picture stays on a ball until the bowler starts the run-up to the next one in its clip.
