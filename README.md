@@ -73,16 +73,11 @@ to the starter rules** leaves it alone.
 - Those seconds belong to no pick. No padding limit, run-on, allowance or rule's summary counts
   them, and a clip that gained some says how many.
 - **A clip is never held into the next ball or the next clip.** It stops there, and the others take
-  its turns. If they've all stopped, the reel stays short, and the page says why.
+  its turns. If they've all stopped, the reel stays short, and the page says why. It gains seconds no
+  other way.
 - A clip that's held right up to the next one stays a clip of its own, so none is renumbered.
-
-### Open questions
-
-- The ticket doesn't say that a held clip ever stops. But dealing on would show a left-out ball,
-  part of a ball, a ball that was cut, or a second twice, so the rules below were kept instead.
-  Should a reel that's still short then gain seconds some other way, such as before its clips?
-- The record doesn't say where the recording ends. So a clip of the match's last ball is held for as
-  long as it takes, which can be minutes in a reel with few picks. Is there that much footage?
+- The recording runs on after the match, so the last ball's clip may be held as long as it takes,
+  which can be minutes in a reel with few picks.
 
 ## The rules that it keeps
 
