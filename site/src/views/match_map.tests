@@ -146,3 +146,14 @@ test "a finger opens the nearest dot too, and a screen reader the one that it na
   tab.press_in("Wickets at DEF 13.4, in", "enter")
   expect tab.texts(css(".place"))[0].starts_with("DEF 13.4,")
 }
+
+test "a tip doesn't keep the pointer from the dots that it covers" with test_tabs {
+  tab = open_tab("/")
+  tab.resize(1440, 900)
+  tab.hover("Hat-trick at DEF 13.5, in")
+  wait(400ms)
+  covered = tab.bounding_box("Three big hits at DEF 16.4, in")
+  expect tab.bounding_box(role(:tooltip)).overlaps(covered)
+  (x, y) = middle(covered)
+  expect tip_and_opened(tab, x, y) == (["DEF 16.4"], "DEF 16.4")
+}
