@@ -59,6 +59,9 @@
 /* An edition's name may be of any length. */
 .editions [role="tab"] { max-width: 100%; height: auto; text-align: left }
 
+/* A dot's tip lies over other dots, which the pointer still has to reach. */
+.suite:has(.lanes:hover) .tip { pointer-events: none }
+
 .hint { margin: 0; color: var(--muted-foreground); font-size: 0.86rem }
 
 @media (max-width: 1120px) {

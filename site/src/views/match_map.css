@@ -108,8 +108,9 @@ svg { display: block; width: 100%; height: 100% }
 
 .dot.kept { z-index: 1; border-color: var(--tone); background: var(--tone) }
 
-/* This brings it under the pointer, so its tip is the one that shows. */
-.lane:hover .aimed-at { z-index: 2; scale: 1.5 }
+/* This brings it under the pointer, so its tip is the one that shows. It grows by its size and not
+   by `scale`, since the browser looks again at what's under the pointer only after a layout. */
+.lane:hover .aimed-at { z-index: 2; top: 1.75px; width: 13.5px; height: 13.5px; margin-left: -6.75px }
 
 @media (max-width: 700px) {
   .map { --label-width: 5rem }
