@@ -10,6 +10,7 @@ this one has only been tried in Chromium.
     stet run --watch    # serves it at http://127.0.0.1:8080
     stet prove          # proves the claims
     stet test           # runs the tests
+    stet test --browser # runs them all in Chromium, with a long one of Undo
 
 ## Using it
 
@@ -137,6 +138,9 @@ works out each edition's reel from the right ones, and draws the result, is only
   that brought them in. A jump over a gap between clips skips none of the reel, and the monitor
   always has one of the clip's balls to show. Which ball that is, and which one each reason is
   printed under, are only tested. (`reel/highlights.stet`, `replay/position.stet`)
+- **Playing on by some time moves exactly that far through the reel,** even over a gap between
+  clips, and ends just when the reel is used up. How much time each frame counts for, the speed, and
+  the wait for a hidden tab are only tested. (`replay/position.stet`)
 - **The highlights list and the cut list have the reel's times.** Each has a line for each clip, in
   match order, with the time at which it starts in the reel. The list's heading gives the reel's
   length. The cut list has each clip's times in the recording, and its seconds add up to the reel's.
@@ -163,9 +167,11 @@ gives way to the starter.
 
 The rest is only tested: that the invented matches keep the other laws and never change, the
 result, all wording (such as which clauses a reason gives, and "Held 2s longer"), the playback
-controls, saving and undo, and the notice of an unread plan. Sequences, "Bowler's revenge", the
-whole filling of the reel and its holds are also compared with plain models. The animation is
-checked only for where the ball and the batters end up, and when the stumps break.
+controls, saving and undo, double clicks, swipes, which dot a click opens, and the notice of an
+unread plan. Sequences, "Bowler's revenge", Undo, the whole filling of the reel and its holds are
+also compared with plain models. The animation is checked only for where the ball and the batters
+end up, and when the stumps break. The touch that stops a coasting page was only tried by hand, and
+all touch was emulated.
 
 ## Where the brief was silent
 
@@ -206,6 +212,7 @@ It's all in `site/src`. `cricket/` has the match, `rules/` picks from it, `reel/
 together and `replay/` acts them out, and none of those has any state. `plan.stet` and
 `edition.stet` are what's saved, and `old_plan.stet` reads what was saved before. `desk.stet` and
 `playback.stet` hold the state, and `views/` draws it. The longer lemmas are in `reel/proofs/`.
+Draw any slider with `views/slider.stet`, which lets a swipe scroll past it.
 
 The page uses Stet's look, data table, sortable list, undo, dialogs, menus, tabs, toasts, tooltips,
 shortcuts and icons. It leaves out four parts that might have fitted:
