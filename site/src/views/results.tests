@@ -13,8 +13,9 @@ const hat_trick: List<Text> = [
   "Hegde stumped by Shenoy off Ansari for 0",
 ]
 
+// Dots overlap, and a test's `click` refuses one that's covered until the pointer gets there.
 fn mark(browser: BrowserTab, dot: Str, button: Str) {
-  browser.click(dot)
+  browser.press_in(dot, "enter")
   browser.click(button)
 }
 
