@@ -1,5 +1,6 @@
 import random
 import test_tabs { BrowserTab, browser_only, css, open_tab }
+import ./views/edition_steps
 
 with test_tabs
 
@@ -328,4 +329,30 @@ test "the page goes on working when the browser can't save" {
   tab.set_storage_full(true)
   tab.type("Allowed length", "75")
   expect used(tab) == "1:11 of 1:15, 4s spare"
+}
+
+test "a name that's typed a letter at a time is one step, and the keys work afterward" {
+  tab = open_tab("/")
+  tab.click("Edit Sixes")
+  tab.type("Rule name", "Maximums")
+  tab.click("All rules")
+  tab.press("control+z")
+  expect tab.texts(css(".title"))[5] == "6. Sixes" and tab.is_disabled("Undo")
+  tab.press("control+shift+z")
+  expect tab.texts(css(".title"))[5] == "6. Maximums"
+  tab.press("?")
+  expect tab.texts(css("dialog h2")).has("How it works")
+}
+
+test "the notice says that the starters are showing, though Short gives two of them a share" {
+  tab = open_tab("/")
+  tab.store(:local, "plan", "oops", is_heard: false)
+  tab.reload()
+  edition_steps.open_edition(tab, "Short")
+  expect tab.is_visible(unread_notice) and tab.is_visible("Go back to the starter rules")
+  tab.click("Use Fours")
+  expect tab.texts(css(".alert p"))
+    == ["A saved plan couldn't be read, so the rules here took its place."]
+  edition_steps.open_edition(tab, "Highlights")
+  expect tab.is_visible(unread_notice) and not tab.is_visible("Go back to the starter rules")
 }

@@ -152,3 +152,25 @@ test "a hidden tab misses none of the reel" {
 
   expect ends_after(tab, 9s)
 }
+
+test "in another edition, the monitor keeps its place in the recording, or takes the next clip" {
+  tab = open_tab("/")
+  tab.type("Position in the reel", "104")
+  expect slate(tab) == ["Clip 9 of 20 00:23:02"]
+  open_edition(tab, "Social")
+  expect slate(tab) == ["Clip 3 of 8 00:23:02"] and tab.texts(css(".elapsed")) == ["0:16"]
+  open_edition(tab, "Highlights")
+  tab.type("Position in the reel", "140")
+  open_edition(tab, "Social")
+  expect slate(tab) == ["Clip 5 of 8 00:42:46"]
+}
+
+// Clip 11 starts at 2:10.
+test "Previous clip goes to the start of this one, unless it has only just begun" {
+  tab = open_tab("/")
+  for (second, shown) in [(131, "Clip 10 of 20 00:23:23"), (132, "Clip 11 of 20 00:27:22")] {
+    tab.type("Position in the reel", "{second}")
+    tab.click("Previous clip")
+    expect slate(tab) == [shown]
+  }
+}

@@ -139,3 +139,18 @@ test "clauses narrow a rule or widen it, and the right one is removed" {
   tab.click("Remove clause 1")
   expect reads(tab) == "When it's the last ball of an innings."
 }
+
+// D'Souza faces seven balls, takes two catches and drops one.
+test "a \"Player\" clause picks a fielder's stumpings, catches and drops" {
+  tab = start_with("Player")
+  for (player, count, balls) in [
+    ("Nihal Shenoy", 2, "DEF 13.4, DEF 13.5"),
+    ("Rohan D'Souza", 10, "DEF 2.1, DEF 12.5, DEF 19.6"),
+  ] {
+    tab.type("Player", player)
+    expect matches(tab) == ["true of {count} balls"]
+    for ball in balls.split_text(", ") {
+      expect tab.count(css("[aria-label^='New rule at {ball},']")) == 1
+    }
+  }
+}

@@ -3,6 +3,8 @@ import ./edition_steps { clip_times, first_visit, listed, open_edition, totals }
 
 with test_tabs
 
+fn open_name(tab: BrowserTab) -> List<Text> { tab.texts(css("[aria-selected=true] .edition-name")) }
+
 test "a first visit has three editions, and opens the first" {
   tab = open_tab("/")
   expect listed(tab) == first_visit and totals(tab) == "Clips (20), Cuts (38), 5:59"
@@ -21,7 +23,7 @@ test "a length and a switch belong to one edition, in every match, and a reload 
   expect listed(tab) == ["Highlights 5:59", "Short 0:27", "Social 0:55"]
   tab.click("Next match")
   tab.reload()
-  expect tab.texts(css("[aria-selected=true] .edition-name")) == ["Short"]
+  expect open_name(tab) == ["Short"]
   expect tab.value("Allowed length") == "30" and not tab.is_checked("Use Hat-trick")
   open_edition(tab, "Social")
   expect tab.value("Allowed length") == "60" and tab.is_checked("Use Hat-trick")
@@ -63,7 +65,7 @@ test "a copy has the open edition's clips and pins, and Undo brings it back with
   tab.click("Delete edition")
   expect listed(tab) == first_visit
   tab.click("Undo")
-  expect tab.texts(css("[aria-selected=true] .edition-name")) == ["Social copy"]
+  expect open_name(tab) == ["Social copy"]
   expect tab.is_visible("Pinned by you at DEF 2.1, in")
 
   for (name, cuts) in [("Highlights", "(38), 5:59"), ("Short", "(45), 2:59")] {
@@ -119,4 +121,20 @@ test "a new name goes to the edition that it was meant for, whatever another tab
   second.click("Delete edition")
   second.click("Undo")
   expect first.count(css("dialog")) == 0 and listed(first) == ["Short 2:59", "Reels 0:55"]
+}
+
+test "deleting an edition opens the next, or else the last, and Undo brings back its old name" {
+  tab = open_tab("/")
+  open_edition(tab, "Short")
+  tab.click("Delete edition")
+  expect open_name(tab) == ["Social"]
+  tab.click("Undo")
+  open_edition(tab, "Social")
+  tab.click("Rename edition")
+  enter_name(tab, "  Reels ")
+  expect tab.stored(:local, "plan") is some(saved) and saved.contains(`"name":"Reels"`)
+  tab.click("Delete edition")
+  expect open_name(tab) == ["Short"]
+  for _ in 0..2 { tab.click("Undo") }
+  expect listed(tab) == first_visit and open_name(tab) == ["Social"]
 }

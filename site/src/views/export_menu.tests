@@ -147,3 +147,14 @@ test "that download is there while any edition has a clip, even if the open one 
   tab.click("Next match")
   expect tab.is_disabled("Export")
 }
+
+test "a tie ends the match, and heads its highlights list" {
+  set_time_limit(2m)
+  tab = open_tab("/")
+  for _ in 15..32 { tab.click("Previous match") }
+  expect tab.is_visible("Match 15: Match tied")
+  tab.click("Export")
+  tab.click("Copy the highlights list")
+  lines = (tab.copied() else panic("the list should be copied")).lines()
+  expect lines[0] == "Match tied: Highlights (6:00)" and lines.size == 24
+}
