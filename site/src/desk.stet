@@ -5,6 +5,7 @@ import extra/undo { History }
 import ./cricket/game { Game }
 import ./cricket/invent { invent }
 import ./edition { Limit }
+import ./gestures
 import ./plan { NameRefusal, Plan, Seed }
 import ./reel/handoff { NamedReel }
 import ./reel/picks { Mark }
@@ -45,36 +46,34 @@ var history = History<Plan>.new(max_steps: Size.largest())
 pub live can_undo = @history.can_undo()
 pub live can_redo = @history.can_redo()
 
-// Whether a drag or a burst of typing has already made its step in the history.
-var is_mid_gesture = false
+// The gesture that made the latest step, whose further changes belong to that step too.
+var latest_gesture: Int? = none
 
 // All the changes of one gesture are undone together, and any other change is a step by itself.
 fn change(make: fn(edit Plan), is_gesture: Bool = false) {
   var next = copy @plan
   make(edit next)
   if next == @plan { return }
-  if not (is_gesture and @is_mid_gesture) { @history.record(@plan) }
-  @is_mid_gesture = is_gesture
+  if not (is_gesture and @latest_gesture == gestures.current) { @history.record(@plan) }
+  @latest_gesture = if is_gesture { gestures.current } else { none }
   @saved.set(next)
 }
 
-pub fn end_gesture() { @is_mid_gesture = false }
-
 fn forget_history() {
   @history.clear()
-  end_gesture()
+  @latest_gesture = none
 }
 
 pub fn step_back() {
   var earlier = copy @plan
   if @history.undo(edit earlier) { @saved.set(earlier) }
-  end_gesture()
+  @latest_gesture = none
 }
 
 pub fn step_forward() {
   var later = copy @plan
   if @history.redo(edit later) { @saved.set(later) }
-  end_gesture()
+  @latest_gesture = none
 }
 
 pub fn open_match(chosen: Seed) { change(it => it.seed = chosen) }

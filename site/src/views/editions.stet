@@ -3,6 +3,7 @@ import icons { Icon }
 import widgets/dialog { Dialog }
 import widgets/tabs
 import ../desk
+import ../gestures
 import ../plan { NameRefusal, most_editions }
 import ../reel/explain { clock }
 
@@ -42,11 +43,12 @@ view Tools() {
     @renaming = none
   }
 
+  // Add and Delete each open another edition, which the rest of a double click would then act on.
   <div class="tools">
     <button
       class="small ghost"
       aria-label="Add edition"
-      data-single-click=""
+      data-control={gestures.acts_once}
       data-tip="Copy this edition, for up to {most_editions} in all"
       disabled={desk.plan.editions.size == most_editions}
       on.click={desk.add_edition()}
@@ -63,7 +65,7 @@ view Tools() {
     <button
       class="small ghost"
       aria-label="Delete edition"
-      data-single-click=""
+      data-control={gestures.acts_once}
       disabled={desk.plan.editions.size == 1}
       on.click={desk.delete_edition()}
     >

@@ -2,6 +2,7 @@
 import ../cricket/commentary { headline, reference, score_line }
 import ../cricket/game { Game }
 import ../desk
+import ../gestures
 import ../playback
 import ../reel/highlights { Decision }
 import ../reel/picks { Source }
@@ -57,7 +58,12 @@ view ScoreChart() {
   // The highest score stops short of the top, which leaves room for a wicket's dot.
   live top = 1.08 * F64(max(1, @scores.map(score => score.runs).max() else 0))
 
-  <div class="chart" role="presentation" on.click={inspect_at(event.x, event.width)}>
+  <div
+    class="chart"
+    role="presentation"
+    data-control={gestures.area}
+    on.click={inspect_at(event.x, event.width)}
+  >
     <svg
       viewBox="0 0 100 100"
       preserveAspectRatio="none"
@@ -132,6 +138,7 @@ view Lane(source: Source) {
   <div
     class="lane {tone(source)}"
     role="presentation"
+    data-control={gestures.area}
     on.pointerover={follow(event)}
     on.pointermove={follow(event)}
     on.click={if @aimed_at is some(at) { inspect(at) } else { inspect_at(event.x, event.width) }}

@@ -1,57 +1,47 @@
 // A slider that a swipe can scroll past. Chromium moves its own as soon as a finger lands on it, so
 // this holds the value back until the finger has gone sideways, or has lifted as a tap.
 import browser
-import ./double_clicks
+import ../gestures
 
 // By the time that a finger has gone this many pixels, the browser has decided whether it scrolls.
-const slop = 16.0
+const deciding_distance = 16.0
 
-type Finger = away | undecided(from: PointerEvent, asked: Int?) | sliding | ignored
-
-// The page coasts on after a swipe, and a finger that lands then is stopping it.
-type Motion = still | swiped | coasting
-
-var motion = Motion.still
-
-pub fn watch_scrolling() {
-  document.on_pointercancel(_ => @motion = :swiped, capture: true)
-  document.on_scroll(_ => if @motion == :swiped { @motion = :coasting }, capture: true)
-  document.on_scrollend(_ => @motion = :still, capture: true)
-  document.on_pointerup(_ => @motion = :still, capture: true)
-}
+// `held_back` is the value that the browser has given the slider since the finger landed.
+type Finger = away | undecided(from: PointerEvent, held_back: Int?) | sliding | ignored
 
 pub view Slider(number: Int, on.set: Int, ...input) {
   var finger = Finger.away
   var is_stopping_page = false
 
-  fn land(at: PointerEvent) {
-    @is_stopping_page = @motion == :coasting
+  fn finger_down(at: PointerEvent) {
+    press = gestures.latest_press()
+    @is_stopping_page = press == :stopping_page
     @finger = if not (at.touch or at.pen) {
       :away
-    } else if double_clicks.is_stray {
+    } else if press == :stray {
       :ignored
     } else {
       :undecided(at, none)
     }
   }
 
-  fn follow(to: PointerEvent) {
+  fn finger_move(to: PointerEvent) {
     :undecided(from, _) = @finger else return
     (across, down) = ((to.client_x - from.client_x).abs(), (to.client_y - from.client_y).abs())
-    if to.id == from.id and across >= slop and across > down { @finger = :sliding }
+    if to.id == from.id and across >= deciding_distance and across > down { @finger = :sliding }
   }
 
-  fn lift(at: PointerEvent) {
-    if @finger is :undecided(from, some(asked)) and not @is_stopping_page {
-      if (at.client_y - from.client_y).abs() < slop { on.set(asked) }
+  fn finger_up(at: PointerEvent) {
+    if @finger is :undecided(from, some(held_back)) and not @is_stopping_page {
+      if (at.client_y - from.client_y).abs() < deciding_distance { on.set(held_back) }
     }
 
     @finger = :away
   }
 
-  fn ask(asked: Int, handle: EventHandle) {
-    if @finger is :away | :sliding { return on.set(asked) }
-    if @finger is :undecided(from, _) { @finger = :undecided(from, asked) }
+  fn set_or_hold_back(wanted: Int, handle: EventHandle) {
+    if @finger is :away | :sliding { return on.set(wanted) }
+    if @finger is :undecided(from, _) { @finger = :undecided(from, wanted) }
 
     // Stet doesn't redraw a slider that's in use, so the handle has to be put back here.
     if event_of(handle)?.target?.as<HTMLInputElement>() is some(field) { field.value = "{number}" }
@@ -60,10 +50,10 @@ pub view Slider(number: Int, on.set: Int, ...input) {
   <input
     type="range"
     value={number}
-    on.input={ask(value, event.handle)}
-    on.pointerdown={land(event)}
-    on.pointermove={follow(event)}
-    on.pointerup={lift(event)}
+    on.input={set_or_hold_back(value, event.handle)}
+    on.pointerdown={finger_down(event)}
+    on.pointermove={finger_move(event)}
+    on.pointerup={finger_up(event)}
     on.pointercancel={@finger = :ignored}
     on.touchend={@finger = :away}
     on.touchcancel={@finger = :away}

@@ -1,6 +1,6 @@
 import test_tabs { BoundingBox, BrowserTab, css, open_tab, wait }
-import ../rules/recipes
-import ./edition_steps { listed }
+import ./rules/recipes
+import ./views/edition_steps { listed }
 
 with test_tabs
 
@@ -123,4 +123,26 @@ test "so does a double tap, though quick taps on the match arrows count one each
   expect tab.texts(css(".outcome"))[0].starts_with("Match 34:")
   tab.tap("Delete edition")
   expect listed(tab).size == 2
+}
+
+test "a row of the map is one control, so a quick tap on the next dot opens that one" {
+  tab = first_visit()
+  for ball in ["DEF 8.4", "DEF 9.2"] {
+    dot = tab.bounding_box("Wickets at {ball}, in")
+    tab.finger_down(css(".suite"), dot.x + dot.width / 2.0, dot.y + dot.height / 2.0)
+    tab.finger_up()
+    expect tab.texts(css(".place"))[0].starts_with("{ball},")
+  }
+}
+
+test "a press in a field, or leaving it, ends a burst of typing" {
+  tab = open_tab("/")
+  tab.click("Edit Sixes")
+  tab.type("Rule name", "Big")
+  if each(true, false) { tab.click("Rule name") } else { tab.focus("All rules") }
+  tab.type("Rule name", "Bigger")
+  tab.click("Undo")
+  expect tab.value("Rule name") == "Big"
+  tab.click("Undo")
+  expect tab.value("Rule name") == "Sixes" and tab.is_disabled("Undo")
 }
