@@ -1,4 +1,5 @@
 import test_tabs { css, open_tab, wait }
+import ./page_steps { tab_with_length, used }
 
 with test_tabs
 
@@ -9,15 +10,14 @@ test "the first visit shows the result, and a reel that's ready" {
     "Konkan Mariners 175/3 (19.4)",
     "Match 32: Konkan Mariners won by 7 wickets",
   ]
-  expect tab.texts(css(".used")) == ["5:59 of 6:00, 1s spare"]
+  expect used(tab) == "5:59 of 6:00, 1s spare"
   expect tab.count(css(".clip")) == 20 and tab.is_visible("Clips (20)")
 }
 
 // The finish is 8 + 5 + 10 seconds, and the hat-trick is three times 5 + 5 + 6.
 test "a short reel keeps the highest priorities, in match order, and explains the rest" {
-  tab = open_tab("/")
-  tab.type("Allowed length", "75")
-  expect tab.texts(css(".used")) == ["1:11 of 1:15, 4s spare"]
+  tab = tab_with_length(75)
+  expect used(tab) == "1:11 of 1:15, 4s spare"
   expect tab.texts(css(".clip .headline")) == [
     "Ansari bowls Thomas for 6",
     "Raju stumped by Shenoy off Ansari for 0",

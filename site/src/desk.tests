@@ -1,10 +1,8 @@
 import random
 import test_tabs { BrowserTab, browser_only, css, open_tab }
-import ./views/edition_steps
+import ./page_steps { tab_with_length, used }
 
 with test_tabs
-
-fn used(tab: BrowserTab) -> Text { tab.texts(css(".used"))[0] }
 
 test "a deleted rule comes back in its place, and goes again" {
   tab = open_tab("/")
@@ -170,8 +168,7 @@ test "undoing the rule that's being edited goes back to the list" {
 }
 
 test "the plan survives a reload, and the starter rules can be had back" {
-  tab = open_tab("/")
-  tab.type("Allowed length", "75")
+  tab = tab_with_length(75)
   tab.click("Use Hat-trick")
   tab.reload()
   expect used(tab) == "1:10 of 1:15, 5s spare" and not tab.is_checked("Use Hat-trick")
@@ -348,11 +345,11 @@ test "the notice says that the starters are showing, though Short gives two of t
   tab = open_tab("/")
   tab.store(:local, "plan", "oops", is_heard: false)
   tab.reload()
-  edition_steps.open_edition(tab, "Short")
+  page_steps.open_edition(tab, "Short")
   expect tab.is_visible(unread_notice) and tab.is_visible("Go back to the starter rules")
   tab.click("Use Fours")
   expect tab.texts(css(".alert p"))
     == ["A saved plan couldn't be read, so the rules here took its place."]
-  edition_steps.open_edition(tab, "Highlights")
+  page_steps.open_edition(tab, "Highlights")
   expect tab.is_visible(unread_notice) and not tab.is_visible("Go back to the starter rules")
 }

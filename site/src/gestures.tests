@@ -1,17 +1,11 @@
 import test_tabs { BoundingBox, BrowserTab, css, open_tab, wait }
+import ./page_steps { listed, wide_tab }
 import ./rules/recipes
-import ./views/edition_steps { listed }
 
 with test_tabs
 
-fn first_visit() -> BrowserTab {
-  tab = open_tab("/")
-  tab.resize(1440, 900)
-  tab
-}
-
 test "a double click on a rule only opens it, and a later click sets a slider" {
-  tab = first_visit()
+  tab = wide_tab()
   tab.double_click("Edit Three big hits")
   expect (tab.value("Lead-in"), tab.value("Run-on")) == ("7", "6")
   tab.click("All rules")
@@ -26,7 +20,7 @@ test "a double click on a rule only opens it, and a later click sets a slider" {
 }
 
 test "a double click on Delete removes one edition, and a later click removes the next" {
-  tab = first_visit()
+  tab = wide_tab()
   tab.double_click("Delete edition")
   expect listed(tab) == ["Short 2:59", "Social 0:55"]
   expect tab.texts(css(".editions [aria-selected=true]")) == ["Short 2:59"]
@@ -36,7 +30,7 @@ test "a double click on Delete removes one edition, and a later click removes th
 }
 
 test "quick clicks on the match arrows, Undo and Redo count one each" {
-  tab = first_visit()
+  tab = wide_tab()
   steps = [("Next match", 34), ("Undo", 32), ("Redo", 34), ("Previous match", 32)]
   for (target, number) in steps {
     tab.double_click(target)
@@ -54,7 +48,7 @@ fn shared_point(box: BoundingBox, other: BoundingBox) -> (F64, F64)? {
 
 test "whichever control a rule's editor puts under the pointer, a double click leaves it alone" {
   set_time_limit(3m)
-  tab = first_visit()
+  tab = wide_tab()
   var tried = 0
   for rule in recipes.starters {
     card = "Edit {rule.name}"
@@ -113,7 +107,7 @@ test "a double click that brings something up does just what one click does" {
 }
 
 test "so does a double tap, though quick taps on the match arrows count one each" {
-  tab = first_visit()
+  tab = wide_tab()
   for (target, editions) in [("Add edition", 4), ("Delete edition", 3), ("Next match", 3)] {
     for _ in 0..2 { tab.tap(target) }
     expect listed(tab).size == editions
@@ -126,7 +120,7 @@ test "so does a double tap, though quick taps on the match arrows count one each
 }
 
 test "a row of the map is one control, so a quick tap on the next dot opens that one" {
-  tab = first_visit()
+  tab = wide_tab()
   for ball in ["DEF 8.4", "DEF 9.2"] {
     dot = tab.bounding_box("Wickets at {ball}, in")
     tab.finger_down(css(".suite"), dot.x + dot.width / 2.0, dot.y + dot.height / 2.0)

@@ -1,6 +1,6 @@
 import test_tabs { css, open_tab }
 import ./cricket/invent { invent }
-import ./views/edition_steps { clip_times, listed, open_edition }
+import ./page_steps { clip_times, listed, open_edition, used }
 
 // The page saved this before there were editions. It has the starter rules with "Three big hits"
 // off, a length of 3:00, DEF 2.1 pinned and DEF 13.4 left out.
@@ -33,7 +33,7 @@ test "an old plan loads with no notice, as one edition with the reel that it had
   tab.reload()
   expect tab.count(css(".alert")) == 0 and not tab.is_checked("Use Three big hits")
   expect tab.is_visible("Clips (13)") and tab.is_visible("Cuts (52)")
-  expect tab.texts(css(".used")) == ["2:59 of 3:00, 1s spare"]
+  expect used(tab) == "2:59 of 3:00, 1s spare"
   expect listed(tab) == ["Highlights 2:59"] and tab.is_disabled("Delete edition")
   expect tab.value("Padding limit") == "10" and not tab.is_checked("Fill the slot")
   expect not tab.texts(css(".summary")).any(summary => summary.contains("%"))

@@ -1,20 +1,19 @@
 import test_tabs { BrowserTab, css, open_tab, wait }
-import ./views/edition_steps { open_edition }
+import ./page_steps { filled_tab, open_edition, tab_with_length }
 
 with test_tabs
 
 // This reel has the hat-trick's three clips of 16 seconds, and then 23 seconds of the finish.
-fn short_reel() -> BrowserTab {
-  tab = open_tab("/")
+fn four_clip_reel() -> BrowserTab {
+  tab = tab_with_length(75)
   tab.set_frame_rate(10)
-  tab.type("Allowed length", "75")
   tab
 }
 
 fn slate(tab: BrowserTab) -> List<Text> { tab.texts(css(".slate")) }
 
 test "the reel plays its clips in order, and goes back to the poster" {
-  tab = short_reel()
+  tab = four_clip_reel()
   expect tab.is_visible("4 clips from 244 balls, in 1:11")
   tab.click("Watch the reel")
   wait(1300ms)
@@ -27,7 +26,7 @@ test "the reel plays its clips in order, and goes back to the poster" {
 }
 
 test "the score changes only once the ball has been seen" {
-  tab = short_reel()
+  tab = four_clip_reel()
   tab.type("Position in the reel", "56")
   expect tab.texts(css(".bug > *"))[..2] == ["KOM 171/3", "19.3 ov"]
     and tab.count(css(".caption")) == 0
@@ -39,7 +38,7 @@ test "the score changes only once the ball has been seen" {
 }
 
 test "pausing holds the picture, and the skip buttons stop at the ends" {
-  tab = short_reel()
+  tab = four_clip_reel()
   tab.click("Play")
   wait(1300ms)
   tab.click("Pause")
@@ -52,7 +51,7 @@ test "pausing holds the picture, and the skip buttons stop at the ends" {
 }
 
 test "when the footage that's playing is cut, the monitor moves on to what's left" {
-  tab = short_reel()
+  tab = four_clip_reel()
   tab.click("Play")
   wait(1s)
   tab.type("Allowed length", "30")
@@ -60,7 +59,7 @@ test "when the footage that's playing is cut, the monitor moves on to what's lef
 }
 
 test "the strip draws each clip to scale against the allowed length" {
-  tab = short_reel()
+  tab = four_clip_reel()
   strip = tab.bounding_box(css(".strip"))
   last = tab.bounding_box(css(".piece.tone-0"))
   expect ((last.x - strip.x) / strip.width - 48.0 / 75.0).abs() < 0.005
@@ -81,7 +80,7 @@ test "a merged clip shows each of its balls in turn" {
 }
 
 test "when all that's left to play is cut, the monitor goes back to the poster" {
-  tab = short_reel()
+  tab = four_clip_reel()
   tab.type("Position in the reel", "60")
   tab.click("Play")
   for rule in ["Fifty up", "Three big hits", "Wickets", "Sixes", "Fours", "The finish"] {
@@ -112,13 +111,10 @@ test "the poster passes over a top pick that was left out" {
   expect tab.texts(css(".place"))[0].starts_with("DEF 13.5, in clip")
 }
 
-fn filled_reel(edition: Str, times: Int, frame_rate: Int) -> BrowserTab {
-  tab = open_tab("/")
+fn watch_at(tab: BrowserTab, speed: Int, frame_rate: Int) {
   tab.set_frame_rate(frame_rate)
-  open_edition(tab, edition)
-  tab.click("Fill the slot")
-  tab.type("Speed", "{times}×")
-  tab
+  tab.type("Speed", "{speed}×")
+  tab.click("Watch the reel")
 }
 
 // Whether the poster comes back after this long, to within a quarter of a second.
@@ -133,16 +129,16 @@ fn ends_after(tab: BrowserTab, time: Duration) -> Bool {
 test "a reel takes its length divided by the speed, even on a slow screen" {
   set_time_limit(3m)
   (edition, times, time) = each(("Social", 1, 60s), ("Highlights", 8, 45s))
-  tab = filled_reel(edition, times, each(3, 5))
-  tab.click("Watch the reel")
+  tab = filled_tab(edition)
+  watch_at(tab, times, each(3, 5))
   expect ends_after(tab, time)
 }
 
 test "a hidden tab misses none of the reel" {
   set_time_limit(3m)
   away = each(900ms, 10m)
-  tab = filled_reel("Social", 4, 10)
-  tab.click("Watch the reel")
+  tab = filled_tab("Social")
+  watch_at(tab, 4, 10)
   for _ in 0..3 {
     wait(2s)
     tab.hide()

@@ -1,4 +1,5 @@
 import test_tabs { BrowserTab, css, open_tab, role }
+import ../page_steps { enter }
 
 with test_tabs
 
@@ -12,11 +13,6 @@ fn start_with(kind: Str) -> BrowserTab {
   tab.click("Add clause")
   tab.click(kind)
   tab
-}
-
-fn enter(tab: BrowserTab, field: Str, text: Str) {
-  tab.type(field, text)
-  tab.press("enter")
 }
 
 fn reads(tab: BrowserTab) -> Text { tab.texts(css(".sentence"))[0] }

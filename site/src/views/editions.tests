@@ -1,5 +1,5 @@
 import test_tabs { BrowserTab, css, open_tab, role }
-import ./edition_steps { clip_times, first_visit, listed, open_edition, totals }
+import ../page_steps { clip_times, enter, listed, open_edition, starter_editions, totals }
 
 with test_tabs
 
@@ -7,7 +7,7 @@ fn open_name(tab: BrowserTab) -> List<Text> { tab.texts(css("[aria-selected=true
 
 test "a first visit has three editions, and opens the first" {
   tab = open_tab("/")
-  expect listed(tab) == first_visit and totals(tab) == "Clips (20), Cuts (38), 5:59"
+  expect listed(tab) == starter_editions and totals(tab) == "Clips (20), Cuts (38), 5:59"
   open_edition(tab, "Short")
   expect totals(tab) == "Clips (20), Cuts (45), 2:59"
   open_edition(tab, "Social")
@@ -36,12 +36,7 @@ test "Undo goes back to the edition that was changed, before it takes the change
   tab.click("Undo")
   expect tab.value("Allowed length") == "360" and not tab.is_checked("Use Hat-trick")
   tab.click("Undo")
-  expect listed(tab) == first_visit and tab.is_checked("Use Hat-trick")
-}
-
-fn enter_name(tab: BrowserTab, name: Str) {
-  tab.type("Edition name", name)
-  tab.press("enter")
+  expect listed(tab) == starter_editions and tab.is_checked("Use Hat-trick")
 }
 
 test "a copy has the open edition's clips and pins, and Undo brings it back with them" {
@@ -55,15 +50,15 @@ test "a copy has the open edition's clips and pins, and Undo brings it back with
   clips = clip_times(tab)
   expect clips[0] == "00:03:32–00:03:39" and tab.is_visible("Wickets at KOM 4.1, cut")
   tab.click("Add edition")
-  expect listed(tab) == first_visit + ["Social copy 0:55"]
+  expect listed(tab) == starter_editions + ["Social copy 0:55"]
   expect clip_times(tab) == clips and tab.is_visible("Pinned by you at DEF 2.1, in")
 
   tab.click("Rename edition")
-  enter_name(tab, " short ")
+  enter(tab, "Edition name", " short ")
   expect tab.texts(role(:alert)) == ["Another edition is already called “Short”."]
   tab.click("Cancel")
   tab.click("Delete edition")
-  expect listed(tab) == first_visit
+  expect listed(tab) == starter_editions
   tab.click("Undo")
   expect open_name(tab) == ["Social copy"]
   expect tab.is_visible("Pinned by you at DEF 2.1, in")
@@ -77,14 +72,14 @@ test "a copy has the open edition's clips and pins, and Undo brings it back with
 test "a name can't be blank or another's in any script, but can be the edition's own in capitals" {
   tab = open_tab("/")
   tab.click("Rename edition")
-  enter_name(tab, " \u{a0}")
+  enter(tab, "Edition name", " \u{a0}")
   expect tab.texts(role(:alert)) == ["An edition's name can't be blank."]
-  enter_name(tab, " Résumé ")
+  enter(tab, "Edition name", " Résumé ")
   tab.click("Rename edition")
-  enter_name(tab, "RÉSUMÉ")
+  enter(tab, "Edition name", "RÉSUMÉ")
   open_edition(tab, "Short")
   tab.click("Rename edition")
-  enter_name(tab, "résumé")
+  enter(tab, "Edition name", "résumé")
   expect tab.texts(role(:alert)) == ["Another edition is already called “RÉSUMÉ”."]
   tab.reload()
   expect listed(tab) == ["RÉSUMÉ 5:59", "Short 2:59", "Social 0:55"]
@@ -100,7 +95,7 @@ test "there are one to six editions, and a phone shows all six" {
 
   expect listed(tab)[3..] == ["Short copy 2:59", "Short copy 2 2:59", "Short copy 3 2:59"]
   tab.click("Rename edition")
-  enter_name(tab, "long".repeat(30))
+  enter(tab, "Edition name", "long".repeat(30))
   expect tab.is_disabled("Add edition") and not tab.overflows_horizontally(css("html"))
   expect not tab.overflows_horizontally(css(".editions [role=tablist]"))
   open_edition(tab, "Short")
@@ -114,7 +109,7 @@ test "a new name goes to the edition that it was meant for, whatever another tab
   first.click("Rename edition")
   open_edition(second, "Highlights")
   second.click("Delete edition")
-  enter_name(first, "Reels")
+  enter(first, "Edition name", "Reels")
   expect listed(second) == ["Short 2:59", "Reels 0:55"]
 
   first.click("Rename edition")
@@ -131,10 +126,10 @@ test "deleting an edition opens the next, or else the last, and Undo brings back
   tab.click("Undo")
   open_edition(tab, "Social")
   tab.click("Rename edition")
-  enter_name(tab, "  Reels ")
+  enter(tab, "Edition name", "  Reels ")
   expect tab.stored(:local, "plan") is some(saved) and saved.contains(`"name":"Reels"`)
   tab.click("Delete edition")
   expect open_name(tab) == ["Short"]
   for _ in 0..2 { tab.click("Undo") }
-  expect listed(tab) == first_visit and open_name(tab) == ["Social"]
+  expect listed(tab) == starter_editions and open_name(tab) == ["Social"]
 }

@@ -1,20 +1,14 @@
 import csv
 import json
 import test_tabs { BrowserTab, open_tab }
+import ../page_steps { filled_tab, open_edition, tab_with_length }
 import ../plan { Plan }
 import ../rules/rule { Rule }
-import ./edition_steps { open_edition }
 
 with test_tabs
 
-fn short_reel() -> BrowserTab {
-  tab = open_tab("/")
-  tab.type("Allowed length", "45")
-  tab
-}
-
 test "the highlights list has each clip's time in the reel" {
-  tab = short_reel()
+  tab = tab_with_length(45)
   tab.click("Export")
   tab.click("Copy the highlights list")
   expect tab.is_visible("The highlights list is copied.")
@@ -26,7 +20,7 @@ test "the highlights list has each clip's time in the reel" {
 }
 
 test "the cut list has each clip's place in the recording, and survives an awkward name" {
-  tab = short_reel()
+  tab = tab_with_length(45)
   tab.click("Edit The finish")
   tab.type("Rule name", `=Won, "at last"`)
   tab.click("Export")
@@ -49,7 +43,7 @@ fn as_excel_reads(file: [u8]) -> Text {
 }
 
 test "a rule that's named in Hindi can be read in the cut list" {
-  tab = short_reel()
+  tab = tab_with_length(45)
   tab.click("Edit The finish")
   tab.type("Rule name", "आख़िरी गेंद")
   tab.click("Export")
@@ -109,9 +103,7 @@ test "one download has every edition's cut list, in the editions' order" {
 }
 
 test "all three exports have the longer clips of an edition that fills its slot" {
-  tab = open_tab("/")
-  open_edition(tab, "Social")
-  tab.click("Fill the slot")
+  tab = filled_tab("Social")
   for item in ["Copy the highlights list", "Download the cut list (CSV)", every_edition] {
     tab.click("Export")
     tab.click(item)

@@ -1,5 +1,5 @@
 import test_tabs { BrowserTab, css, open_tab, wait }
-import ./edition_steps { first_visit, listed, open_edition, totals }
+import ../page_steps { listed, open_edition, starter_editions, tab_with_length, totals, used }
 
 with test_tabs
 
@@ -31,8 +31,7 @@ test "the first ball of a hat-trick says what it leads up to" {
 }
 
 test "leaving out one ball of a hat-trick frees its time, until that's taken back" {
-  tab = open_tab("/")
-  tab.type("Allowed length", "75")
+  tab = tab_with_length(75)
   before = in_reel(tab)
   choose(tab, "Ansari bowls Thomas for 6")
   tab.click("Leave out")
@@ -47,8 +46,7 @@ test "leaving out one ball of a hat-trick frees its time, until that's taken bac
 
 // The pin takes 4 + 5 + 4 seconds, which leaves too few for the finish.
 test "a pin goes ahead of every rule, and the reel still fits" {
-  tab = open_tab("/")
-  tab.type("Allowed length", "30")
+  tab = tab_with_length(30)
   tab.click(css("[role=tab]", showing: "Cuts"))
   tab.click("Use Fours")
   choose(tab, "Varma hits Ansari for four to cover")
@@ -60,7 +58,7 @@ test "a pin goes ahead of every rule, and the reel still fits" {
   expect tab.texts(css(".verdict"))[0] == "In Took 13s of the 30s left."
   tab.reload()
   expect in_reel(tab) == ["Varma hits Ansari for four to cover", fifty]
-  expect tab.texts(css(".used")) == ["0:29 of 0:30, 1s spare"]
+  expect used(tab) == "0:29 of 0:30, 1s spare"
 }
 
 test "a replay stops on its own ball, and Play goes on with the reel from there" {
@@ -115,7 +113,7 @@ test "a ball that's left out leaves every edition, and can't be pinned until it'
   }
 
   tab.click("Leave out")
-  expect listed(tab) == first_visit and tab.is_enabled("Pin")
+  expect listed(tab) == starter_editions and tab.is_enabled("Pin")
   for (name, expected) in [
     ("Highlights", "Clips (20), Cuts (38), 5:59"),
     ("Short", "Clips (20), Cuts (45), 2:59"),

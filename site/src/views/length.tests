@@ -1,15 +1,10 @@
 import test_tabs { BrowserTab, css, open_tab }
+import ../page_steps {
+  clip_times, filled_tab, listed, open_edition, starter_editions, totals, used,
+}
 import ../rules/recipes
-import ./edition_steps { clip_times, first_visit, listed, open_edition, totals }
 
 with test_tabs
-
-fn filled_social() -> BrowserTab {
-  tab = open_tab("/")
-  open_edition(tab, "Social")
-  tab.click("Fill the slot")
-  tab
-}
 
 fn leave_on_only(tab: BrowserTab, names: [Text]) {
   for rule in recipes.starters {
@@ -33,7 +28,7 @@ test "filling Social's slot holds its last five clips, changes no other edition,
   expect tab.texts(css(".clip .times span"))[14..] == ["at 0:52, for 8s", "01:07:17–01:07:25"]
   expect listed(tab) == ["Highlights 5:59", "Short 2:59", "Social 1:00"]
   tab.click("Undo")
-  expect not tab.is_checked("Fill the slot") and listed(tab) == first_visit
+  expect not tab.is_checked("Fill the slot") and listed(tab) == starter_editions
   expect tab.count(css(".held, .unfilled")) == 0
 }
 
@@ -42,7 +37,7 @@ test "one spare second goes to the last clip, past the longest run-on" {
   before = clip_times(tab)
   tab.click("Fill the slot")
   expect clip_times(tab) == before[..19] + ["01:07:10–01:07:34"]
-  expect tab.texts(css(".used")) == ["6:00 of 6:00, 0s spare"]
+  expect used(tab) == "6:00 of 6:00, 0s spare"
   expect tab.texts(css(".held")) == held(1, 1) and tab.count(css(".unfilled")) == 0
 }
 
@@ -61,7 +56,7 @@ test "the held seconds count in no rule's summary" {
 }
 
 test "the monitor stays on a clip's ball for as long as it's held" {
-  tab = filled_social()
+  tab = filled_tab("Social")
   leave_on_only(tab, ["Hat-trick"])
   expect clip_times(tab) == ["00:22:30–00:22:50", "00:23:00–00:23:20", "00:23:27–00:23:47"]
   expect tab.texts(css(".held")) == held(13, 3)
@@ -73,7 +68,7 @@ test "the monitor stays on a clip's ball for as long as it's held" {
 }
 
 test "the switch applies to every match, is saved, and is copied with its edition" {
-  tab = filled_social()
+  tab = filled_tab("Social")
   tab.click("Next match")
   tab.reload()
   expect tab.is_checked("Fill the slot") and listed(tab)[2] == "Social 1:00"
@@ -85,7 +80,7 @@ test "the switch applies to every match, is saved, and is copied with its editio
 }
 
 test "a reel with no clips stays empty" {
-  tab = filled_social()
+  tab = filled_tab("Social")
   leave_on_only(tab, [])
   expect totals(tab) == "Clips (0), Cuts (0), 0:00" and listed(tab)[2] == "Social 0:00"
   expect tab.count(css(".unfilled")) == 0
@@ -93,20 +88,20 @@ test "a reel with no clips stays empty" {
 
 // DEF 13.4 is bowled at 00:23:01. The wicket at DEF 19.6 is held through the innings break.
 test "no clip is held into a left-out ball or any other, and the page says why the reel is short" {
-  tab = filled_social()
+  tab = filled_tab("Social")
   for button in ["Wickets at DEF 13.3, in", "Next ball", "Leave out"] { tab.click(button) }
   tab.click(css("[role=tab]", showing: "Clips"))
   leave_on_only(tab, ["Wickets"])
   tab.type("Allowed length", "1200")
   expect clip_times(tab).has("00:22:30–00:23:01")
   expect tab.is_visible("Held 2:29 longer to fill the slot.")
-  expect tab.texts(css(".used")) == ["7:02 of 20:00, 12:58 spare"]
+  expect used(tab) == "7:02 of 20:00, 12:58 spare"
   expect tab.texts(css(".unfilled"))
     == ["Still short: every clip has reached the next ball or clip."]
 }
 
 test "going back to the starter rules leaves each edition's switch alone" {
-  tab = filled_social()
+  tab = filled_tab("Social")
   tab.click("Go back to the starter rules")
   tab.click("Replace")
   expect tab.is_checked("Use Three big hits") and tab.is_checked("Fill the slot")
@@ -116,7 +111,7 @@ test "going back to the starter rules leaves each edition's switch alone" {
 
 test "another tab gets the switch, and keeps it through a change of its own" {
   other = open_tab("/")
-  tab = filled_social()
+  tab = filled_tab("Social")
   other.type("Allowed length", "75")
   expect other.is_checked("Fill the slot") and listed(tab)[2] == "Social 1:15"
 }

@@ -1,5 +1,6 @@
 import test_tabs { BoundingBox, BrowserTab, css, open_tab, role, wait }
 import ../cricket/sample { played }
+import ../page_steps { wide_tab }
 
 test "each pick has a dot in its rule's lane, which is filled if it's in the reel" with test_tabs {
   tab = open_tab("/")
@@ -57,8 +58,7 @@ fn tip_and_opened(tab: BrowserTab, x: F64, y: F64) -> (List<Text>, Text) {
 }
 
 test "the middle of a dot opens its own ball, where others overlap it" with test_tabs {
-  tab = open_tab("/")
-  tab.resize(1440, 900)
+  tab = wide_tab()
   for (rule, ball, verdict) in [
     ("Wickets", "DEF 13.3", "in"),
     ("Wickets", "DEF 13.4", "in"),
@@ -90,8 +90,7 @@ fn dots_in(tab: BrowserTab, lane: Str) -> List<Dot> {
 
 test "anywhere on a dot, the tip and a click both give the nearest in its row" with test_tabs {
   set_time_limit(5m)
-  tab = open_tab("/")
-  tab.resize(1440, 900)
+  tab = wide_tab()
   var tried = 0
   for lane in 0..7 {
     dots = dots_in(tab, ".lane.tone-{lane}")
@@ -117,8 +116,7 @@ test "a tie goes to the earlier ball, whichever the rule prefers" {
 }
 
 test "the tip keeps up as the pointer glides over dots that overlap" with test_tabs {
-  tab = open_tab("/")
-  tab.resize(1440, 900)
+  tab = wide_tab()
   for ball in ["DEF 13.3", "DEF 13.4", "DEF 13.5", "DEF 13.4"] {
     (x, y) = middle(tab.bounding_box("Wickets at {ball}, in"))
     tab.point_at(css(".suite"), x, y)
@@ -128,8 +126,7 @@ test "the tip keeps up as the pointer glides over dots that overlap" with test_t
 }
 
 test "a click in a row that's on no dot opens the ball that's under it" with test_tabs {
-  tab = open_tab("/")
-  tab.resize(1440, 900)
+  tab = wide_tab()
   (x, y) = middle(tab.bounding_box("Wickets at DEF 13.3, in"))
   expect tip_and_opened(tab, x, y).1 == "DEF 13.3"
   expect tip_and_opened(tab, tab.bounding_box(css(".lane.tone-4")).x + 1.0, y) == ([], "DEF 0.1")
@@ -137,8 +134,7 @@ test "a click in a row that's on no dot opens the ball that's under it" with tes
 
 test "a finger opens the nearest dot too, and a screen reader the one that it names"
     with test_tabs {
-  tab = open_tab("/")
-  tab.resize(1440, 900)
+  tab = wide_tab()
   (x, y) = middle(tab.bounding_box("Wickets at DEF 19.6, in"))
   tab.finger_down(css(".suite"), x, y)
   tab.finger_up()
@@ -148,8 +144,7 @@ test "a finger opens the nearest dot too, and a screen reader the one that it na
 }
 
 test "a tip doesn't keep the pointer from the dots that it covers" with test_tabs {
-  tab = open_tab("/")
-  tab.resize(1440, 900)
+  tab = wide_tab()
   tab.hover("Hat-trick at DEF 13.5, in")
   wait(400ms)
   covered = tab.bounding_box("Three big hits at DEF 16.4, in")

@@ -12,12 +12,12 @@ import ./parts { BallMark, SourceTag, tone }
 
 type Tab = reel | cuts | ball
 
-var tab = Tab.reel
+var selected_tab = Tab.reel
 
 // Puts a ball on the monitor, and opens its details.
 pub fn inspect(at: Size) {
   playback.show_ball(at)
-  @tab = :ball
+  @selected_tab = :ball
 
   // On a narrow screen the details are far below the map.
   Window.scroll_into_view("results-pane")
@@ -32,8 +32,8 @@ pub view Results() {
       class="choices"
       aria-label="Results"
       items={Tab.all}
-      selected={@tab}
-      on.select={@tab = value}
+      selected={@selected_tab}
+      on.select={@selected_tab = value}
     >
       view label(choice) {
         match choice {
@@ -44,8 +44,8 @@ pub view Results() {
       }
     </tabs.Tabs>
     <tabs.Panel id="results" class="panel">
-      <div id="sheet" class="sheet" key={@tab}>
-        match @tab {
+      <div id="sheet" class="sheet" key={@selected_tab}>
+        match @selected_tab {
           :reel => <RunningOrder/>
           :cuts => <Cuts cuts={@cuts}/>
           :ball => <Inspector at={playback.ball}/>

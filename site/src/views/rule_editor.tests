@@ -1,5 +1,7 @@
 import test_tabs { BrowserTab, css, open_tab }
-import ./edition_steps { clip_times, first_visit, listed, open_edition, totals }
+import ../page_steps {
+  clip_times, listed, open_edition, starter_editions, tab_with_length, totals, used,
+}
 
 with test_tabs
 
@@ -25,8 +27,7 @@ test "a longer lead-in starts the clip earlier, and run-on ends it later" {
 }
 
 test "the preference decides which of a rule's picks get the room" {
-  tab = open_tab("/")
-  tab.type("Allowed length", "90")
+  tab = tab_with_length(90)
   tab.click("Edit Fifty up")
   expect tab.is_visible("Prabhu hits Sastry for four to third man")
   tab.type("If its picks don't all fit, take", "Earliest first")
@@ -53,7 +54,7 @@ test "with every rule deleted, each list says that it's empty" {
     tab.click("Delete rule")
   }
 
-  expect tab.texts(css(".used")) == ["0:00 of 6:00, 6:00 spare"]
+  expect used(tab) == "0:00 of 6:00, 6:00 spare"
   expect tab.is_visible("There are no rules yet. Add one to start picking highlights.")
   expect tab.is_visible("The reel is empty. Switch on a rule, or allow it more time.")
   tab.click("Cuts (0)")
@@ -94,7 +95,7 @@ test "the editor says what the padding limit shortens, and the rule keeps its ow
     "In Highlights, the padding limit shortens the lead-in and the run-on to 0s."
   )
   expect clip_times(tab).last() == "01:07:18–01:07:23" and tab.value("Run-on") == "10"
-  expect listed(tab)[1..] == first_visit[1..]
+  expect listed(tab)[1..] == starter_editions[1..]
 
   tab.click("All rules")
   tab.click("Edit Fours")
@@ -129,7 +130,7 @@ test "a share makes room for the rules below, in its own edition" {
   set_share(tab, "Three big hits", 100)
   summaries = tab.texts(css(".summary"))
   expect summaries[3] == "3 of 3 in the reel, adding 1:03" and summaries[4].starts_with("9 of 11")
-  expect listed(tab)[0] == first_visit[0] and listed(tab)[2] == first_visit[2]
+  expect listed(tab)[0] == starter_editions[0] and listed(tab)[2] == starter_editions[2]
 }
 
 fn social_without(names: List<Text>) -> BrowserTab {

@@ -1,5 +1,5 @@
 import test_tabs { css, open_tab }
-import ./edition_steps { open_edition }
+import ../page_steps { open_edition, tab_with_length, used }
 
 with test_tabs
 
@@ -17,16 +17,14 @@ test "each rule says how its picks fared, and the seconds add up to the reel's" 
 }
 
 test "switching a rule off gives its time to the next" {
-  tab = open_tab("/")
-  tab.type("Allowed length", "75")
+  tab = tab_with_length(75)
   tab.click("Use Hat-trick")
   expect tab.texts(css(".summary"))[1..3] == ["Switched off", "3 of 3 in the reel, adding 47s"]
-  expect tab.texts(css(".used")) == ["1:10 of 1:15, 5s spare"]
+  expect used(tab) == "1:10 of 1:15, 5s spare"
 }
 
 test "a rule that's dragged up takes its pick of the reel first" {
-  tab = open_tab("/")
-  tab.type("Allowed length", "30")
+  tab = tab_with_length(30)
   tab.press_in("Move Fifty up", "space")
   for key in ["up", "up", "space"] { tab.press(key) }
   expect tab.texts(css(".title"))[..3] == ["1. Fifty up", "2. The finish", "3. Hat-trick"]

@@ -1,4 +1,5 @@
 import test_tabs { BoundingBox, BrowserTab, css, open_blank_tab, open_tab, wait }
+import ../page_steps { used, wide_tab }
 
 with test_tabs
 
@@ -34,7 +35,7 @@ test "a swipe up from a slider only scrolls, and a drag of its handle is one ste
 
   // The handle is about 0.3 of the way along.
   swipe(tab, "Allowed length", 0.3, right: 0.7 * tab.bounding_box("Allowed length").width)
-  expect tab.texts(css(".used"))[0].contains("of 20:00")
+  expect used(tab).contains("of 20:00")
   tab.click("Undo")
   expect tab.value("Allowed length") == "360" and tab.is_disabled("Undo")
 }
@@ -90,12 +91,11 @@ test "the keys still work on a slider that a swipe started on" {
   tab = phone()
   swipe(tab, "Allowed length", 0.8, down: -50.0)
   tab.press_in("Allowed length", "right")
-  expect tab.texts(css(".used"))[0].contains("of 6:15")
+  expect used(tab).contains("of 6:15")
 }
 
 test "a double tap on a rule leaves alone the slider that comes under the finger" {
-  tab = open_tab("/")
-  tab.resize(1440, 900)
+  tab = wide_tab()
   card = tab.bounding_box("Edit Three big hits")
   (x, y) = (card.x + card.width / 2.0, card.y + card.height / 2.0)
   for (pause, run_on) in [(0s, "6"), (0s, "6"), (1s, "5")] {
