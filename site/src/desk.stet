@@ -1,11 +1,10 @@
 // The editor's plan, which is saved in the browser, and all that follows from it.
 import storage
 import extra/sortable
-import extra/undo { History }
 import ./cricket/game { Game }
 import ./cricket/invent { invent }
 import ./edition { Limit }
-import ./gestures
+import ./history
 import ./plan { NameRefusal, Plan, Seed }
 import ./reel/handoff { NamedReel }
 import ./reel/picks { Mark }
@@ -16,7 +15,7 @@ import ./unread { Unread }
 const plan_key = "plan"
 
 // Undo would erase another tab's work, so the history goes when one saves.
-live saved = storage.slot(plan_key, Plan.starter(), on.outside_change: forget_history())
+live saved = storage.slot(plan_key, Plan.starter(), on.outside_change: history.forget())
 pub live plan = @saved.value
 
 // The seed has a value of its own so that the match isn't played again whenever a rule changes.
@@ -41,40 +40,18 @@ live starter = Plan.starter()
 pub live has_starter_rules =
   @plan.rules == @starter.rules and @plan.rules.all(rule => @terms.setting(rule.id) == Setting {})
 
-// Undo is the only way back to deleted work, so no step is ever forgotten.
-var history = History<Plan>.new(max_steps: Size.largest())
-pub live can_undo = @history.can_undo()
-pub live can_redo = @history.can_redo()
-
-// The gesture that made the latest step, whose further changes belong to that step too.
-var latest_gesture: Int? = none
-
-// All the changes of one gesture are undone together, and any other change is a step by itself.
+// `is_gesture` is for a slider or a text field, whose stream of changes is one step for Undo.
 fn change(make: fn(edit Plan), is_gesture: Bool = false) {
   var next = copy @plan
   make(edit next)
   if next == @plan { return }
-  if not (is_gesture and @latest_gesture == gestures.current) { @history.record(@plan) }
-  @latest_gesture = if is_gesture { gestures.current } else { none }
+  history.record(@plan, is_gesture)
   @saved.set(next)
 }
 
-fn forget_history() {
-  @history.clear()
-  @latest_gesture = none
-}
+pub fn undo() { @saved.set(history.step_back(@plan) else return) }
 
-pub fn step_back() {
-  var earlier = copy @plan
-  if @history.undo(edit earlier) { @saved.set(earlier) }
-  @latest_gesture = none
-}
-
-pub fn step_forward() {
-  var later = copy @plan
-  if @history.redo(edit later) { @saved.set(later) }
-  @latest_gesture = none
-}
+pub fn redo() { @saved.set(history.step_forward(@plan) else return) }
 
 pub fn open_match(chosen: Seed) { change(it => it.seed = chosen) }
 

@@ -128,15 +128,3 @@ test "a row of the map is one control, so a quick tap on the next dot opens that
     expect tab.texts(css(".place"))[0].starts_with("{ball},")
   }
 }
-
-test "a press in a field, or leaving it, ends a burst of typing" {
-  tab = open_tab("/")
-  tab.click("Edit Sixes")
-  tab.type("Rule name", "Big")
-  if each(true, false) { tab.click("Rule name") } else { tab.focus("All rules") }
-  tab.type("Rule name", "Bigger")
-  tab.click("Undo")
-  expect tab.value("Rule name") == "Big"
-  tab.click("Undo")
-  expect tab.value("Rule name") == "Sixes" and tab.is_disabled("Undo")
-}

@@ -31,8 +31,8 @@ pub fn press(key: KeyEvent) {
     :next_clip => playback.next_clip()
     :pin => if not playback.is_poster { mark_ball(playback.ball, :pinned) }
     :leave_out => if not playback.is_poster { mark_ball(playback.ball, :left_out) }
-    :undo => desk.step_back()
-    :redo => desk.step_forward()
+    :undo => desk.undo()
+    :redo => desk.redo()
     :help => open_help()
   }
 }

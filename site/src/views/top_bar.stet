@@ -1,6 +1,7 @@
 import icons { Icon }
 import ../cricket/commentary { overs, score_line }
 import ../desk
+import ../history
 import ../plan { Seed }
 import ./export_menu { ExportMenu }
 import ./keys
@@ -30,8 +31,8 @@ pub view TopBar() {
         class="icon ghost"
         aria-label="Undo"
         data-tip="Undo"
-        disabled={not desk.can_undo}
-        on.click={desk.step_back()}
+        disabled={not history.can_undo}
+        on.click={desk.undo()}
       >
         <Icon name={icons.undo_2}/>
       </button>
@@ -39,8 +40,8 @@ pub view TopBar() {
         class="icon ghost"
         aria-label="Redo"
         data-tip="Redo"
-        disabled={not desk.can_redo}
-        on.click={desk.step_forward()}
+        disabled={not history.can_redo}
+        on.click={desk.redo()}
       >
         <Icon name={icons.redo_2}/>
       </button>
