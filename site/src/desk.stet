@@ -10,13 +10,18 @@ import ./reel/handoff { NamedReel }
 import ./reel/picks { Mark }
 import ./reel/terms { Setting, Share }
 import ./rules/rule { Padding, Rule }
-import ./unread { Unread }
 
-const plan_key = "plan"
+pub const plan_key = "plan"
 
 // Undo would erase another tab's work, so the history goes when one saves.
 live saved = storage.slot(plan_key, Plan.starter(), on.outside_change: history.forget())
 pub live plan = @saved.value
+
+// The text that's saved as the plan just now, if it can't be read.
+pub fn unreadable_text() -> Text? {
+  @saved.read_again()
+  if @saved.is_unreadable { Storage.get(:local, plan_key) } else { none }
+}
 
 // The seed has a value of its own so that the match isn't played again whenever a rule changes.
 pub live seed = @plan.seed
@@ -36,9 +41,15 @@ pub live clips = @highlights.clips()
 
 live starter = Plan.starter()
 
-// Whether the open edition has just the starter rules, each on at 100%.
-pub live has_starter_rules =
+// Whether the open edition is as "Go back to the starter rules" would leave it: just the starters,
+// each on at 100%.
+pub live has_plain_starters =
   @plan.rules == @starter.rules and @plan.rules.all(rule => @terms.setting(rule.id) == Setting {})
+
+// Whether the page shows nothing of the editor's own in the rules. That's wider, since a first
+// visit's Short and Social have shares and switches that the editor never chose.
+pub live shows_starter_rules =
+  @has_plain_starters or @plan.rules_and_settings() == @starter.rules_and_settings()
 
 // `is_gesture` is for a slider or a text field, whose stream of changes is one step for Undo.
 fn change(make: fn(edit Plan), is_gesture: Bool = false) {
@@ -112,32 +123,4 @@ pub fn toggle_mark(ball: Int, mark: Mark) {
     :pinned => it.toggle_pin(ball)
     :left_out => it.toggle_left_out(ball)
   })
-}
-
-live unread = storage.slot("unread-plans", Unread {})
-pub live unread_plans = @unread.value.texts
-
-// `saved` reports no outside change for a text that it can't read, and keeps the plan that it had.
-live other_tabs = storage.watch(plan_key, on.outside_change: note_unread())
-
-task check_saved_plan {
-  restart on @plan
-
-  note_unread()
-}
-
-fn note_unread() {
-  found = find_unread()
-  if found is none and @unread.value == Unread {} { return }
-  @unread.change(it => it.note(found))
-}
-
-pub fn dismiss_unread(text: Str) {
-  found = find_unread()
-  @unread.change(it => it.dismiss(text, found))
-}
-
-fn find_unread() -> Text? {
-  @saved.read_again()
-  if @saved.is_unreadable { Storage.get(:local, plan_key) } else { none }
 }

@@ -2,6 +2,33 @@ import test_tabs { css, open_tab }
 import ./cricket/invent { invent }
 import ./page_steps { clip_times, listed, open_edition, used }
 
+// The page saved this before a "Follows" clause could be from one bowler.
+const saved_unscoped =
+  `{"seed":4,"limit":1200,"rules":[{"id":8,"name":"Bowler's revenge","colour":7,`
+    + `"is_on":true,"joiner":"all_of","clauses":[`
+    + `{"happening":{"event":"bowlers_wicket","is_negated":false}},`
+    + `{"aftermath":{"event":"boundary","reach":1}}],"lead_in":3,"run_on":3,"preference":"alternate"}],`
+    + `"marked":[{"seed":4,"ball":0,"mark":"pinned"},{"seed":4,"ball":1,"mark":"left_out"}]}`
+
+test "an older plan keeps its picks and its marks, and its \"Follows\" clause is by anyone"
+    with test_tabs {
+  tab = open_tab("/")
+  tab.store(:local, "plan", saved_unscoped)
+  tab.reload()
+  expect tab.count(css(".alert")) == 0
+  expect tab.texts(css(".summary")) == ["3 of 3 in the reel, adding 1:06"]
+  for ball in ["KOM 17.2", "DEF 6.1", "DEF 7.5"] {
+    expect tab.is_visible("Bowler's revenge at {ball}, in")
+  }
+
+  tab.click("Pinned by you at KOM 0.1, in")
+  tab.click("Next ball")
+  expect tab.attribute("Leave out", "aria-pressed") == "true"
+  tab.click("Edit Bowler's revenge")
+  expect tab.value("By whom") == "anyone"
+  expect tab.texts(css(".sentence"))[0].ends_with("straight after a four or a six by anyone.")
+}
+
 // The page saved this before there were editions. It has the starter rules with "Three big hits"
 // off, a length of 3:00, DEF 2.1 pinned and DEF 13.4 left out.
 const saved_text = `{"seed":32,"limit":180,"rules":[`

@@ -1,5 +1,7 @@
 // The saved plans that couldn't be read, each of which has a notice until the editor dismisses it.
 import json { Json }
+import storage
+import ./desk
 
 // A text stays where it was saved until the editor changes something, so every visit finds it
 // again. `dismissed` stops that from bringing its notice back.
@@ -24,4 +26,28 @@ pub fn Unread.dismiss(edit self, text: Str, found: Text?) {
 
   @texts.retain(other => other != text)
   if found == text { @dismissed = found }
+}
+
+live saved = storage.slot("unread-plans", Unread {})
+pub live plans = @saved.value.texts
+
+// The desk's slot reports no outside change for a text that it can't read, and keeps the plan that
+// it had.
+live other_tabs = storage.watch(desk.plan_key, on.outside_change: check_saved_plan())
+
+task check_after_each_change {
+  restart on desk.plan
+
+  check_saved_plan()
+}
+
+fn check_saved_plan() {
+  found = desk.unreadable_text()
+  if found is none and @saved.value == Unread {} { return }
+  @saved.change(it => it.note(found))
+}
+
+pub fn dismiss(text: Str) {
+  found = desk.unreadable_text()
+  @saved.change(it => it.dismiss(text, found))
 }

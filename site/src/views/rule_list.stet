@@ -98,7 +98,7 @@ view RuleList() {
   >
     view row(rule) { <RuleCard rule={rule}/> }
   </Sortable>
-  if not desk.has_starter_rules {
+  if not desk.has_plain_starters {
     <button class="small ghost" on.click={ask_to_restore_starters()}>
       "Go back to the starter rules"
     </button>
