@@ -1,6 +1,5 @@
 // The editor's plan, which is saved in the browser, and all that follows from it.
 import storage
-import extra/sortable
 import ./cricket/game { Game }
 import ./cricket/invent { invent }
 import ./edition { Limit }
@@ -108,11 +107,7 @@ pub fn add_rule(rule: Rule) -> Int {
   id
 }
 
-pub fn remove_rule(id: Int) { change(it => it.rules.retain(rule => rule.id != id)) }
-
-pub fn move_rule(move: sortable.Move<Int>) {
-  change(it => move.apply(edit it.rules, rule => rule.id))
-}
+pub fn remove_rule(id: Int) { change(it => it.remove(id)) }
 
 pub fn set_rank(id: Int, rank: Size) { change(it => it.set_rank(id, rank)) }
 

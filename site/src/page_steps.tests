@@ -1,5 +1,22 @@
 // The steps and questions that several files' page tests share.
+import json
 import test_tabs { BrowserTab, css, open_tab }
+import ./plan { Plan }
+import ./rules/rule { Rule }
+
+// A first visit's editions, with this rule in place of the starters.
+pub fn plan_of(rule: Rule) -> Plan {
+  var plan = Plan.starter()
+  for id in plan.rules.map(starter => starter.id) { plan.remove(id) }
+  _ = plan.add(rule)
+  plan
+}
+
+pub fn tab_with_plan(plan: Plan) -> BrowserTab {
+  tab = open_tab("/")
+  tab.store(:local, "plan", json.encode(plan))
+  tab
+}
 
 pub fn tab_with_length(seconds: Int) -> BrowserTab {
   tab = open_tab("/")

@@ -30,7 +30,7 @@ pub MatchBall is Json
 // The rules are in order of priority, and `open` is the place of the edition that the page shows.
 pub type Plan {
   pub seed: Seed = opening_match,
-  pub rules: List<Rule> = [],
+  pub readonly rules: List<Rule> = [],
   pub readonly left_out: Set<MatchBall> = Set(),
   pub readonly editions: List<Edition> = [Edition { name: first_name }],
   pub readonly open: Size = 0,
@@ -93,6 +93,14 @@ pub fn Plan.add(edit self, rule: Rule) -> Int {
   for edit edition in @editions { edition.settings.swap_remove(id) }
 
   id
+}
+
+pub fn Plan.remove(edit self, id: Int) {
+  // The other rules keep their order, and nothing else changes.
+  claim @rules == (old @rules).filter(rule => rule.id != id)
+  claim identical(self, Plan { ..old self, rules: @rules })
+
+  @rules.retain(rule => rule.id != id)
 }
 
 pub fn Plan.restore_starter_rules(edit self) {

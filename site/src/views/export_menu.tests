@@ -1,8 +1,7 @@
 import csv
-import json
 import test_tabs { BrowserTab, open_tab }
-import ../page_steps { filled_tab, open_edition, tab_with_length }
-import ../plan { Plan }
+import ../page_steps { filled_tab, open_edition, plan_of, tab_with_length, tab_with_plan }
+import ../rules/recipes
 import ../rules/rule { Rule }
 
 with test_tabs
@@ -54,10 +53,7 @@ test "a rule that's named in Hindi can be read in the cut list" {
 test "whoever opens the cut list in Excel reads the name that the editor gave" (name: Text) {
   set_time_limit(3m)
   rule = Rule { name, clauses: [:finish(:game)] }
-  var plan = Plan.starter()
-  plan.rules = [rule]
-  tab = open_tab("/")
-  tab.store(:local, "plan", json.encode(plan))
+  tab = tab_with_plan(plan_of(rule))
   tab.click("Export")
   tab.click("Download the cut list (CSV)")
   [heading, clip] =
@@ -126,11 +122,11 @@ test "all three exports have the longer clips of an edition that fills its slot"
 
 // With 10 seconds of padding, the hat-trick is too long for 0:30.
 test "that download is there while any edition has a clip, even if the open one has none" {
-  var plan = Plan.starter()
-  plan.rules.retain(rule => rule.name == "Hat-trick")
+  hat_trick =
+    recipes.starters.first_where(rule => rule.name == "Hat-trick") else panic("no such rule")
+  var plan = plan_of(hat_trick)
   plan.set_limit(30)
-  tab = open_tab("/")
-  tab.store(:local, "plan", json.encode(plan))
+  tab = tab_with_plan(plan)
   tab.click("Export")
   expect tab.is_disabled("Copy the highlights list")
     and tab.is_disabled("Download the cut list (CSV)")

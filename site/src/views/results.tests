@@ -1,7 +1,5 @@
-import json
 import test_tabs { BrowserTab, css, open_tab }
-import ../page_steps { tab_with_length }
-import ../plan { Plan }
+import ../page_steps { plan_of, tab_with_length, tab_with_plan }
 import ../rules/clause { Milestone }
 import ../rules/rule { Rule }
 import ../rules/sequence { Sequence }
@@ -65,12 +63,10 @@ fn fifty_or_three_hits() -> BrowserTab {
     ],
   }
 
-  var plan = Plan.starter()
-  (plan.seed, plan.rules) = (31, [rule])
+  var plan = plan_of(rule)
+  plan.seed = 31
   plan.set_limit(1200)
-  tab = open_tab("/")
-  tab.store(:local, "plan", json.encode(plan))
-  tab
+  tab_with_plan(plan)
 }
 
 test "leaving out a four doesn't cut the fifty that an \"any of\" rule also asks for" {

@@ -94,7 +94,7 @@ view RuleList() {
     name={rule => rule.title()}
     label="Rules by priority"
     class="rules"
-    on.move={desk.move_rule(value)}
+    on.move={desk.set_rank(value.id, value.to.index)}
   >
     view row(rule) { <RuleCard rule={rule}/> }
   </Sortable>

@@ -112,3 +112,14 @@ test "a new rule is on, at 100%, in every edition, even with the id of one that 
   expect tab.texts(css(".summary")) == ["Picks nothing in this match"]
     and tab.value("Share") == "100"
 }
+
+test "a dragged rule lands in the place that it was held over, though another tab deletes one" {
+  (first, second) = (open_tab("/"), open_tab("/"))
+  first.press_in("Move Hat-trick", "space")
+  for key in ["down", "down"] { first.press(key) }
+  second.click("Edit The finish")
+  second.click("Delete rule")
+  first.press("space")
+  expect first.texts(css(".title"))[..4]
+    == ["1. Fifty up", "2. Three big hits", "3. Wickets", "4. Hat-trick"]
+}
