@@ -136,57 +136,52 @@ fn pick_at(
   claim has_balls_of(result, rule, game, marks)
   claim is_padded_by(result, game, rule.lead_in, rule.run_on, terms)
 
-  set_aside = clauses_to_set_aside(at, found, rule, game, marks)
-  var earlier = copy found.earlier
-  if not set_aside.is_empty() { earlier = earlier_without(set_aside, rule, game, at) }
-  prove every other: Size {
-    earlier.has(other) == is_needed(other, set_aside, rule, game, at)
-  }
-
-  prove every other in earlier { other < at }
+  Grounds { earlier, set_aside } = grounds_at(at, found, rule, game, marks)
   balls = List.filled_by(at + 1, ball => Size(ball)).filter(ball => ball == at or earlier.has(ball))
   spans = balls.map(ball => padded(game.balls[ball].action, rule.lead_in, rule.run_on, terms))
   Pick { source: :rule(rank), ball: at, balls, spans, set_aside }
 }
 
+// The earlier balls that a pick rests on, and the clauses that it does without.
+data Grounds { earlier: List<Size>, set_aside: List<Clause> = [] }
+
 // An "any of" rule does without each clause that needs a left-out ball, if another clause holds.
-fn clauses_to_set_aside(
-  at: Size,
-  found: Finding,
-  rule: Rule,
-  game: Game,
-  marks: Map<Int, Mark>,
-) -> List<Clause> {
+fn grounds_at(at: Size, found: Finding, rule: Rule, game: Game, marks: Map<Int, Mark>) -> Grounds {
   proved require at < game.balls.size
     and every other: Size { found.earlier.has(other) == rule.brings_in(game, at, other) }
-  claim are_set_aside(result, rule, game, at, marks)
+  claim are_set_aside(result.set_aside, rule, game, at, marks)
+  claim every other: Size {
+    result.earlier.has(other) == is_needed(other, result.set_aside, rule, game, at)
+  }
 
-  if rule.joiner != :any_of or marks.get(at) == some(:left_out) { return [] }
+  claim every other in result.earlier { other < at }
+
+  whole = Grounds { earlier: found.earlier }
+  if rule.joiner != :any_of or marks.get(at) == some(:left_out) { return whole }
 
   // The clauses are only tried again for the few picks that have lost a ball.
-  if not has_left_out(found.earlier, marks) { return [] }
+  if not has_left_out(found.earlier, marks) { return whole }
   broken = rule.clauses.filter(clause => has_left_out(clause.finding_at(game, at).earlier, marks))
   prove every clause in rule.clauses {
     broken.has(clause) == needs_left_out(clause, game, at, marks)
   }
 
-  has_another =
-    rule.clauses.any(clause => not broken.has(clause) and clause.finding_at(game, at).holds)
+  remaining = rule.clauses.filter(clause => not broken.has(clause))
+  has_another = remaining.any(clause => clause.finding_at(game, at).holds)
   prove has_another == still_stands(rule, game, at, marks)
-  if has_another { broken } else { [] }
+  if not has_another { return whole }
+  Grounds { earlier: earlier_of(remaining, game, at), set_aside: broken }
 }
 
-fn earlier_without(set_aside: [Clause], rule: Rule, game: Game, at: Size) -> List<Size> {
+fn earlier_of(clauses: [Clause], game: Game, at: Size) -> List<Size> {
   require at < game.balls.size
   claim every other: Size {
-    result.has(other) == is_needed(other, set_aside, rule, game, at)
+    result.has(other) == any clause in clauses { clause.rests_on(game, at).has(other) }
   }
 
   claim every other in result { other < at }
 
-  rule.clauses
-    .filter(clause => not set_aside.has(clause))
-    .flat_map(clause => clause.finding_at(game, at).earlier)
+  clauses.flat_map(clause => clause.finding_at(game, at).earlier)
 }
 
 pub fn padded(action: Span, lead_in: Padding, run_on: Padding, terms: Terms) -> Span {
