@@ -5,6 +5,7 @@ import ./cricket/invent { invent }
 import ./edition { Limit }
 import ./history
 import ./plan { NameRefusal, Plan, Seed }
+import ./reel/clip { clips_of }
 import ./reel/handoff { NamedReel }
 import ./reel/picks { Mark }
 import ./reel/terms { Setting, Share }
@@ -36,7 +37,7 @@ pub live reels = List.filled_by(@plan.editions.size, place => NamedReel {
 })
 
 pub live highlights = @reels[@plan.open].highlights
-pub live clips = @highlights.clips()
+pub live clips = clips_of(@highlights)
 
 live starter = Plan.starter()
 

@@ -1,7 +1,7 @@
 // What the monitor is showing.
 import browser
 import ./desk
-import ./reel/explain { clip_showing }
+import ./reel/clip { clip_showing }
 import ./replay/position {
   ball_on_screen, next_shown, play_on, recording_time, reel_time, run_up, time_between,
 }

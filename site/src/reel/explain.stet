@@ -1,6 +1,7 @@
 // Says in words why each moment is in the reel, or isn't.
 import ../rules/rule { Padding, Rule }
-import ./highlights { Clip, Decision }
+import ./clip { Clip, clip_showing }
+import ./highlights { Decision }
 import ./picks { Source }
 
 // A length, or a time in the reel, such as "4:05".
@@ -92,15 +93,6 @@ pub fn shown_in(editions: [Text]) -> Text {
   last = editions.last() else return "No edition shows this ball."
   if editions.size == 1 { return "Shown in {last}." }
   "Shown in {editions[..editions.size - 1].join(", ")} and {last}."
-}
-
-pub fn clip_showing(clips: [Clip], ball: Size) -> Size? {
-  claim match result {
-    some(number) => any clip in clips { clip.number == number and clip.balls.has(ball) }
-    none => every clip in clips { not clip.balls.has(ball) }
-  }
-
-  clips.first_where(clip => clip.balls.has(ball))?.number
 }
 
 // A moment can be cut while something else still brings its ball in, which an editor should know.

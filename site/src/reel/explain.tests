@@ -2,6 +2,7 @@ import ../cricket/sample { played }
 import ../rules/clause { Happening }
 import ../rules/rule { Padding, Rule }
 import ../rules/sequence { Sequence }
+import ./clip { clips_of }
 import ./highlights { assemble }
 import ./picks { Mark }
 import ./terms { Setting, Terms }
@@ -21,7 +22,7 @@ test "each kind of decision is explained, with its own figures" {
     "Took 3s of the 3s left, and shares 7s that was in already.",
     "Needed 1s, but the reel was full by its turn.",
   ]
-  clips = made.clips()
+  clips = clips_of(made)
   expect consolation(made.decisions[2], clips) == "The ball itself is still in clip 1."
   expect consolation(made.decisions[0], clips) is none
 }
@@ -43,7 +44,7 @@ test "a ball that's left out is put down to the editor" {
   game = played("6")
   made = assemble(game, [sixes(2)], Map.of([0], ball => (ball, Mark.left_out)), Terms { limit: 60 })
   expect made.decisions.map(verdict) == ["You left this ball out."]
-  expect consolation(made.decisions[0], made.clips()) is none
+  expect consolation(made.decisions[0], clips_of(made)) is none
 }
 
 expect clock(245) == "4:05" and timecode(3845) == "01:04:05"
@@ -70,7 +71,7 @@ test "a sequence whose own balls overlap isn't said to share them with the reel"
 test "a sequence that's cut is consoled only by the ball that it was picked on" {
   for (marks, note) in [("6 4", none), ("4 6", some("The ball itself is still in clip 1."))] {
     made = assemble(played(marks), [sixes(2), pair], Map(), Terms { limit: 10 })
-    expect consolation(made.decisions[1], made.clips()) == note
+    expect consolation(made.decisions[1], clips_of(made)) == note
   }
 }
 
@@ -78,5 +79,5 @@ test "each rule behind a clip is named once, after any pin" {
   rules = [Rule { ..pair, lead_in: 10, run_on: 10 }, sixes(2)]
   made =
     assemble(played("4 6 6"), rules, Map.of([0], ball => (ball, Mark.pinned)), Terms { limit: 100 })
-  expect picked_by(made.clips()[0].reasons, rules) == ["Pinned by you", "Pair", "Untitled rule"]
+  expect picked_by(clips_of(made)[0].reasons, rules) == ["Pinned by you", "Pair", "Untitled rule"]
 }

@@ -3,9 +3,10 @@ import csv
 import ../cricket/commentary { headline, reference }
 import ../cricket/game { Game }
 import ../rules/rule { Rule }
+import ./clip { Clip, clips_of }
 import ./explain { clock, picked_by, read_clock, read_timecode, timecode }
 import ./footage { Span }
-import ./highlights { Clip, Highlights }
+import ./highlights { Highlights }
 
 pub fn highlights_list(highlights: Highlights, edition: Str) -> Text {
   spec spans = highlights.spans
@@ -16,12 +17,12 @@ pub fn highlights_list(highlights: Highlights, edition: Str) -> Text {
   // Each clip's line has the time at which those before it have played, and then its own story.
   claim every at in 0..spans.size {
     read_clock(lines[at + 1].cut(' ').0) == some(played_before(spans, at))
-      and lines[at + 1].ends_with("  {story(highlights.game, highlights.clips()[at])}")
+      and lines[at + 1].ends_with("  {story(highlights.game, clips_of(highlights)[at])}")
   }
 
   game = highlights.game
   heading = "{game.outcome()}: {edition.replace("\n", " ")} ({clock(highlights.length())})"
-  written = [heading] + highlights.clips().map(clip => list_line(game, clip))
+  written = [heading] + clips_of(highlights).map(clip => list_line(game, clip))
   prove every line in written { not line.has('\n') }
   prove written.join("\n").bytes.parts('\n') == written.map(line => line.bytes)
   written.join("\n")
@@ -122,7 +123,7 @@ fn cut_rows(highlights: Highlights, rules: [Rule]) -> List<List<Text>> {
 
   claim result.sum(seconds) == highlights.length() <= highlights.picked.limit
 
-  highlights.clips().map(clip => cut_row(highlights.game, clip, rules))
+  clips_of(highlights).map(clip => cut_row(highlights.game, clip, rules))
 }
 
 fn cut_row(game: Game, clip: Clip, rules: [Rule]) -> List<Text> {

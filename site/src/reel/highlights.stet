@@ -3,7 +3,6 @@ import ../cricket/game { Game }
 import ../cricket/tally { is_milestone, never_missed, never_twice, total }
 import ../rules/clause { Milestone }
 import ../rules/rule { Rule }
-import ../rules/sequence { is_ascending }
 import ./footage { Span, distinct_seconds, in_one_clip, shows }
 import ./holds { are_held, are_held_in_turn, have_all_stopped, hold_clips }
 import ./picks {
@@ -188,93 +187,4 @@ pub fn Highlights.shows_ball(self, ball: Size) -> Bool {
 
 pub fn Highlights.decisions_from(self, source: Source) -> List<Decision> {
   @decisions.filter(decision => decision.pick.source == source)
-}
-
-// One unbroken stretch of the reel, which starts `offset` seconds into it. The last `held` seconds
-// of its span are there to fill the slot.
-pub type Clip {
-  pub readonly key number: Size,
-  pub readonly span: Span,
-  pub readonly offset: Int,
-  pub readonly held: Size,
-  pub readonly balls: List<Size>,
-  pub readonly reasons: List<Decision>,
-}
-  // The page names a clip by its first ball, and colours it by its first reason.
-  claim @balls.size > 0 and @reasons.size > 0
-
-pub fn Highlights.clips(self) -> List<Clip> {
-  claim result.map(clip => clip.span) == @spans
-  claim every at, clip in result {
-    clip.number == at + 1 and clip.offset == @spans[..at].sum(span => span.length())
-  }
-
-  claim every at, clip in result { clip.held == @spans[at].end - @picked.footage.clips[at].end }
-  claim every clip in result {
-    lists_its_balls(clip, @game) and lists_its_reasons(clip, @decisions)
-  }
-
-  var clips = List<Clip>(), offset = 0
-  for at, span in @spans {
-    clips.push(@clip_at(at, offset))
-    offset += span.length()
-  }
-
-  clips
-}
-
-fn Highlights.clip_at(self, at: Size, offset: Int) -> Clip {
-  require at < @spans.size
-  claim result.number == at + 1 and result.span == @spans[at] and result.offset == offset
-  claim result.held == @spans[at].end - @picked.footage.clips[at].end
-  claim lists_its_balls(result, @game) and lists_its_reasons(result, @decisions)
-
-  span = @spans[at]
-  proof parts_of_clip(self, @picked.footage.clips[at])
-  proof parts_of_held_clip(self, at)
-  reasons = @decisions.filter(decision => {
-    decision.verdict == :kept and decision.pick.spans.any(part => span.has(part.start))
-  })
-
-  balls = List
-    .filled_by(@game.balls.size, ball => Size(ball))
-    .filter(ball => span.has(@game.balls[ball].action.start))
-  prove every ball in 0..@game.balls.size {
-    balls.has(ball) == span.has(@game.balls[ball].action.start)
-  }
-
-  prove every decision in @decisions {
-    if decision.verdict == :kept {
-      decision.pick.spans.any(part => span.has(part.start))
-        == decision.pick.balls.any(ball => balls.has(ball))
-    }
-  }
-
-  held = span.end - @picked.footage.clips[at].end
-  Clip { number: at + 1, span, offset, held, balls, reasons }
-}
-
-// A clip lists, in match order, each ball that it shows any of, and it shows the whole of each.
-pub spec fn lists_its_balls(clip: Clip, game: Game) -> Bool {
-  is_ascending(clip.balls)
-    and (every at in clip.balls { at < game.balls.size })
-    and every at, ball in game.balls {
-      if clip.balls.has(at) {
-        clip.span.contains(ball.action)
-      } else {
-        clip.span.is_clear_of(ball.action)
-      }
-    }
-}
-
-// Its reasons are the moments that are in the reel and have one of its balls, in order of priority.
-spec fn lists_its_reasons(clip: Clip, decisions: [Decision]) -> Bool {
-  clip.reasons == decisions.filter(
-    decision => decision.verdict == :kept and decision.pick.balls.any(ball => clip.balls.has(ball))
-  )
-}
-
-// A moment is listed once in each clip that it has a part in, after the last of its balls there.
-pub fn Clip.reasons_after(self, ball: Size) -> List<Decision> {
-  @reasons.filter(decision => decision.pick.balls.last_where(shown => @balls.has(shown)) == ball)
 }

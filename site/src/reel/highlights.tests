@@ -6,6 +6,7 @@ import ../rules/event { Event }
 import ../rules/recipes
 import ../rules/rule { Padding, Preference }
 import ../rules/sequence { Aftermath, Sequence }
+import ./clip { clips_of }
 import ./footage { longest_recording }
 import ./reel { Wait }
 import ./terms { Setting }
@@ -42,7 +43,7 @@ test "lead-in that reaches the clip before joins the two" {
   game = played("W W 0 W")
   made = assemble(game, [rule_for(:wicket, lead_in: 10, run_on: 7)], Map(), Terms { limit: 100 })
   expect times(made) == [(10, 52), (70, 92)]
-  listed = made.clips().map(clip => (clip.offset, clip.balls, clip.reasons.size))
+  listed = clips_of(made).map(clip => (clip.offset, clip.balls, clip.reasons.size))
   expect listed == [(0, [0, 1], 2), (42, [3], 1)]
 }
 
@@ -340,10 +341,8 @@ test "a clip lists each of its reasons once, and has one for every ball" (
   seed: u8,
   tweaks: Tweaks,
 ) {
-  for clip in assemble(Game(invent(seed)), tweaked(tweaks), Map(), Terms {
-    limit: 600,
-    settings: settings_of(tweaks),
-  }).clips() {
+  terms = Terms { limit: 600, settings: settings_of(tweaks) }
+  for clip in clips_of(assemble(Game(invent(seed)), tweaked(tweaks), Map(), terms)) {
     listed = clip.balls.flat_map(ball => clip.reasons_after(ball))
     expect listed.size == clip.reasons.size and clip.reasons.all(reason => listed.has(reason))
     expect clip.balls.all(ball => clip.reasons.any(reason => reason.pick.balls.has(ball)))
@@ -353,7 +352,7 @@ test "a clip lists each of its reasons once, and has one for every ball" (
 test "a sequence is listed after its last ball in each of its clips" {
   wicket = rule_for(:wicket, lead_in: 10, run_on: 0)
   hits = Rule { ..three_hits, lead_in: 10, run_on: 5 }
-  clips = assemble(played("4 wd 6 4 W"), [hits, wicket], Map(), Terms { limit: 100 }).clips()
+  clips = clips_of(assemble(played("4 wd 6 4 W"), [hits, wicket], Map(), Terms { limit: 100 }))
   listed = clips.map(clip => clip.balls.map(ball => (ball, clip.reasons_after(ball).size)))
   expect listed == [[(0, 1)], [(2, 0), (3, 1), (4, 1)]]
 }
@@ -379,7 +378,7 @@ test "a held clip stops at a ball that was cut" {
 test "a held clip stops at the next one without joining it, and the last ball's takes the rest" {
   made = filled(assemble(played("W W"), [rule_for(:wicket)], Map(), Terms { limit: 99 }))
   expect times(made) == [(17, 37), (37, 116)]
-  expect made.clips().map(clip => (clip.offset, clip.held, clip.balls))
+  expect clips_of(made).map(clip => (clip.offset, clip.held, clip.balls))
     == [(0, 10, [0]), (20, 69, [1])]
 }
 
@@ -419,6 +418,6 @@ test "filling the slot agrees with a plain model, and changes no clip's balls or
   before = assemble(game, rules, marks_near_picks(game, rules, drawn), terms)
   after = filled(before)
   expect times(after) == model_holds(before, allowed) and after.decisions == before.decisions
-  expect after.clips().map(clip => (clip.span.length() - clip.held, clip.balls, clip.reasons))
-    == before.clips().map(clip => (clip.span.length(), clip.balls, clip.reasons))
+  expect clips_of(after).map(clip => (clip.span.length() - clip.held, clip.balls, clip.reasons))
+    == clips_of(before).map(clip => (clip.span.length(), clip.balls, clip.reasons))
 }

@@ -1,7 +1,7 @@
 // Moves between a time in the recording and a time in the reel. Both are in milliseconds here.
 import ../cricket/game { Game }
+import ../reel/clip { Clip }
 import ../reel/footage { Span, are_in_match_order, shows }
-import ../reel/highlights { Clip }
 
 spec fn is_shown(clips: [Span], time: Int) -> Bool { time >= 0 and shows(clips, time / 1000) }
 

@@ -1,6 +1,7 @@
 import ../cricket/invent { invent }
 import ../cricket/sample { played }
 import ../plan { Plan }
+import ../reel/clip { clips_of }
 import ../reel/footage { Footage }
 import ../reel/highlights { assemble }
 import ../rules/clause { Happening }
@@ -40,7 +41,7 @@ test "the picture changes as the bowler starts the run-up, and is blank outside 
 
   made = assemble(played("6 6"), [sixes], Map(), Terms { limit: 60 })
   heads = [9_999, 10_000, 37_499, 37_500, 54_999, 55_000]
-  expect heads.map(head => ball_on_screen(made.clips(), made.game, head))
+  expect heads.map(head => ball_on_screen(clips_of(made), made.game, head))
     == [none, some(0), some(0), some(1), some(1), none]
 }
 

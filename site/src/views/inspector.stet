@@ -4,7 +4,8 @@ import widgets/toasts
 import ../cricket/commentary { headline, reference }
 import ../desk
 import ../playback
-import ../reel/explain { clip_showing, shown_in }
+import ../reel/clip { clip_showing }
+import ../reel/explain { shown_in }
 import ../reel/picks { Mark, Source }
 import ../rules/rule { Rule }
 import ../rules/wording { capitalized, evidence, phrase }

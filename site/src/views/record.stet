@@ -5,7 +5,8 @@ import extra/data_table { DataTable, column }
 import widgets/dialog { Dialog }
 import ../cricket/commentary { headline, reference }
 import ../desk
-import ../reel/explain { clip_showing, picked_by }
+import ../reel/clip { clip_showing }
+import ../reel/explain { picked_by }
 import ./parts { BallMark }
 import ./results { inspect }
 

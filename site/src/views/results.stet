@@ -3,8 +3,9 @@ import page
 import widgets/tabs
 import ../cricket/commentary { headline, reference }
 import ../desk
+import ../reel/clip { Clip }
 import ../reel/explain { clock, consolation, duration, timecode }
-import ../reel/highlights { Clip, Decision }
+import ../reel/highlights { Decision }
 import ../rules/wording
 import ../playback
 import ./inspector { Inspector, MarkButtons, PinRefusal }

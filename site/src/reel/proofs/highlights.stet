@@ -1,4 +1,4 @@
-// The lemmas behind the claims on `assemble` and `Highlights.clips`.
+// The lemmas behind the claims on `assemble`, `Highlights.fill_slot` and `clips_of`.
 part of highlights
 
 spec fn are_distinct(decisions: [Decision]) -> Bool {
@@ -76,7 +76,7 @@ proof fn milestone_decided(
   }
 }
 
-proof fn parts_of_clip(highlights: Highlights, clip: Span) {
+pub proof fn parts_of_clip(highlights: Highlights, clip: Span) {
   require highlights.picked.footage.clips.has(clip)
   claim any decision in highlights.decisions {
     decision.verdict == :kept and shows(decision.pick.spans, clip.start)
@@ -103,7 +103,7 @@ proof fn parts_of_clip(highlights: Highlights, clip: Span) {
 }
 
 // A hold has none of any pick or ball, so each is in the held clip just if it's in the picked one.
-proof fn parts_of_held_clip(highlights: Highlights, at: Size) {
+pub proof fn parts_of_held_clip(highlights: Highlights, at: Size) {
   require at < highlights.spans.size
 
   spec clip = highlights.spans[at]
