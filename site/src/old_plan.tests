@@ -81,8 +81,8 @@ test "an old plan has exactly the clips that it had, in every match" {
   expect plan.rules == Plan.starter().rules
   for seed in 1..=match_count {
     plan.seed = seed
-    for clip in plan.highlights(0, Game(invent(seed))).spans {
-      digest = ((digest * 10_007 + clip.start) * 10_007 + clip.end) % 1_000_000_007
+    for span in plan.highlights(0, Game(invent(seed))).spans {
+      digest = ((digest * 10_007 + span.start) * 10_007 + span.end) % 1_000_000_007
     }
   }
 
@@ -116,8 +116,8 @@ test "old editions have exactly the clips that they had, in every match" {
     plan.seed = seed
     game = Game(invent(seed))
     for place in 0..3 {
-      for clip in plan.highlights(place, game).spans {
-        digest = ((digest * 10_007 + clip.start) * 10_007 + clip.end) % 1_000_000_007
+      for span in plan.highlights(place, game).spans {
+        digest = ((digest * 10_007 + span.start) * 10_007 + span.end) % 1_000_000_007
       }
     }
   }

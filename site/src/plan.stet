@@ -147,7 +147,7 @@ pub fn Plan.highlights(self, place: Size, game: Game) -> Highlights {
   claim if @editions[place].fills_slot {
     result.is_filled()
   } else {
-    result.spans == result.picked.footage.clips
+    result.spans == result.picked.footage.spans
   }
 
   // No edition shows a second of a ball that's left out.

@@ -26,7 +26,7 @@ pub fn clips_of(highlights: Highlights) -> List<Clip> {
   }
 
   claim every at, clip in result {
-    clip.held == highlights.spans[at].end - highlights.picked.footage.clips[at].end
+    clip.held == highlights.spans[at].end - highlights.picked.footage.spans[at].end
   }
 
   claim every clip in result {
@@ -45,10 +45,10 @@ pub fn clips_of(highlights: Highlights) -> List<Clip> {
 fn clip_at(highlights: Highlights, at: Size, offset: Int) -> Clip {
   require at < highlights.spans.size
   claim result.number == at + 1 and result.span == highlights.spans[at] and result.offset == offset
-  claim result.held == highlights.spans[at].end - highlights.picked.footage.clips[at].end
+  claim result.held == highlights.spans[at].end - highlights.picked.footage.spans[at].end
   claim lists_its_balls(result, highlights.game) and lists_its_reasons(result, highlights.decisions)
 
-  (span, picked) = (highlights.spans[at], highlights.picked.footage.clips[at])
+  (span, picked) = (highlights.spans[at], highlights.picked.footage.spans[at])
   game = highlights.game
   proof parts_of_clip(highlights, picked)
   proof parts_of_held_clip(highlights, at)
@@ -73,7 +73,7 @@ fn clip_at(highlights: Highlights, at: Size, offset: Int) -> Clip {
   Clip { number: at + 1, span, offset, held: span.end - picked.end, balls, reasons }
 }
 
-// A moment is listed once in each clip that it has a part in, after the last of its balls there.
+// A pick is listed once in each clip that it has a part in, after the last of its balls there.
 pub fn Clip.reasons_after(self, ball: Size) -> List<Decision> {
   @reasons.filter(decision => decision.pick.balls.last_where(shown => @balls.has(shown)) == ball)
 }

@@ -1,4 +1,4 @@
-// Says in words why each moment is in the reel, or isn't.
+// Says in words why each pick is in the reel, or isn't.
 import ../rules/rule { Padding, Rule }
 import ./clip { Clip, clip_showing }
 import ./highlights { Decision }
@@ -95,7 +95,7 @@ pub fn shown_in(editions: [Text]) -> Text {
   "Shown in {editions[..editions.size - 1].join(", ")} and {last}."
 }
 
-// A moment can be cut while something else still brings its ball in, which an editor should know.
+// A pick can be cut while something else still brings its ball in, which an editor should know.
 pub fn consolation(decision: Decision, clips: [Clip]) -> Text? {
   if decision.verdict == :kept { return none }
   number = try clip_showing(clips, decision.pick.ball)

@@ -1,4 +1,4 @@
-// Stretches of the match's recording, and how they merge into clips.
+// Stretches of the match's recording, and how they merge. Each merged span becomes a clip.
 
 pub const longest_recording = 86_400
 
@@ -20,60 +20,60 @@ pub spec fn Span.is_clear_of(self, other: Span) -> Bool {
 
 pub spec fn shows(spans: [Span], second: Int) -> Bool { spans.any(span => span.has(second)) }
 
-pub spec fn are_in_match_order(clips: [Span]) -> Bool {
-  every later in 0..clips.size {
-    every earlier in 0..later { clips[earlier].end <= clips[later].start }
+pub spec fn are_in_match_order(spans: [Span]) -> Bool {
+  every later in 0..spans.size {
+    every earlier in 0..later { spans[earlier].end <= spans[later].start }
   }
 }
 
-pub type Footage { pub readonly clips: List<Span> }
-  // The clips are in match order with a gap between them, so no second is in two of them.
-  claim every later in 0..@clips.size {
-    every earlier in 0..later { @clips[earlier].end < @clips[later].start }
+pub type Footage { pub readonly spans: List<Span> }
+  // The spans are in match order with a gap between them, so no second is in two of them.
+  claim every later in 0..@spans.size {
+    every earlier in 0..later { @spans[earlier].end < @spans[later].start }
   }
 
-pub fn Footage.new() -> Footage { Footage { clips: [] } }
+pub fn Footage.new() -> Footage { Footage { spans: [] } }
 
 pub fn Footage.length(self) -> Int {
-  claim result == distinct_seconds(@clips)
+  claim result == distinct_seconds(@spans)
 
-  proof clips_count_once(@clips)
-  @clips.sum(clip => clip.length())
+  proof spans_count_once(@spans)
+  @spans.sum(span => span.length())
 }
 
-// Adds a span, which becomes one clip with any that it overlaps or touches.
+// Adds a span, which becomes one with any that it overlaps or touches.
 pub fn Footage.add(edit self, span: Span) {
   claim every second: Int {
-    shows(@clips, second) == (shows(old @clips, second) or span.has(second))
+    shows(@spans, second) == (shows(old @spans, second) or span.has(second))
   }
 
   var first = 0
-  while first < @clips.size and @clips[first].end < span.start {
-    invariant first <= @clips.size and every at in 0..first { @clips[at].end < span.start }
+  while first < @spans.size and @spans[first].end < span.start {
+    invariant first <= @spans.size and every at in 0..first { @spans[at].end < span.start }
 
     first += 1
   }
 
   var past = first, merged = span
-  while past < @clips.size and @clips[past].start <= span.end {
-    invariant first <= past <= @clips.size
+  while past < @spans.size and @spans[past].start <= span.end {
+    invariant first <= past <= @spans.size
 
-    // The merged clip stays clear of the clips before it, and only the span can reach those after.
-    invariant every at in 0..first { @clips[at].end < merged.start }
-    invariant every at in past..@clips.size {
-      merged.end < @clips[at].start or merged.end == span.end
+    // The merged span stays clear of those before it, and only the new one can reach those after.
+    invariant every at in 0..first { @spans[at].end < merged.start }
+    invariant every at in past..@spans.size {
+      merged.end < @spans[at].start or merged.end == span.end
     }
 
-    clip = @clips[past]
-    merged = Span { start: min(merged.start, clip.start), end: max(merged.end, clip.end) }
+    touched = @spans[past]
+    merged = Span { start: min(merged.start, touched.start), end: max(merged.end, touched.end) }
     past += 1
   }
 
-  @clips = @clips[..first] + [merged] + @clips[past..]
+  @spans = @spans[..first] + [merged] + @spans[past..]
 }
 
 pub fn Footage.add_all(edit self, spans: [Span]) {
-  claim show_the_same(@clips, old @clips + spans)
+  claim show_the_same(@spans, old @spans + spans)
 
   for span in spans { @add(span) }
 }
@@ -103,33 +103,33 @@ pub proof fn same_is_as_long(a: [Span], b: [Span]) {
   claim distinct_seconds(a) == distinct_seconds(b)
 }
 
-// There's a gap on either side of a clip, so a span that's all shown can't straddle its edge.
-pub proof fn in_one_clip(footage: Footage, clip: Span, span: Span) {
-  require footage.clips.has(clip)
-  require every second in span.start..span.end { shows(footage.clips, second) }
-  claim clip.contains(span) or clip.is_clear_of(span)
+// There's a gap on either side of each span, so a part that's all shown can't straddle its edge.
+pub proof fn in_one_span(footage: Footage, span: Span, part: Span) {
+  require footage.spans.has(span)
+  require every second in part.start..part.end { shows(footage.spans, second) }
+  claim span.contains(part) or span.is_clear_of(part)
 
-  prove not shows(footage.clips, clip.start - 1) and not shows(footage.clips, clip.end)
+  prove not shows(footage.spans, span.start - 1) and not shows(footage.spans, span.end)
 }
 
-proof fn clips_count_once(clips: [Span]) {
-  require every later in 0..clips.size {
-    every earlier in 0..later { clips[earlier].end < clips[later].start }
+proof fn spans_count_once(spans: [Span]) {
+  require every later in 0..spans.size {
+    every earlier in 0..later { spans[earlier].end < spans[later].start }
   }
 
-  claim distinct_seconds(clips) == clips.sum(clip => clip.length())
+  claim distinct_seconds(spans) == spans.sum(span => span.length())
 
-  if clips.last() is some(last) {
-    earlier = clips[..clips.size - 1]
-    clips_count_once(earlier)
-    one_more_clip(earlier, last, longest_recording)
+  if spans.last() is some(last) {
+    earlier = spans[..spans.size - 1]
+    spans_count_once(earlier)
+    one_more_span(earlier, last, longest_recording)
   }
 }
 
-proof fn one_more_clip(clips: [Span], next: Span, end: Second) {
-  require every clip in clips { clip.end < next.start }
-  claim seconds_before(clips + [next], end)
-    == seconds_before(clips, end) + min(end, next.end) - min(end, next.start)
+proof fn one_more_span(spans: [Span], next: Span, end: Second) {
+  require every span in spans { span.end < next.start }
+  claim seconds_before(spans + [next], end)
+    == seconds_before(spans, end) + min(end, next.end) - min(end, next.start)
 
-  if end > 0 { one_more_clip(clips, next, end - 1) }
+  if end > 0 { one_more_span(spans, next, end - 1) }
 }

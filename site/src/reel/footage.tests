@@ -1,7 +1,7 @@
 fn merged(pairs: [(Second, Second)]) -> List<(Int, Int)> {
   var footage = Footage()
   for (start, end) in pairs { footage.add(Span { start, end }) }
-  footage.clips.map(clip => (Int(clip.start), Int(clip.end)))
+  footage.spans.map(span => (Int(span.start), Int(span.end)))
 }
 
 test "spans that are apart stay apart, in match order" {

@@ -117,7 +117,7 @@ fn cut_rows(highlights: Highlights, rules: [Rule]) -> List<List<Text>> {
   claim every later in 0..result.size {
     every earlier in 0..later {
       source_out(result[earlier]) < source_in(result[later])
-        or spans[earlier].end > highlights.picked.footage.clips[earlier].end
+        or spans[earlier].end > highlights.picked.footage.spans[earlier].end
     }
   }
 

@@ -1,9 +1,9 @@
-// Turns a match and an editor's rules into a reel, with a decision for each moment that was picked.
+// Turns a match and an editor's rules into a reel, with a decision for each pick.
 import ../cricket/game { Game }
 import ../cricket/tally { is_milestone, never_missed, never_twice, total }
 import ../rules/clause { Milestone }
 import ../rules/rule { Rule }
-import ./footage { Span, distinct_seconds, in_one_clip, shows }
+import ./footage { Span, distinct_seconds, in_one_span, shows }
 import ./holds { are_held, are_held_in_turn, have_all_stopped, hold_clips }
 import ./picks {
   Mark, Pick, Source, are_in_priority, by_priority, can_be_shown, cut_only_if_needed, is_as_asked,
@@ -21,22 +21,22 @@ pub type Verdict = kept | no_room | left_out
 pub data Decision { pick: Pick, verdict: Verdict, fit: Fit }
 
 // The decisions are in order of priority, which is the order of their first turns. `picked` is the
-// footage that they bring in, and `spans` has its clips as they're played, with any holds.
+// footage that they bring in, and `spans` is that footage as it's played, with any holds.
 pub type Highlights {
   pub readonly game: Game,
   pub readonly picked: Reel,
   pub readonly decisions: List<Decision>,
   pub readonly spans: List<Span>,
 }
-  // The picked footage is the moments that are said to be in, whole, and nothing else.
+  // The picked footage is that of the picks that are said to be in, whole, and nothing else.
   claim every second: Int {
-    shows(@picked.footage.clips, second) == any decision in @decisions {
+    shows(@picked.footage.spans, second) == any decision in @decisions {
       decision.verdict == :kept and shows(decision.pick.spans, second)
     }
   }
 
   claim every decision in @decisions { is_padded(decision.pick, @game) }
-  claim are_held(@spans, @picked.footage.clips, @game)
+  claim are_held(@spans, @picked.footage.spans, @game)
   // Even with its holds, the reel never exceeds its allowed length.
   claim @spans.sum(span => span.length()) <= @picked.limit
 
@@ -46,9 +46,9 @@ pub fn assemble(game: Game, rules: [Rule], marks: Map<Int, Mark>, terms: Terms) 
   spec limit = terms.limit
   claim distinct_seconds(result.spans) == result.length() <= limit
   claim identical(result.game, game) and result.picked.limit == limit
-  claim result.spans == result.picked.footage.clips
+  claim result.spans == result.picked.footage.spans
 
-  // A moment that's said to have had no room really can't be added.
+  // A pick that's said to have had no room really can't be added.
   claim every decision in result.decisions {
     if decision.verdict == :no_room { distinct_seconds(result.spans + decision.pick.spans) > limit }
   }
@@ -82,7 +82,7 @@ pub fn assemble(game: Game, rules: [Rule], marks: Map<Int, Mark>, terms: Terms) 
     }
   }
 
-  // A ball is shown whole if a moment that's in has it, and otherwise not for one second.
+  // A ball is shown whole if a pick that's in has it, and otherwise not for one second.
   claim every at, ball in game.balls {
     every second in ball.action.start..ball.action.end {
       shows(result.spans, second) == is_kept_ball(result.decisions, at)
@@ -96,7 +96,7 @@ pub fn assemble(game: Game, rules: [Rule], marks: Map<Int, Mark>, terms: Terms) 
     }
   }
 
-  // Leaving a ball out cuts only the moments that can't be shown without it.
+  // Leaving a ball out cuts only the picks that can't be shown without it.
   claim every decision in result.decisions {
     (decision.verdict == :left_out)
       != can_be_shown(decision.pick.source, decision.pick.ball, game, rules, marks)
@@ -143,7 +143,7 @@ pub fn assemble(game: Game, rules: [Rule], marks: Map<Int, Mark>, terms: Terms) 
     }
   }
 
-  Highlights { game, picked: reel, decisions, spans: reel.footage.clips }
+  Highlights { game, picked: reel, decisions, spans: reel.footage.spans }
 }
 
 // Pins have no share, so they may take the whole reel.
@@ -168,7 +168,7 @@ pub fn Highlights.fill_slot(edit self) {
   claim identical(self, Highlights { ..old self, spans: @spans })
   claim @is_filled()
 
-  // A ball is still shown whole if a moment that's in has it, and otherwise not for one second.
+  // A ball is still shown whole if a pick that's in has it, and otherwise not for one second.
   claim every at, ball in @game.balls {
     every second in ball.action.start..ball.action.end {
       shows(@spans, second) == is_kept_ball(@decisions, at)

@@ -16,7 +16,7 @@ fn rule_for(event: Event, lead_in: Padding = 3, run_on: Padding = 2) -> Rule {
 }
 
 fn times(made: Highlights) -> List<(Int, Int)> {
-  made.spans.map(clip => (Int(clip.start), Int(clip.end)))
+  made.spans.map(span => (Int(span.start), Int(span.end)))
 }
 
 fn verdicts(made: Highlights) -> List<(Int, Verdict)> {
@@ -87,7 +87,7 @@ test "the padding limit shortens each lead-in and run-on that's over it, a pin's
     == [(20, 25), (40, 45)]
 }
 
-test "leaving a ball out drops each moment that shows it, and frees the time" {
+test "leaving a ball out drops each pick that shows it, and frees the time" {
   marks = Map.of([1], ball => (ball, Mark.left_out))
   made = assemble(played("4 6 4 W"), [three_hits, rule_for(:six), rule_for(:wicket)], marks, Terms {
     limit: 10,
@@ -136,11 +136,11 @@ test "any rules show whole balls or none of them, and never one that's left out"
 ) {
   game = Game(invent(seed))
   marks = Map.of([Int(skipped)], ball => (ball, Mark.left_out))
-  clips = assemble(game, rules, marks, Terms { limit: limit }).spans
+  spans = assemble(game, rules, marks, Terms { limit: limit }).spans
   for at, ball in game.balls {
-    for clip in clips {
-      if clip.end <= ball.action.start or ball.action.end <= clip.start { continue }
-      expect clip.start <= ball.action.start and ball.action.end <= clip.end and at != skipped
+    for span in spans {
+      if span.end <= ball.action.start or ball.action.end <= span.start { continue }
+      expect span.start <= ball.action.start and ball.action.end <= span.end and at != skipped
     }
   }
 }
@@ -299,7 +299,7 @@ test "the decisions and the reel agree with a plain model" (
     wait: it.fit.wait,
   })
 
-  expect made.spans.flat_map(clip => List.filled_by(clip.length(), i => clip.start + i))
+  expect made.spans.flat_map(span => List.filled_by(span.length(), i => span.start + i))
     == seconds.keys().sorted()
 }
 
@@ -310,14 +310,14 @@ test "no pin or padding shows any of the balls that were left out" (
 ) {
   (game, rules) = (Game(invent(seed)), tweaked(tweaks))
   marks = marks_near_picks(game, rules, drawn)
-  clips = assemble(game, rules, marks, Terms {
+  spans = assemble(game, rules, marks, Terms {
     limit: longest_recording,
     settings: settings_of(tweaks),
   }).spans
 
   for at, ball in game.balls {
     mark = marks.get(at) else continue
-    is_touched = clips.any(clip => clip.start < ball.action.end and ball.action.start < clip.end)
+    is_touched = spans.any(span => span.start < ball.action.end and ball.action.start < span.end)
     expect is_touched == (mark == :pinned)
   }
 }
@@ -389,21 +389,21 @@ test "no clip is held past the 24th hour" {
 
 // The model deals each second by itself, unless a ball or a clip has it already.
 fn model_holds(made: Highlights, limit: Int) -> List<(Int, Int)> {
-  var clips = times(made), taken = Set<Int>()
+  var held = times(made), taken = Set<Int>()
   for span in made.spans + made.game.balls.map(ball => ball.action) {
     for second in span.start..span.end { taken.add(second) }
   }
 
-  var spare = limit - clips.sum(((start, end)) => end - start)
+  var spare = limit - held.sum(((start, end)) => end - start)
   for _ in 0..limit {
-    for at in reverse 0..clips.size {
-      if spare == 0 or taken.has(clips[at].1) { continue }
-      clips[at].1 += 1
+    for at in reverse 0..held.size {
+      if spare == 0 or taken.has(held[at].1) { continue }
+      held[at].1 += 1
       spare -= 1
     }
   }
 
-  clips
+  held
 }
 
 test "filling the slot agrees with a plain model, and changes no clip's balls or reasons" (

@@ -4,12 +4,12 @@ import ./footage { Footage, Span, are_in_match_order, longest_recording }
 
 pub fn hold_clips(footage: Footage, game: Game, spare: Size) -> List<Span> {
   spec gained = result.sum(span => span.length()) - footage.length()
-  claim are_held(result, footage.clips, game) and are_held_in_turn(result, footage.clips, game)
+  claim are_held(result, footage.spans, game) and are_held_in_turn(result, footage.spans, game)
   claim gained == spare or (gained < spare and have_all_stopped(result, game))
 
-  clips = footage.clips
-  holds = deal(spare, List.filled_by(clips.size, at => room_after(footage, at, game)))
-  List.filled_by(clips.size, at => Span { ..clips[at], end: clips[at].end + holds[at] })
+  picked = footage.spans
+  holds = deal(spare, List.filled_by(picked.size, at => room_after(footage, at, game)))
+  List.filled_by(picked.size, at => Span { ..picked[at], end: picked[at].end + holds[at] })
 }
 
 // Each span is a picked clip with only its end moved, and never into a ball or another clip.
@@ -43,10 +43,10 @@ spec fn has_stopped(span: Span, spans: [Span], game: Game) -> Bool {
 // A clip stops at the next clip, whose seconds it would repeat, and at the next ball, which may be
 // one that was cut or left out.
 fn room_after(footage: Footage, at: Size, game: Game) -> Size {
-  require at < footage.clips.size
+  require at < footage.spans.size
 
-  end = footage.clips[at].end
-  next_clip = footage.clips.get(at + 1)?.start else longest_recording
+  end = footage.spans[at].end
+  next_clip = footage.spans.get(at + 1)?.start else longest_recording
   next_ball = game.balls.first_where(ball => ball.action.start >= end)?.action.start
   min(next_clip, next_ball else longest_recording) - end
 }

@@ -1,4 +1,4 @@
-// The moments that the pins and the rules pick, in the order that they're offered to the reel.
+// The picks of the pins and the rules, in the order that they're offered to the reel.
 import json { Json }
 import ../cricket/game { Game, least_gap }
 import ../rules/clause { Clause, Finding }
@@ -15,10 +15,10 @@ pub Mark is Json
 
 pub const pin_padding: Padding = 4
 
-// What picked a moment. A rule has its place in the list, and pins come before them all.
+// What made a pick. A rule has its place in the list, and pins come before them all.
 pub type Source = pin | rule(rank: Size)
 
-// A moment is decided on one `ball`, but shows all of its `balls`, which are in match order.
+// A pick is decided on one `ball`, but shows all of its `balls`, which are in match order.
 // `set_aside` has the clauses of its rule that held, but that it does without.
 pub data Pick {
   source: Source,
@@ -35,7 +35,7 @@ fn has_left_out(balls: [Size], marks: Map<Int, Mark>) -> Bool {
   balls.any(ball => marks.get(ball) == some(:left_out))
 }
 
-// How long the moment would run if it were alone in the reel.
+// How long the pick would run if it were alone in the reel.
 pub fn Pick.length(self) -> Int {
   claim result == distinct_seconds(@spans)
 

@@ -29,14 +29,14 @@ pub fn Reel.length(self) -> Int { @footage.length() }
 // Takes all of a request's spans, or none of them if they don't fit or would add over `most`
 // seconds.
 fn Reel.offer(edit self, spans: [Span], most: Int) -> Fit {
-  spec before = old @footage.clips
+  spec before = old @footage.spans
   claim @limit == old @limit
   claim result.room == @limit - distinct_seconds(before)
   claim result.needed == distinct_seconds(before + spans) - distinct_seconds(before)
   claim result.is_kept == (result.needed <= result.room and result.needed <= most)
   claim result.wait is none
   claim every second: Int {
-    shows(@footage.clips, second)
+    shows(@footage.spans, second)
       == (shows(before, second) or (result.is_kept and shows(spans, second)))
   }
 
@@ -44,7 +44,7 @@ fn Reel.offer(edit self, spans: [Span], most: Int) -> Fit {
   longer.add_all(spans)
 
   // Merging changes how the seconds are grouped, and not how many there are.
-  proof same_is_as_long(longer.clips, @footage.clips + spans)
+  proof same_is_as_long(longer.spans, @footage.spans + spans)
 
   needed = longer.length() - @length()
   room = @limit - @length()
@@ -63,7 +63,7 @@ pub fn fill(requests: [Request], limit: Size) -> (Reel, List<Outcome>) {
 
   // The reel has the footage of the requests that were kept, and nothing else.
   claim every second: Int {
-    shows(reel.footage.clips, second)
+    shows(reel.footage.spans, second)
       == any outcome in outcomes { outcome.fit.is_kept and shows(outcome.request.spans, second) }
   }
 
@@ -72,7 +72,7 @@ pub fn fill(requests: [Request], limit: Size) -> (Reel, List<Outcome>) {
 
   // Nothing that was cut could be added to the finished reel.
   claim every outcome in outcomes {
-    outcome.fit.is_kept or distinct_seconds(reel.footage.clips + outcome.request.spans) > limit
+    outcome.fit.is_kept or distinct_seconds(reel.footage.spans + outcome.request.spans) > limit
   }
 
   // A source is never said to have used more than the reel has by then.
@@ -84,7 +84,7 @@ pub fn fill(requests: [Request], limit: Size) -> (Reel, List<Outcome>) {
   (filled, decided) = second_turns(started, first)
   proof both_rounds(decided, first, limit)
   proof used_is_in_reel(decided, limit, decided.size)
-  proof cuts_stay_cut(decided, filled.footage.clips, limit)
+  proof cuts_stay_cut(decided, filled.footage.spans, limit)
   (filled, decided)
 }
 
@@ -93,21 +93,21 @@ fn first_turns(requests: [Request], limit: Size) -> (Reel, List<Outcome>) {
   spec outcomes = result.1
   claim reel.limit == limit and outcomes.size == requests.size
   claim every i, outcome in outcomes { outcome.request == requests[i] }
-  claim show_the_same(reel.footage.clips, kept_first(outcomes))
+  claim show_the_same(reel.footage.spans, kept_first(outcomes))
   claim every i, outcome in outcomes { had_first_turn(outcome, outcomes[..i], limit) }
 
   var filling = Reel(limit), decided = List<Outcome>(), spent = Map<Source, Int>()
   for at, request in requests {
     invariant filling.limit == limit and decided.size == at
     invariant every i, outcome in decided { outcome.request == requests[i] }
-    invariant show_the_same(filling.footage.clips, kept_first(decided))
+    invariant show_the_same(filling.footage.spans, kept_first(decided))
     invariant every source: Source { (spent.get(source) else 0) == used_by(source, decided) }
     invariant every i, outcome in decided { had_first_turn(outcome, decided[..i], limit) }
 
     // The merged reel is as long as the unmerged one, both without this request and with it.
-    proof same_is_as_long(filling.footage.clips, kept_first(decided))
+    proof same_is_as_long(filling.footage.spans, kept_first(decided))
     proof same_is_as_long(
-      filling.footage.clips + request.spans,
+      filling.footage.spans + request.spans,
       kept_first(decided) + request.spans,
     )
     used = spent.get(request.source) else 0
@@ -125,19 +125,19 @@ fn first_turns(requests: [Request], limit: Size) -> (Reel, List<Outcome>) {
 }
 
 fn second_turns(take filling: Reel, first: [Outcome]) -> (Reel, List<Outcome>) {
-  proved require show_the_same(filling.footage.clips, kept_first(first))
+  proved require show_the_same(filling.footage.spans, kept_first(first))
   proved require every i, outcome in first { had_first_turn(outcome, first[..i], filling.limit) }
   spec limit = old filling.limit
   spec outcomes = result.1
   claim result.0.limit == limit and have_same_first_turns(outcomes, first)
-  claim show_the_same(result.0.footage.clips, kept_first(first) + kept_second(outcomes))
+  claim show_the_same(result.0.footage.spans, kept_first(first) + kept_second(outcomes))
   claim every i, outcome in outcomes {
     had_any_second_turn(outcome, kept_first(first) + kept_second(outcomes[..i]), limit)
   }
 
   var decided = List<Outcome>()
   for outcome in first {
-    invariant show_the_same(filling.footage.clips, kept_first(first) + kept_second(decided))
+    invariant show_the_same(filling.footage.spans, kept_first(first) + kept_second(decided))
     invariant every i, done in decided {
       had_any_second_turn(done, kept_first(first) + kept_second(decided[..i]), limit)
     }
@@ -145,9 +145,9 @@ fn second_turns(take filling: Reel, first: [Outcome]) -> (Reel, List<Outcome>) {
     spec ahead = kept_first(first) + kept_second(decided)
 
     // As in the first round, merging changes neither length.
-    proof same_is_as_long(filling.footage.clips, ahead)
+    proof same_is_as_long(filling.footage.spans, ahead)
     proof same_is_as_long(
-      filling.footage.clips + outcome.request.spans,
+      filling.footage.spans + outcome.request.spans,
       ahead + outcome.request.spans,
     )
     var fit = outcome.fit

@@ -154,7 +154,7 @@ view Trial(rule: Rule, rank: Size, at: Size) {
   </div>
 }
 
-// A ball can also be an earlier part of a moment that was picked on a later one.
+// A ball can also be an earlier part of a pick that was made on a later one.
 view Verdicts(source: Source, at: Size) {
   for decision in desk.highlights.decisions_from(source) key decision.pick.ball {
     if not decision.pick.balls.has(at) { continue }

@@ -1,4 +1,4 @@
-// What the rules made: the running order, and the moments that were cut.
+// What the rules made: the running order, and the picks that were cut.
 import page
 import widgets/tabs
 import ../cricket/commentary { headline, reference }

@@ -76,28 +76,28 @@ proof fn milestone_decided(
   }
 }
 
-pub proof fn parts_of_clip(highlights: Highlights, clip: Span) {
-  require highlights.picked.footage.clips.has(clip)
+pub proof fn parts_of_clip(highlights: Highlights, picked: Span) {
+  require highlights.picked.footage.spans.has(picked)
   claim any decision in highlights.decisions {
-    decision.verdict == :kept and shows(decision.pick.spans, clip.start)
+    decision.verdict == :kept and shows(decision.pick.spans, picked.start)
   }
 
   claim every decision in highlights.decisions {
     every part in decision.pick.spans {
-      if decision.verdict == :kept { clip.contains(part) or clip.is_clear_of(part) }
+      if decision.verdict == :kept { picked.contains(part) or picked.is_clear_of(part) }
     }
   }
 
   claim every ball in highlights.game.balls {
-    clip.contains(ball.action) or clip.is_clear_of(ball.action)
+    picked.contains(ball.action) or picked.is_clear_of(ball.action)
   }
 
   whole_balls(highlights.decisions, highlights.game)
   prove every at, ball in highlights.game.balls {
-    clip.contains(ball.action) or clip.is_clear_of(ball.action)
+    picked.contains(ball.action) or picked.is_clear_of(ball.action)
   } by {
     if is_kept_ball(highlights.decisions, at) {
-      in_one_clip(highlights.picked.footage, clip, ball.action)
+      in_one_span(highlights.picked.footage, picked, ball.action)
     }
   }
 }
@@ -106,32 +106,32 @@ pub proof fn parts_of_clip(highlights: Highlights, clip: Span) {
 pub proof fn parts_of_held_clip(highlights: Highlights, at: Size) {
   require at < highlights.spans.size
 
-  spec clip = highlights.spans[at]
-  spec picked = highlights.picked.footage.clips[at]
+  spec held = highlights.spans[at]
+  spec picked = highlights.picked.footage.spans[at]
   claim every decision in highlights.decisions {
     every part in decision.pick.spans {
-      if decision.verdict == :kept { picked.contains(part) or clip.is_clear_of(part) }
+      if decision.verdict == :kept { picked.contains(part) or held.is_clear_of(part) }
     }
   }
 
   claim every ball in highlights.game.balls {
-    picked.contains(ball.action) or clip.is_clear_of(ball.action)
+    picked.contains(ball.action) or held.is_clear_of(ball.action)
   }
 
   parts_of_clip(highlights, picked)
-  prove every second in picked.end..clip.end { not shows(highlights.picked.footage.clips, second) }
+  prove every second in picked.end..held.end { not shows(highlights.picked.footage.spans, second) }
 }
 
 proof fn holds_show_no_ball(highlights: Highlights) {
   claim every ball in highlights.game.balls {
     every second in ball.action.start..ball.action.end {
-      shows(highlights.spans, second) == shows(highlights.picked.footage.clips, second)
+      shows(highlights.spans, second) == shows(highlights.picked.footage.spans, second)
     }
   }
 
-  prove every at, clip in highlights.spans {
+  prove every at, held in highlights.spans {
     every ball in highlights.game.balls {
-      highlights.picked.footage.clips[at].contains(ball.action) or clip.is_clear_of(ball.action)
+      highlights.picked.footage.spans[at].contains(ball.action) or held.is_clear_of(ball.action)
     }
   } by {
     parts_of_held_clip(highlights, at)

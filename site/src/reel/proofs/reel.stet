@@ -69,14 +69,14 @@ proof fn used_is_in_reel(outcomes: [Outcome], limit: Int, end: Size) {
 }
 
 // The reel only grows, so what didn't fit at its turn doesn't fit at the end.
-proof fn cuts_stay_cut(outcomes: [Outcome], clips: [Span], limit: Int) {
+proof fn cuts_stay_cut(outcomes: [Outcome], finished: [Span], limit: Int) {
   require are_fair(outcomes, limit)
-  require show_the_same(clips, kept_first(outcomes) + kept_second(outcomes))
+  require show_the_same(finished, kept_first(outcomes) + kept_second(outcomes))
   claim every i, outcome in outcomes {
-    outcome.fit.is_kept or distinct_seconds(clips + outcome.request.spans) > limit
+    outcome.fit.is_kept or distinct_seconds(finished + outcome.request.spans) > limit
   } by {
     spans = outcome.request.spans
-    more_is_longer(kept_first(outcomes[..i]) + spans, clips + spans)
-    more_is_longer(kept_first(outcomes) + kept_second(outcomes[..i]) + spans, clips + spans)
+    more_is_longer(kept_first(outcomes[..i]) + spans, finished + spans)
+    more_is_longer(kept_first(outcomes) + kept_second(outcomes[..i]) + spans, finished + spans)
   }
 }

@@ -14,7 +14,7 @@ pub spec fn lists_its_balls(clip: Clip, game: Game) -> Bool {
     }
 }
 
-// Its reasons are the moments that are in the reel and have one of its balls, in order of priority.
+// Its reasons are the picks that are in the reel and have one of its balls, in order of priority.
 spec fn lists_its_reasons(clip: Clip, decisions: [Decision]) -> Bool {
   clip.reasons == decisions.filter(
     decision => decision.verdict == :kept and decision.pick.balls.any(ball => clip.balls.has(ball))

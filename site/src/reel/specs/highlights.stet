@@ -4,7 +4,7 @@ part of highlights
 
 pub spec fn Highlights.is_filled(self) -> Bool {
   (@length() == @picked.limit or have_all_stopped(@spans, @game))
-    and are_held_in_turn(@spans, @picked.footage.clips, @game)
+    and are_held_in_turn(@spans, @picked.footage.spans, @game)
 }
 
 pub spec fn is_kept_ball(decisions: [Decision], ball: Size) -> Bool {
