@@ -8,10 +8,10 @@ import ./views/keys
 import ./views/length { ReelLength }
 import ./views/match_map { MatchMap }
 import ./views/monitor { Monitor }
-import ./views/transport { Transport }
 import ./views/results { Results }
 import ./views/rule_list { RulesPane }
 import ./views/top_bar { TopBar }
+import ./views/transport { Transport }
 import ./views/unread_notice { UnreadNotices }
 
 // Whichever button, key or task calls for it, the editor has agreed first.

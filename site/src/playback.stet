@@ -2,9 +2,9 @@
 import browser
 import ./desk
 import ./reel/clip { clip_showing }
-import ./replay/position {
-  ball_on_screen, next_shown, play_on, recording_time, reel_time, run_up, time_between,
-}
+import ./replay/frames { time_between }
+import ./replay/on_screen { ball_on_screen, run_up }
+import ./replay/position { next_shown, play_on, recording_time, reel_time }
 
 // The poster is a still of the top pick. A single ball can be shown whether it's in the reel or
 // not. `head` is a time in the recording, in milliseconds.

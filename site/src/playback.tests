@@ -125,7 +125,7 @@ fn ends_after(tab: BrowserTab, time: Duration) -> Bool {
   not is_early and tab.is_visible("Watch the reel")
 }
 
-// replay/position.tests has the faster rates, whose frames don't come at whole milliseconds.
+// replay/frames.tests has the faster rates, whose frames don't come at whole milliseconds.
 test "a reel takes its length divided by the speed, even on a slow screen" {
   set_time_limit(3m)
   (edition, times, time) = each(("Social", 1, 60s), ("Highlights", 8, 45s))

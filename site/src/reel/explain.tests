@@ -47,9 +47,6 @@ test "a ball that's left out is put down to the editor" {
   expect consolation(made.decisions[0], clips_of(made)) is none
 }
 
-expect clock(245) == "4:05" and timecode(3845) == "01:04:05"
-expect duration(59) == "59s" and duration(60) == "1:00"
-
 const pair = Rule { name: "Pair", clauses: [:sequence(Sequence { event: :boundary, count: 2 })] }
 
 test "a rule's summary counts only its picks that are in, and only their seconds" {

@@ -4,9 +4,10 @@ import ../cricket/commentary { headline, reference }
 import ../cricket/game { Game }
 import ../rules/rule { Rule }
 import ./clip { Clip, clips_of }
-import ./explain { clock, picked_by, read_clock, read_timecode, timecode }
+import ./explain { picked_by }
 import ./footage { Span }
 import ./highlights { Highlights }
+import ./times { clock, read_clock, read_timecode, timecode }
 
 pub fn highlights_list(highlights: Highlights, edition: Str) -> Text {
   spec spans = highlights.spans

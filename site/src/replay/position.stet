@@ -1,6 +1,4 @@
 // Moves between a time in the recording and a time in the reel. Both are in milliseconds here.
-import ../cricket/game { Game }
-import ../reel/clip { Clip }
 import ../reel/footage { Span, are_in_match_order, shows }
 
 spec fn is_shown(spans: [Span], time: Int) -> Bool { time >= 0 and shows(spans, time / 1000) }
@@ -82,28 +80,4 @@ proof fn reel_time_by_span(spans: [Span], time: Int) {
   }
 
   if not spans.is_empty() { reel_time_by_span(spans[..spans.size - 1], time) }
-}
-
-// No screen is this slow. The page was frozen or the device asleep, and nobody saw that time pass.
-const longest_frame = 1500
-
-// Each frame's time is rounded, and not the gap, so that the errors can't add up.
-pub fn time_between(last_frame: F64, frame: F64) -> Int {
-  gap = (frame.round() - last_frame.round()).to_int() else panic("a frame's time is a number")
-  if 0 <= gap <= longest_frame { gap } else { 0 }
-}
-
-// The picture stays on a ball until the bowler starts the run-up to the next one in its clip.
-pub const run_up = 2500
-
-pub fn ball_on_screen(clips: [Clip], game: Game, head: Int) -> Size? {
-  // There's a ball on the screen at each time that `next_shown` can give, and it's that clip's own.
-  claim (result is not none) == shows(clips.map(clip => clip.span), head / 1000)
-  claim if result is some(ball) {
-    any clip in clips { clip.span.has(head / 1000) and clip.balls.has(ball) }
-  }
-
-  clip = try clips.first_where(clip => clip.span.has(head / 1000))
-  started = clip.balls.last_where(at => game.balls[at].action.start * 1000 - run_up <= head)
-  if started is none { clip.balls.first() } else { started }
 }

@@ -5,7 +5,7 @@ import widgets/tabs
 import ../desk
 import ../gestures
 import ../plan { NameRefusal, most_editions }
-import ../reel/explain { clock }
+import ../reel/times { clock }
 
 pub view Editions(children: view()) {
   <header class="editions">

@@ -1,6 +1,6 @@
 import ../desk
 import ../edition { longest_reel, shortest_reel }
-import ../reel/explain { clock, duration }
+import ../reel/times { clock, duration }
 import ../rules/rule { longest_padding }
 import ./slider { Slider }
 

@@ -6,7 +6,7 @@ import ../cricket/game { Facts }
 import ../cricket/tally { Step }
 import ../desk
 import ../playback
-import ../reel/explain { clock, timecode }
+import ../reel/times { clock, timecode }
 import ../replay/scene { decided_at, scene }
 import ./ground { Ground }
 import ./parts { SourceTag }

@@ -3,11 +3,12 @@ import page
 import widgets/tabs
 import ../cricket/commentary { headline, reference }
 import ../desk
-import ../reel/clip { Clip }
-import ../reel/explain { clock, consolation, duration, timecode }
-import ../reel/highlights { Decision }
-import ../rules/wording
 import ../playback
+import ../reel/clip { Clip }
+import ../reel/explain { consolation }
+import ../reel/highlights { Decision }
+import ../reel/times { clock, duration, timecode }
+import ../rules/wording
 import ./inspector { Inspector, MarkButtons, PinRefusal }
 import ./parts { BallMark, SourceTag, tone }
 

@@ -1,8 +1,9 @@
 // Edits one rule. There's no Save, since each change goes straight into the reel.
 import icons { Icon }
 import ../desk
-import ../reel/explain { duration, shortening }
+import ../reel/explain { shortening }
 import ../reel/terms { share_step, whole_share }
+import ../reel/times { duration }
 import ../rules/rule { Padding, Preference, Rule, longest_padding }
 import ../rules/wording { sentence }
 import ./clauses { Clauses }

@@ -2,7 +2,7 @@
 import icons { Icon }
 import ../desk
 import ../playback
-import ../reel/explain { clock }
+import ../reel/times { clock }
 import ./parts { tone }
 import ./slider { Slider }
 
