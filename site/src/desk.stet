@@ -4,7 +4,8 @@ import ./cricket/game { Game }
 import ./cricket/invent { invent }
 import ./edition { Limit }
 import ./history
-import ./plan { NameRefusal, Plan, Seed }
+import ./match_ball { Seed }
+import ./plan { NameRefusal, Plan }
 import ./reel/clip { clips_of }
 import ./reel/handoff { NamedReel }
 import ./reel/picks { Mark }

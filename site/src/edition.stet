@@ -1,7 +1,7 @@
 // One of the reels that a plan makes, and all that's its own.
 import json { Json }
 import unicode
-import ./plan { MatchBall }
+import ./match_ball { MatchBall }
 import ./reel/terms { Setting, Terms }
 import ./rules/rule { Padding, longest_padding }
 

@@ -1,5 +1,6 @@
 import test_tabs { css, open_tab }
 import ./cricket/invent { invent }
+import ./match_ball { match_count }
 import ./page_steps { clip_times, listed, open_edition, used }
 
 // The page saved this before a "Follows" clause could be from one bowler.

@@ -3,6 +3,7 @@ import json { Json }
 import unicode
 import ./cricket/game { Game }
 import ./edition { Edition, Limit, Name, first_name }
+import ./match_ball { MatchBall, Seed }
 import ./reel/footage { shows }
 import ./reel/highlights { Highlights, assemble }
 import ./reel/picks { Mark }
@@ -14,18 +15,10 @@ import ./rules/rule { Joiner, Padding, Preference, Rule }
 part old_plan
 
 pub const most_editions = 6
-pub const match_count = 999
 pub const colour_count = 10
-
-// A match is known by the seed that it's invented from.
-pub type Seed = Int where 1 <= it <= match_count
 
 // The first visit opens on this match because it has a hat-trick and a close finish.
 const opening_match = 32
-
-// A mark belongs to one ball of one match.
-pub data MatchBall { seed: Seed, ball: Int }
-pub MatchBall is Json
 
 // The rules are in order of priority, and `open` is the place of the edition that the page shows.
 pub type Plan {

@@ -1,4 +1,4 @@
-import ../plan { match_count }
+import ../match_ball { match_count }
 import ./game { Game }
 
 test "a seed always gives the same match" {

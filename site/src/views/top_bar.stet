@@ -2,7 +2,7 @@ import icons { Icon }
 import ../cricket/commentary { overs, score_line }
 import ../desk
 import ../history
-import ../plan { Seed }
+import ../match_ball { Seed }
 import ./export_menu { ExportMenu }
 import ./keys
 import ./record { Record }
