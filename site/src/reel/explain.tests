@@ -1,5 +1,5 @@
 import ../cricket/sample { played }
-import ../rules/clause { Happening }
+import ../rules/one_event { rule_for }
 import ../rules/rule { Padding, Rule }
 import ../rules/sequence { Sequence }
 import ./clip { clips_of }
@@ -7,9 +7,7 @@ import ./highlights { assemble }
 import ./picks { Mark }
 import ./terms { Setting, Terms }
 
-fn sixes(lead_in: Padding) -> Rule {
-  Rule { name: "", clauses: [:happening(Happening { event: :six })], lead_in, run_on: 0 }
-}
+fn sixes(lead_in: Padding) -> Rule { rule_for(:six, lead_in: lead_in, run_on: 0) }
 
 test "each kind of decision is explained, with its own figures" {
   game = played("6")

@@ -1,6 +1,6 @@
 import ../cricket/invent { invent }
 import ../cricket/sample { played }
-import ../rules/clause { Happening }
+import ../rules/one_event { rule_for }
 import ../rules/recipes
 import ./highlights { assemble }
 import ./terms { Terms }
@@ -17,8 +17,8 @@ fn seconds_of(time: Str) -> Int {
 // Ball i has the five seconds from 20 * (i + 1), and the wicket is decided first.
 test "both lists are in match order, and a merged clip tells each of its balls" {
   rules = [
-    Rule { name: "Outs", clauses: [:happening(Happening { event: :wicket })], lead_in: 10 },
-    Rule { name: "Fours", clauses: [:happening(Happening { event: :four })], run_on: 5 },
+    rule_for(:wicket, lead_in: 10, run_on: 3, name: "Outs"),
+    rule_for(:four, lead_in: 3, run_on: 5, name: "Fours"),
   ]
   made = assemble(played("4 0 4 W"), rules, Map(), Terms { limit: 60 })
   four = "Naik hits Lakra for four to long-on"

@@ -1,8 +1,7 @@
 // In these matches, ball i has the five seconds from 20 * (i + 1).
 import ../cricket/invent { invent }
 import ../cricket/sample { played }
-import ../rules/clause { Happening }
-import ../rules/event { Event }
+import ../rules/one_event { rule_for }
 import ../rules/recipes
 import ../rules/rule { Padding, Preference }
 import ../rules/sequence { Aftermath, Sequence }
@@ -10,10 +9,6 @@ import ./clip { clips_of }
 import ./footage { longest_recording }
 import ./reel { Wait }
 import ./terms { Setting }
-
-fn rule_for(event: Event, lead_in: Padding = 3, run_on: Padding = 2) -> Rule {
-  Rule { name: "", clauses: [:happening(Happening { event })], lead_in, run_on }
-}
 
 fn times(made: Highlights) -> List<(Int, Int)> {
   made.spans.map(span => (Int(span.start), Int(span.end)))
