@@ -29,7 +29,11 @@ pub live seed = @plan.seed
 pub live game = Game(invent(@seed))
 pub live edition = @plan.editions[@plan.open]
 pub live terms = @edition.terms()
-pub live marks = @plan.marks(@plan.open)
+live marks = @plan.marks(@plan.open)
+
+pub fn is_pinned(ball: Size) -> Bool { @marks.get(ball) == some(:pinned) }
+
+pub fn is_left_out(ball: Size) -> Bool { @marks.get(ball) == some(:left_out) }
 
 // There's a reel for each edition, and `highlights` is the open one's.
 pub live reels = List.filled_by(@plan.editions.size, place => NamedReel {

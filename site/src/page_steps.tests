@@ -44,6 +44,8 @@ pub fn enter(tab: BrowserTab, field: Str, text: Str) {
 
 pub fn open_edition(tab: BrowserTab, name: Str) { tab.click(css(".edition-name", text: name)) }
 
+pub fn choose_ball(tab: BrowserTab, headline: Str) { tab.click(css(".headline", text: headline)) }
+
 // The editions, each with its reel's length.
 pub fn listed(tab: BrowserTab) -> List<Text> { tab.texts(css(".editions [role=tab]")) }
 

@@ -12,7 +12,6 @@ h3 { margin: 2px 0 0; font-size: 0.95rem }
 p, dl, dd { margin: 0 }
 .shown-in { color: var(--muted-foreground); overflow-wrap: anywhere }
 .buttons { display: flex; flex-wrap: wrap; gap: 6px }
-button[aria-pressed="true"] { background: var(--primary); color: var(--primary-foreground) }
 
 dl {
   display: grid;

@@ -1,14 +1,14 @@
 // All about one ball: the facts that were derived for it, and what each rule made of them.
 import icons { Icon }
-import widgets/toasts
 import ../cricket/commentary { headline, reference }
 import ../desk
 import ../playback
 import ../reel/clip { clip_showing }
 import ../reel/explain { shown_in }
-import ../reel/picks { Mark, Source }
+import ../reel/picks { Source }
 import ../rules/rule { Rule }
 import ../rules/wording { capitalized, evidence, phrase }
+import ./marks { MarkButtons, PinRefusal }
 import ./parts { BallMark, SourceTag }
 
 pub view Inspector(at: Size) {
@@ -57,49 +57,11 @@ pub view Inspector(at: Size) {
     <PinRefusal at={at}/>
     <StateOfPlay at={at}/>
     <h3>"What each rule made of it"</h3>
-    if desk.marks.get(at) == some(:pinned) {
+    if desk.is_pinned(at) {
       <div class="trial"><SourceTag source={:pin}/><Verdicts source={:pin} at={at}/></div>
     }
     for rank, rule in desk.plan.rules { <Trial rule={rule} rank={rank} at={at}/> }
   </div>
-}
-
-const pin_refusal =
-  "This ball is left out of every edition, so it can't be pinned until it's put back."
-
-pub view PinRefusal(at: Size) {
-  if desk.marks.get(at) == some(:left_out) { <p class="hint">{pin_refusal}</p> }
-}
-
-// Marking a ball can take it out of the reel, so the monitor is held on it.
-pub fn mark_ball(at: Size, mark: Mark) {
-  playback.show_ball(at)
-  desk.toggle_mark(at, mark)
-
-  // The key for pinning works even when the ball's buttons aren't in view.
-  if mark == :pinned and desk.marks.get(at) == some(:left_out) {
-    toasts.show(pin_refusal, kind: :warning)
-  }
-}
-
-pub view MarkButtons(at: Size) {
-  <button
-    class="small"
-    aria-pressed={desk.marks.get(at) == some(:pinned)}
-    data-tip="Put this ball ahead of every rule, in this edition"
-    disabled={desk.marks.get(at) == some(:left_out)}
-    on.click={mark_ball(at, :pinned)}
-  >
-    <Icon name={icons.pin}/>"Pin"
-  </button>
-  <button
-    class="small"
-    aria-pressed={desk.marks.get(at) == some(:left_out)}
-    data-tip="Keep this ball out of every edition, whatever the rules say"
-    on.click={mark_ball(at, :left_out)}
-  >
-    <Icon name={icons.scissors}/>"Leave out"
-  </button>
 }
 
 view StateOfPlay(at: Size) {

@@ -1,13 +1,7 @@
-import test_tabs { BrowserTab, css, open_tab, wait }
-import ../page_steps { listed, open_edition, starter_editions, tab_with_length, totals, used }
+import test_tabs { css, open_tab, wait }
+import ../page_steps { choose_ball, open_edition }
 
 with test_tabs
-
-const fifty = "Prabhu hits Sastry for four to third man"
-
-fn choose(tab: BrowserTab, headline: Str) { tab.click(css(".headline", text: headline)) }
-
-fn in_reel(tab: BrowserTab) -> List<Text> { tab.texts(css(".clip .headline")) }
 
 test "a ball's details show its facts, and which clauses held" {
   tab = open_tab("/")
@@ -25,46 +19,15 @@ test "a ball's details show its facts, and which clauses held" {
 
 test "the first ball of a hat-trick says what it leads up to" {
   tab = open_tab("/")
-  choose(tab, "Ansari bowls Thomas for 6")
+  choose_ball(tab, "Ansari bowls Thomas for 6")
   tab.click("Details")
   expect tab.texts(css(".verdict"))[0] == "In It leads up to 13.5. Took 48s of the 5:37 left."
-}
-
-test "leaving out one ball of a hat-trick frees its time, until that's taken back" {
-  tab = tab_with_length(75)
-  before = in_reel(tab)
-  choose(tab, "Ansari bowls Thomas for 6")
-  tab.click("Leave out")
-  expect in_reel(tab).size == 4 and in_reel(tab).has(fifty) and not in_reel(tab).has(before[0])
-  tab.click("Ball details")
-  expect tab.texts(css(".verdict"))
-    == ["Cut It leads up to 13.5. You left out one of its balls.", "Cut You left this ball out."]
-  tab.click("Leave out")
-  tab.click("Clips (4)")
-  expect in_reel(tab) == before
-}
-
-// The pin takes 4 + 5 + 4 seconds, which leaves too few for the finish.
-test "a pin goes ahead of every rule, and the reel still fits" {
-  tab = tab_with_length(30)
-  tab.click(css("[role=tab]", showing: "Cuts"))
-  tab.click("Use Fours")
-  choose(tab, "Varma hits Ansari for four to cover")
-  tab.click("Ball details")
-  tab.click("Leave out")
-  tab.click("Leave out")
-  tab.click("Pin")
-  expect tab.attribute("Leave out", "aria-pressed") == "false"
-  expect tab.texts(css(".verdict"))[0] == "In Took 13s of the 30s left."
-  tab.reload()
-  expect in_reel(tab) == ["Varma hits Ansari for four to cover", fifty]
-  expect used(tab) == "0:29 of 0:30, 1s spare"
 }
 
 test "a replay stops on its own ball, and Play goes on with the reel from there" {
   tab = open_tab("/")
   tab.set_frame_rate(10)
-  choose(tab, "Ansari bowls Thomas for 6")
+  choose_ball(tab, "Ansari bowls Thomas for 6")
   wait(10s)
   expect tab.texts(css(".slate")) == ["Clip 8 of 20 00:22:35"]
   tab.click("Play")
@@ -92,34 +55,4 @@ test "a ball's details name the editions that show it" {
   expect tab.is_visible("Shown in Social.")
   tab.click("The finish at KOM 19.4, in")
   expect tab.is_visible("Shown in Highlights, Short and Social.")
-}
-
-test "a ball that's left out leaves every edition, and can't be pinned until it's put back" {
-  tab = open_tab("/")
-  open_edition(tab, "Short")
-  for button in ["Hat-trick at DEF 13.5, in", "Previous ball", "Pin"] { tab.click(button) }
-  expect tab.is_visible("Pinned by you at DEF 13.4, in")
-  open_edition(tab, "Social")
-  tab.click("Leave out")
-  expect tab.is_visible("No edition shows this ball.")
-  expect tab.is_disabled("Pin") and tab.is_visible(pin_refusal)
-  tab.press("p")
-  expect tab.has_text(css(".toast"), pin_refusal)
-  expect listed(tab) == ["Highlights 5:53", "Short 2:59", "Social 0:55"]
-  for (name, clips) in [("Highlights", 21), ("Short", 20), ("Social", 8)] {
-    open_edition(tab, name)
-    expect tab.is_visible("Clips ({clips})") and tab.is_visible("Hat-trick at DEF 13.5, cut")
-    expect tab.count(css(".lane.tone-pin")) == 0
-  }
-
-  tab.click("Leave out")
-  expect listed(tab) == starter_editions and tab.is_enabled("Pin")
-  for (name, expected) in [
-    ("Highlights", "Clips (20), Cuts (38), 5:59"),
-    ("Short", "Clips (20), Cuts (45), 2:59"),
-    ("Social", "Clips (8), Cuts (55), 0:55"),
-  ] {
-    open_edition(tab, name)
-    expect totals(tab) == expected and tab.count(css(".lane.tone-pin")) == 0
-  }
 }

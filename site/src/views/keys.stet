@@ -3,7 +3,7 @@ import widgets/dialog { Dialog }
 import widgets/shortcuts { Command, Listener }
 import ../desk
 import ../playback
-import ./inspector { mark_ball }
+import ./marks { mark_ball }
 
 type Shortcut = play | previous_clip | next_clip | pin | leave_out | undo | redo | help
 

@@ -9,7 +9,8 @@ import ../reel/explain { consolation }
 import ../reel/highlights { Decision }
 import ../reel/times { clock, duration, timecode }
 import ../rules/wording
-import ./inspector { Inspector, MarkButtons, PinRefusal }
+import ./inspector { Inspector }
+import ./marks { MarkButtons, PinRefusal }
 import ./parts { BallMark, SourceTag, tone }
 
 type Tab = reel | cuts | ball

@@ -1,0 +1,1 @@
+button[aria-pressed="true"] { background: var(--primary); color: var(--primary-foreground) }
