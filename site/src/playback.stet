@@ -43,7 +43,7 @@ pub live clip_number: Size? = if @is_poster { none } else { clip_showing(desk.cl
 pub live elapsed = if @is_poster { 0 } else { reel_time(@spans, @head) }
 
 fn top_pick() -> Size {
-  desk.highlights.decisions.first_where(decision => decision.verdict == :kept)?.pick.ball else 0
+  desk.highlights.decisions.first_where(decision => decision.is_in_reel())?.pick.ball else 0
 }
 
 // A ball's last instant shows its whole story: where it went, and what it did to the score.

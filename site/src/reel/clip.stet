@@ -53,7 +53,7 @@ fn clip_at(highlights: Highlights, at: Size, offset: Int) -> Clip {
   proof parts_of_clip(highlights, picked)
   proof parts_of_held_clip(highlights, at)
   reasons = highlights.decisions.filter(decision => {
-    decision.verdict == :kept and decision.pick.spans.any(part => span.has(part.start))
+    decision.is_in_reel() and decision.pick.spans.any(part => span.has(part.start))
   })
 
   balls = List

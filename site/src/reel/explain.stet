@@ -40,9 +40,8 @@ fn last_turn(decision: Decision) -> Text {
 // How one rule's picks fared, such as "4 of 9 in the reel".
 pub fn summary(decisions: [Decision]) -> Text {
   if decisions.is_empty() { return "Picks nothing in this match" }
-  kept = decisions.count(decision => decision.verdict == :kept)
-  seconds =
-    decisions.filter(decision => decision.verdict == :kept).sum(decision => decision.fit.needed)
+  kept = decisions.count(decision => decision.is_in_reel())
+  seconds = decisions.filter(decision => decision.is_in_reel()).sum(decision => decision.fit.needed)
   "{kept} of {decisions.size} in the reel, adding {duration(seconds)}"
 }
 
@@ -66,7 +65,7 @@ pub fn shown_in(editions: [Text]) -> Text {
 
 // A pick can be cut while something else still brings its ball in, which an editor should know.
 pub fn consolation(decision: Decision, clips: [Clip]) -> Text? {
-  if decision.verdict == :kept { return none }
+  if decision.is_in_reel() { return none }
   number = try clip_showing(clips, decision.pick.ball)
   "The ball itself is still in clip {number}."
 }

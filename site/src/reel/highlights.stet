@@ -20,6 +20,9 @@ pub type Verdict = kept | no_room | left_out
 
 pub data Decision { pick: Pick, verdict: Verdict, fit: Fit }
 
+// This isn't `fit.is_kept`, since a pick that's left out asks for no room, and so always fits.
+pub fn Decision.is_in_reel(self) -> Bool { @verdict == :kept }
+
 // The decisions are in order of priority, which is the order of their first turns. `picked` is the
 // footage that they bring in, and `spans` is that footage as it's played, with any holds.
 pub type Highlights {
@@ -182,7 +185,7 @@ pub fn Highlights.fill_slot(edit self) {
 pub fn Highlights.shows_ball(self, ball: Size) -> Bool {
   claim result == is_kept_ball(@decisions, ball)
 
-  @decisions.any(decision => decision.verdict == :kept and decision.pick.balls.has(ball))
+  @decisions.any(decision => decision.is_in_reel() and decision.pick.balls.has(ball))
 }
 
 pub fn Highlights.decisions_from(self, source: Source) -> List<Decision> {

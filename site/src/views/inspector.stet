@@ -120,10 +120,10 @@ view Trial(rule: Rule, rank: Size, at: Size) {
 view Verdicts(source: Source, at: Size) {
   for decision in desk.highlights.decisions_from(source) key decision.pick.ball {
     if not decision.pick.balls.has(at) { continue }
-    is_kept = decision.verdict == :kept
+    is_in = decision.is_in_reel()
     <p class="verdict">
-      <span class="badge" class.success={is_kept} class.warning={not is_kept}>
-        if is_kept { "In" } else { "Cut" }
+      <span class="badge" class.success={is_in} class.warning={not is_in}>
+        if is_in { "In" } else { "Cut" }
       </span>
       if decision.pick.ball != at {
         " It leads up to {desk.game.balls[decision.pick.ball].number()}."

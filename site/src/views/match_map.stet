@@ -154,7 +154,7 @@ view Lane(source: Source) {
 view Marker(decision: Decision, is_aimed_at: Bool) {
   (first, at) = (decision.pick.balls[0], decision.pick.ball)
   ball = desk.game.balls.get(at) else return
-  is_kept = decision.verdict == :kept
+  is_in = decision.is_in_reel()
 
   if first < at {
     <span
@@ -165,11 +165,11 @@ view Marker(decision: Decision, is_aimed_at: Bool) {
   }
   <button
     class="plain dot"
-    class.kept={is_kept}
+    class.kept={is_in}
     class.aimed-at={is_aimed_at}
     tabindex="-1"
     style.left="{middle_of(at)}%"
-    aria-label="{title(decision.pick.source)} at {reference(ball)}, {if is_kept { "in" } else { "cut" }}"
+    aria-label="{title(decision.pick.source)} at {reference(ball)}, {if is_in { "in" } else { "cut" }}"
     data-tip="{reference(ball)}: {headline(desk.game, at)}"
     on.click={
       if event.click_count > 0 { return }

@@ -62,9 +62,8 @@ view Poster() {
 }
 
 view Caption(ball: Ball, at: Size) {
-  picked_by = desk.highlights.decisions.filter(
-    decision => decision.verdict == :kept and decision.pick.ball == at
-  )
+  picked_by =
+    desk.highlights.decisions.filter(decision => decision.is_in_reel() and decision.pick.ball == at)
 
   <div class="caption">
     if shout(ball) is some(word) {

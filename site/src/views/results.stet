@@ -27,7 +27,7 @@ pub fn inspect(at: Size) {
 }
 
 pub view Results() {
-  live cuts = desk.highlights.decisions.filter(decision => decision.verdict != :kept)
+  live cuts = desk.highlights.decisions.filter(decision => not decision.is_in_reel())
 
   <section id="results-pane" class="pane results-pane" aria-label="Results">
     <tabs.Tabs

@@ -109,7 +109,7 @@ view RuleCard(rule: Rule) {
   rank = desk.plan.rules.find_where(other => other.id == rule.id) else return
   decisions = desk.highlights.decisions_from(:rule(rank))
   setting = desk.terms.setting(rule.id)
-  kept = decisions.count(decision => decision.verdict == :kept)
+  kept = decisions.count(decision => decision.is_in_reel())
 
   <div class="rule {tone(:rule(rank))}" class.off={not setting.is_on}>
     <button
