@@ -35,19 +35,19 @@ action copy_list() {
   }
 }
 
-// Without this, Excel garbles any letter outside ASCII, as in a rule that's named in Hindi.
-const byte_order_mark = "\u{feff}"
-
 fn download_cut_list() {
-  text = cut_list(desk.highlights, desk.plan.rules)
   name = "match-{desk.seed}-{for_file_name(desk.edition.name)}-cut-list.csv"
-  Files.download(File([byte_order_mark, text], name))
+  download_csv(name, cut_list(desk.highlights, desk.plan.rules))
 }
 
 fn download_joint_cut_list() {
-  text = joint_cut_list(desk.reels, desk.plan.rules)
-  Files.download(File([byte_order_mark, text], "match-{desk.seed}-all-editions.csv"))
+  download_csv("match-{desk.seed}-all-editions.csv", joint_cut_list(desk.reels, desk.plan.rules))
 }
+
+// Without this, Excel garbles any letter outside ASCII, as in a rule that's named in Hindi.
+const byte_order_mark = "\u{feff}"
+
+fn download_csv(name: Str, text: Str) { Files.download(File([byte_order_mark, text], name)) }
 
 // Hyphens take the place of spaces, and of the characters that some systems refuse.
 fn for_file_name(name: Str) -> Text {

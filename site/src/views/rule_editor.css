@@ -14,11 +14,11 @@ p { margin: 0; overflow-wrap: anywhere }
   background: var(--card);
 }
 
-.padding, .share {
+.slider-row {
   display: grid;
   grid-template-columns: 4.2em minmax(0, 1fr) 2.8em;
   align-items: center;
   gap: 8px;
 }
 
-.padding b, .share b { text-align: right }
+.slider-row b { text-align: right }

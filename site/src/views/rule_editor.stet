@@ -88,19 +88,16 @@ view Priority(rule: Rule, rank: Size) {
 view ShareSlider(rule: Rule) {
   share = desk.terms.setting(rule.id).share
 
-  <div class="share">
-    <span aria-hidden="true">"Share"</span>
-    <Slider
-      aria-label="Share"
-      aria-valuetext="{share}%"
-      min={share_step}
-      max={whole_share}
-      step={share_step}
-      number={share}
-      on.set={desk.set_share(rule.id, value)}
-    />
-    <b>"{share}%"</b>
-  </div>
+  <SliderRow
+    label="Share"
+    number={share}
+    unit="%"
+    aria-valuetext="{share}%"
+    min={share_step}
+    max={whole_share}
+    step={share_step}
+    on.set={desk.set_share(rule.id, value)}
+  />
   <p class="hint allowance">
     "In {desk.edition.name}, its allowance is {duration(desk.terms.allowance(rule.id))}."
     if share < whole_share { " Picks past that wait until every rule has had its turn." }
@@ -108,15 +105,20 @@ view ShareSlider(rule: Rule) {
 }
 
 view PaddingSlider(label: Str, seconds: Padding, on.set: Padding) {
-  <div class="padding">
+  <SliderRow
+    label={label}
+    number={seconds}
+    unit="s"
+    min="0"
+    max={longest_padding}
+    on.set={on.set(value)}
+  />
+}
+
+view SliderRow(label: Str, number: Int, unit: Str, on.set: Int, ...input) {
+  <div class="slider-row">
     <span aria-hidden="true">{label}</span>
-    <Slider
-      aria-label={label}
-      min="0"
-      max={longest_padding}
-      number={seconds}
-      on.set={on.set(value)}
-    />
-    <b>"{seconds}s"</b>
+    <Slider aria-label={label} number={number} on.set={on.set(value)} .../>
+    <b>"{number}{unit}"</b>
   </div>
 }
