@@ -1,5 +1,5 @@
 import test_tabs { css, open_tab, wait }
-import ./page_steps { tab_with_length, used }
+import ./page_steps { tab_with_length, totals, used }
 
 with test_tabs
 
@@ -93,4 +93,43 @@ test "a rule that picks every ball still gives a reel that fits, and accounts fo
   tab.type("Allowed length", "1200")
   expect tab.count(css(".lane.tone-0 .dot")) == 244
   expect "19:50" <= tab.texts(css(".used b"))[0] <= "20:00"
+}
+
+test "the README's example works as it's shown" {
+  tab = open_tab("/")
+  expect totals(tab) == "Clips (20), Cuts (38), 5:59" and used(tab) == "5:59 of 6:00, 1s spare"
+  tab.click("Add rule")
+  tab.click("Monster six")
+  expect tab.texts(css(".sentence, .summary")) == [
+    "When the ball is a six and the length of the hit in metres is at least 100.",
+    "0 of 1 in the reel, adding 0s",
+  ]
+
+  tab.click("Cuts (39)")
+  [last] = tab.texts(css(".cut:last-child")) else panic("there should be a last cut")
+  expect last.contains("Varma hits Bhoir for six, 107m over square leg DEF 2.3 Monster six")
+  expect last.ends_with("Needed 11s, but the reel had only 1s left by its turn.")
+
+  tab.type("Priority", "3, after Hat-trick")
+  expect tab.texts(css(".summary")) == ["1 of 1 in the reel, adding 11s"]
+  expect used(tab) == "6:00 of 6:00, 0s spare" and tab.is_visible("Cuts (38)")
+  first = tab.texts(css(".cut"))[0]
+  expect first.contains("Khatri hits Hegde for six, 81m over midwicket KOM 13.1")
+  expect first.ends_with("Needed 9s, but the reel had only 8s left by its turn.")
+
+  for item in ["Copy the highlights list", "Download the cut list (CSV)"] {
+    tab.click("Export")
+    tab.click(item)
+  }
+
+  lines = (tab.copied() else panic("the list should be copied")).lines()
+  expect lines.size == 21
+    and lines[..3] == [
+      "Konkan Mariners won by 7 wickets: Highlights (6:00)",
+      "0:00  DEF 0.5 Bhoir traps Qadri lbw for 5",
+      "0:12  DEF 2.3 Varma hits Bhoir for six, 107m over square leg",
+    ]
+  [file] = tab.downloads() else panic("there should be one download")
+  expect file.name == "match-32-highlights-cut-list.csv"
+  expect file.text().lines()[2].starts_with(`"2","00:00:12","00:03:59","00:04:10"`)
 }
